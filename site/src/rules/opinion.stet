@@ -1,0 +1,96 @@
+// How a customer judges a cleaner. An opinion is never stored. It's worked out from the record of
+// visits each time, so there's nowhere for gossip to get in.
+import json { Json }
+import ./cast { Fish, Kind, Wrasse }
+
+// How a visit ended, and what that counts for with its customer and with those who saw it.
+pub table Ending | felt: i8 | seen: i8 {
+  spotless       | 20       | 5
+  unfinished     | 6        | 1
+  nibbled        | -20      | -6
+}
+
+pub Ending is Json
+
+pub data Visit {
+  day: Int,
+  beat: Int,
+  cleaner: Wrasse,
+  customer: Fish,
+  eaten: Int,
+  ending: Ending,
+  witnesses: List<Fish>,
+}
+
+pub Visit is Json
+
+pub type Opinion = Int where -100 <= it <= 100
+
+// What this visit did for `fish`'s opinion of its cleaner.
+pub fn Visit.impression(self, fish: Fish) -> Int {
+  if @customer == fish { @ending.felt } else if @witnesses.has(fish) { @ending.seen } else { 0 }
+}
+
+fn Visit.credit(self, fish: Fish, cleaner: Wrasse) -> Int {
+  if @cleaner == cleaner { @impression(fish) } else { 0 }
+}
+
+pub fn opinion(visits: [Visit], fish: Fish, cleaner: Wrasse) -> Opinion {
+  visits.sum(visit => visit.credit(fish, cleaner)).clamp(-100, 100)
+}
+
+// A traveler has other stations to choose from, and so puts up with less.
+pub table breaking_point(kind: Kind) -> Opinion {
+  :local    => -30
+  :traveler => -20
+}
+
+pub fn trusts(visits: [Visit], fish: Fish, cleaner: Wrasse) -> Bool {
+  opinion(visits, fish, cleaner) > breaking_point(fish.kind)
+}
+
+pub fn trusts_either(visits: [Visit], fish: Fish) -> Bool {
+  trusts(visits, fish, :pip) or trusts(visits, fish, :nori)
+}
+
+// What a customer thinks of the station as a whole.
+pub fn regard(visits: [Visit], fish: Fish) -> Int {
+  (opinion(visits, fish, :pip) + opinion(visits, fish, :nori)) / 2
+}
+
+// The average regard across the reef, where a stranger or a critic counts as 0.
+pub fn reputation(visits: [Visit]) -> Int {
+  Fish.all.sum(fish => max(regard(visits, fish), 0)) / Fish.all.size
+}
+
+spec fn known_visits(visits: [Visit], fish: Fish, cleaner: Wrasse) -> [Visit] {
+  visits.filter(it => it.cleaner == cleaner and (it.customer == fish or it.witnesses.has(fish)))
+}
+
+proof fn unknown_visits_add_nothing(visits: [Visit], fish: Fish, cleaner: Wrasse) {
+  claim visits.sum(it => it.credit(fish, cleaner))
+    == known_visits(visits, fish, cleaner).sum(it => it.credit(fish, cleaner))
+
+  if visits.size > 0 {
+    unknown_visits_add_nothing(visits[..visits.size - 1], fish, cleaner)
+  }
+}
+
+// Two histories give a fish the same opinion of a cleaner if they agree on the visits to that
+// cleaner that it had or saw, however else they differ.
+pub proof fn only_known_visits_count(ours: [Visit], theirs: [Visit], fish: Fish, cleaner: Wrasse) {
+  require known_visits(ours, fish, cleaner) == known_visits(theirs, fish, cleaner)
+  claim opinion(ours, fish, cleaner) == opinion(theirs, fish, cleaner)
+
+  unknown_visits_add_nothing(ours, fish, cleaner)
+  unknown_visits_add_nothing(theirs, fish, cleaner)
+}
+
+// Cheating never improves an opinion, and honest work never harms one.
+pub proof fn honesty_is_never_punished(visits: [Visit], fish: Fish, cleaner: Wrasse) {
+  require visits.size > 0
+
+  spec was = opinion(visits[..visits.size - 1], fish, cleaner)
+  spec now = opinion(visits, fish, cleaner)
+  claim if visits[visits.size - 1].ending == :nibbled { now <= was } else { now >= was }
+}
