@@ -1,0 +1,91 @@
+// Where each customer is during a day. A day is counted in beats, and a cleaner takes one mouthful
+// in each.
+import json { Json }
+import ./cast { Fish, Wrasse, cast_size }
+
+pub const closing_beat = 48
+
+// How many beats a traveler will spend in line.
+pub const traveler_patience = 7
+
+// How long a fish that trusts neither cleaner stays to watch, in case it was wrong about them.
+pub const wary_patience = 7
+
+pub type Farewell = served | impatient | distrustful | closed
+
+pub type Place =
+  | away
+  | elsewhere
+  | due(beat: Int)
+  | waiting(since: Int, ticket: Int)
+  | being_cleaned(cleaner: Wrasse, eaten: Int)
+  | finished(cleaner: Wrasse, beat: Int)
+  | gone(why: Farewell, beat: Int)
+
+pub data Crowd { places: [Place; cast_size] = [Place.away; cast_size] }
+
+pub Farewell is Json
+pub Place is Json
+pub Crowd is Json
+
+pub fn Crowd.place(self, fish: Fish) -> Place { @places[Int(fish)] }
+
+pub fn Crowd.put(edit self, fish: Fish, place: Place) { @places[Int(fish)] = place }
+
+// Those who are waiting, from the front of the line to the back.
+pub fn Crowd.line(self) -> List<Fish> {
+  claim every fish: Fish { result.has(fish) == (@place(fish) is :waiting(_, _)) }
+  claim result.size == Fish.all.count(fish => @place(fish) is :waiting(_, _))
+
+  Fish.all.filter(fish => @place(fish) is :waiting(_, _)).sorted_by(fish => @place(fish).ticket())
+}
+
+fn Place.ticket(self) -> Int {
+  if self is :waiting(_, ticket) { ticket } else { 0 }
+}
+
+pub fn Place.cleaner(self) -> Wrasse? {
+  match self {
+    :being_cleaned(cleaner, _) | :finished(cleaner, _) => cleaner
+    else => none
+  }
+}
+
+pub fn Crowd.customer_of(self, cleaner: Wrasse) -> Fish? {
+  Fish.all.first_where(fish => @place(fish).cleaner() == cleaner)
+}
+
+pub fn Crowd.wave_forward(edit self, fish: Fish) {
+  :waiting(since, _) = @place(fish) else return
+  front = @line().first() else return
+  @put(fish, :waiting(since, @place(front).ticket() - 1))
+}
+
+pub fn Crowd.has_dispersed(self) -> Bool {
+  @places.all(place => place is :away | :elsewhere | :gone(_, _))
+}
+
+// Where a fish goes by itself at this beat.
+pub fn Place.next(self, fish: Fish, has_trust: Bool, now: Int) -> Place {
+  spec is_waiting = self is :waiting(_, _)
+
+  // A local who trusts either cleaner waits right up to closing time.
+  claim if is_waiting and fish.kind == :local and has_trust and now < closing_beat {
+    result == self
+  }
+
+  // A traveler leaves when its patience is up.
+  claim if self is :waiting(since, _) and fish.kind == :traveler {
+    (result is :gone(_, _)) == (now - since >= traveler_patience or now >= closing_beat)
+  }
+
+  match self {
+    :due(beat) if now >= beat => :waiting(now, now)
+    :finished(_, beat) if now > beat => :gone(:served, now)
+    :waiting(since, _) if not has_trust and now - since >= wary_patience => :gone(:distrustful, now)
+    :waiting(since, _) if fish.kind == :traveler and now - since >= traveler_patience =>
+      :gone(:impatient, now)
+    :waiting(_, _) if now >= closing_beat => :gone(:closed, now)
+    else => self
+  }
+}
