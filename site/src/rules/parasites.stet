@@ -30,6 +30,11 @@ pub fn Parasites.on(self, fish: Fish) -> Load { @hosts[Int(fish)].carried }
 
 pub fn Parasites.eaten_by(self, cleaner: Wrasse) -> Int { @eaten[Int(cleaner)] }
 
+// Those that are on a customer or in a cleaner.
+pub spec fn Parasites.in_play(self) -> Int {
+  @hosts.sum(host => host.carried) + @eaten[0] + @eaten[1]
+}
+
 pub fn Parasites.eat(edit self, cleaner: Wrasse, customer: Fish) {
   proved require @on(customer) > 0
   claim every fish: Fish {
