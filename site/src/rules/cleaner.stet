@@ -27,7 +27,7 @@ pub table Outcome | merit: Int {
 }
 
 pub table Mouthful | fills: Int {
-  parasite         | 5
+  parasite         | 4
   slime            | 12
 }
 

@@ -51,6 +51,11 @@ pub fn Place.cleaner(self) -> Wrasse? {
   }
 }
 
+// Whether a fish that's here wanted cleaning today, and didn't get its turn.
+pub fn Place.is_lost_business(self) -> Bool {
+  self is :elsewhere | :gone(:impatient | :distrustful | :closed, _)
+}
+
 pub fn Crowd.customer_of(self, cleaner: Wrasse) -> Fish? {
   Fish.all.first_where(fish => @place(fish).cleaner() == cleaner)
 }

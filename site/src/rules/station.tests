@@ -25,7 +25,7 @@ test "an honest visit takes a beat for each parasite, and a latecomer doesn't se
     },
   ]
   expect station.parasites.on(:bruno) == 0 and station.parasites.on(:dotty) == 3
-  expect station.cleaner(:pip).hunger == 60 - 3 * 5 + 3 * 2
+  expect station.cleaner(:pip).hunger == 60 - 3 * 4 + 3 * 2
 
   station.tick(honest)
   station.tick(honest)

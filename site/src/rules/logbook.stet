@@ -1,0 +1,61 @@
+// What's written down at dusk: how the day went, and how healthy each customer is.
+import json { Json }
+import ./cast { Fish, cast_size }
+import ./opinion { Ending, Visit, reputation }
+import ./parasites { Load }
+import ./station { Station }
+import ./temptation { Level, level }
+
+pub const first_health = 50
+
+pub data Entry {
+  day: Int,
+  reputation: Int,
+  spotless: Int,
+  unfinished: Int,
+  nibbled: Int,
+  lost: Int,
+  eaten: Int,
+  health: [Level; cast_size],
+}
+
+pub Entry is Json
+
+// A fish recovers if it goes to bed with fewer than three parasites, and a nibble leaves a sore.
+pub fn health_change(parasites: Load, was_nibbled: Bool) -> Int {
+  // A fish that's left clean and unharmed always gets better.
+  claim if parasites == 0 and not was_nibbled { result > 0 }
+
+  (if parasites < 3 { 6 - 2 * parasites } else { 2 - parasites })
+    - (if was_nibbled { 3 } else { 0 })
+}
+
+pub fn write_entry(station: Station, health_at_dawn: [Level; cast_size]) -> Entry {
+  today = station.visits.filter(visit => visit.day == station.day)
+  var health = health_at_dawn
+  for fish in Fish.all {
+    if station.crowd.place(fish) == :away { continue }
+    was_nibbled = today.any(visit => visit.customer == fish and visit.ending == :nibbled)
+    change = health_change(station.parasites.on(fish), was_nibbled)
+    health[Int(fish)] = level(health[Int(fish)] + change)
+  }
+
+  Entry {
+    day: station.day,
+    reputation: reputation(station.visits),
+    spotless: count_endings(today, :spotless),
+    unfinished: count_endings(today, :unfinished),
+    nibbled: count_endings(today, :nibbled),
+    lost: Fish.all.count(fish => station.crowd.place(fish).is_lost_business()),
+    eaten: today.sum(visit => visit.eaten),
+    health,
+  }
+}
+
+fn count_endings(visits: [Visit], ending: Ending) -> Int { visits.count(it => it.ending == ending) }
+
+// The average health of those who had come to the reef by that day.
+pub fn Entry.reef_health(self) -> Int {
+  present = Fish.all.filter(fish => fish.first_day <= @day)
+  present.sum(fish => Int(@health[Int(fish)])) / max(present.size, 1)
+}

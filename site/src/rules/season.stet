@@ -1,0 +1,128 @@
+// A whole game: ten days of lessons, business and sleep. Each move is ignored outside its phase.
+import json { Json }
+import random
+import ./cast { Fish, Wrasse, cast_size }
+import ./cleaner { Meal, Outcome, Skill }
+import ./crowd { Crowd }
+import ./logbook { Entry, first_health, write_entry }
+import ./opinion { trusts_either }
+import ./station { Station }
+import ./temptation { Level }
+
+pub const last_day = 10
+pub const plates_a_day = 3
+
+// Customers come in on the tide, a few at a time, which is what makes a line.
+const wave_size = 6
+const beats_between_waves = 18
+
+pub type Phase = morning | open | evening | over
+
+// The seed decides every roll of the dice, so reloading the page can't change a day's luck.
+pub type Season {
+  seed: u32,
+  pub readonly phase: Phase = :morning,
+  pub readonly plates_left: Int = plates_a_day,
+  pub readonly station: Station = Station {},
+  pub readonly logbook: List<Entry> = [],
+}
+  claim 0 <= @plates_left <= plates_a_day
+  claim 1 <= @station.day <= last_day
+
+pub Phase is Json
+pub Season is Json
+
+pub fn Season.new(seed: u32) -> Season {
+  var season = Season { seed }
+  season.dawn()
+  season
+}
+
+pub fn Season.health(self) -> [Level; cast_size] {
+  @logbook.last()?.health else [Level(first_health); cast_size]
+}
+
+pub fn Season.can_teach(self) -> Bool { @phase == :morning and @plates_left > 0 }
+
+pub fn Season.teach(edit self, who: Wrasse, skill: Skill, outcome: Outcome) {
+  if not @can_teach() { return }
+  @plates_left -= 1
+  @station.cleaners[Int(who)].learn(who, skill, outcome)
+}
+
+pub fn Season.choose_meal(edit self, who: Wrasse, meal: Meal) {
+  if @phase == :morning { @station.cleaners[Int(who)].meal = meal }
+}
+
+pub fn Season.open(edit self) {
+  if @phase != :morning { return }
+  @phase = :open
+  for edit cleaner in @station.cleaners { cleaner.hunger = cleaner.hunger_after_breakfast() }
+}
+
+pub fn Season.wave_forward(edit self, fish: Fish) {
+  if @phase == :open { @station.crowd.wave_forward(fish) }
+}
+
+pub fn Season.tick(edit self) {
+  if @phase != :open { return }
+  var dice = @dice(@station.beat + 1)
+  @station.tick([dice.below(100), dice.below(100)])
+  if @station.crowd.has_dispersed() { @dusk() }
+}
+
+pub fn Season.skip_to_dusk(edit self) {
+  while @phase == :open { @tick() }
+}
+
+pub fn Season.sleep(edit self) {
+  if @phase != :evening { return }
+  if @station.day == last_day {
+    @phase = :over
+    return
+  }
+
+  for who in Wrasse.all { @station.cleaners[Int(who)].sleep(who) }
+  @station.day += 1
+  @dawn()
+}
+
+// Dawn is moment 0, and each beat has its own number.
+fn Season.dice(self, moment: Int) -> random.Rng {
+  random.stream(@seed, @station.day * 1000 + moment)
+}
+
+fn Season.dawn(edit self) {
+  @phase = :morning
+  @plates_left = plates_a_day
+  @station.beat = 0
+  @station.crowd = Crowd {}
+
+  var dice = @dice(0)
+  var present = Fish.all.filter(fish => fish.first_day <= @station.day)
+  dice.shuffle(edit present)
+  var coming = 0
+  for fish in present {
+    @station.parasites.infest(fish, fish.itch + dice.below(3))
+    if @will_come(fish) {
+      @station.crowd.put(fish, :due(1 + coming / wave_size * beats_between_waves + dice.below(5)))
+      coming += 1
+    } else {
+      @station.crowd.put(fish, :elsewhere)
+    }
+  }
+}
+
+// A fish that has given up on both cleaners still swims by every other day, to watch.
+fn Season.will_come(self, fish: Fish) -> Bool {
+  trusts_either(@station.visits, fish) or (@station.day + Int(fish)) % 2 == 0
+}
+
+fn Season.dusk(edit self) {
+  for fish in Fish.all {
+    if @station.crowd.place(fish).is_lost_business() { @station.parasites.visit_shrimp(fish) }
+  }
+
+  @logbook.push(write_entry(@station, @health()))
+  @phase = :evening
+}

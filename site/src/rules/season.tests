@@ -1,0 +1,193 @@
+import ./opinion { Visit, opinion }
+
+// Plays a season in which every plate ends the same way, and the meals are given by the day.
+fn play(
+  seed: u32,
+  outcome: Outcome?,
+  early_meal: Meal,
+  late_meal: Meal,
+  waves: Bool = false,
+) -> Season {
+  var season = Season(seed)
+  while season.phase != :over {
+    for who in Wrasse.all {
+      season.choose_meal(who, if season.station.day <= 4 { early_meal } else { late_meal })
+    }
+
+    if outcome is some(result) {
+      for _ in 0..plates_a_day { teach_weakest(edit season, result) }
+    }
+
+    season.open()
+    while season.phase == :open {
+      if waves { wave_traveler(edit season) }
+      season.tick()
+    }
+
+    season.sleep()
+  }
+
+  season
+}
+
+fn teach_weakest(edit season: Season, outcome: Outcome) {
+  lessons = Wrasse.all.flat_map(who => Skill.all.map(skill => (who, skill)))
+  (who, skill) = lessons.min_by(
+    ((who, skill)) => season.station.cleaner(who).skill(skill) + 40 * Int(skill)
+  ) else return
+  season.teach(who, skill, outcome)
+}
+
+fn wave_traveler(edit season: Season) {
+  line = season.station.crowd.line()
+  if line.first_where(fish => fish.kind == :traveler) is some(fish) { season.wave_forward(fish) }
+}
+
+fn average_reputation(
+  outcome: Outcome?,
+  early_meal: Meal,
+  late_meal: Meal,
+  waves: Bool = false,
+) -> Int {
+  var total = 0
+  for seed in 0..8 {
+    total += play(u32(seed), outcome, early_meal, late_meal, waves: waves).logbook[9].reputation
+  }
+
+  total / 8
+}
+
+test "lessons pay, and so does changing the meals as the youngsters grow up" {
+  neglected = average_reputation(none, :light, :light)
+  coached = average_reputation(:coached, :light, :light)
+  overfed = average_reputation(:caught, :feast, :feast, waves: true)
+  attentive = average_reputation(:caught, :hearty, :skipped, waves: true)
+  expect neglected < 10 and coached > 35
+  expect attentive > 70 and attentive > overfed + 10
+}
+
+test "a season has ten days, and a morning has three plates" {
+  var season = Season(1)
+  for _ in 0..4 { season.teach(:pip, :patience, :caught) }
+  expect season.plates_left == 0 and season.station.cleaner(:pip).training.patience == 60
+  expect play(1, none, :light, :light).logbook.map(it => it.day) == [1, 2, 3, 4, 5, 6, 7, 8, 9, 10]
+}
+
+test "a move that's made twice, or at the wrong time, does nothing" {
+  var season = Season(1)
+  season.open()
+  opened = season
+  season.open()
+  season.sleep()
+  season.teach(:pip, :poise, :caught)
+  season.choose_meal(:pip, :feast)
+  expect season == opened and season.station.cleaner(:pip).hunger == 60
+
+  season.skip_to_dusk()
+  season.tick()
+  season.sleep()
+  season.sleep()
+  expect season.station.day == 2 and season.logbook.size == 1
+}
+
+type Move = teach(Wrasse, Skill, Outcome) | feed(Wrasse, Meal) | wave(Fish)
+
+fn make_move(edit season: Season, move: Move) {
+  match move {
+    :teach(who, skill, outcome) => season.teach(who, skill, outcome)
+    :feed(who, meal) => season.choose_meal(who, meal)
+    :wave(fish) => season.wave_forward(fish)
+  }
+}
+
+// A naturalist who never reads the record of visits, and keeps a tally by watching the fish.
+data Naturalist { scores: Map<(Fish, Wrasse), Int> = Map() }
+
+fn Naturalist.watch(edit self, before: Station, after: Station) {
+  for fish in Fish.all {
+    :being_cleaned(who, _) = before.crowd.place(fish) else continue
+    if after.crowd.place(fish) is :being_cleaned(_, _) { continue }
+    left = after.parasites.on(fish)
+    (felt, seen) = if left == before.parasites.on(fish) {
+      (-20, -6)
+    } else if left == 0 {
+      (20, 5)
+    } else {
+      (6, 1)
+    }
+
+    @scores.get_or_insert((fish, who), 0) += felt
+    for other in Fish.all {
+      if before.crowd.place(other) is :waiting(_, _) {
+        @scores.get_or_insert((other, who), 0) += seen
+      }
+    }
+  }
+}
+
+fn Naturalist.agrees_with(self, station: Station) -> Bool {
+  Fish.all.all(
+    fish => Wrasse.all.all(
+      who => opinion(station.visits, fish, who)
+        == (@scores.get((fish, who)) else 0).clamp(-100, 100)
+    )
+  )
+}
+
+test "whatever the player does, days end and opinions match what was seen" (
+  seed: u32,
+  moves: List<Move>,
+) {
+  set_time_limit(2m)
+  var season = Season(seed), naturalist = Naturalist {}
+  while season.phase != :over {
+    for move in moves { make_move(edit season, move) }
+    season.open()
+    while season.phase == :open {
+      if moves.get(season.station.beat) is some(move) { make_move(edit season, move) }
+      before = season.station
+      season.tick()
+      naturalist.watch(before, season.station)
+      expect season.station.beat <= 62
+      for who in Wrasse.all {
+        expect season.station.crowd.places.count(place => place.cleaner() == who) <= 1
+      }
+    }
+
+    expect naturalist.agrees_with(season.station)
+    season.sleep()
+  }
+
+  eaten = season.station.parasites.eaten
+  expect season.logbook.sum(entry => entry.eaten) == eaten[0] + eaten[1]
+  expect json.try_decode<Season>(json.encode(season)) == season
+}
+
+test "a fish that has given up goes to the shrimp, and looks in every other day" {
+  var season = Season(1)
+  for who in Wrasse.all {
+    bitten = Visit {
+      day: 1,
+      beat: 1,
+      cleaner: who,
+      customer: :tango,
+      eaten: 0,
+      ending: :nibbled,
+      witnesses: [],
+    }
+
+    season.station.visits.extend([bitten; 5])
+  }
+
+  season.open()
+  season.skip_to_dusk()
+  expect season.station.crowd.place(:tango) is :gone(:distrustful, _)
+  season.sleep()
+  expect season.station.crowd.place(:tango) == :elsewhere
+  carried = season.station.parasites.on(:tango)
+  season.open()
+  season.skip_to_dusk()
+  expect season.station.parasites.on(:tango) == carried - carried / 2
+  season.sleep()
+  expect season.station.crowd.place(:tango) is :due(_)
+}
