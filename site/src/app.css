@@ -1,0 +1,9 @@
+.page { max-width: 84rem; margin: 0 auto; padding: 0.75rem 1.25rem 3rem; display: grid; gap: 0.85rem; }
+.page > * { min-width: 0; }
+.board { display: grid; grid-template-columns: minmax(0, 1fr) 22.5rem; gap: 0.85rem; align-items: start; }
+.stage { display: grid; gap: 0.85rem; grid-template-columns: minmax(0, 1fr); }
+
+@media (max-width: 62rem) {
+  .page { padding-inline: 0.6rem; }
+  .board { grid-template-columns: minmax(0, 1fr); }
+}

@@ -1,0 +1,22 @@
+.scene { display: block; width: 100%; border-radius: 16px; user-select: none; }
+
+.swimmer, .turning { transition: transform var(--swim, 0.8s) ease-in-out, opacity 0.8s; }
+.swimmer[data-cleaner] { transition-duration: calc(var(--swim, 0.8s) * 0.6); }
+.bobbing { animation: bob 2.2s ease-in-out infinite alternate; }
+.distant { opacity: 0.6; }
+
+text {
+  text-anchor: middle;
+  font-family: var(--font-heading);
+  font-weight: 700;
+  fill: white;
+  stroke: #0a3a58;
+  stroke-width: 4;
+  stroke-linejoin: round;
+  paint-order: stroke;
+}
+.name { font-size: 16px; }
+.name.cleaner { fill: var(--sun); }
+.snore { font-size: 20px; animation: bob 1s ease-in-out infinite alternate; }
+
+@keyframes bob { from { transform: translateY(-3px); } to { transform: translateY(3px); } }

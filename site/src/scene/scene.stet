@@ -1,0 +1,68 @@
+// The picture of the station.
+import ../art/animals { Customer, Youngster }
+import ../art/scenery { Seabed, Water }
+import ../game
+import ../rules/cast { Fish, Wrasse }
+import ./staging { Pose }
+
+pub view Scene() {
+  <svg
+    class="scene {game.season.phase.name}"
+    viewBox="0 0 1000 600"
+    role="img"
+    aria-label="The cleaning station"
+  >
+    <Water/>
+    <Seabed reputation={game.reputation}/>
+    for fish in Fish.all { <Visitor fish={fish}/> }
+    for who in Wrasse.all { <Worker who={who}/> }
+  </svg>
+}
+
+view Visitor(fish: Fish) {
+  live pose = staging.customer_pose(game.season, fish)
+
+  <Swimmer pose={@pose} rhythm={Int(fish)} data-fish={fish.name}>
+    <Customer
+      fish={fish}
+      parasites={game.station.parasites.on(fish)}
+      health={game.health[Int(fish)]}
+      mood={staging.customer_mood(game.station, fish)}
+    />
+    view labels() {
+      if @pose.size > 0.5 {
+        <text class="name" y={48.0 * @pose.size + 14.0}>{fish.title}</text>
+      }
+    }
+  </Swimmer>
+}
+
+view Worker(who: Wrasse) {
+  live pose = staging.cleaner_pose(game.season, who)
+
+  <Swimmer pose={@pose} rhythm={Int(who) * 3} data-cleaner={who.name}>
+    <Youngster who={who} mood={staging.cleaner_mood(game.season, who)}/>
+    view labels() {
+      <text class="name cleaner" y={-20.0 * @pose.size - 5.0}>{who.title}</text>
+      if staging.is_napping(game.season, who) {
+        <text class="snore" x={46.0 * @pose.size} y={-12.0 * @pose.size}>"z Z z"</text>
+      }
+    }
+  </Swimmer>
+}
+
+// The labels travel with the animal, but don't shrink or turn around with it.
+view Swimmer(pose: Pose, rhythm: Int, children: view(), labels: view(), ...g) {
+  <g class="swimmer" style.transform="translate({pose.x}px, {pose.y}px)" ...>
+    <g class="bobbing" style.animation-delay="{rhythm * -430}ms">
+      <g
+        class="turning"
+        class.distant={pose.size < 0.5}
+        style.transform="scale({if pose.faces_left { pose.size } else { -pose.size }}, {pose.size})"
+      >
+        children()
+      </g>
+      labels()
+    </g>
+  </g>
+}

@@ -1,0 +1,110 @@
+// Where everyone is on the stage, and what face they're making. CSS does the swimming in between.
+import ../art/animals { Mood }
+import ../art/shapes { Point, parasite_spot }
+import ../rules/cast { Fish, Wrasse }
+import ../rules/opinion { Ending, trusts_either }
+import ../rules/season { Season }
+import ../rules/station { Station }
+
+pub data Pose { x: F64, y: F64, size: F64, faces_left: Bool = true }
+
+const chair_size = 1.5
+
+// How far a youngster's mouth is from its middle.
+const snout = 42.0
+
+pub table chair(who: Wrasse) -> Point {
+  :pip  => Point { x: 292.0, y: 222.0 }
+  :nori => Point { x: 292.0, y: 424.0 }
+}
+
+pub fn customer_pose(season: Season, fish: Fish) -> Pose {
+  match season.station.crowd.place(fish) {
+    :away => Pose { x: 1150.0, y: 100.0, size: 0.4 }
+    :due(_) => if season.phase == :morning { cruising(fish) } else { approaching(fish) }
+    :waiting(_, _) => in_line(season.station.crowd.line().find(fish) else 0)
+    :being_cleaned(who, _) | :finished(who, _) => Pose {
+      x: chair(who).x,
+      y: chair(who).y,
+      size: chair_size,
+    }
+    :gone(:served, _) => Pose { x: -160.0, y: 320.0, size: 0.9 }
+    :elsewhere | :gone(_, _) => at_wreck(fish)
+  }
+}
+
+table mooring(fish: Fish) -> (Int, Int) {
+  :bruno     => (530, 215)
+  :dotty     => (690, 330)
+  :marmalade => (690, 190)
+  :duchess   => (510, 450)
+  :bristle   => (480, 330)
+  :morris    => (680, 462)
+  :paloma    => (620, 85)
+  :tango     => (850, 450)
+  :dash      => (770, 80)
+  :stiletto  => (450, 100)
+  :captain   => (880, 345)
+  :luna      => (925, 78)
+}
+
+fn cruising(fish: Fish) -> Pose {
+  (x, y) = mooring(fish)
+  Pose { x: F64(x), y: F64(y), size: 0.8 }
+}
+
+// Neighbors in the cast are set apart, so that the first day's six don't bunch up.
+fn seat(fish: Fish) -> Int { Int(fish) * 5 % 12 }
+
+fn approaching(fish: Fish) -> Pose {
+  Pose { x: F64(470 + seat(fish) * 44), y: F64(58 + seat(fish) % 2 * 48), size: 0.36 }
+}
+
+fn in_line(position: Int) -> Pose {
+  Pose { x: F64(528 + position % 4 * 134), y: F64(326 + position / 4 * 112), size: 0.78 }
+}
+
+fn at_wreck(fish: Fish) -> Pose {
+  (column, row) = (seat(fish) % 6, seat(fish) / 6)
+  Pose { x: F64(720 + column * 48), y: F64(160 + row * 38), size: 0.3, faces_left: false }
+}
+
+pub fn cleaner_pose(season: Season, who: Wrasse) -> Pose {
+  Point { x, y } = chair(who)
+  if season.phase != :open { return Pose { x: x - 40.0, y, size: 1.5, faces_left: false } }
+  if season.station.crowd.customer_of(who) is some(fish)
+      and season.station.crowd.place(fish) is :being_cleaned(_, _) {
+    // It hovers at the parasite that will go next.
+    spot = parasite_spot(fish, max(season.station.parasites.on(fish) - 1, 0))
+    return Pose { x: x + spot.x * chair_size + snout, y: y + spot.y * chair_size, size: 0.85 }
+  }
+
+  Pose { x: x - 140.0, y: y - 52.0, size: 0.95, faces_left: false }
+}
+
+// How the visit that this fish has only just had ended.
+pub fn fresh_ending(station: Station, fish: Fish) -> Ending? {
+  if station.crowd.place(fish) is not :finished(_, _) { return none }
+  station.visits.last_where(visit => visit.customer == fish)?.ending
+}
+
+pub fn customer_mood(station: Station, fish: Fish) -> Mood {
+  if fresh_ending(station, fish) is some(ending) {
+    return if ending == :nibbled { :hurt } else { :happy }
+  }
+
+  if station.crowd.place(fish) is :being_cleaned(_, _) { return :blissful }
+  if trusts_either(station.visits, fish) { :calm } else { :wary }
+}
+
+pub fn is_napping(season: Season, who: Wrasse) -> Bool {
+  is_idle = season.station.crowd.customer_of(who) is none
+  season.phase == :evening
+    or (season.phase == :open and is_idle and not season.station.cleaner(who).wants_work())
+}
+
+pub fn cleaner_mood(season: Season, who: Wrasse) -> Mood {
+  if is_napping(season, who) { return :blissful }
+  customer = season.station.crowd.customer_of(who) else return :happy
+  if fresh_ending(season.station, customer) == Ending.nibbled { :sly } else { :happy }
+}
