@@ -10,6 +10,8 @@
   --card: #0d3343;
   --popover: #0d3343;
   --muted: #16465a;
+  --secondary: #1b5167;
+  --accent: #1b5167;
   --border: #1f566b;
   --muted-foreground: #a3c6d2;
 

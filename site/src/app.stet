@@ -1,12 +1,14 @@
 import ./art/animals { Outlines }
+import ./panels/desk { Desk }
+import ./panels/masthead { Masthead }
 import ./scene/scene { Scene }
 
 view Page() {
   <div class="dark page">
     <Outlines/>
-    <h1>"The Reef Wash"</h1>
+    <Masthead/>
     <main class="board">
-      <div class="stage"><Scene/></div>
+      <div class="stage"><Scene/><Desk/></div>
     </main>
   </div>
 }

@@ -1,15 +1,48 @@
 // The season that's being played, which is saved in the browser after every move.
 import storage
+import ./rules/cast { Fish }
 import ./rules/opinion
 import ./rules/season { Season }
 
 var first_season = new_season()
 
-live saved = storage.slot("reef-wash", @first_season)
+// A day stays paused after a reload, and when another tab takes over.
+pub var is_playing = false
+pub var is_fast = false
+
+live saved = storage.slot("reef-wash", @first_season, on.outside_change: @is_playing = false)
 
 pub live season = @saved.value
 pub live station = @season.station
 pub live health = @season.health()
 pub live reputation = opinion.reputation(@station.visits)
+pub live line = @station.crowd.line()
+pub live beat_length = if @is_fast { 400ms } else { 1s }
 
 fn new_season() -> Season { Season(u32.wrap(Random.below(1 << 32))) }
+
+// Plays the day while the person is there to see it, since a hidden tab gets no frames.
+task run_day {
+  run while @is_playing and @season.phase == :open
+
+  loop {
+    await sleep(@beat_length)
+    _ = await Window.next_frame()
+    @saved.change(it => it.tick())
+  }
+}
+
+pub fn open_station() {
+  @saved.change(it => it.open())
+  @is_playing = true
+}
+
+pub fn toggle_pause() { @is_playing = not @is_playing }
+
+pub fn toggle_speed() { @is_fast = not @is_fast }
+
+pub fn wave_forward(fish: Fish) { @saved.change(it => it.wave_forward(fish)) }
+
+pub fn skip_to_dusk() { @saved.change(it => it.skip_to_dusk()) }
+
+pub fn go_to_sleep() { @saved.change(it => it.sleep()) }

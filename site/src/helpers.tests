@@ -13,3 +13,10 @@ pub fn open_with(season: Season) -> BrowserTab {
 pub fn saved_season(tab: BrowserTab) -> Season {
   json.decode<Season>(tab.stored(:local, "reef-wash") else panic("nothing is saved"))
 }
+
+// Opens the station on a first day whose luck is fixed, and leaves it paused.
+pub fn open_for_business(seed: u32) -> BrowserTab {
+  var season = Season(seed)
+  season.open()
+  open_with(season)
+}

@@ -9,6 +9,7 @@ pub view Scene() {
   <svg
     class="scene {game.season.phase.name}"
     viewBox="0 0 1000 600"
+    style.--swim="{game.beat_length.ms()}ms"
     role="img"
     aria-label="The cleaning station"
   >

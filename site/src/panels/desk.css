@@ -1,0 +1,11 @@
+.desk { display: grid; gap: 0.55rem; align-content: start; min-height: 10.5rem; outline: none; }
+header { display: flex; flex-wrap: wrap; gap: 0.5rem 1rem; align-items: center; justify-content: space-between; }
+h2, p, ul { margin: 0; }
+h2 { font-size: 1.15rem; }
+.row { --gap: 0.4rem; }
+[aria-pressed="true"] { background: var(--calm); color: var(--ink); }
+
+.line { display: flex; flex-wrap: wrap; gap: 0.35rem; align-items: center; min-height: 2rem; font-size: 0.9rem; outline: none; }
+.line small { color: var(--sun); font-variant-numeric: tabular-nums; }
+.news { list-style: none; padding: 0; font-size: 0.9rem; min-height: 2lh; }
+.news li + li { opacity: 0.75; }

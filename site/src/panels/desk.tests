@@ -1,0 +1,74 @@
+// With seed 7, Pip nibbles Duchess at beat 5, Nori finishes Tango at 6, and Paloma leaves at 9.
+import test_tabs { css, open_tab, wait }
+import ../helpers { open_for_business, open_with, saved_season }
+import ../rules/season { Season }
+
+with test_tabs
+
+test "the line and the news follow the day" {
+  tab = open_for_business(7)
+  expect tab.is_visible("Nobody's in line, so nobody's watching.")
+  tab.click("Resume")
+  wait(7500ms)
+  expect tab.texts(css(".line button")) == ["Marmalade", "Paloma leaves in 2", "Dotty"]
+  expect tab.texts(css(".news li"))
+    == ["Nori left Tango spotless, with 4 watching.", "Pip nibbled Duchess, with 4 watching."]
+  wait(2s)
+  expect tab.texts(css(".news li"))[0] == "Paloma couldn't wait, and left for the shrimp."
+}
+
+test "a traveler who's waved to the front is cleaned in time" {
+  tab = open_for_business(7)
+  tab.click("Resume")
+  wait(3500ms)
+  tab.click("Wave Paloma to the front")
+  expect tab.texts(css(".line button")) == ["Paloma leaves in 6", "Bruno", "Marmalade"]
+  tab.click("Skip to dusk")
+  expect saved_season(tab).station.crowd.place(:paloma) is :gone(:served, _)
+}
+
+test "the day stops for Pause, a hidden tab and a reload, and hurries for Fast" {
+  tab = open_for_business(7)
+  tab.click("Resume")
+  wait(2500ms)
+  tab.click("Pause")
+  wait(5s)
+  expect saved_season(tab).station.beat == 2
+
+  tab.click("Fast")
+  tab.click("Resume")
+  wait(2200ms)
+  expect saved_season(tab).station.beat == 7
+  tab.hide()
+  wait(5s)
+  expect saved_season(tab).station.beat == 7
+
+  tab.show()
+  tab.reload()
+  wait(5s)
+  expect tab.is_visible("Paused") and saved_season(tab).station.beat <= 8
+}
+
+test "watching a day and skipping it come to the same thing" {
+  var skipped = Season(7)
+  skipped.open()
+  tab = open_with(skipped)
+  tab.click("Resume")
+  wait(20s)
+  skipped.skip_to_dusk()
+  expect saved_season(tab) == skipped
+  expect tab.texts(css("#reputation b")) == ["3"] and tab.is_visible("Just a rock")
+  tab.click("Sleep until morning")
+  expect tab.is_visible("Day 2 of 10")
+}
+
+test "two tabs don't run the day twice as fast" {
+  first = open_for_business(7)
+  second = open_tab("/")
+  first.click("Resume")
+  wait(500ms)
+  second.click("Resume")
+  wait(5s)
+  expect saved_season(first).station.beat == 5
+  expect first.texts(css(".line button")) == second.texts(css(".line button"))
+}

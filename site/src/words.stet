@@ -1,0 +1,58 @@
+// The sentences that describe what has happened.
+import ./rules/cast { Fish }
+import ./rules/crowd { Farewell }
+import ./rules/opinion { Visit }
+import ./rules/station { Station }
+
+pub data Headline { beat: Int, fish: Fish, text: Text, is_good: Bool }
+
+pub table rank(reputation: Int) -> Str {
+  0..=9   => "Just a rock"
+  10..=24 => "A hole in the wall"
+  25..=44 => "Worth a stop"
+  45..=64 => "A local favorite"
+  65..=79 => "The pride of the reef"
+  else    => "A legend of the seven seas"
+}
+
+// Today's news, with the latest first.
+pub fn headlines(station: Station) -> List<Headline> {
+  var news = station.visits.filter(visit => visit.day == station.day).map(visit_headline)
+  for fish in Fish.all {
+    :gone(why, beat) = station.crowd.place(fish) else continue
+    reason = why_it_left(why) else continue
+    news.push(Headline { beat, fish, text: "{fish.title} {reason}.", is_good: false })
+  }
+
+  news.sorted_by(headline => -headline.beat)
+}
+
+table why_it_left(why: Farewell) -> Str? {
+  :served      => none
+  :impatient   => "couldn't wait, and left for the shrimp"
+  :distrustful => "trusts neither of them, and left for the shrimp"
+  :closed      => "was still in line at closing time"
+}
+
+fn visit_headline(visit: Visit) -> Headline {
+  seen_by = if visit.witnesses.is_empty() { "" } else { ", with {visit.witnesses.size} watching" }
+  Headline {
+    beat: visit.beat,
+    fish: visit.customer,
+    text: "{deed(visit, visit.customer.title)}{seen_by}.",
+    is_good: visit.ending != :nibbled,
+  }
+}
+
+pub fn deed(visit: Visit, customer: Str) -> Text {
+  cleaner = visit.cleaner.title
+  match visit.ending {
+    :spotless => "{cleaner} left {customer} spotless"
+    :unfinished => "{cleaner} got too full to finish {customer}"
+    :nibbled => "{cleaner} nibbled {customer}"
+  }
+}
+
+pub fn signed(number: Int) -> Text {
+  if number > 0 { "+{number}" } else if number < 0 { "−{-number}" } else { "0" }
+}
