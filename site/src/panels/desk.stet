@@ -2,7 +2,6 @@
 import icons { Icon }
 import ../game
 import ../rules/cast { Fish }
-import ../rules/crowd { traveler_patience }
 import ../words
 
 pub view Desk() {
@@ -67,8 +66,8 @@ view Waiter(fish: Fish) {
     on.click={game.wave_forward(fish)}
   >
     {fish.title}
-    if fish.kind == :traveler and game.station.crowd.place(fish) is :waiting(since, _) {
-      <small>" leaves in {since + traveler_patience - game.station.beat}"</small>
+    if game.station.crowd.place(fish).beats_left(fish, game.station.beat) is some(left) {
+      <small>" leaves in {left}"</small>
     }
   </button>
 }

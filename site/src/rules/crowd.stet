@@ -70,6 +70,12 @@ pub fn Crowd.has_dispersed(self) -> Bool {
   @places.all(place => place is :away | :elsewhere | :gone(_, _))
 }
 
+// How long a traveler who's in line will go on waiting.
+pub fn Place.beats_left(self, fish: Fish, now: Int) -> Int? {
+  :waiting(since, _) = self else return none
+  if fish.kind == :traveler { min(since + traveler_patience, closing_beat) - now } else { none }
+}
+
 // Where a fish goes by itself at this beat.
 pub fn Place.next(self, fish: Fish, has_trust: Bool, now: Int) -> Place {
   spec is_waiting = self is :waiting(_, _)

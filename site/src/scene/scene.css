@@ -3,6 +3,8 @@
 .swimmer, .turning { transition: transform var(--swim, 0.8s) ease-in-out, opacity 0.8s; }
 .swimmer[data-cleaner] { transition-duration: calc(var(--swim, 0.8s) * 0.6); }
 .bobbing { animation: bob 2.2s ease-in-out infinite alternate; }
+.in-line { cursor: pointer; }
+[data-mood="hurt"] .bobbing { animation: jolt 0.12s 5 alternate; }
 .distant { opacity: 0.6; }
 
 text {
@@ -19,4 +21,5 @@ text {
 .name.cleaner { fill: var(--sun); }
 .snore { font-size: 20px; animation: bob 1s ease-in-out infinite alternate; }
 
+@keyframes jolt { from { transform: rotate(-4deg); } to { transform: translateX(8px) rotate(4deg); } }
 @keyframes bob { from { transform: translateY(-3px); } to { transform: translateY(3px); } }

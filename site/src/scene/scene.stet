@@ -3,6 +3,7 @@ import ../art/animals { Customer, Youngster }
 import ../art/scenery { Seabed, Water }
 import ../game
 import ../rules/cast { Fish, Wrasse }
+import ./reactions { Fuse, Gazes, Reaction }
 import ./staging { Pose }
 
 pub view Scene() {
@@ -15,6 +16,7 @@ pub view Scene() {
   >
     <Water/>
     <Seabed reputation={game.reputation}/>
+    <Gazes/>
     for fish in Fish.all { <Visitor fish={fish}/> }
     for who in Wrasse.all { <Worker who={who}/> }
   </svg>
@@ -22,18 +24,27 @@ pub view Scene() {
 
 view Visitor(fish: Fish) {
   live pose = staging.customer_pose(game.season, fish)
+  live mood = staging.customer_mood(game.station, fish)
+  live reach = 48.0 * @pose.size
 
-  <Swimmer pose={@pose} rhythm={Int(fish)} data-fish={fish.name}>
+  <Swimmer
+    pose={@pose}
+    rhythm={Int(fish)}
+    data-fish={fish.name}
+    data-mood={@mood.name}
+    class.in-line={game.line.has(fish)}
+    on.click={game.wave_forward(fish)}
+  >
     <Customer
       fish={fish}
       parasites={game.station.parasites.on(fish)}
       health={game.health[Int(fish)]}
-      mood={staging.customer_mood(game.station, fish)}
+      mood={@mood}
     />
     view labels() {
-      if @pose.size > 0.5 {
-        <text class="name" y={48.0 * @pose.size + 14.0}>{fish.title}</text>
-      }
+      if @pose.size > 0.5 { <text class="name" y={@reach + 14.0}>{fish.title}</text> }
+      <Fuse fish={fish} y={@reach + 21.0}/>
+      if game.season.phase == :open { <Reaction fish={fish} top={-@reach}/> }
     }
   </Swimmer>
 }

@@ -2,7 +2,7 @@
 import ../art/animals { Mood }
 import ../art/shapes { Point, parasite_spot }
 import ../rules/cast { Fish, Wrasse }
-import ../rules/opinion { Ending, trusts_either }
+import ../rules/opinion { Ending, Visit, trusts_either }
 import ../rules/season { Season }
 import ../rules/station { Station }
 
@@ -82,10 +82,13 @@ pub fn cleaner_pose(season: Season, who: Wrasse) -> Pose {
   Pose { x: x - 140.0, y: y - 52.0, size: 0.95, faces_left: false }
 }
 
-// How the visit that this fish has only just had ended.
+// The visits that ended at this very beat.
+pub fn fresh_visits(station: Station) -> List<Visit> {
+  station.visits.filter(visit => visit.day == station.day and visit.beat == station.beat)
+}
+
 pub fn fresh_ending(station: Station, fish: Fish) -> Ending? {
-  if station.crowd.place(fish) is not :finished(_, _) { return none }
-  station.visits.last_where(visit => visit.customer == fish)?.ending
+  fresh_visits(station).first_where(visit => visit.customer == fish)?.ending
 }
 
 pub fn customer_mood(station: Station, fish: Fish) -> Mood {

@@ -1,0 +1,39 @@
+import test_tabs { css, wait }
+import ../helpers { open_for_business }
+
+with test_tabs
+
+test "a nibble upsets its victim and everyone in line, and nobody else" {
+  tab = open_for_business(7)
+  tab.click("Resume")
+  wait(5500ms)
+  expect tab.texts(css("[data-fish=duchess] .speech")) == ["OUCH!"]
+  expect tab.texts(css("[data-fish=duchess] .change")) == ["Pip −20"]
+  for name in ["bruno", "dotty", "marmalade", "paloma"] {
+    expect tab.texts(css("[data-fish={name}] .change")) == ["Pip −6"]
+  }
+
+  expect tab.count(css(".change")) == 5
+  expect tab.count(css(".gaze")) == 8 and tab.count(css(".gaze.shocked")) == 4
+}
+
+test "parasites go from the drawing as they're eaten" {
+  tab = open_for_business(7)
+  tab.click("Resume")
+  wait(2500ms)
+  for left in reverse 0..=4 {
+    expect tab.count(css("[data-fish=tango] .parasite")) == left
+    expect tab.count(css("[data-fish=bruno] .parasite")) == 5
+    wait(1s)
+  }
+}
+
+test "a click on a fish in line waves it forward, and only a traveler has a fuse" {
+  tab = open_for_business(7)
+  tab.click("Resume")
+  wait(4500ms)
+  tab.click("Pause")
+  tab.click(css("[data-fish=dotty] .body"))
+  expect tab.texts(css(".line button")) == ["Dotty", "Bruno", "Marmalade", "Paloma leaves in 5"]
+  expect tab.attribute(css(".fuse"), "width") == "42"
+}
