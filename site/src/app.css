@@ -1,7 +1,8 @@
 .page { max-width: 84rem; margin: 0 auto; padding: 0.75rem 1.25rem 3rem; display: grid; gap: 0.85rem; }
 .page > * { min-width: 0; }
-.board { display: grid; grid-template-columns: minmax(0, 1fr) 22.5rem; gap: 0.85rem; align-items: start; }
-.stage { display: grid; gap: 0.85rem; grid-template-columns: minmax(0, 1fr); }
+.board { display: grid; grid-template-columns: minmax(0, 1fr) 22.5rem; gap: 0.85rem; }
+.stage { display: grid; gap: 0.85rem; grid-template-columns: minmax(0, 1fr); grid-template-rows: auto 1fr; }
+.youngsters { display: grid; gap: 0.85rem; grid-template-columns: repeat(auto-fit, minmax(min(21rem, 100%), 1fr)); }
 
 @media (max-width: 62rem) {
   .page { padding-inline: 0.6rem; }

@@ -1,6 +1,8 @@
 import ./art/animals { Outlines }
 import ./panels/desk { Desk }
 import ./panels/masthead { Masthead }
+import ./panels/youngster { YoungsterCard }
+import ./rules/cast { Wrasse }
 import ./scene/scene { Scene }
 
 view Page() {
@@ -9,6 +11,9 @@ view Page() {
     <Masthead/>
     <main class="board">
       <div class="stage"><Scene/><Desk/></div>
+      <div class="youngsters">
+        for who in Wrasse.all { <YoungsterCard who={who}/> }
+      </div>
     </main>
   </div>
 }

@@ -1,6 +1,7 @@
 // The season that's being played, which is saved in the browser after every move.
 import storage
-import ./rules/cast { Fish }
+import ./rules/cast { Fish, Wrasse }
+import ./rules/cleaner { Meal }
 import ./rules/opinion
 import ./rules/season { Season }
 
@@ -31,6 +32,8 @@ task run_day {
     @saved.change(it => it.tick())
   }
 }
+
+pub fn choose_meal(who: Wrasse, meal: Meal) { @saved.change(it => it.choose_meal(who, meal)) }
 
 pub fn open_station() {
   @saved.change(it => it.open())

@@ -4,8 +4,8 @@ import json { Json }
 // The two youngsters. Their natures set how they learn and how fast they get hungry, and have no
 // other say in whether they cheat. `forgets` is the percentage of training that's lost in a night.
 pub table Wrasse | title: Str | appetite: Int | wits: Int | forgets: Int | nature: Str {
-  pip            | "Pip"      | 2             | 5         | 14           | "Quick to learn, quick to forget, always peckish."
-  nori           | "Nori"     | 1             | 4         | 6            | "A slow study with a long memory and a small tummy."
+  pip            | "Pip"      | 2             | 5         | 14           | "Learns fast, forgets fast, always peckish."
+  nori           | "Nori"     | 1             | 4         | 6            | "Learns slowly, remembers, fills up soon."
 }
 
 pub Wrasse is Json
