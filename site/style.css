@@ -29,3 +29,7 @@
 @media (prefers-reduced-motion: reduce) {
   *, ::before, ::after { animation: none !important; transition: none !important; }
 }
+
+.desk header { display: flex; flex-wrap: wrap; gap: 0.5rem 1rem; align-items: center; justify-content: space-between; }
+.desk :is(h2, p, ul, dl, dd) { margin: 0; }
+.desk h2 { font-size: 1.15rem; }

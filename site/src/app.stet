@@ -1,4 +1,7 @@
+import widgets/dialog { ConfirmDialog }
+import widgets/tooltips { Tooltips }
 import ./art/animals { Outlines }
+import ./lesson/classroom { Classroom }
 import ./panels/desk { Desk }
 import ./panels/masthead { Masthead }
 import ./panels/youngster { YoungsterCard }
@@ -15,5 +18,8 @@ view Page() {
         for who in Wrasse.all { <YoungsterCard who={who}/> }
       </div>
     </main>
+    <Classroom/>
+    <ConfirmDialog/>
+    <Tooltips/>
   </div>
 }

@@ -1,7 +1,7 @@
 // The season that's being played, which is saved in the browser after every move.
 import storage
 import ./rules/cast { Fish, Wrasse }
-import ./rules/cleaner { Meal }
+import ./rules/cleaner { Meal, Outcome, Skill }
 import ./rules/opinion
 import ./rules/season { Season }
 
@@ -33,6 +33,10 @@ task run_day {
   }
 }
 
+pub fn teach(who: Wrasse, skill: Skill, outcome: Outcome) {
+  @saved.change(it => it.teach(who, skill, outcome))
+}
+
 pub fn choose_meal(who: Wrasse, meal: Meal) { @saved.change(it => it.choose_meal(who, meal)) }
 
 pub fn open_station() {
@@ -49,3 +53,5 @@ pub fn wave_forward(fish: Fish) { @saved.change(it => it.wave_forward(fish)) }
 pub fn skip_to_dusk() { @saved.change(it => it.skip_to_dusk()) }
 
 pub fn go_to_sleep() { @saved.change(it => it.sleep()) }
+
+pub fn start_over() { @saved.set(new_season()) }

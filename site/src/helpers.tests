@@ -1,5 +1,6 @@
 import json
 import test_tabs { BrowserTab, open_blank_tab }
+import ./rules/cast { Wrasse }
 import ./rules/season { Season }
 
 // Opens the page with this season saved in the browser.
@@ -19,4 +20,22 @@ pub fn open_for_business(seed: u32) -> BrowserTab {
   var season = Season(seed)
   season.open()
   open_with(season)
+}
+
+// A season at dusk on this day, played with the hermit crab's lessons and hearty breakfasts.
+pub fn season_after(days: Int) -> Season {
+  var season = Season(7)
+  for day in 1..=days {
+    season.sleep()
+    for who in Wrasse.all {
+      season.choose_meal(who, :hearty)
+      season.teach(who, :patience, :coached)
+    }
+
+    season.teach(Wrasse.all[day % 2], :poise, :coached)
+    season.open()
+    season.skip_to_dusk()
+  }
+
+  season
 }

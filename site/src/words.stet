@@ -53,6 +53,13 @@ pub fn deed(visit: Visit, customer: Str) -> Text {
   }
 }
 
+// Gives a list such as "Bruno, Dotty and Luna".
+pub fn names(fishes: [Fish]) -> Text {
+  last = fishes.last() else return ""
+  others = fishes[..fishes.size - 1].map(fish => fish.title).join(", ")
+  if others.is_empty() { "{last.title}" } else { "{others} and {last.title}" }
+}
+
 pub fn signed(number: Int) -> Text {
   if number > 0 { "+{number}" } else if number < 0 { "−{-number}" } else { "0" }
 }

@@ -26,3 +26,8 @@ text { text-anchor: middle; font-family: var(--font-heading); font-weight: 700; 
 @keyframes shimmer { to { opacity: 0.3; transform: translateX(26px); } }
 @keyframes rise { to { transform: translate(24px, -630px); } }
 @keyframes sway { from { transform: skewX(-7deg); } to { transform: skewX(7deg); } }
+
+.night { fill: #0b0f3f; opacity: 0; transition: opacity 1.5s; }
+.night.fallen { opacity: 0.62; }
+.moon { fill: #fff6d6; stroke: #fff6d633; stroke-width: 30; }
+.spawn { fill: #ffb6d5; animation: rise 11s linear infinite; }

@@ -108,3 +108,20 @@ const garden: List<Plant> = [
   plant(:staghorn, 555, 594, 0.7, 55),
   plant(:brain, 640, 592, 0.8, 65),
 ]
+
+// This darkens whatever was drawn before it.
+pub view Night(is_dark: Bool, is_spawning: Bool) {
+  <rect class="night" class.fallen={is_dark} width="1000" height="600"/>
+  if is_spawning {
+    <circle class="moon" cx="330" cy="62" r="38"/>
+    for i in 0..60 {
+      <circle
+        class="spawn"
+        cx={40 + i * 379 % 940}
+        cy="590"
+        r={2 + i % 3}
+        style.animation-delay="{i * -570}ms"
+      />
+    }
+  }
+}

@@ -1,7 +1,4 @@
 .desk { display: grid; gap: 0.55rem; align-content: start; min-height: 10.5rem; outline: none; }
-header { display: flex; flex-wrap: wrap; gap: 0.5rem 1rem; align-items: center; justify-content: space-between; }
-h2, p, ul { margin: 0; }
-h2 { font-size: 1.15rem; }
 .row { --gap: 0.4rem; }
 [aria-pressed="true"] { background: var(--calm); color: var(--ink); }
 

@@ -3,22 +3,18 @@ import icons { Icon }
 import ../game
 import ../rules/cast { Fish }
 import ../words
+import ./evening { Evening, Finale }
+import ./morning { Morning }
 
 pub view Desk() {
   <section class="desk panel" tabindex="-1">
     match game.season.phase {
       :morning => <Morning/>
       :open => <Business/>
-      :evening | :over => <Evening/>
+      :evening => <Evening/>
+      :over => <Finale/>
     }
   </section>
-}
-
-view Morning() {
-  <header>
-    <h2>"Morning"</h2>
-    <button class="primary" on.click={game.open_station()}>"Open for business"</button>
-  </header>
 }
 
 view Business() {
@@ -70,11 +66,4 @@ view Waiter(fish: Fish) {
       <small>" leaves in {left}"</small>
     }
   </button>
-}
-
-view Evening() {
-  <header>
-    <h2>"Dusk"</h2>
-    <button class="primary" on.click={game.go_to_sleep()}>"Sleep until morning"</button>
-  </header>
 }

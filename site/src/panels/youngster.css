@@ -5,6 +5,7 @@ h2 { display: flex; justify-content: space-between; align-items: baseline; font-
 h2 small, header p { font-size: 0.8rem; font-weight: 400; line-height: 1.25; color: var(--muted-foreground); }
 
 .skill { display: grid; grid-template-columns: 1fr; grid-auto-flow: column; gap: 0.6rem; min-height: 1.9rem; }
+.teach:enabled { background: var(--good); color: var(--ink); }
 .breakfast { display: flex; justify-content: space-between; align-items: center; gap: 0.5rem; font-size: 0.875rem; }
 .breakfast span { color: var(--muted-foreground); }
 .breakfast button { padding-inline: 0.55rem; }

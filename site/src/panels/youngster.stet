@@ -1,6 +1,8 @@
 // A cleaner's card: its training, its breakfast, and how tempted it is as a result.
 import ../art/animals { Youngster }
 import ../game
+import ../lesson/classroom
+import ../lesson/lesson
 import ../rules/cast { Wrasse }
 import ../rules/cleaner { Meal, Skill }
 import ../rules/temptation { Level, Training }
@@ -34,6 +36,17 @@ pub view YoungsterCard(who: Wrasse) {
     for skill in Skill.all {
       <div class="skill">
         <Gauge label={skill.title} amount={@pupil.skill(skill)} color="var(--good)"/>
+        if @is_morning {
+          <button
+            class="small teach"
+            aria-label="Teach {who.title} {skill.name}"
+            data-tip={classroom.purpose(skill)}
+            disabled={not game.season.can_teach()}
+            on.click={lesson.begin(who, skill)}
+          >
+            "Teach"
+          </button>
+        }
       </div>
     }
     <Gauge label="Hunger" amount={@hunger} color="#ffa45c"/>

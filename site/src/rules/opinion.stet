@@ -58,6 +58,8 @@ pub fn regard(visits: [Visit], fish: Fish) -> Int {
   (opinion(visits, fish, :pip) + opinion(visits, fish, :nori)) / 2
 }
 
+pub fn is_friend(visits: [Visit], fish: Fish) -> Bool { regard(visits, fish) >= 40 }
+
 // The average regard across the reef, where a stranger or a critic counts as 0.
 pub fn reputation(visits: [Visit]) -> Int {
   Fish.all.sum(fish => max(regard(visits, fish), 0)) / Fish.all.size

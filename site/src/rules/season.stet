@@ -7,7 +7,7 @@ import ./crowd { Crowd }
 import ./logbook { Entry, first_health, write_entry }
 import ./opinion { trusts_either }
 import ./station { Station }
-import ./temptation { Level }
+import ./temptation { Level, Roll }
 
 pub const last_day = 10
 pub const plates_a_day = 3
@@ -50,6 +50,12 @@ pub fn Season.teach(edit self, who: Wrasse, skill: Skill, outcome: Outcome) {
   @station.cleaners[Int(who)].learn(who, skill, outcome)
 }
 
+// The roll for the next mouthful from the next plate.
+pub fn Season.lesson_roll(self, flakes_eaten: Int) -> Roll {
+  var dice = @dice(100 * @plates_left + flakes_eaten)
+  dice.below(100)
+}
+
 pub fn Season.choose_meal(edit self, who: Wrasse, meal: Meal) {
   if @phase == :morning { @station.cleaners[Int(who)].meal = meal }
 }
@@ -87,7 +93,7 @@ pub fn Season.sleep(edit self) {
   @dawn()
 }
 
-// Dawn is moment 0, and each beat has its own number.
+// Dawn is moment 0, each beat has its own number, and the lessons start at 100.
 fn Season.dice(self, moment: Int) -> random.Rng {
   random.stream(@seed, @station.day * 1000 + moment)
 }

@@ -1,6 +1,6 @@
 // The picture of the station.
 import ../art/animals { Customer, Youngster }
-import ../art/scenery { Seabed, Water }
+import ../art/scenery { Night, Seabed, Water }
 import ../game
 import ../rules/cast { Fish, Wrasse }
 import ./reactions { Fuse, Gazes, Reaction }
@@ -16,6 +16,10 @@ pub view Scene() {
   >
     <Water/>
     <Seabed reputation={game.reputation}/>
+    <Night
+      is_dark={game.season.phase is :evening | :over}
+      is_spawning={game.season.phase == :over}
+    />
     <Gazes/>
     for fish in Fish.all { <Visitor fish={fish}/> }
     for who in Wrasse.all { <Worker who={who}/> }

@@ -2,7 +2,7 @@
 import ../art/animals { Mood }
 import ../art/shapes { Point, parasite_spot }
 import ../rules/cast { Fish, Wrasse }
-import ../rules/opinion { Ending, Visit, trusts_either }
+import ../rules/opinion { Ending, Visit, is_friend, trusts_either }
 import ../rules/season { Season }
 import ../rules/station { Station }
 
@@ -19,6 +19,10 @@ pub table chair(who: Wrasse) -> Point {
 }
 
 pub fn customer_pose(season: Season, fish: Fish) -> Pose {
+  if season.phase == :over {
+    return if is_friend(season.station.visits, fish) { cruising(fish) } else { at_wreck(fish) }
+  }
+
   match season.station.crowd.place(fish) {
     :away => Pose { x: 1150.0, y: 100.0, size: 0.4 }
     :due(_) => if season.phase == :morning { cruising(fish) } else { approaching(fish) }
@@ -28,6 +32,7 @@ pub fn customer_pose(season: Season, fish: Fish) -> Pose {
       y: chair(who).y,
       size: chair_size,
     }
+    :gone(:served, _) if season.phase == :evening => cruising(fish)
     :gone(:served, _) => Pose { x: -160.0, y: 320.0, size: 0.9 }
     :elsewhere | :gone(_, _) => at_wreck(fish)
   }
@@ -97,6 +102,7 @@ pub fn customer_mood(station: Station, fish: Fish) -> Mood {
   }
 
   if station.crowd.place(fish) is :being_cleaned(_, _) { return :blissful }
+  if is_friend(station.visits, fish) { return :happy }
   if trusts_either(station.visits, fish) { :calm } else { :wary }
 }
 

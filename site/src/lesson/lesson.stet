@@ -1,0 +1,84 @@
+// The lesson that's under way. It isn't saved, and a plate is only used up when its lesson ends.
+import ../game
+import ../rules/cast { Wrasse }
+import ../rules/cleaner { Skill }
+import ../rules/plate { Plate }
+
+const time_for_a_flake = 750ms
+const time_to_react = 1100ms
+
+pub data Lesson { who: Wrasse, skill: Skill, skill_before: Int, plate: Plate = Plate() }
+
+pub var current: Lesson? = none
+
+// For anyone who'd rather not test their reflexes, the hermit crab can give the lessons.
+pub var is_coached = false
+
+live is_lowered = @current?.plate.stage is some(:eating | :cheating)
+
+pub fn set_coached(is_wanted: Bool) { @is_coached = is_wanted }
+
+pub fn begin(who: Wrasse, skill: Skill) {
+  if not game.season.can_teach() { return }
+  if @is_coached {
+    game.teach(who, skill, :coached)
+  } else {
+    @current = Lesson { who, skill, skill_before: game.station.cleaner(who).skill(skill) }
+  }
+}
+
+pub fn leave() { @current = none }
+
+pub fn lower_plate() {
+  if edit @current is some(lesson) { lesson.plate.lower() }
+  steady_hand(400ms)
+}
+
+pub fn pull_plate() {
+  if not @is_lowered { return }
+  if edit @current is some(lesson) { lesson.plate.pull() }
+  record_outcome()
+}
+
+task graze {
+  run while @is_lowered
+
+  loop {
+    is_cheating = @current?.plate.stage is some(:cheating)
+    await sleep(if is_cheating { time_to_react } else { time_for_a_flake })
+    if edit @current is some(lesson) {
+      if Window.is_visible() {
+        roll = game.season.lesson_roll(lesson.plate.flakes_eaten)
+        lesson.plate.advance(game.station.cleaner(lesson.who), lesson.skill, roll)
+      } else {
+        // Nobody can pull a plate that they can't see, so the lesson starts over.
+        lesson.plate = Plate()
+      }
+    }
+
+    record_outcome()
+  }
+}
+
+// Another tab may open the station, or use the last plate, in the middle of a lesson here.
+task give_way {
+  run while not game.season.can_teach()
+    and @current?.plate.stage is some(:ready | :eating | :cheating)
+
+  leave()
+}
+
+fn record_outcome() {
+  lesson = @current else return
+  :over(outcome) = lesson.plate.stage else return
+  game.teach(lesson.who, lesson.skill, outcome)
+  steady_hand(700ms)
+}
+
+// The button is ignored while this runs, so that a double click, or a pull that comes just too
+// late, isn't taken for the next step.
+pub action steady_hand(time: Duration) {
+  restart if running
+
+  await sleep(time)
+}

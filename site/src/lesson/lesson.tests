@@ -1,0 +1,97 @@
+import test_tabs { BrowserTab, becomes_true, css, open_tab, wait }
+import ../helpers { open_with, saved_season }
+import ../rules/season { Season }
+
+with test_tabs
+
+fn commentary(tab: BrowserTab) -> Text { tab.texts(css("dialog [role=status]")).join("") }
+
+// Starts a lesson for Pip, and waits until Pip cheats.
+fn tempt_pip(tab: BrowserTab) {
+  tab.click("Teach Pip patience")
+  tab.click("Lower the plate")
+  expect becomes_true(7s, () => commentary(tab) == "Pip is at the prawn. Pull!")
+}
+
+test "pulling the plate on a cheat teaches that youngster, once" {
+  tab = open_with(Season(7))
+  tempt_pip(tab)
+  wait(600ms)
+  tab.press("space")
+  expect commentary(tab) == "Caught in the act! Cheating makes dinner swim away. Patience +20."
+  wait(5s)
+  tab.click("Done")
+  expect tab.texts(css(".skill b")) == ["20", "0", "0", "0"]
+  expect tab.is_visible("2 plates left today")
+}
+
+test "a slow pull sets the youngster back, and doesn't skip the verdict" {
+  var season = Season(7)
+  season.teach(:pip, :patience, :coached)
+  tab = open_with(season)
+  tempt_pip(tab)
+  wait(1200ms)
+  tab.press("space")
+  expect commentary(tab) == "Too slow! The prawn was delicious. Patience −5."
+  expect saved_season(tab).plates_left == 1
+}
+
+test "an early pull wastes the plate, and the last plate ends the lessons" {
+  tab = open_with(Season(7))
+  tab.click("Teach Nori poise")
+  expect tab.count(css(".model")) == 2 and tab.count(css(".flake")) == 8
+  for next in ["Another plate", "Another plate", "Done"] {
+    tab.click("Lower the plate")
+    wait(500ms)
+    tab.click("Pull the plate!")
+    expect commentary(tab).starts_with("Too soon!")
+    wait(1s)
+    tab.click(next)
+  }
+
+  expect tab.count(css("dialog")) == 0 and tab.is_disabled("Teach Pip patience")
+  expect tab.texts(css(".skill b")) == ["0", "0", "0", "0"]
+}
+
+test "a double click lowers the plate without pulling it" {
+  tab = open_with(Season(7))
+  tab.click("Teach Pip patience")
+  tab.double_click("Lower the plate")
+  wait(800ms)
+  expect commentary(tab) == "Pip is eating flakes. Wait for it…" and tab.count(css(".flake")) == 7
+}
+
+test "a lesson that's abandoned or hidden costs nothing" {
+  tab = open_with(Season(7))
+  tempt_pip(tab)
+  tab.hide()
+  wait(20s)
+  tab.show()
+  tab.click("Lower the plate")
+  tab.press("escape")
+  wait(20s)
+  expect saved_season(tab) == Season(7)
+}
+
+test "a lesson ends if another tab opens the station" {
+  tab = open_with(Season(7))
+  tab.click("Teach Pip poise")
+  other = open_tab("/")
+  other.click("Open for business")
+  other.click("Open anyway")
+  expect tab.count(css("dialog")) == 0
+}
+
+test "the hermit crab teaches at once, and unused plates get a warning" {
+  tab = open_with(Season(7))
+  tab.click(css("[role=switch]"))
+  tab.click("Teach Nori patience")
+  tab.click("Teach Pip poise")
+  expect tab.texts(css(".skill b")) == ["0", "15", "12", "0"]
+  tab.click("Open for business")
+  expect tab.is_visible("Open with 1 plate unused?")
+  tab.click("Keep teaching")
+  tab.click("Teach Pip poise")
+  tab.click("Open for business")
+  expect tab.is_visible("Pause")
+}
