@@ -5,6 +5,7 @@ import ./lesson/classroom { Classroom }
 import ./panels/desk { Desk }
 import ./panels/masthead { Masthead }
 import ./panels/youngster { YoungsterCard }
+import ./reef/regulars { Dossier, Regulars }
 import ./rules/cast { Wrasse }
 import ./scene/scene { Scene }
 
@@ -18,6 +19,8 @@ view Page() {
         for who in Wrasse.all { <YoungsterCard who={who}/> }
       </div>
     </main>
+    <Regulars/>
+    <Dossier/>
     <Classroom/>
     <ConfirmDialog/>
     <Tooltips/>

@@ -44,6 +44,8 @@ pub fn open_station() {
   @is_playing = true
 }
 
+pub fn pause() { @is_playing = false }
+
 pub fn toggle_pause() { @is_playing = not @is_playing }
 
 pub fn toggle_speed() { @is_fast = not @is_fast }

@@ -1,6 +1,6 @@
 .gauge {
   display: grid;
-  grid-template-columns: var(--label-width, 4rem) 1fr 1.8rem;
+  grid-template-columns: var(--label-width, 4rem) 1fr var(--value-width, 1.8rem);
   gap: 0.5rem;
   align-items: center;
   font-size: 0.875rem;

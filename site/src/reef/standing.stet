@@ -1,0 +1,56 @@
+// Where each regular stands with the station, in words.
+import ../rules/cast { Fish, Wrasse }
+import ../rules/opinion { Visit, is_friend, regard, trusts }
+import ../words { deed }
+
+pub table Standing | title: Str           | color: Literal {
+  stranger         | "No opinion yet"     | "#c3cdc9"
+  devoted          | "Devoted"            | "#ffd23f"
+  friendly         | "A friend"           | "#6fe8a8"
+  undecided        | "Undecided"          | "#7fdcff"
+  avoids_pip       | "Avoids Pip"         | "#ffa45c"
+  avoids_nori      | "Avoids Nori"        | "#ffa45c"
+  lost             | "Prefers the shrimp" | "#ff9488"
+}
+
+pub fn standing_of(visits: [Visit], fish: Fish) -> Standing {
+  if memories(visits, fish).is_empty() { return :stranger }
+  match (trusts(visits, fish, :pip), trusts(visits, fish, :nori)) {
+    (false, false) => :lost
+    (false, true) => :avoids_pip
+    (true, false) => :avoids_nori
+    _ if regard(visits, fish) >= 75 => :devoted
+    _ => if is_friend(visits, fish) { :friendly } else { :undecided }
+  }
+}
+
+pub data Memory { day: Int, cleaner: Wrasse, text: Text, impression: Int }
+
+// Every visit that this fish had or saw, with the latest first.
+pub fn memories(visits: [Visit], fish: Fish) -> List<Memory> {
+  visits.reversed().filter(visit => visit.impression(fish) != 0).map(visit => Memory {
+    day: visit.day,
+    cleaner: visit.cleaner,
+    text: if visit.customer == fish {
+      "{deed(visit, "me")}."
+    } else {
+      "I watched as {deed(visit, visit.customer.title)}."
+    },
+    impression: visit.impression(fish),
+  })
+}
+
+pub table biography(fish: Fish) -> Str {
+  :bruno     => "Has had the same ledge for eleven years, and has opinions about the new ones."
+  :dotty     => "Corners badly. Apologizes to the coral."
+  :marmalade => "Only ever pops out for five minutes, since the anemone gets lonely."
+  :duchess   => "Does not queue, but has been known to pause behind other fish."
+  :bristle   => "Working on staying calm, with mixed results."
+  :morris    => "That's just his face. He's really very pleased to see you."
+  :paloma    => "Eats rock and makes beaches. Has three more reefs to get to before lunch."
+  :tango     => "Meant to be somewhere else, but can't remember where."
+  :dash      => "Is already late."
+  :stiletto  => "Hangs quite still, and notices everything."
+  :captain   => "Has never eaten a cleaner, and would like some credit for it."
+  :luna      => "Drifts in from the open sea as the moon fills, with a whole zoo on board."
+}
