@@ -5,7 +5,8 @@ import ./lesson/classroom { Classroom }
 import ./panels/desk { Desk }
 import ./panels/masthead { Masthead }
 import ./panels/youngster { YoungsterCard }
-import ./reef/regulars { Dossier, Regulars }
+import ./reef/reef { Reef }
+import ./reef/regulars { Dossier }
 import ./rules/cast { Wrasse }
 import ./scene/scene { Scene }
 
@@ -19,7 +20,7 @@ view Page() {
         for who in Wrasse.all { <YoungsterCard who={who}/> }
       </div>
     </main>
-    <Regulars/>
+    <Reef/>
     <Dossier/>
     <Classroom/>
     <ConfirmDialog/>
