@@ -1,11 +1,13 @@
 // The lower half of the page, which is about the season so far.
 import widgets/tabs { Panel, Tabs }
 import ./atlas { Atlas }
+import ./history { History }
 import ./regulars { Regulars }
 
 table Section | title: Str {
   regulars    | "The regulars"
   map         | "The reef"
+  logbook     | "The logbook"
 }
 
 pub view Reef() {
@@ -21,10 +23,11 @@ pub view Reef() {
     >
       view label(item) { {item.title} }
     </Tabs>
-    <Panel id="reef">
+    <Panel id="reef" style.margin-top="0.85rem">
       match @section {
         :regulars => <Regulars/>
         :map => <Atlas/>
+        :logbook => <History/>
       }
     </Panel>
   </section>
