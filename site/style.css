@@ -31,5 +31,6 @@
 }
 
 .desk header { display: flex; flex-wrap: wrap; gap: 0.5rem 1rem; align-items: center; justify-content: space-between; }
+.desk header > :last-child { margin-inline-start: auto; }
 .desk :is(h2, p, ul, dl, dd) { margin: 0; }
 .desk h2 { font-size: 1.15rem; }

@@ -5,12 +5,19 @@ import ./rules/station { Station }
 import ./words { names }
 
 pub fn tip(station: Station) -> Text {
-  if worst_at(station, :nibbled) is some(who) { return about_nibbling(station, who) }
-  if worst_at(station, :unfinished) is some(who) {
+  nibblers = culprits(station, :nibbled)
+  quitters = culprits(station, :unfinished)
+  hurried = Fish.all.filter(fish => station.crowd.place(fish) is :gone(:impatient, _))
+
+  // A nibble does about twice the damage that the other mishaps do.
+  if 2 * nibblers.size >= max(quitters.size, hurried.size) and most_often(nibblers) is some(who) {
+    return about_nibbling(station, who)
+  }
+
+  if quitters.size >= hurried.size and most_often(quitters) is some(who) {
     return "{who.title} got too full to finish the job. Try a smaller breakfast, or none."
   }
 
-  hurried = Fish.all.filter(fish => station.crowd.place(fish) is :gone(:impatient, _))
   if not hurried.is_empty() {
     return "{names(hurried)} couldn't wait. Wave travelers to the front, and keep the cleaners hungry enough to stay awake."
   }
@@ -22,12 +29,15 @@ pub fn tip(station: Station) -> Text {
   }
 }
 
-// The cleaner with the most visits that ended this way today, if there were any.
-fn worst_at(station: Station, ending: Ending) -> Wrasse? {
-  culprits = station.visits
+// The cleaner at each of today's visits that ended this way.
+fn culprits(station: Station, ending: Ending) -> List<Wrasse> {
+  station.visits
     .filter(visit => visit.day == station.day and visit.ending == ending)
     .map(visit => visit.cleaner)
-  culprits.max_by(who => culprits.count(other => other == who))
+}
+
+fn most_often(cleaners: [Wrasse]) -> Wrasse? {
+  cleaners.max_by(who => cleaners.count(other => other == who))
 }
 
 fn about_nibbling(station: Station, who: Wrasse) -> Text {

@@ -21,6 +21,8 @@ test "the tip is about today's worst problem" {
   for fish in [Fish.tango, Fish.dash, Fish.luna] { station.crowd.put(fish, :gone(:impatient, 9)) }
   expect tip(station).starts_with("Tango, Dash and Luna couldn't wait.")
   add_visit(edit station, 2, :pip, :unfinished)
+  expect tip(station).starts_with("Tango, Dash and Luna couldn't wait.")
+  for _ in 0..2 { add_visit(edit station, 2, :pip, :unfinished) }
   expect tip(station).starts_with("Pip got too full")
   for who in [Wrasse.pip, Wrasse.nori, Wrasse.nori] { add_visit(edit station, 2, who, :nibbled) }
   expect tip(station).starts_with("Nori has a taste for slime. Teach some patience")

@@ -1,4 +1,5 @@
-.page { max-width: 84rem; margin: 0 auto; padding: 0.75rem 1.25rem 3rem; display: grid; gap: 0.85rem; }
+/* A short window gets a narrower page, so that the picture and its controls fit together. */
+.page { max-width: clamp(64rem, (100vh - 16rem) * 5 / 3 + 26rem, 90rem); margin: 0 auto; padding: 0.75rem 1.25rem 3rem; display: grid; gap: 0.85rem; }
 .page > * { min-width: 0; }
 .board { display: grid; grid-template-columns: minmax(0, 1fr) 22.5rem; gap: 0.85rem; }
 .stage { display: grid; gap: 0.85rem; grid-template-columns: minmax(0, 1fr); grid-template-rows: auto 1fr; }

@@ -3,6 +3,7 @@ import widgets/tooltips { Tooltips }
 import ./art/animals { Outlines }
 import ./lesson/classroom { Classroom }
 import ./panels/desk { Desk }
+import ./panels/guide { Guide, hear_key }
 import ./panels/masthead { Masthead }
 import ./panels/youngster { YoungsterCard }
 import ./reef/reef { Reef }
@@ -11,7 +12,7 @@ import ./rules/cast { Wrasse }
 import ./scene/scene { Scene }
 
 view Page() {
-  <div class="dark page">
+  <div class="dark page" on.keydown={hear_key(event)}>
     <Outlines/>
     <Masthead/>
     <main class="board">
@@ -23,6 +24,7 @@ view Page() {
     <Reef/>
     <Dossier/>
     <Classroom/>
+    <Guide/>
     <ConfirmDialog/>
     <Tooltips/>
   </div>

@@ -1,5 +1,6 @@
-import test_tabs { css }
-import ./helpers { open_with }
+import json
+import test_tabs { css, open_blank_tab, open_tab, wait }
+import ./helpers { open_for_business, open_with, saved_season, season_after }
 import ./rules/cast { Fish }
 import ./rules/season { Season }
 
@@ -13,4 +14,72 @@ test "the first morning shows the first day's customers, with all their parasite
   for fish in Fish.all {
     expect tab.count(css("[data-fish={fish.name}] .parasite")) == season.station.parasites.on(fish)
   }
+}
+
+test "a new season asks first, and the day waits for the answer" {
+  tab = open_for_business(7)
+  tab.click("Resume")
+  tab.click("New season")
+  wait(5s)
+  tab.click("Cancel")
+  expect saved_season(tab).phase == :open and saved_season(tab).station.beat == 0
+  tab.click("New season")
+  tab.click("Start over")
+  expect tab.is_visible("3 plates left today")
+}
+
+test "the keys pause, hurry and explain" {
+  tab = open_for_business(7)
+  tab.press("p")
+  tab.press("f")
+  wait(1s)
+  tab.press("?")
+  wait(5s)
+  expect saved_season(tab).station.beat == 2
+  tab.click("Got it")
+  expect tab.is_visible("Paused")
+}
+
+test "a save that's damaged gives a fresh season" {
+  tab = open_blank_tab()
+  tab.store(:local, "reef-wash", json.encode(Season(7)).replace(`"day":1`, `"day":99`))
+  tab.visit("/")
+  expect tab.is_visible("Day 1 of 10")
+}
+
+test "a whole season can be played from the page" {
+  set_time_limit(2m)
+  tab = open_tab("/")
+  tab.click(css("[role=switch]"))
+  for day in 1..=10 {
+    expect tab.is_visible("Day {day} of 10")
+    for pupil in ["Pip patience", "Nori patience", "Pip poise"] { tab.click("Teach {pupil}") }
+    tab.click("Open for business")
+    tab.click("Skip to dusk")
+    tab.click(if day < 10 { "Sleep until morning" } else { "Watch the full moon rise" })
+  }
+
+  expect tab.is_visible("Start a new season")
+}
+
+test "each part of the day fits a phone" {
+  set_time_limit(2m)
+  tab = open_with(season_after(7))
+  tab.resize(360, 740)
+  for step in [
+    "The reef",
+    "The logbook",
+    "The regulars",
+    "Sleep until morning",
+    "Open for business",
+    "Open anyway",
+  ] {
+    tab.click(step)
+    expect not tab.overflows_horizontally(css("html"))
+  }
+}
+
+test "clicking at random never breaks the page" {
+  set_time_limit(2m)
+  open_with(season_after(8)).run_random_steps(80)
 }

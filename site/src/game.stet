@@ -1,5 +1,6 @@
 // The season that's being played, which is saved in the browser after every move.
 import storage
+import widgets/dialog
 import ./rules/cast { Fish, Wrasse }
 import ./rules/cleaner { Meal, Outcome, Skill }
 import ./rules/opinion
@@ -25,6 +26,7 @@ fn new_season() -> Season { Season(u32.wrap(Random.below(1 << 32))) }
 // Plays the day while the person is there to see it, since a hidden tab gets no frames.
 task run_day {
   run while @is_playing and @season.phase == :open
+  restart on @is_fast
 
   loop {
     await sleep(@beat_length)
@@ -56,4 +58,15 @@ pub fn skip_to_dusk() { @saved.change(it => it.skip_to_dusk()) }
 
 pub fn go_to_sleep() { @saved.change(it => it.sleep()) }
 
-pub fn start_over() { @saved.set(new_season()) }
+pub action start_over() {
+  skip if running
+
+  pause()
+  is_sure = await dialog.confirm(
+    "Start a new season?",
+    detail: "This season's lessons, regulars and logbook will be gone.",
+    accept: "Start over",
+    is_destructive: true,
+  )
+  if is_sure { @saved.set(new_season()) }
+}

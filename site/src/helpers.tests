@@ -1,6 +1,7 @@
 import json
 import test_tabs { BrowserTab, open_blank_tab }
-import ./rules/cast { Wrasse }
+import ./rules/cast { Fish, Wrasse }
+import ./rules/opinion { Ending, Visit }
 import ./rules/season { Season }
 
 // Opens the page with this season saved in the browser.
@@ -38,4 +39,14 @@ pub fn season_after(days: Int) -> Season {
   }
 
   season
+}
+
+pub fn visit(cleaner: Wrasse, customer: Fish, ending: Ending) -> Visit {
+  Visit { day: 0, beat: 1, cleaner, customer, eaten: 0, ending, witnesses: [] }
+}
+
+// A first morning that comes after these visits. Only a save can put them in a season.
+pub fn season_with(visits: List<Visit>) -> Season {
+  saved = json.encode(Season(7)).replace(`"visits":[]`, `"visits":` + json.encode(visits))
+  json.decode<Season>(saved)
 }

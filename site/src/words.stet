@@ -1,7 +1,7 @@
 // The sentences that describe what has happened.
 import ./rules/cast { Fish }
 import ./rules/crowd { Farewell }
-import ./rules/opinion { Visit }
+import ./rules/opinion { Visit, trusts }
 import ./rules/station { Station }
 
 pub data Headline { beat: Int, fish: Fish, text: Text, is_good: Bool }
@@ -50,6 +50,16 @@ pub fn deed(visit: Visit, customer: Str) -> Text {
     :spotless => "{cleaner} left {customer} spotless"
     :unfinished => "{cleaner} got too full to finish {customer}"
     :nibbled => "{cleaner} nibbled {customer}"
+  }
+}
+
+// Why a fish in line lets others go ahead of it, if it does.
+pub fn grudge(visits: [Visit], fish: Fish) -> Str? {
+  match (trusts(visits, fish, :pip), trusts(visits, fish, :nori)) {
+    (true, true) => none
+    (false, true) => "avoids Pip"
+    (true, false) => "avoids Nori"
+    (false, false) => "only watching"
   }
 }
 

@@ -4,5 +4,6 @@
 
 .line { display: flex; flex-wrap: wrap; gap: 0.35rem; align-items: center; min-height: 2rem; font-size: 0.9rem; outline: none; }
 .line small { color: var(--sun); font-variant-numeric: tabular-nums; }
+.line .grudge { color: var(--bad); }
 .news { list-style: none; padding: 0; font-size: 0.9rem; min-height: 2lh; }
 .news li + li { opacity: 0.75; }

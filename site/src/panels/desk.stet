@@ -44,7 +44,7 @@ view Business() {
     </span>
     for fish in game.line { <Waiter fish={fish}/> }
   </div>
-  <ul class="news" aria-label="Latest news">
+  <ul class="news" aria-label="Latest news" aria-live="polite">
     for i, headline in words.headlines(game.station) key headline.fish {
       if i < 2 {
         <li class={if headline.is_good { "good" } else { "bad" }}>
@@ -64,6 +64,9 @@ view Waiter(fish: Fish) {
     {fish.title}
     if game.station.crowd.place(fish).beats_left(fish, game.station.beat) is some(left) {
       <small>" leaves in {left}"</small>
+    }
+    if words.grudge(game.station.visits, fish) is some(grudge) {
+      <small class="grudge">" {grudge}"</small>
     }
   </button>
 }

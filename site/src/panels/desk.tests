@@ -1,6 +1,6 @@
 // With seed 7, Pip nibbles Duchess at beat 5, Nori finishes Tango at 6, and Paloma leaves at 9.
 import test_tabs { css, open_tab, wait }
-import ../helpers { open_for_business, open_with, saved_season }
+import ../helpers { open_for_business, open_with, saved_season, season_with, visit }
 import ../rules/season { Season }
 
 with test_tabs
@@ -71,4 +71,22 @@ test "two tabs don't run the day twice as fast" {
   wait(5s)
   expect saved_season(first).station.beat == 5
   expect first.texts(css(".line button")) == second.texts(css(".line button"))
+}
+
+test "a fish in line says whom it's avoiding" {
+  nibbles = [
+    visit(:pip, :tango, :nibbled), visit(:nori, :tango, :nibbled), visit(:nori, :duchess, :nibbled),
+  ]
+
+  // Everyone is nibbled twice, so that one honest visit doesn't change their minds.
+  var season = season_with(nibbles[..] + nibbles)
+  season.open()
+  season.tick()
+  tab = open_with(season)
+  expect tab.texts(css(".line button"))
+    == ["Duchess avoids Nori", "Tango leaves in 7 only watching"]
+  expect tab.texts(css("[data-fish=duchess] .grudge")) == ["avoids Nori"]
+  tab.click("Resume")
+  wait(7500ms)
+  expect tab.texts(css(".news li")).has("Tango trusts neither of them, and left for the shrimp.")
 }

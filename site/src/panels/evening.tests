@@ -31,5 +31,6 @@ test "the season ends after ten days, with its friends around, and can be played
   expect guests > 0 and tab.has_text(css(".tip"), "and {guests} of your 12 regulars")
 
   tab.click("Start a new season")
+  tab.click("Start over")
   expect tab.is_visible("Day 1 of 10") and saved_season(tab).station.visits.is_empty()
 }

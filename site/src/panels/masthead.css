@@ -4,6 +4,7 @@ h1 { font-size: 1.7rem; color: #fbe9bf; }
 svg { width: 1.4rem; }
 .day { display: flex; align-items: center; gap: 0.5rem; font-weight: 600; }
 .standing { --label-width: auto; flex: 1; display: grid; grid-template-columns: minmax(11rem, 17rem) auto; gap: 0.75rem; justify-content: end; align-items: center; }
+.tools { display: flex; margin-inline-start: auto; }
 .rank { color: var(--sun); font-size: 0.875rem; font-weight: 600; white-space: nowrap; }
 
 @media (max-width: 50rem) {

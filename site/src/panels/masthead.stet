@@ -1,7 +1,9 @@
+import icons { Icon }
 import ../game
 import ../rules/season { last_day }
 import ../words
 import ./gauge { Gauge }
+import ./guide { open_guide }
 
 pub view Masthead() {
   <header>
@@ -10,6 +12,24 @@ pub view Masthead() {
     <div class="standing">
       <Gauge label="Reputation" amount={game.reputation} color="var(--sun)" id="reputation"/>
       <p class="rank">{words.rank(game.reputation)}</p>
+    </div>
+    <div class="tools">
+      <button
+        class="ghost icon"
+        aria-label="How to play"
+        data-tip="How to play"
+        on.click={open_guide()}
+      >
+        <Icon name={icons.circle_question_mark}/>
+      </button>
+      <button
+        class="ghost icon"
+        aria-label="New season"
+        data-tip="New season"
+        on.click={game.start_over()}
+      >
+        <Icon name={icons.rotate_ccw}/>
+      </button>
     </div>
   </header>
 }

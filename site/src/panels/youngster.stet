@@ -75,10 +75,16 @@ view Breakfast(who: Wrasse, chosen: Meal, is_open: Bool) {
 }
 
 view Odds(hunger: Level, training: Training, watchers: Size) {
+  live odds = temptation.odds(hunger, training, watchers)
+
   <div class="odds">
     <p>
-      <strong>"{temptation.odds(hunger, training, watchers)}%"</strong>
-      " chance that a bite is a nibble"
+      <strong>"{@odds}%"</strong>
+      if @odds == 1 {
+        " chance of a nibble, as low as it goes"
+      } else {
+        " chance of a nibble with each bite"
+      }
     </p>
     <dl>
       <Pull label="Craving" amount={temptation.craving}/>

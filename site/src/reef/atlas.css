@@ -1,5 +1,5 @@
-.scroller { overflow-x: auto; border-radius: 16px; }
-svg { display: block; width: 100%; min-width: 46rem; }
+.scroller { contain: inline-size; overflow-x: auto; border-radius: 16px; }
+svg { --wag: 0s; display: block; width: 100%; min-width: 46rem; }
 p { margin: 0.6rem 0 0; }
 .deep { fill: #093a5c; }
 .shelf { fill: #0d5680; }

@@ -89,7 +89,12 @@ view Home(fish: Fish) {
     class="home"
     id="home-{fish.name}"
     transform="translate({home(fish).0} {home(fish).1})"
+    role="button"
+    tabindex="0"
+    aria-label="{fish.title}: {@standing.title}"
     on.click={regulars.inspect(fish)}
+    on.keydown.enter.prevent={regulars.inspect(fish)}
+    on.keydown.space.prevent={regulars.inspect(fish)}
   >
     <circle r="35" stroke={@standing.color}/>
     <g transform="translate(-2 0) scale(0.38)">

@@ -1,4 +1,5 @@
 .history { display: grid; grid-template-columns: minmax(0, 2fr) minmax(0, 3.4fr); gap: 0.85rem; align-items: start; }
+.ledger { padding-block: 0.3rem; overflow-x: auto; --row-background: var(--card); --background: var(--card); }
 figure, p { margin: 0; }
 figcaption { display: flex; flex-wrap: wrap; gap: 0 1rem; margin: 0 0 0.4rem; font-size: 0.875rem; }
 svg { display: block; width: 100%; }

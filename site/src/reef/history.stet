@@ -44,7 +44,9 @@ pub view History() {
   } else {
     <div class="history">
       <Chart rows={@rows}/>
-      <data_table.Table table={@table} label="The logbook"/>
+      <div class="panel ledger">
+        <data_table.Table table={@table} label="The logbook" cards={false}/>
+      </div>
     </div>
   }
 }

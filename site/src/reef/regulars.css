@@ -1,7 +1,7 @@
 .regulars { display: grid; grid-template-columns: repeat(auto-fill, minmax(16.5rem, 1fr)); gap: 0.85rem; }
 .regular { position: relative; display: grid; grid-template-columns: 6.5rem 1fr; gap: 0.4rem 0.75rem; align-items: center; }
 article.regular:has(button:hover) { background: var(--muted); }
-svg { width: 100%; background: #17789c; border-radius: 12px; }
+svg { --wag: 0s; width: 100%; background: #17789c; border-radius: 12px; }
 h2, h3, p { margin: 0; }
 h3 { font-size: 1.05rem; }
 h3 small { margin-inline-start: 0.5rem; font-size: 0.8rem; font-weight: 400; color: var(--muted-foreground); }

@@ -19,7 +19,12 @@ text {
 }
 .name { font-size: 16px; }
 .name.cleaner { fill: var(--sun); }
+.grudge { font-size: 14px; fill: #ffb0a6; }
 .snore { font-size: 20px; animation: bob 1s ease-in-out infinite alternate; }
+
+@media (max-width: 36rem) {
+  .name { font-size: 24px; }
+}
 
 @keyframes jolt { from { transform: rotate(-4deg); } to { transform: translateX(8px) rotate(4deg); } }
 @keyframes bob { from { transform: translateY(-3px); } to { transform: translateY(3px); } }

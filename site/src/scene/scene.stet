@@ -3,6 +3,7 @@ import ../art/animals { Customer, Youngster }
 import ../art/scenery { Night, Seabed, Water }
 import ../game
 import ../rules/cast { Fish, Wrasse }
+import ../words
 import ./reactions { Fuse, Gazes, Reaction }
 import ./staging { Pose }
 
@@ -47,6 +48,9 @@ view Visitor(fish: Fish) {
     />
     view labels() {
       if @pose.size > 0.5 { <text class="name" y={@reach + 14.0}>{fish.title}</text> }
+      if game.line.has(fish) and words.grudge(game.station.visits, fish) is some(grudge) {
+        <text class="grudge" y={@reach + 44.0}>{grudge}</text>
+      }
       <Fuse fish={fish} y={@reach + 21.0}/>
       if game.season.phase == :open { <Reaction fish={fish} top={-@reach}/> }
     }
@@ -69,7 +73,7 @@ view Worker(who: Wrasse) {
 
 // The labels travel with the animal, but don't shrink or turn around with it.
 view Swimmer(pose: Pose, rhythm: Int, children: view(), labels: view(), ...g) {
-  <g class="swimmer" style.transform="translate({pose.x}px, {pose.y}px)" ...>
+  <g class="swimmer" role="presentation" style.transform="translate({pose.x}px, {pose.y}px)" ...>
     <g class="bobbing" style.animation-delay="{rhythm * -430}ms">
       <g
         class="turning"

@@ -66,12 +66,12 @@ fn approaching(fish: Fish) -> Pose {
 }
 
 fn in_line(position: Int) -> Pose {
-  Pose { x: F64(528 + position % 4 * 134), y: F64(326 + position / 4 * 112), size: 0.78 }
+  Pose { x: F64(520 + position % 4 * 132), y: F64(318 + position / 4 * 122), size: 0.78 }
 }
 
 fn at_wreck(fish: Fish) -> Pose {
-  (column, row) = (seat(fish) % 6, seat(fish) / 6)
-  Pose { x: F64(720 + column * 48), y: F64(160 + row * 38), size: 0.3, faces_left: false }
+  (column, row) = (seat(fish) % 4, seat(fish) / 4)
+  Pose { x: F64(790 + column * 56), y: F64(150 + row * 28), size: 0.3, faces_left: false }
 }
 
 pub fn cleaner_pose(season: Season, who: Wrasse) -> Pose {
