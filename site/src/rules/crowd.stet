@@ -57,6 +57,12 @@ pub fn Place.is_lost_business(self) -> Bool {
 }
 
 pub fn Crowd.customer_of(self, cleaner: Wrasse) -> Fish? {
+  claim if result is some(fish) {
+    @place(fish).cleaner() == cleaner
+  } else {
+    every fish: Fish { @place(fish).cleaner() != cleaner }
+  }
+
   Fish.all.first_where(fish => @place(fish).cleaner() == cleaner)
 }
 

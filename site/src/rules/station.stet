@@ -2,7 +2,7 @@
 import json { Json }
 import ./cast { Fish, Wrasse }
 import ./cleaner { Cleaner }
-import ./crowd { Crowd }
+import ./crowd { Crowd, closing_beat, traveler_patience }
 import ./opinion { Ending, Visit, trusts, trusts_either }
 import ./parasites { Parasites }
 import ./temptation { Roll, cheats }
@@ -78,6 +78,8 @@ fn Station.work(edit self, who: Wrasse, roll: Roll) {
     identical(self, was)
   }
 
+  claim @parasites.in_play() == was.parasites.in_play()
+
   customer = @crowd.customer_of(who) else return
   :being_cleaned(_, eaten) = @crowd.place(customer) else return
   worker = @cleaner(who)
@@ -116,12 +118,31 @@ fn Station.call_next(edit self, who: Wrasse) {
     @crowd.place(fish) == old @crowd.place(fish) or trusts(@visits, fish, who)
   }
 
+  claim identical(self, Station { ..old self, crowd: @crowd })
+
   if @crowd.customer_of(who) is not none or not @cleaner(who).wants_work() { return }
   next = @crowd.line().first_where(fish => trusts(@visits, fish, who)) else return
   @crowd.put(next, :being_cleaned(who, 0))
 }
 
 fn Station.crowd_moved_on(self) -> Crowd {
+  // No local who trusts either cleaner loses its place in line before closing time.
+  claim every fish: Fish {
+    if fish.kind == :local
+        and @crowd.place(fish) is :waiting(_, _)
+        and trusts_either(@visits, fish)
+        and @beat < closing_beat {
+      result.place(fish) == @crowd.place(fish)
+    }
+  }
+
+  // No traveler stays in line once its patience is up.
+  claim every fish: Fish {
+    if fish.kind == :traveler and result.place(fish) is :waiting(since, _) {
+      @beat - since < traveler_patience
+    }
+  }
+
   var moved = @crowd
   for fish in Fish.all {
     moved.put(fish, @crowd.place(fish).next(fish, trusts_either(@visits, fish), @beat))
