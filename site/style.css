@@ -6,25 +6,23 @@
   --radius: 12px;
   --font-heading: ui-rounded, "SF Pro Rounded", "Nunito", "Trebuchet MS", var(--font-sans);
 
-  /* The page is under water, so it's always dark. */
-  --foreground: #eef7f9;
-  --background: #07222f;
-  --sidebar: #07222f;
-  --card: #0d3343;
-  --popover: #0d3343;
-  --muted: #16465a;
-  --secondary: #1b5167;
-  --accent: #1b5167;
-  --selected: #16465a;
-  --primary-text: #7fdcff;
-  --border: #1f566b;
-  --muted-foreground: #a3c6d2;
-
   --ink: #10283c;
   --sun: #ffd23f;
   --good: #6fe8a8;
   --bad: #ff9488;
   --calm: #7fdcff;
+}
+
+/* The page is always dark, and these tint its grays like deep water. */
+:root:has(.dark), .dark {
+  --background: #07222f;
+  --card: #0d3343;
+  --popover: #0d3343;
+  --muted: #16465a;
+  --secondary: #1b5167;
+  --accent: #1b5167;
+  --border: #1f566b;
+  --muted-foreground: #a3c6d2;
 }
 
 .panel { background: var(--card); border-radius: 16px; padding: 0.9rem 1.1rem; }
