@@ -20,6 +20,7 @@ test "the chart has a point for each day" {
   tab = open_with(season)
   tab.click("The logbook")
   expect tab.count(css(".reputation circle")) == 4
+  expect tab.texts(css("tbody td"))[24..] == ["4", "16", "57", "3", "2", "1", "4", "26"]
   last_point = "160,{215 - 2 * season.logbook[3].reputation}"
   expect tab.attribute(css(".reputation polyline"), "points")?.ends_with(last_point) == true
 }

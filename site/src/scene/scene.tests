@@ -1,5 +1,5 @@
 import test_tabs { css, wait }
-import ../helpers { open_for_business }
+import ../helpers { open_for_business, open_with, season_after }
 
 with test_tabs
 
@@ -36,4 +36,23 @@ test "a click on a fish in line waves it forward, and only a traveler has a fuse
   tab.click(css("[data-fish=dotty] .body"))
   expect tab.texts(css(".line button")) == ["Dotty", "Bruno", "Marmalade", "Paloma leaves in 5"]
   expect tab.attribute(css(".fuse"), "width") == "42"
+}
+
+test "a traveler that gives up is seen at the wreck" {
+  tab = open_for_business(7)
+  tab.click("Skip to dusk")
+  expect tab.count(css("[data-fish=paloma] .distant")) == 1
+  expect tab.texts(css("[data-fish] .name")) == ["Bruno", "Dotty", "Marmalade", "Duchess", "Tango"]
+}
+
+test "the coral blooms and the rank rises with the reputation" {
+  (day, reputation, rank, blooms) = each(
+    (1, "3", "Just a rock", 7),
+    (4, "16", "A hole in the wall", 10),
+    (7, "34", "Worth a stop", 11),
+    (10, "57", "A local favorite", 14),
+  )
+  tab = open_with(season_after(day))
+  expect tab.texts(css("#reputation b")) == [reputation] and tab.is_visible(rank)
+  expect tab.count(css(".blooming")) == blooms
 }
