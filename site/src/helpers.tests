@@ -1,6 +1,7 @@
 import json
 import test_tabs { BrowserTab, open_blank_tab }
 import ./rules/cast { Fish, Wrasse }
+import ./rules/cleaner { Meal }
 import ./rules/opinion { Ending, Visit }
 import ./rules/season { Season }
 
@@ -36,6 +37,46 @@ pub fn season_after(days: Int) -> Season {
     season.teach(Wrasse.all[day % 2], :poise, :coached)
     season.open()
     season.skip_to_dusk()
+  }
+
+  season
+}
+
+// A season that has just opened on this day. Each morning the hermit crab teaches Pip patience, Nori
+// patience and Pip poise. With `waves`, the first traveler in line is waved forward before each beat.
+pub fn coached_season(
+  seed: u32,
+  day: Int = 1,
+  pip: Meal = :light,
+  nori: Meal = :light,
+  waves: Bool = false,
+) -> Season {
+  var season = Season(seed)
+  loop {
+    season.teach(:pip, :patience, :coached)
+    season.teach(:nori, :patience, :coached)
+    season.teach(:pip, :poise, :coached)
+    season.choose_meal(:pip, pip)
+    season.choose_meal(:nori, nori)
+    season.open()
+    if season.station.day == day { return season }
+    season = at_dusk(season, waves: waves)
+    season.sleep()
+  }
+}
+
+pub fn at_beat(take season: Season, beat: Int) -> Season {
+  while season.phase == :open and season.station.beat < beat { season.tick() }
+  season
+}
+
+pub fn at_dusk(take season: Season, waves: Bool = false) -> Season {
+  while season.phase == :open {
+    if waves and season.station.crowd.line().first_where(it => it.kind == :traveler) is some(fish) {
+      season.wave_forward(fish)
+    }
+
+    season.tick()
   }
 
   season

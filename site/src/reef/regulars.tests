@@ -1,5 +1,8 @@
-import test_tabs { css, wait }
-import ../helpers { open_for_business, saved_season }
+import test_tabs { BrowserTab, css, wait }
+import ../helpers {
+  at_beat, coached_season, open_for_business, open_with, saved_season, season_with, visit,
+}
+import ../rules/opinion { Ending, Visit }
 
 with test_tabs
 
@@ -37,4 +40,56 @@ test "the day waits while a dossier is open" {
   expect tab.is_visible("Nothing yet. Bruno hasn't had a visit, or seen one.")
   tab.click("Close")
   expect saved_season(tab).station.beat == 0 and tab.is_visible("Resume")
+}
+
+// The figures in the open dossier's memories of this cleaner, oldest first.
+fn figures(tab: BrowserTab, who: Wrasse) -> Text {
+  deeds = tab.texts(css(".memories span"))
+  var found = List<Text>()
+  for i, figure in reverse tab.texts(css(".memories b")) {
+    if deeds[i].contains(who.title) { found.push(figure) }
+  }
+
+  found.join(" ")
+}
+
+fn seen_by(witness: Fish, cleaner: Wrasse, ending: Ending) -> Visit {
+  Visit { ..visit(cleaner, :luna, ending), witnesses: [witness] }
+}
+
+test "a nibble costs a devoted fish in full, however much honest work came before" {
+  tab = open_with(at_beat(coached_season(1, day: 9, pip: :hearty, nori: :hearty), 24))
+  expect tab.texts(css("[data-fish=duchess] .change")) == ["Pip −20"]
+  expect tab.texts(css("#duchess .opinion b"))[0] == "+80"
+  tab.click("About Duchess")
+  expect figures(tab, :pip) == "+5 +5 +5 +20 +5 +5 +20 +5 +20 +5 +5 0 0 0 −20"
+  expect tab.count(css(".memories .bad")) == tab.count(css(".memories b", showing: "−"))
+}
+
+test "a visit that reaches +100 shows how far it got, and one that's already there shows nothing" {
+  (sightings, shown, remembered) = each((19, "Nori +5", "+5 +5"), (20, "", "+5 0"))
+
+  // With seed 7, Nori leaves Tango spotless at beat 6.
+  var season = season_with(List.filled(sightings, seen_by(:tango, :nori, :spotless)))
+  season.open()
+  tab = open_with(at_beat(season, 6))
+  expect tab.texts(css("[data-fish=tango] .speech")) == ["Spotless!"]
+  expect tab.texts(css("#tango .opinion b")) == ["0", "+100"]
+  expect tab.texts(css("[data-fish=tango] .change")).join(", ") == shown
+  tab.click("About Tango")
+  expect figures(tab, :nori).ends_with(remembered)
+}
+
+test "a grudge stops at −100, and honest work counts from there" {
+  // Three nibbles, seven that were seen, and one spotless visit that was seen make −97.
+  var visits = List.filled(3, visit(:pip, :bruno, :nibbled))
+  visits.push(seen_by(:bruno, :pip, :spotless))
+  visits.extend(List.filled(7, seen_by(:bruno, :pip, :nibbled)))
+  expect opinion(visits, :bruno, :pip) == -97
+
+  for ending in [Ending.nibbled, :nibbled, :spotless] { visits.push(seen_by(:bruno, :pip, ending)) }
+  tab = open_with(season_with(visits))
+  expect tab.texts(css("#bruno .opinion b")) == ["−95", "0"]
+  tab.click("About Bruno")
+  expect figures(tab, :pip).ends_with("−6 −3 0 +5")
 }
