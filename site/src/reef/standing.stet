@@ -1,6 +1,6 @@
 // Where each regular stands with the station, in words.
 import ../rules/cast { Fish, Wrasse }
-import ../rules/opinion { Visit, is_friend, regard, trusts }
+import ../rules/opinion { Visit, is_friend, opinion, regard, trusts }
 import ../words { deed }
 
 pub table Standing | title: Str           | color: Literal {
@@ -28,6 +28,12 @@ pub data Memory { day: Int, cleaner: Wrasse, text: Text, impression: Int }
 
 // Every visit that this fish had or saw, with the latest first.
 pub fn memories(visits: [Visit], fish: Fish) -> List<Memory> {
+  // Each opinion is the sum of the figures in the memories of that cleaner.
+  claim every who: Wrasse {
+    result.sum(it => if it.cleaner == who { it.impression } else { 0 })
+      == opinion(visits, fish, who)
+  }
+
   visits.reversed().filter(visit => visit.impression(fish) != 0).map(visit => Memory {
     day: visit.day,
     cleaner: visit.cleaner,

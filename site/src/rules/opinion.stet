@@ -88,6 +88,28 @@ pub proof fn only_known_visits_count(ours: [Visit], theirs: [Visit], fish: Fish,
   unknown_visits_add_nothing(theirs, fish, cleaner)
 }
 
+// Each visit moves an opinion from where it stood, so nothing is stored beyond either end.
+pub proof fn moves_from_where_it_stood(visits: [Visit], fish: Fish, cleaner: Wrasse) {
+  claim opinion(visits, fish, cleaner) == if visits.last() is some(last) {
+    was = opinion(visits[..visits.size - 1], fish, cleaner)
+    (was + last.credit(fish, cleaner)).clamp(-100, 100)
+  } else {
+    0
+  }
+}
+
+// No amount of goodwill makes a nibble free, and no grudge is too deep for honest work to ease.
+pub proof fn no_visit_is_wasted(visits: [Visit], fish: Fish, cleaner: Wrasse) {
+  require visits.size > 0
+
+  spec last = visits[visits.size - 1]
+  spec was = opinion(visits[..visits.size - 1], fish, cleaner)
+  spec now = opinion(visits, fish, cleaner)
+  claim if last.cleaner == cleaner and (last.customer == fish or last.witnesses.has(fish)) {
+    if last.ending == :nibbled { now < was or now == -100 } else { now > was or now == 100 }
+  }
+}
+
 // Cheating never improves an opinion, and honest work never harms one.
 pub proof fn honesty_is_never_punished(visits: [Visit], fish: Fish, cleaner: Wrasse) {
   require visits.size > 0

@@ -116,20 +116,22 @@ fn Naturalist.watch(edit self, before: Station, after: Station) {
       (6, 1)
     }
 
-    @scores.get_or_insert((fish, who), 0) += felt
+    @note(fish, who, felt)
     for other in Fish.all {
-      if before.crowd.place(other) is :waiting(_, _) {
-        @scores.get_or_insert((other, who), 0) += seen
-      }
+      if before.crowd.place(other) is :waiting(_, _) { @note(other, who, seen) }
     }
   }
+}
+
+fn Naturalist.note(edit self, fish: Fish, who: Wrasse, worth: Int) {
+  edit score = @scores.get_or_insert((fish, who), 0)
+  score = (score + worth).clamp(-100, 100)
 }
 
 fn Naturalist.agrees_with(self, station: Station) -> Bool {
   Fish.all.all(
     fish => Wrasse.all.all(
-      who => opinion(station.visits, fish, who)
-        == (@scores.get((fish, who)) else 0).clamp(-100, 100)
+      who => opinion(station.visits, fish, who) == (@scores.get((fish, who)) else 0)
     )
   )
 }

@@ -1,5 +1,5 @@
-import test_tabs { css, wait }
-import ../helpers { open_for_business, open_with, season_after }
+import test_tabs { BrowserTab, css, wait }
+import ../helpers { coached_season, open_for_business, open_with, season_after }
 
 with test_tabs
 
@@ -55,4 +55,37 @@ test "the coral blooms and the rank rises with the reputation" {
   tab = open_with(season_after(day))
   expect tab.texts(css("#reputation b")) == [reputation] and tab.is_visible(rank)
   expect tab.count(css(".blooming")) == blooms
+}
+
+// What the cards show, with Pip's and then Nori's figure for each fish.
+fn opinions_on_cards(tab: BrowserTab) -> List<Int> {
+  tab.texts(css(".opinion b")).filter_map(figure => figure.replace("−", "-").to_int())
+}
+
+// By the last day, many opinions are at one end or near it.
+test "each figure in the picture is how far that fish's card moved" (seed: u32) {
+  set_time_limit(2m)
+  tab = open_with(coached_season(seed, day: 10, pip: :hearty, nori: :hearty))
+  tab.click("Resume")
+  wait(500ms)
+  while tab.is_visible("Pause") {
+    before = opinions_on_cards(tab)
+    wait(1s)
+    after = opinions_on_cards(tab)
+    var expected = List<Text>()
+    for fish in Fish.all {
+      var figures = List<Text>()
+      for who in Wrasse.all {
+        at = 2 * Int(fish) + Int(who)
+        change = after[at] - before[at]
+        if change != 0 { figures.push("{who.title} {words.signed(change)}") }
+      }
+
+      if figures.is_empty() { continue }
+      expect tab.texts(css("[data-fish={fish.name}] .change")) == figures
+      expected.extend(figures)
+    }
+
+    expect tab.texts(css(".change")) == expected
+  }
 }
