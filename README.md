@@ -25,6 +25,13 @@ The rules are in site/src/rules/, which has no vars or views.
 - Proved: a nibble never raises an opinion, and honest work never lowers one. When a cleaner calls the next customer, it never gets one that distrusts it.
 - Only tested: that every visit is recorded, how much each counts, and where distrust begins. Generated seasons are compared with a separate tally that's kept by watching the fish.
 
+**An opinion moves from where the player sees it,** visit by visit in the order that they ended, and stops at +100 and −100. A visit's figure is how far it really moved that opinion. One that moved nothing has no figure in the picture, and a 0 in the memories.
+- Proved: each visit adds its worth to the opinion as it stood, and nothing is stored beyond either end. A nibble that a fish had or saw lowers any opinion above −100, and honest work raises any below +100.
+- Proved: a fish's memories are just the visits that it had or saw, latest first, and its opinion of a cleaner is the sum of the figures in its memories of that cleaner.
+- Only tested: that the page prints those memories, and that each figure in the picture is how far the fish's card moved.
+
+Opinions aren't saved, so an older save gets them by this rule as soon as it's opened. The days that are already in its logbook stay as written, which is tested.
+
 **Every parasite eaten is removed from exactly one customer.**
 - Proved: eating one takes one from that customer, none from any other, and adds one to that cleaner's count. In a beat, only a fish that's being cleaned loses any.
 - Proved: the cleaners have always eaten just what the customers have lost at the station, and each parasite that a fish ever caught is still on it, or was eaten here or by the shrimp.

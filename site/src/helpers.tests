@@ -42,8 +42,9 @@ pub fn season_after(days: Int) -> Season {
   season
 }
 
-// A season that has just opened on this day. Each morning the hermit crab teaches Pip patience, Nori
-// patience and Pip poise. With `waves`, the first traveler in line is waved forward before each beat.
+// A season that has just opened on this day. Each morning the hermit crab teaches Pip patience,
+// Nori patience and Pip poise. With `waves`, the first traveler in line is waved forward before
+// each beat.
 pub fn coached_season(
   seed: u32,
   day: Int = 1,

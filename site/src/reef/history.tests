@@ -1,5 +1,9 @@
+import json
 import test_tabs { css }
-import ../helpers { open_for_business, open_with, season_after }
+import ../helpers {
+  at_dusk, coached_season, open_for_business, open_with, saved_season, season_after,
+}
+import ../rules/season { Season }
 
 with test_tabs
 
@@ -23,4 +27,20 @@ test "the chart has a point for each day" {
   expect tab.texts(css("tbody td"))[24..] == ["4", "16", "57", "3", "2", "1", "4", "26"]
   last_point = "160,{215 - 2 * season.logbook[3].reputation}"
   expect tab.attribute(css(".reputation polyline"), "points")?.ends_with(last_point) == true
+}
+
+test "a saved day stays as it was written, even if its visits now add up differently" {
+  played = at_dusk(coached_season(1, day: 9, pip: :hearty, nori: :hearty))
+
+  // This is the season as it was saved when opinions could run past +100.
+  saved = json.decode<Season>(json.encode(played).replace(`"reputation":53`, `"reputation":54`))
+  tab = open_with(saved)
+  expect tab.texts(css("#reputation b")) == ["53"]
+  for step in ["Sleep until morning", "Open for business", "Open anyway", "Skip to dusk"] {
+    tab.click(step)
+  }
+
+  tab.click("The logbook")
+  expect tab.texts(css("tbody td"))[64..66] == ["9", "54"]
+  expect saved_season(tab).logbook[..9] == saved.logbook
 }

@@ -7,7 +7,7 @@ import ../rules/cast { Fish, Wrasse }
 import ../rules/opinion { breaking_point, opinion }
 import ../scene/staging
 import ../words { signed }
-import ./standing { biography, memories, standing_of }
+import ./standing { biography, memories, recollection, standing_of }
 
 var inspected: Fish? = none
 
@@ -117,9 +117,9 @@ view Memories(fish: Fish) {
     <ol class="memories" tabindex="0" aria-label="Memories">
       for i, memory in @remembered key i {
         <li>
-          <small>"Day {memory.day}"</small>
-          <span>{memory.text}</span>
-          <b class={if memory.impression > 0 { "good" } else { "bad" }}>
+          <small>"Day {memory.visit.day}"</small>
+          <span>{recollection(memory.visit, fish)}</span>
+          <b class.good={memory.impression > 0} class.bad={memory.impression < 0}>
             {signed(memory.impression)}
           </b>
         </li>

@@ -1,6 +1,6 @@
 // Where each regular stands with the station, in words.
 import ../rules/cast { Fish, Wrasse }
-import ../rules/opinion { Visit, is_friend, opinion, regard, trusts }
+import ../rules/opinion { Visit, impression, is_friend, opinion, regard, trusts }
 import ../words { deed }
 
 pub table Standing | title: Str           | color: Literal {
@@ -14,7 +14,7 @@ pub table Standing | title: Str           | color: Literal {
 }
 
 pub fn standing_of(visits: [Visit], fish: Fish) -> Standing {
-  if memories(visits, fish).is_empty() { return :stranger }
+  if not visits.any(visit => visit.is_known_to(fish)) { return :stranger }
   match (trusts(visits, fish, :pip), trusts(visits, fish, :nori)) {
     (false, false) => :lost
     (false, true) => :avoids_pip
@@ -24,26 +24,42 @@ pub fn standing_of(visits: [Visit], fish: Fish) -> Standing {
   }
 }
 
-pub data Memory { day: Int, cleaner: Wrasse, text: Text, impression: Int }
+pub data Memory { visit: Visit, impression: Int }
 
 // Every visit that this fish had or saw, with the latest first.
 pub fn memories(visits: [Visit], fish: Fish) -> List<Memory> {
   // Each opinion is the sum of the figures in the memories of that cleaner.
   claim every who: Wrasse {
-    result.sum(it => if it.cleaner == who { it.impression } else { 0 })
+    result.sum(it => if it.visit.cleaner == who { it.impression } else { 0 })
       == opinion(visits, fish, who)
   }
 
-  visits.reversed().filter(visit => visit.impression(fish) != 0).map(visit => Memory {
-    day: visit.day,
-    cleaner: visit.cleaner,
-    text: if visit.customer == fish {
-      "{deed(visit, "me")}."
-    } else {
-      "I watched as {deed(visit, visit.customer.title)}."
-    },
-    impression: visit.impression(fish),
-  })
+  // They're just the visits that it had or saw, even those that moved nothing.
+  claim result.reversed().map(it => it.visit)
+    == visits.filter(it => it.customer == fish or it.witnesses.has(fish))
+
+  var remembered = List<Memory>()
+  for at, visit in visits {
+    invariant remembered.map(it => it.visit) == visits[..at].filter(it => it.is_known_to(fish))
+    invariant every who: Wrasse {
+      remembered.sum(it => if it.visit.cleaner == who { it.impression } else { 0 })
+        == opinion(visits[..at], fish, who)
+    }
+
+    if visit.is_known_to(fish) {
+      remembered.push(Memory { visit, impression: impression(visits, at, fish) })
+    }
+  }
+
+  remembered.reversed()
+}
+
+pub fn recollection(visit: Visit, fish: Fish) -> Text {
+  if visit.customer == fish {
+    "{deed(visit, "me")}."
+  } else {
+    "I watched as {deed(visit, visit.customer.title)}."
+  }
 }
 
 pub table biography(fish: Fish) -> Str {

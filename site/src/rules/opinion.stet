@@ -26,17 +26,40 @@ pub Visit is Json
 
 pub type Opinion = Int where -100 <= it <= 100
 
-// What this visit did for `fish`'s opinion of its cleaner.
-pub fn Visit.impression(self, fish: Fish) -> Int {
+// Whether this fish had the visit, or saw it end.
+pub fn Visit.is_known_to(self, fish: Fish) -> Bool { @customer == fish or @witnesses.has(fish) }
+
+// What this visit is worth to `fish`'s opinion of `cleaner`. There may not be room for all of it,
+// so the page shows its `impression` instead.
+fn Visit.credit(self, fish: Fish, cleaner: Wrasse) -> Int {
+  if @cleaner != cleaner { return 0 }
   if @customer == fish { @ending.felt } else if @witnesses.has(fish) { @ending.seen } else { 0 }
 }
 
-fn Visit.credit(self, fish: Fish, cleaner: Wrasse) -> Int {
-  if @cleaner == cleaner { @impression(fish) } else { 0 }
+// Each visit moves an opinion from where it stood, so nothing is stored beyond either end.
+spec fn opinion_after(visits: [Visit], fish: Fish, cleaner: Wrasse) -> Int {
+  last = visits.last() else return 0
+  was = opinion_after(visits[..visits.size - 1], fish, cleaner)
+  (was + last.credit(fish, cleaner)).clamp(-100, 100)
 }
 
 pub fn opinion(visits: [Visit], fish: Fish, cleaner: Wrasse) -> Opinion {
-  visits.sum(visit => visit.credit(fish, cleaner)).clamp(-100, 100)
+  claim result == opinion_after(visits, fish, cleaner)
+
+  var score: Opinion = 0
+  for at, visit in visits {
+    invariant score == opinion_after(visits[..at], fish, cleaner)
+
+    score = (score + visit.credit(fish, cleaner)).clamp(-100, 100)
+  }
+
+  score
+}
+
+// How far the visit at this position really moved `fish`'s opinion of its cleaner.
+pub fn impression(visits: [Visit], at: Int, fish: Fish) -> Int {
+  cleaner = visits[at].cleaner
+  opinion(visits[..at + 1], fish, cleaner) - opinion(visits[..at], fish, cleaner)
 }
 
 // A traveler has other stations to choose from, and so puts up with less.
@@ -70,8 +93,8 @@ spec fn known_visits(visits: [Visit], fish: Fish, cleaner: Wrasse) -> [Visit] {
 }
 
 proof fn unknown_visits_add_nothing(visits: [Visit], fish: Fish, cleaner: Wrasse) {
-  claim visits.sum(it => it.credit(fish, cleaner))
-    == known_visits(visits, fish, cleaner).sum(it => it.credit(fish, cleaner))
+  claim opinion_after(visits, fish, cleaner)
+    == opinion_after(known_visits(visits, fish, cleaner), fish, cleaner)
 
   if visits.size > 0 {
     unknown_visits_add_nothing(visits[..visits.size - 1], fish, cleaner)
@@ -86,16 +109,6 @@ pub proof fn only_known_visits_count(ours: [Visit], theirs: [Visit], fish: Fish,
 
   unknown_visits_add_nothing(ours, fish, cleaner)
   unknown_visits_add_nothing(theirs, fish, cleaner)
-}
-
-// Each visit moves an opinion from where it stood, so nothing is stored beyond either end.
-pub proof fn moves_from_where_it_stood(visits: [Visit], fish: Fish, cleaner: Wrasse) {
-  claim opinion(visits, fish, cleaner) == if visits.last() is some(last) {
-    was = opinion(visits[..visits.size - 1], fish, cleaner)
-    (was + last.credit(fish, cleaner)).clamp(-100, 100)
-  } else {
-    0
-  }
 }
 
 // No amount of goodwill makes a nibble free, and no grudge is too deep for honest work to ease.

@@ -37,11 +37,11 @@ pub view Reaction(fish: Fish, top: F64) {
     </g>
   }
 
-  for visit in staging.fresh_visits(game.station) key visit.customer {
-    change = visit.impression(fish)
+  for who in Wrasse.all {
+    change = staging.fresh_impression(game.station, fish, who)
     if change != 0 {
-      <text class="change" class.lost={change < 0} x="-30" y={top - 20.0 * F64(Int(visit.cleaner))}>
-        "{visit.cleaner.title} {words.signed(change)}"
+      <text class="change" class.lost={change < 0} x="-30" y={top - 20.0 * F64(Int(who))}>
+        "{who.title} {words.signed(change)}"
       </text>
     }
   }

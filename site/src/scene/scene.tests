@@ -1,5 +1,6 @@
 import test_tabs { BrowserTab, css, wait }
-import ../helpers { coached_season, open_for_business, open_with, season_after }
+import ../helpers { at_beat, at_dusk, coached_season, open_for_business, open_with, season_after }
+import ../rules/season { Season }
 
 with test_tabs
 
@@ -62,30 +63,30 @@ fn opinions_on_cards(tab: BrowserTab) -> List<Int> {
   tab.texts(css(".opinion b")).filter_map(figure => figure.replace("−", "-").to_int())
 }
 
-// By the last day, many opinions are at one end or near it.
-test "each figure in the picture is how far that fish's card moved" (seed: u32) {
-  set_time_limit(2m)
-  tab = open_with(coached_season(seed, day: 10, pip: :hearty, nori: :hearty))
-  tab.click("Resume")
-  wait(500ms)
-  while tab.is_visible("Pause") {
-    before = opinions_on_cards(tab)
-    wait(1s)
-    after = opinions_on_cards(tab)
-    var expected = List<Text>()
-    for fish in Fish.all {
-      var figures = List<Text>()
-      for who in Wrasse.all {
-        at = 2 * Int(fish) + Int(who)
-        change = after[at] - before[at]
-        if change != 0 { figures.push("{who.title} {words.signed(change)}") }
-      }
+// A day that has just opened, played to one beat before one of its visits ends.
+fn before_an_ending(opened: Season, choice: u8) -> Season {
+  today = at_dusk(opened).station.visits.filter(visit => visit.day == opened.station.day)
+  if today.is_empty() { return opened }
+  at_beat(opened, today[Int(choice) % today.size].beat - 1)
+}
 
-      if figures.is_empty() { continue }
-      expect tab.texts(css("[data-fish={fish.name}] .change")) == figures
-      expected.extend(figures)
+// By the last day, many opinions are at one end or near it.
+test "each figure in the picture is how far that fish's card moved" (seed: u32, choice: u8) {
+  set_time_limit(2m)
+  opened = coached_season(seed, day: 10, pip: :hearty, nori: :hearty)
+  tab = open_with(before_an_ending(opened, choice))
+  before = opinions_on_cards(tab)
+  tab.click("Resume")
+  wait(1500ms)
+  after = opinions_on_cards(tab)
+  for fish in Fish.all {
+    var expected = List<Text>()
+    for who in Wrasse.all {
+      at = 2 * Int(fish) + Int(who)
+      change = after[at] - before[at]
+      if change != 0 { expected.push("{who.title} {words.signed(change)}") }
     }
 
-    expect tab.texts(css(".change")) == expected
+    expect tab.texts(css("[data-fish={fish.name}] .change")) == expected
   }
 }

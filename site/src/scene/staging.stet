@@ -2,7 +2,7 @@
 import ../art/animals { Mood }
 import ../art/shapes { Point, parasite_spot }
 import ../rules/cast { Fish, Wrasse }
-import ../rules/opinion { Ending, Visit, is_friend, trusts_either }
+import ../rules/opinion { Ending, Visit, impression, is_friend, trusts_either }
 import ../rules/season { Season }
 import ../rules/station { Station }
 
@@ -87,13 +87,20 @@ pub fn cleaner_pose(season: Season, who: Wrasse) -> Pose {
   Pose { x: x - 140.0, y: y - 52.0, size: 0.95, faces_left: false }
 }
 
-// The visits that ended at this very beat.
-pub fn fresh_visits(station: Station) -> List<Visit> {
-  station.visits.filter(visit => visit.day == station.day and visit.beat == station.beat)
+// Whether a visit ended at this very beat.
+fn is_fresh(station: Station, visit: Visit) -> Bool {
+  visit.day == station.day and visit.beat == station.beat
 }
 
 pub fn fresh_ending(station: Station, fish: Fish) -> Ending? {
-  fresh_visits(station).first_where(visit => visit.customer == fish)?.ending
+  station.visits.first_where(visit => is_fresh(station, visit) and visit.customer == fish)?.ending
+}
+
+// How far this beat moved a fish's opinion of a cleaner, who ends at most one visit in it.
+pub fn fresh_impression(station: Station, fish: Fish, who: Wrasse) -> Int {
+  at = station.visits.find_where(visit => is_fresh(station, visit) and visit.cleaner == who)
+    else return 0
+  impression(station.visits, at, fish)
 }
 
 pub fn customer_mood(station: Station, fish: Fish) -> Mood {
