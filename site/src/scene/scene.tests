@@ -1,5 +1,7 @@
 import test_tabs { BrowserTab, css, wait }
-import ../helpers { at_beat, at_dusk, coached_season, open_for_business, open_with, season_after }
+import ../helpers {
+  at_beat, at_dusk, coached_season, open_for_business, open_with, saved_season, season_after,
+}
 import ../rules/season { Season }
 
 with test_tabs
@@ -89,4 +91,46 @@ test "each figure in the picture is how far that fish's card moved" (seed: u32, 
 
     expect tab.texts(css("[data-fish={fish.name}] .change")) == expected
   }
+}
+
+// Each line of sight, as in "Bruno > Paloma", with a "!" if it's shocked. An end of a line belongs
+// to the fish that's drawn nearest to it.
+fn lines_of_sight(tab: BrowserTab) -> List<Text> {
+  season = saved_season(tab)
+  var lines = List<Text>()
+  for n in 1..=tab.count(css(".gaze")) {
+    path = ".gaze:nth-last-of-type({n})"
+    d = tab.attribute(css(path), "d") else panic("a line has no path")
+    ends = d[1..].split('L').list().map(point => fish_nearest(season, point))
+    lines.push(line_of_sight(ends[0], ends[1], tab.count(css("{path}.shocked")) == 1))
+  }
+
+  lines.sorted()
+}
+
+fn line_of_sight(from: Fish, to: Fish, is_shocked: Bool) -> Text {
+  "{from.title} > {to.title}{if is_shocked { "!" } else { "" }}"
+}
+
+fn fish_nearest(season: Season, point: Str) -> Fish {
+  xy = point.split(' ').list().filter_map(number => number.to_float())
+  Fish.all.min_by(fish => {
+    pose = staging.customer_pose(season, fish)
+    (pose.x - xy[0]).hypot(pose.y - xy[1])
+  }) else panic("the cast is empty")
+}
+
+test "shocked lines come from those who saw the nibble, and not from the line as it is now" {
+  (seed, beat, victim, expected) = each(
+    // All four in line have only just joined it.
+    (3, 4, Fish.paloma, ""),
+    // Tango has only just joined.
+    (2, 5, Fish.bruno, "Duchess > Bruno!, Marmalade > Bruno!, Paloma > Bruno!"),
+    // Paloma has just left for the shrimp.
+    (4, 12, Fish.bruno, "Paloma > Bruno!"),
+  )
+  tab = open_with(at_beat(coached_season(u32(seed)), beat))
+  expect tab.texts(css("[data-fish={victim.name}] .speech")) == ["OUCH!"]
+  expect lines_of_sight(tab).filter(line => line.contains("> {victim.title}")).join(", ")
+    == expected
 }
