@@ -134,3 +134,28 @@ test "shocked lines come from those who saw the nibble, and not from the line as
   expect lines_of_sight(tab).filter(line => line.contains("> {victim.title}")).join(", ")
     == expected
 }
+
+// The answer comes from watching the fish before and after the beat, and not from the record.
+test "a visit's end is seen by those who were in line, and one that goes on by those who are" (
+  seed: u32,
+  choice: u8,
+) {
+  set_time_limit(2m)
+  before = before_an_ending(coached_season(seed, day: 1 + Int(seed) % 5), choice)
+  after = at_beat(before, before.station.beat + 1)
+  var expected = List<Text>()
+  for customer in Fish.all {
+    (watching, is_shocked) = if after.station.crowd.place(customer) is :being_cleaned(_, _) {
+      (after.station.crowd.line(), false)
+    } else if before.station.crowd.place(customer) is :being_cleaned(_, _) {
+      was_nibbled = after.station.parasites.on(customer) == before.station.parasites.on(customer)
+      (before.station.crowd.line(), was_nibbled)
+    } else {
+      continue
+    }
+
+    for fish in watching { expected.push(line_of_sight(fish, customer, is_shocked)) }
+  }
+
+  expect lines_of_sight(open_with(after)) == expected.sorted()
+}
