@@ -24,6 +24,7 @@ The rules are in site/src/rules/, which has no vars or views.
 - Proved: a beat of the day leaves the earlier visits as they were. Any that it adds names a fish that this cleaner was cleaning, and its witnesses are exactly those who were in line.
 - Proved: a nibble never raises an opinion, and honest work never lowers one. When a cleaner calls the next customer, it never gets one that distrusts it.
 - Only tested: that every visit is recorded, how much each counts, and where distrust begins. Generated seasons are compared with a separate tally that's kept by watching the fish.
+- Only tested: the picture's lines of sight. While a visit goes on, they come from the line. On the beat that it ends, they come from exactly the fish that saw it, wherever those now are.
 
 **An opinion moves from where the player sees it,** visit by visit in the order that they ended, and stops at +100 and −100. A visit's figure is how far it really moved that opinion. One that moved nothing has no figure in the picture, and a 0 in the memories.
 - Proved: each visit adds its worth to the opinion as it stood, and nothing is stored beyond either end. A nibble that a fish had or saw lowers any opinion above −100, and honest work raises any below +100.

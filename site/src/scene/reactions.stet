@@ -6,17 +6,17 @@ import ../rules/opinion { Ending }
 import ../words
 import ./staging { chair, customer_pose }
 
-// A dotted line runs from each fish in line to each customer that it can see being served.
+// A dotted line runs to each customer from each fish that's watching it, wherever that fish is.
 pub view Gazes() {
   for who in Wrasse.all {
     customer = game.station.crowd.customer_of(who) else continue
     is_shocked = staging.fresh_ending(game.station, customer) == Ending.nibbled
-    for fish in game.line {
-      from = customer_pose(game.season, fish)
+    for fish in staging.onlookers(game.station, customer) {
+      from = customer_pose(game.season, fish).eye()
       <path
         class="gaze"
         class.shocked={is_shocked}
-        d="M{from.x - 34.0} {from.y - 8.0}L{chair(who).x + 40.0} {chair(who).y}"
+        d="M{from.x} {from.y}L{chair(who).x + 40.0} {chair(who).y}"
       />
     }
   }

@@ -9,6 +9,7 @@ import ../rules/station { Station }
 pub data Pose { x: F64, y: F64, size: F64, faces_left: Bool = true }
 
 const chair_size = 1.5
+const line_size = 0.78
 
 // How far a youngster's mouth is from its middle.
 const snout = 42.0
@@ -66,12 +67,18 @@ fn approaching(fish: Fish) -> Pose {
 }
 
 fn in_line(position: Int) -> Pose {
-  Pose { x: F64(520 + position % 4 * 132), y: F64(318 + position / 4 * 122), size: 0.78 }
+  Pose { x: F64(520 + position % 4 * 132), y: F64(318 + position / 4 * 122), size: line_size }
 }
 
 fn at_wreck(fish: Fish) -> Pose {
   (column, row) = (seat(fish) % 4, seat(fish) / 4)
   Pose { x: F64(790 + column * 56), y: F64(150 + row * 28), size: 0.3, faces_left: false }
+}
+
+// Where a customer's lines of sight start, whatever its size and whichever way it faces.
+pub fn Pose.eye(self) -> Point {
+  scale = @size / line_size
+  Point { x: @x + scale * if @faces_left { -34.0 } else { 34.0 }, y: @y - scale * 8.0 }
 }
 
 pub fn cleaner_pose(season: Season, who: Wrasse) -> Pose {
@@ -92,8 +99,16 @@ fn is_fresh(station: Station, visit: Visit) -> Bool {
   visit.day == station.day and visit.beat == station.beat
 }
 
-pub fn fresh_ending(station: Station, fish: Fish) -> Ending? {
-  station.visits.first_where(visit => is_fresh(station, visit) and visit.customer == fish)?.ending
+fn fresh_visit(station: Station, customer: Fish) -> Visit? {
+  station.visits.first_where(visit => is_fresh(station, visit) and visit.customer == customer)
+}
+
+pub fn fresh_ending(station: Station, fish: Fish) -> Ending? { fresh_visit(station, fish)?.ending }
+
+// Those who are watching a customer. The line moves on in the same beat that a visit ends, so then
+// it's the visit's witnesses.
+pub fn onlookers(station: Station, customer: Fish) -> List<Fish> {
+  fresh_visit(station, customer)?.witnesses else station.crowd.line()
 }
 
 // How far this beat moved a fish's opinion of a cleaner, who ends at most one visit in it.
