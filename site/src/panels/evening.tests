@@ -1,5 +1,8 @@
 import test_tabs { css }
-import ../helpers { open_for_business, open_with, saved_season, season_after }
+import ../helpers {
+  at_dusk, coached_season, open_for_business, open_with, saved_season, season_after,
+}
+import ../rules/season { Season }
 
 with test_tabs
 
@@ -33,4 +36,29 @@ test "the season ends after ten days, with its friends around, and can be played
   tab.click("Start a new season")
   tab.click("Start over")
   expect tab.is_visible("Day 1 of 10") and saved_season(tab).station.visits.is_empty()
+}
+
+fn tip_at_dusk(opened: Season, waves: Bool = false) -> Text {
+  shown = open_with(at_dusk(opened, waves: waves)).texts(css(".tip"))
+  shown[0].replace("The hermit crab says: ", "")
+}
+
+test "the tip offers nothing bigger than a feast" {
+  expect tip_at_dusk(coached_season(6, pip: :feast, nori: :hearty))
+    == "Pip has a taste for slime, and nibbled 1 customer. Teach some patience."
+}
+
+test "the tip offers nothing smaller than no breakfast" {
+  expect tip_at_dusk(coached_season(8, day: 9, nori: :skipped))
+    == "Nori got too full to finish the job."
+}
+
+test "the tip doesn't take closing time for lost faith" {
+  opened = coached_season(31, day: 4, pip: :hearty, nori: :hearty, waves: true)
+  expect tip_at_dusk(opened, waves: true) == "Bruno was still in line at closing time."
+}
+
+test "the last day's tip says how the day went, and no more" {
+  expect tip_at_dusk(coached_season(1, day: 10, pip: :hearty, nori: :hearty))
+    == "Paloma, Tango, Dash, Stiletto and Captain couldn't wait."
 }
