@@ -1,3 +1,5 @@
+import ./helpers { visit }
+import ./rules/cleaner { Meal }
 import ./rules/opinion { Visit }
 
 fn add_visit(edit station: Station, day: Int, cleaner: Wrasse, ending: Ending) {
@@ -28,4 +30,90 @@ test "the tip is about today's worst problem" {
   expect tip(station).starts_with("Nori has a taste for slime. Teach some patience")
   station.cleaners[1].training.patience = 80
   expect tip(station).contains("poise")
+}
+
+// Each bit of `mishaps` says whether one thing went wrong that day.
+fn dusk_after(day: Int, meals: [Meal], mishaps: Int) -> Station {
+  var station = Station { day }
+  for who in Wrasse.all {
+    station.cleaners[Int(who)].meal = meals[Int(who)]
+    if (mishaps >> Int(who)) & 1 == 1 { add_visit(edit station, day, who, :nibbled) }
+    if (mishaps >> (2 + Int(who))) & 1 == 1 { add_visit(edit station, day, who, :unfinished) }
+
+    // Long ago, Tango and Marmalade lost faith in both.
+    for fish in [Fish.tango, :marmalade, :marmalade] {
+      station.visits.push(visit(who, fish, :nibbled))
+    }
+  }
+
+  if mishaps & 16 != 0 { station.crowd.put(:paloma, :gone(:impatient, 9)) }
+  if mishaps & 32 != 0 { station.crowd.put(:tango, :gone(:distrustful, 9)) }
+  if mishaps & 64 != 0 { station.crowd.put(:marmalade, :elsewhere) }
+  if mishaps & 128 != 0 { station.crowd.put(:dotty, :gone(:closed, 48)) }
+  station
+}
+
+fn fish_in(sentence: Str) -> List<Fish> { Fish.all.filter(fish => sentence.contains(fish.title)) }
+
+fn has_lost_faith(station: Station, fish: Fish) -> Bool {
+  station.crowd.place(fish) is :elsewhere | :gone(:distrustful, _)
+}
+
+fn expect_true_of_the_day(report: Str, station: Station) {
+  mishaps = station.visits.filter(it => it.day == station.day and it.ending != :spotless)
+  blamed = mishaps.filter(it => report.starts_with(it.cleaner.title))
+  hurried = Fish.all.filter(fish => station.crowd.place(fish) is :gone(:impatient, _))
+  faithless = Fish.all.filter(fish => has_lost_faith(station, fish))
+  shut_out = Fish.all.filter(fish => station.crowd.place(fish) is :gone(:closed, _))
+  if report.contains("slime") {
+    expect blamed.any(it => it.ending == :nibbled)
+  } else if report.contains("too full") {
+    expect blamed.any(it => it.ending == :unfinished)
+  } else if report.contains("couldn't wait") {
+    expect not hurried.is_empty() and fish_in(report) == hurried
+  } else if report.contains("lost faith") {
+    expect not faithless.is_empty() and fish_in(report).all(fish => faithless.has(fish))
+  } else {
+    expect mishaps.is_empty() and hurried.is_empty() and faithless.is_empty()
+    expect fish_in(report) == shut_out
+    expect report.contains(if shut_out.is_empty() { "Not a scale" } else { "closing time" })
+  }
+}
+
+// Advice is given wherever it can be followed, and nowhere else.
+fn expect_can_be_followed(advice: Str, report: Str, station: Station) {
+  for who in Wrasse.all {
+    meal = station.cleaner(who).meal
+    if report.starts_with(who.title) {
+      expect advice.contains("bigger") == (report.contains("slime") and meal != :feast)
+      expect advice.contains("smaller") == (report.contains("too full") and meal != :skipped)
+    }
+
+    is_kept_hungry = advice.contains("cleaners hungry") or advice.contains("{who.title} hungry")
+    expect is_kept_hungry == (report.contains("couldn't wait") and meal != :skipped)
+  }
+
+  // A fish that has lost faith only comes every other day, and the season may end first.
+  returning = Fish.all.filter(
+    fish => has_lost_faith(station, fish) and (station.day < 9 or Int(fish) % 2 == 0)
+  )
+  expect advice.contains("honest work") == (report.contains("lost faith") and returning.size > 0)
+  expect fish_in(advice).all(fish => returning.has(fish))
+}
+
+test "whatever went wrong, the tip is true of the day, and advises only what can still be done" {
+  day = each(1, 8, 9, 10)
+  for meals in Meal.all.flat_map(pip => Meal.all.map(nori => [pip, nori])) {
+    for mishaps in 0..256 {
+      station = dusk_after(day, meals, mishaps)
+      said = tip(station)
+      (report, advice) = said.cut_text(". ")
+      expect_true_of_the_day(report, station)
+      if day == 10 {
+        expect advice is none
+      } else {
+        expect_can_be_followed(advice else "", report, station)
+      }
+    }
+  }
 }
