@@ -41,6 +41,9 @@ Opinions aren't saved, so an older save gets them by this rule as soon as it's o
 **Locals wait, and travelers leave.**
 - Proved: when the line moves on at the end of a beat, a local who trusts either cleaner keeps its place until closing time, and no traveler stays once it has waited seven beats.
 
+**The hermit crab's tip is true of the day, and advises only what the player can still do.** It offers a bigger or smaller breakfast, or a hungrier cleaner, only where that cleaner has such a breakfast to go to. It speaks of lost faith only if a fish stayed away or left for that reason, and of winning one back only if it will look in again before the season ends. If the only mishap is that fish were still in line at closing time, it names them. On day 10 it gives no advice.
+- Only tested, for every pair of breakfasts with every mix of mishaps, on days 1, 8, 9 and 10.
+
 Everything else is only tested: the order of the line, health, reputation, the phases of a day, that every day ends, and all that the page shows. The page tests read back its figures, lists and drawings, and try double clicks, reloads, hidden tabs, two tabs and a phone's screen.
 
     stet prove --thorough

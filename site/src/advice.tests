@@ -19,7 +19,7 @@ test "the tip is about today's worst problem" {
   add_visit(edit station, 1, :pip, :nibbled)
   expect tip(station).starts_with("Not a scale")
   station.crowd.put(:bruno, :elsewhere)
-  expect tip(station).starts_with("Those who've lost faith")
+  expect tip(station).starts_with("Bruno had lost faith")
   for fish in [Fish.tango, Fish.dash, Fish.luna] { station.crowd.put(fish, :gone(:impatient, 9)) }
   expect tip(station).starts_with("Tango, Dash and Luna couldn't wait.")
   add_visit(edit station, 2, :pip, :unfinished)
@@ -27,9 +27,16 @@ test "the tip is about today's worst problem" {
   for _ in 0..2 { add_visit(edit station, 2, :pip, :unfinished) }
   expect tip(station).starts_with("Pip got too full")
   for who in [Wrasse.pip, Wrasse.nori, Wrasse.nori] { add_visit(edit station, 2, who, :nibbled) }
-  expect tip(station).starts_with("Nori has a taste for slime. Teach some patience")
+  expect tip(station)
+    .starts_with("Nori has a taste for slime, and nibbled 2 customers. Teach some patience")
   station.cleaners[1].training.patience = 80
   expect tip(station).contains("poise")
+}
+
+test "everyone who was still in line at closing time is named" {
+  var station = Station {}
+  for fish in [Fish.bruno, Fish.dotty] { station.crowd.put(fish, :gone(:closed, 48)) }
+  expect tip(station) == "Bruno and Dotty were still in line at closing time."
 }
 
 // Each bit of `mishaps` says whether one thing went wrong that day.
@@ -72,7 +79,7 @@ fn expect_true_of_the_day(report: Str, station: Station) {
   } else if report.contains("couldn't wait") {
     expect not hurried.is_empty() and fish_in(report) == hurried
   } else if report.contains("lost faith") {
-    expect not faithless.is_empty() and fish_in(report).all(fish => faithless.has(fish))
+    expect not faithless.is_empty() and fish_in(report) == faithless
   } else {
     expect mishaps.is_empty() and hurried.is_empty() and faithless.is_empty()
     expect fish_in(report) == shut_out

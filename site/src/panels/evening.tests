@@ -10,7 +10,7 @@ test "dusk adds up the day" {
   tab = open_for_business(7)
   tab.click("Skip to dusk")
   expect tab.texts(css(".tally dd")) == ["+3", "4", "0", "1", "1", "17"]
-  expect tab.has_text(css(".tip"), "Pip has a taste for slime.")
+  expect tab.has_text(css(".tip"), "Pip has a taste for slime, and nibbled 1 customer.")
   tab.click("Sleep until morning")
   expect tab.has_text(css(".forecast"), "Expect 8 customers today")
   expect tab.has_text(css(".forecast"), "New on the reef: Bristle and Dash.")

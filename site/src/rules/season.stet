@@ -5,7 +5,7 @@ import ./cast { Fish, Wrasse, cast_size }
 import ./cleaner { Meal, Outcome, Skill }
 import ./crowd { Crowd }
 import ./logbook { Entry, first_health, write_entry }
-import ./opinion { trusts_either }
+import ./opinion { Visit, trusts_either }
 import ./station { Station }
 import ./temptation { Level, Roll }
 
@@ -110,7 +110,7 @@ fn Season.dawn(edit self) {
   var coming = 0
   for fish in present {
     @station.parasites.infest(fish, fish.itch + dice.below(3))
-    if @will_come(fish) {
+    if will_come(@station.visits, fish, @station.day) {
       @station.crowd.put(fish, :due(1 + coming / wave_size * beats_between_waves + dice.below(5)))
       coming += 1
     } else {
@@ -120,8 +120,8 @@ fn Season.dawn(edit self) {
 }
 
 // A fish that has given up on both cleaners still swims by every other day, to watch.
-fn Season.will_come(self, fish: Fish) -> Bool {
-  trusts_either(@station.visits, fish) or (@station.day + Int(fish)) % 2 == 0
+pub fn will_come(visits: [Visit], fish: Fish, day: Int) -> Bool {
+  trusts_either(visits, fish) or (day + Int(fish)) % 2 == 0
 }
 
 fn Season.dusk(edit self) {
