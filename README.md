@@ -12,7 +12,7 @@ The season is saved in the browser after every move. A lesson that's left half d
 
 ## The rules that it keeps
 
-The rules are in site/src/rules/, which has no vars or views.
+The rules are in site/src/rules/, which has no vars or views. Nor do reef/standing.stet, which has the memories, and advice.stet, which has the tip.
 
 **A cleaner decides whether to cheat from its hunger, training and audience.** Those three set the odds for each bite, and a seeded roll of the dice decides it.
 - Proved: a bite is a nibble exactly when that rule says so, given the cleaner's hunger and training and the length of the line, whoever the customer is. Otherwise it takes a parasite, if there's one left.
@@ -29,7 +29,7 @@ The rules are in site/src/rules/, which has no vars or views.
 **An opinion moves from where the player sees it,** visit by visit in the order that they ended, and stops at +100 and −100. A visit's figure is how far it really moved that opinion. One that moved nothing has no figure in the picture, and a 0 in the memories.
 - Proved: each visit adds its worth to the opinion as it stood, and nothing is stored beyond either end. A nibble that a fish had or saw lowers any opinion above −100, and honest work raises any below +100.
 - Proved: a fish's memories are just the visits that it had or saw, latest first, and its opinion of a cleaner is the sum of the figures in its memories of that cleaner.
-- Only tested: that the page prints those memories, and that each figure in the picture is how far the fish's card moved.
+- Only tested: each memory's own figure, that the page prints them, and that each figure in the picture is how far the fish's card moved.
 
 Opinions aren't saved, so an older save gets them by this rule as soon as it's opened. The days that are already in its logbook stay as written, which is tested.
 

@@ -47,9 +47,7 @@ pub fn opinion(visits: [Visit], fish: Fish, cleaner: Wrasse) -> Opinion {
   claim result == opinion_after(visits, fish, cleaner)
 
   var score: Opinion = 0
-  for at, visit in visits {
-    invariant score == opinion_after(visits[..at], fish, cleaner)
-
+  for visit in visits {
     score = (score + visit.credit(fish, cleaner)).clamp(-100, 100)
   }
 
@@ -92,23 +90,11 @@ spec fn known_visits(visits: [Visit], fish: Fish, cleaner: Wrasse) -> [Visit] {
   visits.filter(it => it.cleaner == cleaner and (it.customer == fish or it.witnesses.has(fish)))
 }
 
-proof fn unknown_visits_add_nothing(visits: [Visit], fish: Fish, cleaner: Wrasse) {
-  claim opinion_after(visits, fish, cleaner)
-    == opinion_after(known_visits(visits, fish, cleaner), fish, cleaner)
-
-  if visits.size > 0 {
-    unknown_visits_add_nothing(visits[..visits.size - 1], fish, cleaner)
-  }
-}
-
 // Two histories give a fish the same opinion of a cleaner if they agree on the visits to that
 // cleaner that it had or saw, however else they differ.
 pub proof fn only_known_visits_count(ours: [Visit], theirs: [Visit], fish: Fish, cleaner: Wrasse) {
   require known_visits(ours, fish, cleaner) == known_visits(theirs, fish, cleaner)
   claim opinion(ours, fish, cleaner) == opinion(theirs, fish, cleaner)
-
-  unknown_visits_add_nothing(ours, fish, cleaner)
-  unknown_visits_add_nothing(theirs, fish, cleaner)
 }
 
 // No amount of goodwill makes a nibble free, and no grudge is too deep for honest work to ease.
