@@ -93,3 +93,24 @@ test "a grudge stops at −100, and honest work counts from there" {
   tab.click("About Bruno")
   expect figures(tab, :pip).ends_with("−6 −3 0 +5")
 }
+
+test "a famous station doesn't win back a fish that has seen none of its good work" {
+  admirers = Fish.all.filter(fish => fish != :tango)
+  var visits = List<Visit>()
+  for who in Wrasse.all {
+    visits.extend(List.filled(5, visit(who, :tango, :nibbled)))
+    visits.extend(List.filled(20, Visit { ..visit(who, :luna, :spotless), witnesses: admirers }))
+  }
+
+  var season = season_with(visits)
+  season.open()
+  tab = open_with(at_beat(season, 5))
+  expect tab.texts(css("#reputation b"))[0].to_int() is some(80..=100)
+  expect tab.texts(css("#tango .standing")) == ["Prefers the shrimp"]
+  expect tab.texts(css("[data-fish=tango] .grudge")) == ["only watching"]
+  expect tab.attribute(css("[data-fish=tango]"), "data-mood") == "wary"
+  tab.click("Skip to dusk")
+  expect saved_season(tab).station.crowd.place(:tango) is :gone(:distrustful, _)
+  tab.click("Sleep until morning")
+  expect tab.has_text(css(".forecast"), "Gone to the shrimp: Tango.")
+}

@@ -1,7 +1,9 @@
 // Where each regular stands with the station, in words.
 import ../rules/cast { Fish, Wrasse }
-import ../rules/opinion { Visit, impression, is_friend, opinion, regard, trusts }
-import ../words { deed }
+import ../rules/opinion {
+  Visit, impression, is_friend, judgment_ignores_gossip, look_alike_to, opinion, regard, trusts,
+}
+import ../words { deed, grudge }
 
 pub table Standing | title: Str           | color: Literal {
   stranger         | "No opinion yet"     | "#c3cdc9"
@@ -22,6 +24,15 @@ pub fn standing_of(visits: [Visit], fish: Fish) -> Standing {
     _ if regard(visits, fish) >= 75 => :devoted
     _ => if is_friend(visits, fish) { :friendly } else { :undecided }
   }
+}
+
+// Gossip can't change the standing on a fish's card, or the grudge that it shows in line.
+pub proof fn standing_ignores_gossip(ours: [Visit], theirs: [Visit], fish: Fish) {
+  require look_alike_to(fish, ours, theirs)
+  claim standing_of(ours, fish) == standing_of(theirs, fish)
+  claim grudge(ours, fish) == grudge(theirs, fish)
+
+  judgment_ignores_gossip(ours, theirs, fish)
 }
 
 pub data Memory { visit: Visit, impression: Int }

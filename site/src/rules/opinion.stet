@@ -67,10 +67,15 @@ pub table breaking_point(kind: Kind) -> Opinion {
 }
 
 pub fn trusts(visits: [Visit], fish: Fish, cleaner: Wrasse) -> Bool {
+  // Its own opinion decides: a local gives up on a cleaner at −30, and a traveler at −20.
+  claim result == (opinion(visits, fish, cleaner) > if fish.kind == :local { -30 } else { -20 })
+
   opinion(visits, fish, cleaner) > breaking_point(fish.kind)
 }
 
 pub fn trusts_either(visits: [Visit], fish: Fish) -> Bool {
+  claim result == any who: Wrasse { trusts(visits, fish, who) }
+
   trusts(visits, fish, :pip) or trusts(visits, fish, :nori)
 }
 
@@ -95,6 +100,24 @@ spec fn known_visits(visits: [Visit], fish: Fish, cleaner: Wrasse) -> [Visit] {
 pub proof fn only_known_visits_count(ours: [Visit], theirs: [Visit], fish: Fish, cleaner: Wrasse) {
   require known_visits(ours, fish, cleaner) == known_visits(theirs, fish, cleaner)
   claim opinion(ours, fish, cleaner) == opinion(theirs, fish, cleaner)
+}
+
+// Whether this fish had and saw the same visits in two histories, however else they differ.
+pub spec fn look_alike_to(fish: Fish, ours: [Visit], theirs: [Visit]) -> Bool {
+  known_visits(ours, fish, :pip) == known_visits(theirs, fish, :pip)
+    and known_visits(ours, fish, :nori) == known_visits(theirs, fish, :nori)
+}
+
+// Gossip can't change whom a fish trusts, or what it thinks of the station.
+pub proof fn judgment_ignores_gossip(ours: [Visit], theirs: [Visit], fish: Fish) {
+  require look_alike_to(fish, ours, theirs)
+  claim every who: Wrasse { trusts(ours, fish, who) == trusts(theirs, fish, who) }
+  claim trusts_either(ours, fish) == trusts_either(theirs, fish)
+  claim regard(ours, fish) == regard(theirs, fish)
+  claim is_friend(ours, fish) == is_friend(theirs, fish)
+
+  only_known_visits_count(ours, theirs, fish, :pip)
+  only_known_visits_count(ours, theirs, fish, :nori)
 }
 
 // No amount of goodwill makes a nibble free, and no grudge is too deep for honest work to ease.

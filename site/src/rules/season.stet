@@ -5,7 +5,7 @@ import ./cast { Fish, Wrasse, cast_size }
 import ./cleaner { Meal, Outcome, Skill }
 import ./crowd { Crowd }
 import ./logbook { Entry, first_health, write_entry }
-import ./opinion { Visit, trusts_either }
+import ./opinion { Visit, judgment_ignores_gossip, look_alike_to, trusts_either }
 import ./station { Station }
 import ./temptation { Level, Roll }
 
@@ -33,6 +33,8 @@ pub Phase is Json
 pub Season is Json
 
 pub fn Season.new(seed: u32) -> Season {
+  claim is_dawn(result.station) and result.station.visits.is_empty()
+
   var season = Season { seed }
   season.dawn()
   season
@@ -82,6 +84,8 @@ pub fn Season.skip_to_dusk(edit self) {
 }
 
 pub fn Season.sleep(edit self) {
+  claim if old @phase == :evening and old @station.day < last_day { is_dawn(@station) }
+
   if @phase != :evening { return }
   if @station.day == last_day {
     @phase = :over
@@ -99,6 +103,8 @@ fn Season.dice(self, moment: Int) -> random.Rng {
 }
 
 fn Season.dawn(edit self) {
+  claim is_dawn(@station)
+
   @phase = :morning
   @plates_left = plates_a_day
   @station.beat = 0
@@ -107,8 +113,18 @@ fn Season.dawn(edit self) {
   var dice = @dice(0)
   var present = Fish.all.filter(fish => fish.first_day <= @station.day)
   dice.shuffle(edit present)
+  prove every fish: Fish { Fish.all[Int(fish)] == fish }
+  prove every fish: Fish { present.has(fish) == (fish.first_day <= @station.day) }
   var coming = 0
-  for fish in present {
+  for at, fish in present {
+    invariant every other: Fish {
+      if present[..at].has(other) {
+        has_chosen(@station, other)
+      } else {
+        @station.crowd.place(other) == :away
+      }
+    }
+
     @station.parasites.infest(fish, fish.itch + dice.below(3))
     if will_come(@station.visits, fish, @station.day) {
       @station.crowd.put(fish, :due(1 + coming / wave_size * beats_between_waves + dice.below(5)))
@@ -122,6 +138,42 @@ fn Season.dawn(edit self) {
 // A fish that has given up on both cleaners still swims by every other day, to watch.
 pub fn will_come(visits: [Visit], fish: Fish, day: Int) -> Bool {
   trusts_either(visits, fish) or (day + Int(fish)) % 2 == 0
+}
+
+// Gossip can't bring a fish to the station, or keep it away.
+pub proof fn coming_ignores_gossip(ours: [Visit], theirs: [Visit], fish: Fish, day: Int) {
+  require look_alike_to(fish, ours, theirs) and 1 <= day <= last_day
+  claim will_come(ours, fish, day) == will_come(theirs, fish, day)
+
+  judgment_ignores_gossip(ours, theirs, fish)
+}
+
+// A fish that trusts either cleaner never misses a day, and any other comes just every other day.
+pub proof fn only_distrust_keeps_a_fish_away(visits: [Visit], fish: Fish, day: Int) {
+  require 1 <= day < last_day
+
+  spec today = will_come(visits, fish, day)
+  spec tomorrow = will_come(visits, fish, day + 1)
+  claim if trusts_either(visits, fish) { today and tomorrow } else { today != tomorrow }
+}
+
+// Each fish that has come to the reef is due just if it chooses to come.
+spec fn is_dawn(station: Station) -> Bool {
+  every fish: Fish {
+    if station.day < fish.first_day {
+      station.crowd.place(fish) == :away
+    } else {
+      has_chosen(station, fish)
+    }
+  }
+}
+
+spec fn has_chosen(station: Station, fish: Fish) -> Bool {
+  if will_come(station.visits, fish, station.day) {
+    station.crowd.place(fish) is :due(_)
+  } else {
+    station.crowd.place(fish) == :elsewhere
+  }
 }
 
 fn Season.dusk(edit self) {
