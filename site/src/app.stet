@@ -1,6 +1,7 @@
 import widgets/dialog { ConfirmDialog }
 import widgets/tooltips { Tooltips }
 import ./art/animals { Outlines }
+import ./game
 import ./lesson/classroom { Classroom }
 import ./panels/desk { Desk }
 import ./panels/guide { Guide, hear_key }
@@ -9,7 +10,12 @@ import ./panels/youngster { YoungsterCard }
 import ./reef/reef { Reef }
 import ./reef/regulars { Dossier }
 import ./rules/cast { Wrasse }
+import ./rules/season
 import ./scene/scene { Scene }
+
+// The season is only replaced once the player has said yes.
+claim before game.replace_season() { dialog.confirm returned true }
+claim never uses season.Season.new except [game.first_season, game.replace_season]
 
 view Page() {
   <div class="dark page" on.keydown={hear_key(event)}>

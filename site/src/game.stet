@@ -68,5 +68,7 @@ pub action start_over() {
     accept: "Start over",
     is_destructive: true,
   )
-  if is_sure { @saved.set(new_season()) }
+  if is_sure { replace_season() }
 }
+
+fn replace_season() { @saved.set(new_season()) }

@@ -28,6 +28,14 @@ pub type Season {
 }
   claim 0 <= @plates_left <= plates_a_day
   claim 1 <= @station.day <= last_day
+  // No move changes or forgets a visit, or a day in the logbook.
+  claim every method {
+    @station.visits.starts_with(old @station.visits) and @logbook.starts_with(old @logbook)
+  }
+  // Only the beats of a day add to either.
+  claim every pub method except [tick, skip_to_dusk] {
+    @station.visits == old @station.visits and @logbook == old @logbook
+  }
 
 pub Phase is Json
 pub Season is Json
