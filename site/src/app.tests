@@ -47,6 +47,18 @@ test "a save that's damaged gives a fresh season" {
   expect tab.is_visible("Day 1 of 10")
 }
 
+test "a save whose day would never end is put aside, and the page plays on" {
+  var crowd = Season(7).station.crowd
+  crowd.put(:bruno, :due(900_000))
+  saved = json.encode(Season(7)).replace(json.encode(Season(7).station.crowd), json.encode(crowd))
+  tab = open_blank_tab()
+  tab.store(:local, "reef-wash", saved)
+  tab.visit("/")
+  for step in ["Open for business", "Open anyway", "Skip to dusk"] { tab.click(step) }
+  expect tab.is_visible("Dusk on day 1") and saved_season(tab).station.beat <= 61
+  expect tab.stored(:local, "reef-wash.unread") == saved
+}
+
 test "a whole season can be played from the page" {
   set_time_limit(2m)
   tab = open_tab("/")

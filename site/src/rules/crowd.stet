@@ -30,7 +30,13 @@ pub Crowd is Json
 
 pub fn Crowd.place(self, fish: Fish) -> Place { @places[Int(fish)] }
 
-pub fn Crowd.put(edit self, fish: Fish, place: Place) { @places[Int(fish)] = place }
+pub fn Crowd.put(edit self, fish: Fish, place: Place) {
+  claim every other: Fish {
+    @place(other) == (if other == fish { place } else { old @place(other) })
+  }
+
+  @places[Int(fish)] = place
+}
 
 // Those who are waiting, from the front of the line to the back.
 pub fn Crowd.line(self) -> List<Fish> {
@@ -64,6 +70,17 @@ pub fn Crowd.customer_of(self, cleaner: Wrasse) -> Fish? {
   }
 
   Fish.all.first_where(fish => @place(fish).cleaner() == cleaner)
+}
+
+// No two fish are with the same cleaner.
+pub spec fn Crowd.is_one_to_a_cleaner(self) -> Bool {
+  every fish in Fish.all {
+    every other in Fish.all {
+      fish == other
+        or @place(fish).cleaner() is none
+        or @place(fish).cleaner() != @place(other).cleaner()
+    }
+  }
 }
 
 pub fn Crowd.wave_forward(edit self, fish: Fish) {

@@ -6,7 +6,7 @@ import ./cleaner { Meal, Outcome, Skill }
 import ./crowd { Crowd }
 import ./logbook { Entry, first_health, write_entry }
 import ./opinion { Visit, judgment_ignores_gossip, look_alike_to, trusts_either }
-import ./station { Station }
+import ./station { Station, last_beat }
 import ./temptation { Level, Roll }
 
 pub const last_day = 10
@@ -28,6 +28,16 @@ pub type Season {
 }
   claim 0 <= @plates_left <= plates_a_day
   claim 1 <= @station.day <= last_day
+  // A cleaner has one customer at most.
+  // allow(slow-guard): the cast is always twelve.
+  claim @station.crowd.is_one_to_a_cleaner()
+  // Every day is over by the last beat.
+  claim @station.is_on_schedule()
+  claim @phase is :evening | :over or @station.beat < last_beat
+  // Only a beat or a night moves the clock.
+  claim every pub method except [tick, skip_to_dusk, sleep] {
+    @station.day == old @station.day and @station.beat == old @station.beat
+  }
   // No move changes or forgets a visit, or a day in the logbook.
   claim every method {
     @station.visits.starts_with(old @station.visits) and @logbook.starts_with(old @logbook)
@@ -81,14 +91,40 @@ pub fn Season.wave_forward(edit self, fish: Fish) {
 }
 
 pub fn Season.tick(edit self) {
+  spec was = old self
+
+  // While the station is open, each call is one beat. Dusk comes as soon as everyone has gone.
+  claim if was.phase == :open {
+    @station.day == was.station.day
+      and @station.beat == was.station.beat + 1
+      and @phase == (if @station.crowd.has_dispersed() { Phase.evening } else { Phase.open })
+      and @logbook.size == was.logbook.size + (if @phase == :evening { 1 } else { 0 })
+  } else {
+    identical(self, was)
+  }
+
   if @phase != :open { return }
   var dice = @dice(@station.beat + 1)
   @station.tick([dice.below(100), dice.below(100)])
-  if @station.crowd.has_dispersed() { @dusk() }
+  if @station.crowd.has_dispersed() {
+    @phase = :evening
+    @dusk()
+  }
 }
 
 pub fn Season.skip_to_dusk(edit self) {
-  while @phase == :open { @tick() }
+  claim terminates
+  claim if old @phase == :open {
+    @phase == :evening and @station.day == old @station.day
+  } else {
+    identical(self, old self)
+  }
+
+  while @phase == :open {
+    decreases last_beat - @station.beat
+
+    @tick()
+  }
 }
 
 pub fn Season.sleep(edit self) {
@@ -190,5 +226,4 @@ fn Season.dusk(edit self) {
   }
 
   @logbook.push(write_entry(@station, @health()))
-  @phase = :evening
 }

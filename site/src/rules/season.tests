@@ -1,3 +1,4 @@
+import ./crowd { Place }
 import ./opinion { Visit, opinion }
 
 // Plays a season in which every plate ends the same way, and the meals are given by the day.
@@ -150,7 +151,7 @@ test "whatever the player does, days end and opinions match what was seen" (
       before = season.station
       season.tick()
       naturalist.watch(before, season.station)
-      expect season.station.beat <= 62
+      expect season.station.beat <= 61
       for who in Wrasse.all {
         expect season.station.crowd.places.count(place => place.cleaner() == who) <= 1
       }
@@ -192,4 +193,51 @@ test "a fish that has given up goes to the shrimp, and looks in every other day"
   expect season.station.parasites.on(:tango) == carried - carried / 2
   season.sleep()
   expect season.station.crowd.place(:tango) is :due(_)
+}
+
+// An open season as it would be read from a save in which just these fish are about.
+fn load(beat: Int, places: [(Fish, Place)]) -> Season? {
+  var station = Station { beat }
+  for (fish, place) in places {
+    station.crowd.put(fish, place)
+    station.parasites.infest(fish, 12)
+  }
+
+  saved = json.encode(Season { seed: 1, phase: :open })
+  json.try_decode<Season>(saved.replace(json.encode(Station {}), json.encode(station)))
+}
+
+test "a save isn't loaded if a cleaner has more than one customer" {
+  (at_pip, at_nori) = (Place.being_cleaned(:pip, 0), Place.being_cleaned(:nori, 0))
+  expect load(5, [(:bruno, at_pip), (:luna, at_nori)]) is not none
+  expect load(5, [(:bruno, at_pip), (:dotty, at_pip), (:luna, at_pip)]) is none
+  expect load(5, [(:bruno, at_nori), (:luna, at_nori)]) is none
+  expect load(5, [(:bruno, :finished(:pip, 5)), (:luna, at_pip)]) is none
+}
+
+test "a save isn't loaded if its day could run past beat 61" {
+  (beat, place, is_loaded) = each(
+    (0, Place.due(47), true),
+    (0, Place.due(48), false),
+    (0, Place.due(900_000), false),
+    (-900_000, Place.due(1), false),
+    (47, Place.waiting(1, 1), true),
+    (48, Place.waiting(1, 1), false),
+    (5, Place.waiting(900_000, 1), false),
+    (48, Place.being_cleaned(:pip, 0), true),
+    (49, Place.being_cleaned(:pip, 0), false),
+    (60, Place.finished(:pip, 60), true),
+    (5, Place.finished(:pip, 900_000), false),
+    (61, Place.gone(:served, 61), false),
+  )
+  expect (load(beat, [(:bruno, place)]) is not none) == is_loaded
+}
+
+test "the longest day has 61 beats, and its save is loaded" {
+  var season = load(47, [(:luna, :waiting(45, 45))]) else panic("the save was refused")
+  for edit cleaner in season.station.cleaners { cleaner.training.patience = 100 }
+
+  season.skip_to_dusk()
+  expect season.station.crowd.place(:luna) == :gone(:served, 61)
+  expect json.try_decode<Season>(json.encode(season)) == season
 }

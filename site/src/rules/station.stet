@@ -2,10 +2,14 @@
 import json { Json }
 import ./cast { Fish, Wrasse }
 import ./cleaner { Cleaner }
-import ./crowd { Crowd, closing_beat, traveler_patience }
+import ./crowd { Crowd, Place, closing_beat, traveler_patience }
 import ./opinion { Ending, Visit, trusts, trusts_either }
-import ./parasites { Parasites }
+import ./parasites { Load, Parasites }
 import ./temptation { Roll, cheats }
+
+// A fish that's called at closing time with the heaviest load swims off at this beat. Nothing stops
+// a day here, and the proofs show that none gets further.
+pub const last_beat = 61
 
 pub data Station {
   day: Int = 1,
@@ -20,8 +24,26 @@ pub Station is Json
 
 pub fn Station.cleaner(self, who: Wrasse) -> Cleaner { @cleaners[Int(who)] }
 
+// Everyone will have gone by the last beat, wherever they are now.
+pub spec fn Station.is_on_schedule(self) -> Bool {
+  0 <= @beat <= last_beat
+    and every fish in Fish.all { is_in_time(@crowd.place(fish), @parasites.on(fish), @beat) }
+}
+
+spec fn is_in_time(place: Place, load: Load, now: Int) -> Bool {
+  match place {
+    :due(beat) => now < beat < closing_beat
+    :waiting(since, _) => 0 <= since <= now < closing_beat
+    :being_cleaned(_, _) => now + max(load, 1) < last_beat
+    :finished(_, beat) => beat == now and now < last_beat
+    :away | :elsewhere | :gone(_, _) => true
+  }
+}
+
 // `rolls` has one for each cleaner.
 pub fn Station.tick(edit self, rolls: [Roll; 2]) {
+  proved require @crowd.is_one_to_a_cleaner() and @is_on_schedule() and @beat < last_beat
+
   // The past is never rewritten.
   claim @visits.starts_with(old @visits)
 
@@ -38,9 +60,13 @@ pub fn Station.tick(edit self, rolls: [Roll; 2]) {
         and old @crowd.place(fish) is :being_cleaned(_, _))
   }
 
+  claim @day == old @day and @beat == old @beat + 1
+  claim @crowd.is_one_to_a_cleaner() and @is_on_schedule()
+
   @beat += 1
   @work(:pip, rolls[0])
   @work(:nori, rolls[1])
+  prove @is_ready_to_move_on()
 
   // They take turns at having the first pick.
   (first, second) = if @beat % 2 == 0 {
@@ -51,6 +77,7 @@ pub fn Station.tick(edit self, rolls: [Roll; 2]) {
 
   @call_next(first)
   @call_next(second)
+  prove @is_ready_to_move_on()
   @crowd = @crowd_moved_on()
   @cleaners[0].grow_hungry(:pip)
   @cleaners[1].grow_hungry(:nori)
@@ -65,6 +92,8 @@ spec fn was_witnessed(visit: Visit, crowd: Crowd) -> Bool {
 
 // A cleaner that has a customer takes one mouthful, which is either a parasite or slime.
 fn Station.work(edit self, who: Wrasse, roll: Roll) {
+  proved require @crowd.is_one_to_a_cleaner()
+
   spec was = old self
   spec mood = was.cleaner(who)
   spec is_tempted = cheats(mood.hunger, mood.training, was.crowd.line().size, roll)
@@ -80,8 +109,29 @@ fn Station.work(edit self, who: Wrasse, roll: Roll) {
 
   claim @parasites.in_play() == was.parasites.in_play()
 
+  // The visit either ends or gets a parasite nearer to its end, and nobody else is touched.
+  claim every fish: Fish {
+    if was.crowd.place(fish) is :being_cleaned(worker, eaten) and worker == who {
+      @crowd.place(fish) == :finished(who, @beat)
+        or (@crowd.place(fish) is :being_cleaned(cleaner, now_eaten)
+          and cleaner == who
+          and now_eaten == eaten + 1
+          and 0 < @parasites.on(fish) < was.parasites.on(fish))
+    } else {
+      @crowd.place(fish) == was.crowd.place(fish) and @parasites.on(fish) == was.parasites.on(fish)
+    }
+  }
+
+  claim every fish: Fish {
+    @crowd.place(fish).cleaner() == was.crowd.place(fish).cleaner()
+  }
+
+  claim @crowd.is_one_to_a_cleaner()
+
+  prove every fish: Fish { Fish.all[Int(fish)] == fish }
   customer = @crowd.customer_of(who) else return
   :being_cleaned(_, eaten) = @crowd.place(customer) else return
+  prove every fish: Fish { (@crowd.place(fish).cleaner() == who) == (fish == customer) }
   worker = @cleaner(who)
   if cheats(worker.hunger, worker.training, @crowd.line().size, roll) {
     @cleaners[Int(who)].swallow(:slime)
@@ -119,10 +169,26 @@ fn Station.call_next(edit self, who: Wrasse) {
   }
 
   claim identical(self, Station { ..old self, crowd: @crowd })
+  claim every fish: Fish {
+    @crowd.place(fish) == old @crowd.place(fish)
+      or (old @crowd.place(fish) is :waiting(_, _) and @crowd.place(fish) == :being_cleaned(who, 0))
+  }
+
+  claim if old @crowd.is_one_to_a_cleaner() { @crowd.is_one_to_a_cleaner() }
+  claim if old @is_ready_to_move_on() { @is_ready_to_move_on() }
 
   if @crowd.customer_of(who) is not none or not @cleaner(who).wants_work() { return }
   next = @crowd.line().first_where(fish => trusts(@visits, fish, who)) else return
   @crowd.put(next, :being_cleaned(who, 0))
+}
+
+// In the middle of a beat, some fish are still where they should have been at the one before.
+spec fn Station.is_ready_to_move_on(self) -> Bool {
+  1 <= @beat <= last_beat and every fish: Fish {
+    is_in_time(@crowd.place(fish), @parasites.on(fish), @beat)
+      or (@crowd.place(fish) is not :being_cleaned(_, _)
+        and is_in_time(@crowd.place(fish), 0, @beat - 1))
+  }
 }
 
 fn Station.crowd_moved_on(self) -> Crowd {
@@ -141,6 +207,15 @@ fn Station.crowd_moved_on(self) -> Crowd {
     if fish.kind == :traveler and result.place(fish) is :waiting(since, _) {
       @beat - since < traveler_patience
     }
+  }
+
+  claim every fish: Fish {
+    result.place(fish) == @crowd.place(fish).next(fish, trusts_either(@visits, fish), @beat)
+  }
+
+  claim if @crowd.is_one_to_a_cleaner() { result.is_one_to_a_cleaner() }
+  claim if @is_ready_to_move_on() {
+    every fish in Fish.all { is_in_time(result.place(fish), @parasites.on(fish), @beat) }
   }
 
   var moved = @crowd
