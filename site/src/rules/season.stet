@@ -1,6 +1,7 @@
 // A whole game: ten days of lessons, business and sleep. Each move is ignored outside its phase.
 import json { Json }
 import random
+import ./bite { bit_by_the_rule, is_credited }
 import ./cast { Fish, Wrasse, cast_size }
 import ./cleaner { Meal, Outcome, Skill }
 import ./crowd { Crowd }
@@ -34,6 +35,10 @@ pub type Season {
   // Every day is over by the last beat.
   claim @station.is_on_schedule()
   claim @phase is :evening | :over or @station.beat < last_beat
+  // Only a beat counts a parasite to a cleaner.
+  claim every pub method except [tick, skip_to_dusk] {
+    @station.parasites.eaten == old @station.parasites.eaten
+  }
   // Only a beat or a night moves the clock.
   claim every pub method except [tick, skip_to_dusk, sleep] {
     @station.day == old @station.day and @station.beat == old @station.beat
@@ -72,7 +77,7 @@ pub fn Season.teach(edit self, who: Wrasse, skill: Skill, outcome: Outcome) {
 
 // The roll for the next mouthful from the next plate.
 pub fn Season.lesson_roll(self, flakes_eaten: Int) -> Roll {
-  var dice = @dice(100 * @plates_left + flakes_eaten)
+  var dice = dice_at(@seed, @station.day, 100 * @plates_left + flakes_eaten)
   dice.below(100)
 }
 
@@ -103,9 +108,17 @@ pub fn Season.tick(edit self) {
     identical(self, was)
   }
 
+  spec rolls = rolls_at(was.seed, was.station.day, was.station.beat + 1)
+  claim if was.phase == :open {
+    every who: Wrasse { bit_by_the_rule(was.station, @station, who, rolls[Int(who)]) }
+  }
+
+  claim if was.phase == :open {
+    every who: Wrasse { is_credited(was.station, @station, who) }
+  }
+
   if @phase != :open { return }
-  var dice = @dice(@station.beat + 1)
-  @station.tick([dice.below(100), dice.below(100)])
+  @station.tick(rolls_at(@seed, @station.day, @station.beat + 1))
   if @station.crowd.has_dispersed() {
     @phase = :evening
     @dusk()
@@ -142,8 +155,14 @@ pub fn Season.sleep(edit self) {
 }
 
 // Dawn is moment 0, each beat has its own number, and the lessons start at 100.
-fn Season.dice(self, moment: Int) -> random.Rng {
-  random.stream(@seed, @station.day * 1000 + moment)
+fn dice_at(seed: u32, day: Int, moment: Int) -> random.Rng {
+  random.stream(seed, day * 1000 + moment)
+}
+
+// A roll for each cleaner. This isn't given the season, so it can't know who the customers are.
+fn rolls_at(seed: u32, day: Int, beat: Int) -> [Roll; 2] {
+  var dice = dice_at(seed, day, beat)
+  [dice.below(100), dice.below(100)]
 }
 
 fn Season.dawn(edit self) {
@@ -154,7 +173,7 @@ fn Season.dawn(edit self) {
   @station.beat = 0
   @station.crowd = Crowd {}
 
-  var dice = @dice(0)
+  var dice = dice_at(@seed, @station.day, 0)
   var present = Fish.all.filter(fish => fish.first_day <= @station.day)
   dice.shuffle(edit present)
   prove every fish: Fish { Fish.all[Int(fish)] == fish }

@@ -102,13 +102,14 @@ fn make_move(edit season: Season, move: Move) {
 }
 
 // A naturalist who never reads the record of visits, and keeps a tally by watching the fish.
-data Naturalist { scores: Map<(Fish, Wrasse), Int> = Map() }
+data Naturalist { scores: Map<(Fish, Wrasse), Int> = Map(), eaten: [Int; 2] = [0; 2] }
 
 fn Naturalist.watch(edit self, before: Station, after: Station) {
   for fish in Fish.all {
     :being_cleaned(who, _) = before.crowd.place(fish) else continue
-    if after.crowd.place(fish) is :being_cleaned(_, _) { continue }
     left = after.parasites.on(fish)
+    @eaten[Int(who)] += before.parasites.on(fish) - left
+    if after.crowd.place(fish) is :being_cleaned(_, _) { continue }
     (felt, seen) = if left == before.parasites.on(fish) {
       (-20, -6)
     } else if left == 0 {
@@ -158,6 +159,7 @@ test "whatever the player does, days end and opinions match what was seen" (
     }
 
     expect naturalist.agrees_with(season.station)
+    expect naturalist.eaten == season.station.parasites.eaten
     season.sleep()
   }
 
@@ -240,4 +242,28 @@ test "the longest day has 61 beats, and its save is loaded" {
   season.skip_to_dusk()
   expect season.station.crowd.place(:luna) == :gone(:served, 61)
   expect json.try_decode<Season>(json.encode(season)) == season
+}
+
+test "the dice are fair, and each cleaner, beat, day and seed has its own roll" {
+  var counts = [[0; 100]; 2], repeats = [0; 4]
+  for seed in 0..100 {
+    for day in 1..=last_day {
+      for beat in 1..=50 {
+        rolls = rolls_at(u32(seed), day, beat)
+        for who in 0..2 { counts[who][rolls[who]] += 1 }
+        for i, other in [
+          rolls[1],
+          rolls_at(u32(seed), day, beat + 1)[0],
+          rolls_at(u32(seed), day + 1, beat)[0],
+          rolls_at(u32(seed + 1), day, beat)[0],
+        ] {
+          if other == rolls[0] { repeats[i] += 1 }
+        }
+      }
+    }
+  }
+
+  // Each of these is one chance in 100, over 50,000 beats.
+  expect counts.all(tally => tally.all(count => 400 < count < 600))
+  expect repeats.all(count => 400 < count < 600)
 }

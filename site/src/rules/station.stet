@@ -1,5 +1,6 @@
 // The station at work, one beat at a time.
 import json { Json }
+import ./bite { bit_by_the_rule, is_credited, is_tempted }
 import ./cast { Fish, Wrasse }
 import ./cleaner { Cleaner }
 import ./crowd { Crowd, Place, closing_beat, traveler_patience }
@@ -60,13 +61,56 @@ pub fn Station.tick(edit self, rolls: [Roll; 2]) {
         and old @crowd.place(fish) is :being_cleaned(_, _))
   }
 
+  claim bit_by_the_rule(old self, self, :pip, rolls[0])
+  claim bit_by_the_rule(old self, self, :nori, rolls[1])
+  claim is_credited(old self, self, :pip) and is_credited(old self, self, :nori)
   claim @day == old @day and @beat == old @beat + 1
   claim @crowd.is_one_to_a_cleaner() and @is_on_schedule()
 
   @beat += 1
+  @take_bites(rolls)
+  @move_line()
+  @cleaners[0].grow_hungry(:pip)
+  @cleaners[1].grow_hungry(:nori)
+}
+
+fn Station.take_bites(edit self, rolls: [Roll; 2]) {
+  proved require @crowd.is_one_to_a_cleaner()
+
+  spec was = old self
+  claim bit_by_the_rule(was, self, :pip, rolls[0])
+  claim bit_by_the_rule(was, self, :nori, rolls[1])
+  claim is_credited(was, self, :pip)
+  claim is_credited(was, self, :nori)
+  claim every fish: Fish {
+    if was.crowd.place(fish) is not :being_cleaned(_, _) {
+      @crowd.place(fish) == was.crowd.place(fish) and @parasites.on(fish) == was.parasites.on(fish)
+    }
+  }
+
+  claim @crowd.is_one_to_a_cleaner() and @day == was.day and @beat == was.beat
+
   @work(:pip, rolls[0])
+  spec between = self
+  prove is_tempted(between, :nori, rolls[1]) == is_tempted(was, :nori, rolls[1])
   @work(:nori, rolls[1])
-  prove @is_ready_to_move_on()
+}
+
+fn Station.move_line(edit self) {
+  proved require @crowd.is_one_to_a_cleaner() and @is_ready_to_move_on()
+
+  spec was = old self
+  claim identical(self, Station { ..was, crowd: @crowd })
+  claim @crowd.is_one_to_a_cleaner() and @is_on_schedule()
+  claim every fish: Fish {
+    if was.crowd.place(fish) is :being_cleaned(_, _) { @crowd.place(fish) == was.crowd.place(fish) }
+  }
+
+  claim every fish: Fish {
+    if was.crowd.place(fish) is :finished(_, beat) and beat == @beat {
+      @crowd.place(fish) == was.crowd.place(fish)
+    }
+  }
 
   // They take turns at having the first pick.
   (first, second) = if @beat % 2 == 0 {
@@ -77,10 +121,7 @@ pub fn Station.tick(edit self, rolls: [Roll; 2]) {
 
   @call_next(first)
   @call_next(second)
-  prove @is_ready_to_move_on()
   @crowd = @crowd_moved_on()
-  @cleaners[0].grow_hungry(:pip)
-  @cleaners[1].grow_hungry(:nori)
 }
 
 spec fn was_witnessed(visit: Visit, crowd: Crowd) -> Bool {
@@ -96,18 +137,27 @@ fn Station.work(edit self, who: Wrasse, roll: Roll) {
 
   spec was = old self
   spec mood = was.cleaner(who)
-  spec is_tempted = cheats(mood.hunger, mood.training, was.crowd.line().size, roll)
+  spec is_nibble = cheats(mood.hunger, mood.training, was.crowd.line().size, roll)
 
   // Whoever the customer is, it's nibbled just when the rule says so, and otherwise it's cleaned.
   claim if was.crowd.customer_of(who) is some(fish)
       and was.crowd.place(fish) is :being_cleaned(_, _) {
-    is_tempted == (@visits.size > was.visits.size and @visits[@visits.size - 1].ending == :nibbled)
-      and @parasites.on(fish) == max(was.parasites.on(fish) - (if is_tempted { 0 } else { 1 }), 0)
+    is_nibble == (@visits.size > was.visits.size and @visits[@visits.size - 1].ending == :nibbled)
+      and @parasites.on(fish) == max(was.parasites.on(fish) - (if is_nibble { 0 } else { 1 }), 0)
   } else {
     identical(self, was)
   }
 
   claim @parasites.in_play() == was.parasites.in_play()
+  claim bit_by_the_rule(was, self, who, roll) and is_credited(was, self, who)
+  claim every other: Wrasse {
+    other == who
+      or (@cleaner(other) == was.cleaner(other)
+        and @parasites.eaten_by(other) == was.parasites.eaten_by(other))
+  }
+
+  claim Fish.all.count(fish => @crowd.place(fish) is :waiting(_, _))
+    == Fish.all.count(fish => was.crowd.place(fish) is :waiting(_, _))
 
   // The visit either ends or gets a parasite nearer to its end, and nobody else is touched.
   claim every fish: Fish {
