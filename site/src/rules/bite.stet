@@ -53,3 +53,42 @@ pub spec fn is_credited(before: Station, after: Station, who: Wrasse) -> Bool {
 spec fn is_cleaning(station: Station, who: Wrasse, fish: Fish) -> Bool {
   station.crowd.place(fish) is :being_cleaned(cleaner, _) and cleaner == who
 }
+
+// The visits that are added are just those that this beat's bites end, once each.
+pub spec fn are_visits_recorded(before: Station, after: Station, rolls: [Roll; 2]) -> Bool {
+  from_pip = visits_ended(before, :pip, rolls[0])
+  from_nori = visits_ended(before, :nori, rolls[1])
+  at = before.visits.size
+  after.visits.size == at + from_pip + from_nori
+    and (from_pip == 0 or is_true_record(after.visits[at], before, after, :pip, rolls[0]))
+    and (from_nori == 0
+      or is_true_record(after.visits[at + from_pip], before, after, :nori, rolls[1]))
+}
+
+pub spec fn visits_ended(before: Station, who: Wrasse, roll: Roll) -> Int {
+  if any fish: Fish {
+    is_cleaning(before, who, fish) and ending_after(before, who, fish, roll) is not none
+  } {
+    1
+  } else {
+    0
+  }
+}
+
+// It says who had the visit and how it ended, and its witnesses are just those who were in line.
+pub spec fn is_true_record(
+  visit: Visit,
+  before: Station,
+  after: Station,
+  who: Wrasse,
+  roll: Roll,
+) -> Bool {
+  (visit.day, visit.beat, visit.cleaner) == (after.day, after.beat, who)
+    and ending_after(before, who, visit.customer, roll) == visit.ending
+    and (before.crowd.place(visit.customer) is :being_cleaned(cleaner, eaten)
+      and cleaner == who
+      and visit.eaten == eaten + lost(before, after, visit.customer))
+    and every fish: Fish {
+      visit.witnesses.has(fish) == (before.crowd.place(fish) is :waiting(_, _))
+    }
+}

@@ -1,7 +1,7 @@
 // A whole game: ten days of lessons, business and sleep. Each move is ignored outside its phase.
 import json { Json }
 import random
-import ./bite { bit_by_the_rule, is_credited }
+import ./bite { are_visits_recorded, bit_by_the_rule, is_credited }
 import ./cast { Fish, Wrasse, cast_size }
 import ./cleaner { Meal, Outcome, Skill }
 import ./crowd { Crowd }
@@ -116,6 +116,8 @@ pub fn Season.tick(edit self) {
   claim if was.phase == :open {
     every who: Wrasse { is_credited(was.station, @station, who) }
   }
+
+  claim if was.phase == :open { are_visits_recorded(was.station, @station, rolls) }
 
   if @phase != :open { return }
   @station.tick(rolls_at(@seed, @station.day, @station.beat + 1))

@@ -1,6 +1,8 @@
 // The station at work, one beat at a time.
 import json { Json }
-import ./bite { bit_by_the_rule, is_credited, is_tempted }
+import ./bite {
+  are_visits_recorded, bit_by_the_rule, is_credited, is_tempted, is_true_record, visits_ended,
+}
 import ./cast { Fish, Wrasse }
 import ./cleaner { Cleaner }
 import ./crowd { Crowd, Place, closing_beat, traveler_patience }
@@ -64,6 +66,7 @@ pub fn Station.tick(edit self, rolls: [Roll; 2]) {
   claim bit_by_the_rule(old self, self, :pip, rolls[0])
   claim bit_by_the_rule(old self, self, :nori, rolls[1])
   claim is_credited(old self, self, :pip) and is_credited(old self, self, :nori)
+  claim are_visits_recorded(old self, self, rolls)
   claim @day == old @day and @beat == old @beat + 1
   claim @crowd.is_one_to_a_cleaner() and @is_on_schedule()
 
@@ -82,6 +85,10 @@ fn Station.take_bites(edit self, rolls: [Roll; 2]) {
   claim bit_by_the_rule(was, self, :nori, rolls[1])
   claim is_credited(was, self, :pip)
   claim is_credited(was, self, :nori)
+  claim are_visits_recorded(was, self, rolls)
+  claim @visits.starts_with(was.visits)
+  claim every i in was.visits.size..@visits.size { was_witnessed(@visits[i], was.crowd) }
+  claim @parasites.in_play() == was.parasites.in_play()
   claim every fish: Fish {
     if was.crowd.place(fish) is not :being_cleaned(_, _) {
       @crowd.place(fish) == was.crowd.place(fish) and @parasites.on(fish) == was.parasites.on(fish)
@@ -93,6 +100,7 @@ fn Station.take_bites(edit self, rolls: [Roll; 2]) {
   @work(:pip, rolls[0])
   spec between = self
   prove is_tempted(between, :nori, rolls[1]) == is_tempted(was, :nori, rolls[1])
+  prove visits_ended(between, :nori, rolls[1]) == visits_ended(was, :nori, rolls[1])
   @work(:nori, rolls[1])
 }
 
@@ -150,6 +158,12 @@ fn Station.work(edit self, who: Wrasse, roll: Roll) {
 
   claim @parasites.in_play() == was.parasites.in_play()
   claim bit_by_the_rule(was, self, who, roll) and is_credited(was, self, who)
+  claim @visits.starts_with(was.visits)
+    and @visits.size == was.visits.size + visits_ended(was, who, roll)
+  claim if @visits.size > was.visits.size {
+    is_true_record(@visits[was.visits.size], was, self, who, roll)
+  }
+
   claim every other: Wrasse {
     other == who
       or (@cleaner(other) == was.cleaner(other)
