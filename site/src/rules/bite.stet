@@ -92,3 +92,16 @@ pub spec fn is_true_record(
       visit.witnesses.has(fish) == (before.crowd.place(fish) is :waiting(_, _))
     }
 }
+
+// A fish that isn't being cleaned keeps its parasites. Only at dusk, and only if it missed its
+// turn, does it lose half to the shrimp.
+pub spec fn are_others_untouched(before: Station, after: Station, is_dusk: Bool) -> Bool {
+  every fish: Fish {
+    if before.crowd.place(fish) is not :being_cleaned(_, _) {
+      missed_turn =
+        after.crowd.place(fish) is :elsewhere | :gone(:impatient | :distrustful | :closed, _)
+      lost(before, after, fish)
+        == (if is_dusk and missed_turn { before.parasites.on(fish) / 2 } else { 0 })
+    }
+  }
+}

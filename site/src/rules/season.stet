@@ -1,7 +1,7 @@
 // A whole game: ten days of lessons, business and sleep. Each move is ignored outside its phase.
 import json { Json }
 import random
-import ./bite { are_visits_recorded, bit_by_the_rule, is_credited }
+import ./bite { are_others_untouched, are_visits_recorded, bit_by_the_rule, is_credited }
 import ./cast { Fish, Wrasse, cast_size }
 import ./cleaner { Meal, Outcome, Skill }
 import ./crowd { Crowd }
@@ -35,9 +35,11 @@ pub type Season {
   // Every day is over by the last beat.
   claim @station.is_on_schedule()
   claim @phase is :evening | :over or @station.beat < last_beat
-  // Only a beat counts a parasite to a cleaner.
+  // Only a beat takes a parasite from a fish, or counts one to a cleaner.
   claim every pub method except [tick, skip_to_dusk] {
-    @station.parasites.eaten == old @station.parasites.eaten
+    @station.parasites.eaten == old @station.parasites.eaten and every fish: Fish {
+      @station.parasites.on(fish) >= old @station.parasites.on(fish)
+    }
   }
   // Only a beat or a night moves the clock.
   claim every pub method except [tick, skip_to_dusk, sleep] {
@@ -118,6 +120,10 @@ pub fn Season.tick(edit self) {
   }
 
   claim if was.phase == :open { are_visits_recorded(was.station, @station, rolls) }
+
+  claim if was.phase == :open {
+    are_others_untouched(was.station, @station, @phase == :evening)
+  }
 
   if @phase != :open { return }
   @station.tick(rolls_at(@seed, @station.day, @station.beat + 1))
@@ -242,6 +248,12 @@ spec fn has_chosen(station: Station, fish: Fish) -> Bool {
 }
 
 fn Season.dusk(edit self) {
+  claim every fish: Fish {
+    load = old @station.parasites.on(fish)
+    @station.parasites.on(fish)
+      == load - (if @station.crowd.place(fish).is_lost_business() { load / 2 } else { 0 })
+  }
+
   for fish in Fish.all {
     if @station.crowd.place(fish).is_lost_business() { @station.parasites.visit_shrimp(fish) }
   }
