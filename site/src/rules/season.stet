@@ -9,6 +9,7 @@ import ./logbook { Entry, first_health, write_entry }
 import ./opinion { Visit, judgment_ignores_gossip, look_alike_to, trusts_either }
 import ./station { Station, last_beat }
 import ./temptation { Level, Roll }
+import ./waiting { locals_wait, moves_for_its_own_reasons, travelers_leave }
 
 pub const last_day = 10
 pub const plates_a_day = 3
@@ -123,6 +124,14 @@ pub fn Season.tick(edit self) {
 
   claim if was.phase == :open {
     are_others_untouched(was.station, @station, @phase == :evening)
+  }
+
+  claim if was.phase == :open {
+    locals_wait(was.station, @station) and travelers_leave(@station)
+  }
+
+  claim if was.phase == :open {
+    every fish: Fish { moves_for_its_own_reasons(was.station, @station, fish) }
   }
 
   if @phase != :open { return }

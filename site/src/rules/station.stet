@@ -9,6 +9,7 @@ import ./crowd { Crowd, Place, closing_beat, traveler_patience }
 import ./opinion { Ending, Visit, trusts, trusts_either }
 import ./parasites { Load, Parasites }
 import ./temptation { Roll, cheats }
+import ./waiting { moves_for_its_own_reasons }
 
 // A fish that's called at closing time with the heaviest load swims off at this beat. Nothing stops
 // a day here, and the proofs show that none gets further.
@@ -67,6 +68,7 @@ pub fn Station.tick(edit self, rolls: [Roll; 2]) {
   claim bit_by_the_rule(old self, self, :nori, rolls[1])
   claim is_credited(old self, self, :pip) and is_credited(old self, self, :nori)
   claim are_visits_recorded(old self, self, rolls)
+  claim every fish: Fish { moves_for_its_own_reasons(old self, self, fish) }
   claim @day == old @day and @beat == old @beat + 1
   claim @crowd.is_one_to_a_cleaner() and @is_on_schedule()
 
@@ -119,6 +121,8 @@ fn Station.move_line(edit self) {
       @crowd.place(fish) == was.crowd.place(fish)
     }
   }
+
+  claim every fish: Fish { moves_for_its_own_reasons(was, self, fish) }
 
   // They take turns at having the first pick.
   (first, second) = if @beat % 2 == 0 {
