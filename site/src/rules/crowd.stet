@@ -2,6 +2,7 @@
 // in each.
 import json { Json }
 import ./cast { Fish, Wrasse, cast_size }
+import ./waiting { was_waved }
 
 pub const closing_beat = 48
 
@@ -42,11 +43,17 @@ pub fn Crowd.put(edit self, fish: Fish, place: Place) {
 pub fn Crowd.line(self) -> List<Fish> {
   claim every fish: Fish { result.has(fish) == (@place(fish) is :waiting(_, _)) }
   claim result.size == Fish.all.count(fish => @place(fish) is :waiting(_, _))
+  claim every i in 0..result.size {
+    every j in i..result.size { @place(result[i]).ticket() <= @place(result[j]).ticket() }
+  }
 
   Fish.all.filter(fish => @place(fish) is :waiting(_, _)).sorted_by(fish => @place(fish).ticket())
 }
 
-fn Place.ticket(self) -> Int {
+// The lower its ticket, the nearer a fish is to the front.
+pub fn Place.ticket(self) -> Int {
+  claim if self is :waiting(_, ticket) { result == ticket }
+
   if self is :waiting(_, ticket) { ticket } else { 0 }
 }
 
@@ -84,6 +91,8 @@ pub spec fn Crowd.is_one_to_a_cleaner(self) -> Bool {
 }
 
 pub fn Crowd.wave_forward(edit self, fish: Fish) {
+  claim was_waved(old self, self, fish)
+
   :waiting(since, _) = @place(fish) else return
   front = @line().first() else return
   @put(fish, :waiting(since, @place(front).ticket() - 1))

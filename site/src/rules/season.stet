@@ -9,7 +9,9 @@ import ./logbook { Entry, first_health, write_entry }
 import ./opinion { Visit, judgment_ignores_gossip, look_alike_to, trusts_either }
 import ./station { Station, last_beat }
 import ./temptation { Level, Roll }
-import ./waiting { locals_wait, moves_for_its_own_reasons, travelers_leave }
+import ./waiting {
+  calls_in_turn, locals_wait, moves_for_its_own_reasons, travelers_leave, was_waved,
+}
 
 pub const last_day = 10
 pub const plates_a_day = 3
@@ -45,6 +47,10 @@ pub type Season {
   // Only a beat or a night moves the clock.
   claim every pub method except [tick, skip_to_dusk, sleep] {
     @station.day == old @station.day and @station.beat == old @station.beat
+  }
+  // Only those, or a wave, can move a fish.
+  claim every pub method except [tick, skip_to_dusk, sleep, wave_forward] {
+    @station.crowd == old @station.crowd
   }
   // No move changes or forgets a visit, or a day in the logbook.
   claim every method {
@@ -95,6 +101,12 @@ pub fn Season.open(edit self) {
 }
 
 pub fn Season.wave_forward(edit self, fish: Fish) {
+  claim if @phase == :open {
+    was_waved(old @station.crowd, @station.crowd, fish)
+  } else {
+    identical(self, old self)
+  }
+
   if @phase == :open { @station.crowd.wave_forward(fish) }
 }
 
@@ -132,6 +144,10 @@ pub fn Season.tick(edit self) {
 
   claim if was.phase == :open {
     every fish: Fish { moves_for_its_own_reasons(was.station, @station, fish) }
+  }
+
+  claim if was.phase == :open {
+    every who: Wrasse { calls_in_turn(was.station, @station, who) }
   }
 
   if @phase != :open { return }

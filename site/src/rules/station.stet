@@ -9,7 +9,7 @@ import ./crowd { Crowd, Place, closing_beat, traveler_patience }
 import ./opinion { Ending, Visit, trusts, trusts_either }
 import ./parasites { Load, Parasites }
 import ./temptation { Roll, cheats }
-import ./waiting { moves_for_its_own_reasons }
+import ./waiting { calls_in_turn, moves_for_its_own_reasons }
 
 // A fish that's called at closing time with the heaviest load swims off at this beat. Nothing stops
 // a day here, and the proofs show that none gets further.
@@ -69,6 +69,8 @@ pub fn Station.tick(edit self, rolls: [Roll; 2]) {
   claim is_credited(old self, self, :pip) and is_credited(old self, self, :nori)
   claim are_visits_recorded(old self, self, rolls)
   claim every fish: Fish { moves_for_its_own_reasons(old self, self, fish) }
+  claim calls_in_turn(old self, self, :pip)
+  claim calls_in_turn(old self, self, :nori)
   claim @day == old @day and @beat == old @beat + 1
   claim @crowd.is_one_to_a_cleaner() and @is_on_schedule()
 
@@ -97,6 +99,14 @@ fn Station.take_bites(edit self, rolls: [Roll; 2]) {
     }
   }
 
+  claim every fish: Fish {
+    @crowd.place(fish).cleaner() == was.crowd.place(fish).cleaner()
+  }
+
+  claim every who: Wrasse {
+    @cleaner(who) == was.cleaner(who) or any fish: Fish { was.crowd.place(fish).cleaner() == who }
+  }
+
   claim @crowd.is_one_to_a_cleaner() and @day == was.day and @beat == was.beat
 
   @work(:pip, rolls[0])
@@ -123,6 +133,7 @@ fn Station.move_line(edit self) {
   }
 
   claim every fish: Fish { moves_for_its_own_reasons(was, self, fish) }
+  claim every who: Wrasse { calls_in_turn(was, self, who) }
 
   // They take turns at having the first pick.
   (first, second) = if @beat % 2 == 0 {
@@ -236,6 +247,7 @@ fn Station.call_next(edit self, who: Wrasse) {
     @crowd.place(fish) == old @crowd.place(fish) or trusts(@visits, fish, who)
   }
 
+  claim calls_in_turn(old self, self, who)
   claim identical(self, Station { ..old self, crowd: @crowd })
   claim every fish: Fish {
     @crowd.place(fish) == old @crowd.place(fish)

@@ -2,6 +2,8 @@
 // after it. Season.tick claims each rule here. None of this is built, and it mustn't call
 // Place.next.
 import ./cast { Fish, Wrasse }
+import ./cleaner { working_hunger }
+import ./crowd { Crowd }
 import ./opinion { trusts, trusts_either }
 import ./station { Station }
 
@@ -53,5 +55,42 @@ pub spec fn moves_for_its_own_reasons(before: Station, after: Station, fish: Fis
     :finished(_, beat) => now == (if beat < after.beat { :gone(:served, after.beat) } else { was })
     :away | :elsewhere | :gone(_, _) => now == was
     :being_cleaned(_, _) => true  // That's for bite.stet to say.
+  }
+}
+
+// A cleaner calls a customer only if it's free and awake. Then nobody who trusts it is left in
+// line, unless the call went to a fish that was at least as near the front.
+pub spec fn calls_in_turn(before: Station, after: Station, who: Wrasse) -> Bool {
+  can_work = before.cleaner(who).hunger >= working_hunger
+    and every fish: Fish { before.crowd.place(fish).cleaner() != who }
+  if can_work {
+    every fish: Fish {
+      if before.crowd.place(fish) is :waiting(_, ticket) and trusts(after.visits, fish, who) {
+        after.crowd.place(fish) is :being_cleaned(_, _) or any other: Fish {
+          was_called(before, after, who, other) and before.crowd.place(other).ticket() <= ticket
+        }
+      }
+    }
+  } else {
+    every fish: Fish { not was_called(before, after, who, fish) }
+  }
+}
+
+spec fn was_called(before: Station, after: Station, who: Wrasse, fish: Fish) -> Bool {
+  before.crowd.place(fish) is :waiting(_, _) and after.crowd.place(fish).cleaner() == who
+}
+
+// A fish in line goes ahead of all the others, and gains no patience by it. Nobody else moves.
+pub spec fn was_waved(before: Crowd, after: Crowd, waved: Fish) -> Bool {
+  every fish: Fish {
+    if fish == waved and before.place(fish) is :waiting(since, _) {
+      after.place(fish) is :waiting(still_since, ticket)
+        and still_since == since
+        and every other: Fish {
+          if before.place(other) is :waiting(_, behind) { ticket < behind }
+        }
+    } else {
+      after.place(fish) == before.place(fish)
+    }
   }
 }
