@@ -49,9 +49,13 @@ pub fn memories(visits: [Visit], fish: Fish) -> List<Memory> {
   claim result.reversed().map(it => it.visit)
     == visits.filter(it => it.customer == fish or it.witnesses.has(fish))
 
+  // Each figure is how far that visit moved the fish's opinion of its cleaner.
+  claim result.reversed().map(it => it.impression) == figures(visits, fish)
+
   var remembered = List<Memory>()
   for at, visit in visits {
     invariant remembered.map(it => it.visit) == visits[..at].filter(it => it.is_known_to(fish))
+    invariant remembered.map(it => it.impression) == figures(visits[..at], fish)
     invariant every who: Wrasse {
       remembered.sum(it => if it.visit.cleaner == who { it.impression } else { 0 })
         == opinion(visits[..at], fish, who)
@@ -63,6 +67,14 @@ pub fn memories(visits: [Visit], fish: Fish) -> List<Memory> {
   }
 
   remembered.reversed()
+}
+
+spec fn figures(visits: [Visit], fish: Fish) -> [Int] {
+  last = visits.last() else return []
+  earlier = visits[..visits.size - 1]
+  if last.customer != fish and not last.witnesses.has(fish) { return figures(earlier, fish) }
+  figures(earlier, fish)
+    + [opinion(visits, fish, last.cleaner) - opinion(earlier, fish, last.cleaner)]
 }
 
 pub fn recollection(visit: Visit, fish: Fish) -> Text {

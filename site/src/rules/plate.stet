@@ -23,6 +23,15 @@ pub fn Plate.lower(edit self) {
 
 // The youngster makes its next move, by the same rule that it follows with a customer.
 pub fn Plate.advance(edit self, pupil: Cleaner, skill: Skill, roll: Roll) {
+  claim if old @stage == :eating and old @flakes_eaten < flake_count {
+    audience = if skill == :poise { 2 } else { 0 }
+    if cheats(pupil.hunger, pupil.training, audience, roll) {
+      @stage == :cheating and @flakes_eaten == old @flakes_eaten
+    } else {
+      @stage == :eating and @flakes_eaten == old @flakes_eaten + 1
+    }
+  }
+
   match @stage {
     :eating if @flakes_eaten == flake_count => @stage = :over(:resisted)
     :eating if cheats(pupil.hunger, pupil.training, watchers_for(skill), roll) => @stage = :cheating
