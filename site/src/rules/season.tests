@@ -267,3 +267,22 @@ test "the dice are fair, and each cleaner, beat, day and seed has its own roll" 
   expect counts.all(tally => tally.all(count => 400 < count < 600))
   expect repeats.all(count => 400 < count < 600)
 }
+
+// No claim says that skipping is the same as the beats that it stands for.
+test "skipping to dusk, or reloading, changes nothing about a day" (seed: u32, is_careful: Bool) {
+  set_time_limit(2m)
+  var season = Season(seed), player = random.new(seed)
+  while season.phase != :over {
+    for who in Wrasse.all {
+      if is_careful { season.teach(who, :patience, :caught) }
+    }
+
+    season.open()
+    for _ in 0..player.below(25) { season.tick() }
+    var skipped = json.decode<Season>(json.encode(season))
+    skipped.skip_to_dusk()
+    while season.phase == :open { season.tick() }
+    expect skipped == season
+    season.sleep()
+  }
+}

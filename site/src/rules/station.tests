@@ -70,3 +70,12 @@ test "a fish lets others go ahead of it to a cleaner that it distrusts" {
   for _ in 0..5 { station.tick(honest) }
   expect station.crowd.customer_of(:pip) == Fish.luna and station.crowd.line() == [Fish.dotty]
 }
+
+test "when both are free, Pip picks first on an even beat and Nori on an odd one" {
+  (beat, first) = each((1, Wrasse.pip), (2, Wrasse.nori))
+  var station = Station { beat }
+  station.parasites.infest(:dotty, 3)
+  station.crowd.put(:dotty, :waiting(0, 0))
+  station.tick(honest)
+  expect station.crowd.place(:dotty) == :being_cleaned(first, 0)
+}

@@ -1,0 +1,173 @@
+// A plain model of what the proofs leave out: hunger, training, the order of the line, the nights,
+// health and the logbook. It watches the fish, has its own figures, and never reads the visits.
+import random
+import ./cast { Fish, Wrasse }
+import ./cleaner { Cleaner, Meal, Outcome, Skill }
+import ./logbook { Entry }
+import ./season { Season }
+import ./station { Station }
+
+data Pupil { hunger: Int = 80, skills: [Int; 2] = [0; 2], meal: Meal = :light }
+
+data Model {
+  pupils: [Pupil; 2] = [Pupil {}; 2],
+  plates: Int = 3,
+  line: List<Fish> = [],
+  opinions: [[Int; 2]; 12] = [[0; 2]; 12],
+  health: [Int; 12] = [50; 12],
+  spotless: List<Fish> = [],
+  unfinished: List<Fish> = [],
+  nibbled: List<Fish> = [],
+  eaten: Int = 0,
+}
+
+fn Model.teach(edit self, who: Wrasse, skill: Skill, outcome: Outcome) {
+  if @plates == 0 { return }
+  @plates -= 1
+  gains = if who == :pip { [20, 15, 15, 0, -5] } else { [16, 12, 12, 0, -4] }
+  edit learned = @pupils[Int(who)].skills[Int(skill)]
+  learned = (learned + gains[Int(outcome)]).clamp(0, 100)
+}
+
+fn Model.open(edit self) {
+  for edit pupil in @pupils { pupil.hunger = max(pupil.hunger - 20 * Int(pupil.meal), 0) }
+}
+
+fn Model.wave(edit self, fish: Fish) {
+  @line.remove(@line.find(fish) else return)
+  @line.insert(0, fish)
+}
+
+fn Model.watch_beat(edit self, before: Station, after: Station) {
+  for fish in Fish.all {
+    :being_cleaned(who, _) = before.crowd.place(fish) else continue
+    taken = before.parasites.on(fish) - after.parasites.on(fish)
+    @eaten += taken
+    edit pupil = @pupils[Int(who)]
+    pupil.hunger = max(pupil.hunger - (if taken == 0 { 12 } else { 4 }), 0)
+    if taken == 0 {
+      @nibbled.push(fish)
+      @judge(who, fish, -20, -6)
+    } else if after.parasites.on(fish) == 0 {
+      @spotless.push(fish)
+      @judge(who, fish, 20, 5)
+    } else if @pupils[Int(who)].hunger == 0 {
+      @unfinished.push(fish)
+      @judge(who, fish, 6, 1)
+    }
+  }
+
+  for i, edit pupil in @pupils { pupil.hunger = min(pupil.hunger + [2, 1][i], 100) }
+  waiting = Fish.all.filter(fish => after.crowd.place(fish) is :waiting(_, _))
+  @line = @line.filter(fish => waiting.has(fish)) + waiting.filter(fish => not @line.has(fish))
+}
+
+fn Model.judge(edit self, who: Wrasse, customer: Fish, felt: Int, seen: Int) {
+  for fish in Fish.all {
+    worth = if fish == customer { felt } else if @line.has(fish) { seen } else { 0 }
+    edit opinion = @opinions[Int(fish)][Int(who)]
+    opinion = (opinion + worth).clamp(-100, 100)
+  }
+}
+
+// What a night with this many parasites does to a fish's health.
+const recovery: [Int; 13] = [6, 4, 2, -1, -2, -3, -4, -5, -6, -7, -8, -9, -10]
+
+fn Model.expect_entry(edit self, entry: Entry, station: Station) {
+  present = Fish.all.filter(fish => fish.first_day <= station.day)
+  for fish in present {
+    change = recovery[station.parasites.on(fish)] - (if @nibbled.has(fish) { 3 } else { 0 })
+    @health[Int(fish)] = (@health[Int(fish)] + change).clamp(0, 100)
+  }
+
+  served = @spotless.size + @unfinished.size + @nibbled.size
+  expect (entry.spotless, entry.unfinished, entry.nibbled)
+    == (@spotless.size, @unfinished.size, @nibbled.size)
+  expect (entry.day, entry.lost, entry.eaten) == (station.day, present.size - served, @eaten)
+  expect entry.reputation == @opinions.sum(both => max((both[0] + both[1]) / 2, 0)) / 12
+  expect Fish.all.all(fish => entry.health[Int(fish)] == @health[Int(fish)])
+  expect entry.reef_health() == present.sum(fish => @health[Int(fish)]) / present.size
+}
+
+fn Model.sleep(edit self) {
+  for i, edit pupil in @pupils {
+    pupil.hunger = min(pupil.hunger + 50, 100)
+    for edit learned in pupil.skills { learned -= learned * [14, 6][i] / 100 }
+  }
+
+  self = Model { pupils: @pupils, opinions: @opinions, health: @health }
+}
+
+fn Model.expect_same(self, season: Season) {
+  expect season.plates_left == @plates and season.station.crowd.line() == @line
+  for who in Wrasse.all {
+    Cleaner { hunger, training, meal } = season.station.cleaner(who)
+    expect Pupil { hunger, skills: [training.patience, training.poise], meal } == @pupils[Int(who)]
+  }
+}
+
+// Overnight a fish catches its itch or up to two more, and those who come do so in waves of six.
+fn expect_fair_night(before: Station, after: Station) {
+  for fish in Fish.all {
+    (had, has) = (before.parasites.on(fish), after.parasites.on(fish))
+    if fish.first_day > after.day {
+      expect has == 0
+    } else {
+      expect min(had + fish.itch, 12) <= has <= had + fish.itch + 2
+    }
+  }
+
+  coming = after.crowd.places.count(place => place is :due(_))
+  expect after.crowd.places.count(place => place is :due(1..=5)) == min(coming, 6)
+  expect after.crowd.places.count(place => place is :due(19..=23)) == max(coming - 6, 0)
+}
+
+// A careful player's plates all teach something, which leads to a well-loved station.
+fn play_morning(edit season: Season, edit model: Model, edit player: random.Rng, is_careful: Bool) {
+  for _ in 0..(if is_careful { 4 } else { player.below(5) }) {
+    (who, skill) = (Wrasse.all[player.below(2)], Skill.all[player.below(3) / 2])
+    outcome = Outcome.all[player.below(if is_careful { 3 } else { 5 })]
+    season.teach(who, skill, outcome)
+    model.teach(who, skill, outcome)
+    model.expect_same(season)
+  }
+
+  for who in Wrasse.all {
+    meal = Meal.all[player.below(4)]
+    season.choose_meal(who, meal)
+    model.pupils[Int(who)].meal = meal
+  }
+
+  season.open()
+  model.open()
+  model.expect_same(season)
+}
+
+test "a season agrees with a plain model, whatever the player does" (seed: u32, is_careful: Bool) {
+  set_time_limit(2m)
+  var season = Season(seed), model = Model {}, player = random.new(seed)
+  expect_fair_night(Station {}, season.station)
+  for day in 1..=10 {
+    play_morning(edit season, edit model, edit player, is_careful)
+    while season.phase == :open {
+      fish = Fish.all[player.below(12)]
+      season.wave_forward(fish)
+      model.wave(fish)
+      before = season.station
+      season.tick()
+      model.watch_beat(before, season.station)
+      model.expect_same(season)
+    }
+
+    model.expect_entry(season.logbook[day - 1], season.station)
+    at_dusk = season.station
+    season.sleep()
+    expect season.phase == (if day < 10 { :morning } else { :over })
+    if day < 10 {
+      model.sleep()
+      expect_fair_night(at_dusk, season.station)
+    }
+
+    model.expect_same(season)
+  }
+}
