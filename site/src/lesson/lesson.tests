@@ -1,6 +1,9 @@
+import json
 import test_tabs { BrowserTab, becomes_true, css, open_tab, wait }
 import ../helpers { open_with, saved_season }
+import ../rules/cleaner { Cleaner }
 import ../rules/season { Season }
+import ../rules/temptation { Training }
 
 with test_tabs
 
@@ -94,4 +97,33 @@ test "the hermit crab teaches at once, and unused plates get a warning" {
   tab.click("Teach Pip poise")
   tab.click("Open for business")
   expect tab.is_visible("Pause")
+}
+
+// Pip is ravenous and Nori isn't. Both have poise, so the model fish make a difference.
+fn unlike_pupils(seed: u32) -> Season {
+  pupils = [
+    Cleaner { hunger: 100, training: Training { poise: 100 } },
+    Cleaner { hunger: 40, training: Training { patience: 20, poise: 85 } },
+  ]
+  saved = json.encode(Season(seed)).replace(json.encode([Cleaner {}; 2]), json.encode(pupils))
+  json.decode<Season>(saved)
+}
+
+test "a pupil goes for the prawn at the first roll that's below its own odds" (
+  seed: u32,
+  who: Wrasse,
+  skill: Skill,
+) {
+  set_time_limit(2m)
+  odds = [[31, 23], [12, 5]][Int(who)][Int(skill)]
+  season = unlike_pupils(seed)
+  var flakes = 0
+  while flakes < 8 and season.lesson_roll(flakes) >= odds { flakes += 1 }
+
+  tab = open_with(season)
+  tab.click("Teach {who.title} {skill.name}")
+  tab.click("Lower the plate")
+  wait(10s)
+  expect tab.count(css(".flake")) == 8 - flakes
+  expect commentary(tab).starts_with(if flakes == 8 { "Every flake eaten" } else { "Too slow!" })
 }

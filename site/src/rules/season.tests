@@ -286,3 +286,14 @@ test "skipping to dusk, or reloading, changes nothing about a day" (seed: u32, i
     season.sleep()
   }
 }
+
+test "each flake of each plate has its own roll" {
+  var season = Season(1), rolls = List<Roll>()
+  for _ in 0..plates_a_day {
+    for flake in 0..8 { rolls.push(season.lesson_roll(flake)) }
+    season.teach(:pip, :patience, :caught)
+  }
+
+  // Of 24 rolls, about three repeat an earlier one by chance.
+  expect Set.of(rolls).size >= 18
+}
