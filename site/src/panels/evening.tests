@@ -29,6 +29,11 @@ test "the season ends after ten days, with its friends around, and can be played
   station = saved_season(tab).station
   totals = tab.texts(css(".tally dd"))
   expect totals[1] == "{station.visits.count(visit => visit.ending == :spotless)}"
+  expect totals[2] == "{station.visits.count(visit => visit.ending == :unfinished)}"
+  expect totals[3] == "{station.visits.count(visit => visit.ending == :nibbled)}"
+
+  // Six fish are about on day 1, then 8, 9, 10 and 11, and all 12 on the last five days.
+  expect totals[4] == "{104 - station.visits.size}"
   expect totals[5] == "{station.parasites.eaten[0] + station.parasites.eaten[1]}"
   guests = tab.count(css("[data-fish] .name"))
   expect guests > 0 and tab.has_text(css(".tip"), "and {guests} of your 12 regulars")

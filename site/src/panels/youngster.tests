@@ -1,5 +1,6 @@
 import test_tabs { css, wait }
-import ../helpers { open_for_business, open_with }
+import ../helpers { at_beat, coached_season, open_for_business, open_with }
+import ../rules/cleaner { Cleaner }
 import ../rules/season { Season }
 
 with test_tabs
@@ -28,4 +29,19 @@ test "by day, the odds follow the real line and the cleaner's hunger" {
   expect tab.texts(css("#nori dt")).last() == "4 watching"
   expect tab.texts(css("#nori .odds strong")) == ["16%"]
   expect tab.texts(css(".youngster h2 small")) == ["2 parasites eaten", "4 parasites eaten"]
+}
+
+test "on any day, each card has the odds of its cleaner's next bite, and its own count" {
+  (day, beat) = each((1, 5), (3, 5), (5, 22), (6, 5), (8, 23), (10, 24))
+  season = at_beat(coached_season(3, day: day, pip: :skipped, nori: :skipped), beat)
+  tab = open_with(season)
+  watchers = season.station.crowd.places.count(place => place is :waiting(_, _))
+  for who in Wrasse.all {
+    Cleaner { hunger, training, .. } = season.station.cleaners[Int(who)]
+    odds = 6 + hunger / 4 - training.patience / 5 - watchers * (20 + training.poise) / 30
+    eaten = season.station.parasites.eaten[Int(who)]
+    expect tab.texts(css("#{who.name} .odds strong")) == ["{max(odds, 1)}%"]
+    expect tab.texts(css("#{who.name} dt")).last() == "{watchers} watching"
+    expect tab.texts(css("#{who.name} h2 small"))[0].starts_with("{eaten} parasite")
+  }
 }

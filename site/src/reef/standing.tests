@@ -22,3 +22,17 @@ test "a regular's standing follows its opinions of both cleaners" {
   expect standing_of(visits_to(:nori, 2, :nibbled), :bruno) == :avoids_nori
   expect standing_of(visits_to(:pip, 2, :nibbled) + visits_to(:nori, 2, :nibbled), :bruno) == :lost
 }
+
+test "a friend's regard is at least 40, and a devoted fish's at least 75" {
+  // These make opinions that add up to 78, 80, 148 and 150.
+  (unfinished, pip_spotless, nori_spotless, expected) = each(
+    (3, 0, 3, Standing.undecided),
+    (0, 0, 4, Standing.friendly),
+    (8, 0, 5, Standing.friendly),
+    (5, 1, 5, Standing.devoted),
+  )
+  visits = visits_to(:pip, unfinished, :unfinished)
+    + visits_to(:pip, pip_spotless, :spotless)
+    + visits_to(:nori, nori_spotless, :spotless)
+  expect standing_of(visits, :bruno) == expected
+}

@@ -132,3 +132,14 @@ pub fn Place.next(self, fish: Fish, has_trust: Bool, now: Int) -> Place {
     else => self
   }
 }
+
+// A traveler in line has a countdown, and leaves just when that runs out. Nobody else has one.
+pub proof fn countdown_is_true(place: Place, fish: Fish, has_trust: Bool, now: u8, later: u8) {
+  require if place is :waiting(since, _) { 0 <= since <= now }  // As it is in every season.
+
+  spec left = place.beats_left(fish, now)
+  claim (left is none) == (fish.kind == :local or place is not :waiting(_, _))
+  claim if left is some(beats) {
+    (place.next(fish, has_trust, later) is :gone(_, _)) == (Int(later) - now >= beats)
+  }
+}
