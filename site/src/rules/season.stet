@@ -38,6 +38,8 @@ pub type Season {
   // Every day is over by the last beat.
   claim @station.is_on_schedule()
   claim @phase is :evening | :over or @station.beat < last_beat
+  // No move changes the luck.
+  claim every method { @seed == old @seed }
   // Only a beat takes a parasite from a fish, or counts one to a cleaner.
   claim every pub method except [tick, skip_to_dusk] {
     @station.parasites.eaten == old @station.parasites.eaten and every fish: Fish {
@@ -159,6 +161,7 @@ pub fn Season.tick(edit self) {
 }
 
 pub fn Season.skip_to_dusk(edit self) {
+  claim same as Season.watch_to_dusk
   claim terminates
   claim if old @phase == :open {
     @phase == :evening and @station.day == old @station.day
@@ -173,8 +176,17 @@ pub fn Season.skip_to_dusk(edit self) {
   }
 }
 
+// Skipping has to be just these beats, so that all that's claimed of a beat holds of it too.
+fn Season.watch_to_dusk(edit self) {
+  while @phase == :open { @tick() }
+}
+
 pub fn Season.sleep(edit self) {
-  claim if old @phase == :evening and old @station.day < last_day { is_dawn(@station) }
+  claim if old @phase == :evening and old @station.day < last_day {
+    is_dawn(@station) and @station.day == old @station.day + 1 and @station.beat == 0
+  } else {
+    @station == old @station
+  }
 
   if @phase != :evening { return }
   if @station.day == last_day {

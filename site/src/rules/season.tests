@@ -268,7 +268,6 @@ test "the dice are fair, and each cleaner, beat, day and seed has its own roll" 
   expect repeats.all(count => 400 < count < 600)
 }
 
-// No claim says that skipping is the same as the beats that it stands for.
 test "skipping to dusk, or reloading, changes nothing about a day" (seed: u32, is_careful: Bool) {
   set_time_limit(2m)
   var season = Season(seed), player = random.new(seed)
