@@ -69,6 +69,7 @@ pub fn memories(visits: [Visit], fish: Fish) -> List<Memory> {
   remembered.reversed()
 }
 
+// How far each visit that this fish had or saw moved its opinion, oldest first.
 spec fn figures(visits: [Visit], fish: Fish) -> [Int] {
   last = visits.last() else return []
   earlier = visits[..visits.size - 1]

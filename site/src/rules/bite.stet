@@ -1,6 +1,5 @@
 // What a beat has to do for the fish in the chairs, said of the station before it and after it.
-// Season.tick claims each rule here. None of this is built, and it mustn't call the station's
-// steps.
+// Season.tick claims these rules. They check the station's steps, so they mustn't call those.
 import ./cast { Fish, Wrasse }
 import ./cleaner { Mouthful }
 import ./opinion { Ending, Visit }
@@ -24,8 +23,8 @@ spec fn lost(before: Station, after: Station, fish: Fish) -> Int {
   before.parasites.on(fish) - after.parasites.on(fish)
 }
 
-// A bite is a nibble just when the cleaner is tempted. Otherwise it takes a parasite, if there is
-// one.
+// A bite is a nibble just when the cleaner is tempted. Otherwise it takes a parasite, if any's
+// left.
 pub spec fn bit_by_the_rule(before: Station, after: Station, who: Wrasse, roll: Roll) -> Bool {
   every fish: Fish {
     if before.crowd.place(fish) is :being_cleaned(cleaner, eaten) and cleaner == who {
@@ -66,13 +65,11 @@ pub spec fn are_visits_recorded(before: Station, after: Station, rolls: [Roll; 2
 }
 
 pub spec fn visits_ended(before: Station, who: Wrasse, roll: Roll) -> Int {
-  if any fish: Fish {
+  ends_one = any fish: Fish {
     is_cleaning(before, who, fish) and ending_after(before, who, fish, roll) is not none
-  } {
-    1
-  } else {
-    0
   }
+
+  if ends_one { 1 } else { 0 }
 }
 
 // It says who had the visit and how it ended, and its witnesses are just those who were in line.

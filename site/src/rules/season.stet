@@ -125,6 +125,7 @@ pub fn Season.tick(edit self) {
     identical(self, was)
   }
 
+  // Whoever the customers are, each bite follows the rule, and is counted and recorded.
   spec rolls = rolls_at(was.seed, was.station.day, was.station.beat + 1)
   claim if was.phase == :open {
     every who: Wrasse { bit_by_the_rule(was.station, @station, who, rolls[Int(who)]) }
@@ -140,6 +141,7 @@ pub fn Season.tick(edit self) {
     are_others_untouched(was.station, @station, @phase == :evening)
   }
 
+  // The line keeps its rules, and each fish in it goes by its own opinion.
   claim if was.phase == :open {
     locals_wait(was.station, @station) and travelers_leave(@station)
   }

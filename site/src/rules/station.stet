@@ -64,6 +64,7 @@ pub fn Station.tick(edit self, rolls: [Roll; 2]) {
         and old @crowd.place(fish) is :being_cleaned(_, _))
   }
 
+  // Season.tick passes these on to the page.
   claim bit_by_the_rule(old self, self, :pip, rolls[0])
   claim bit_by_the_rule(old self, self, :nori, rolls[1])
   claim is_credited(old self, self, :pip) and is_credited(old self, self, :nori)
@@ -81,6 +82,7 @@ pub fn Station.tick(edit self, rolls: [Roll; 2]) {
   @cleaners[1].grow_hungry(:nori)
 }
 
+// The first half of a beat.
 fn Station.take_bites(edit self, rolls: [Roll; 2]) {
   proved require @crowd.is_one_to_a_cleaner()
 
@@ -93,6 +95,8 @@ fn Station.take_bites(edit self, rolls: [Roll; 2]) {
   claim @visits.starts_with(was.visits)
   claim every i in was.visits.size..@visits.size { was_witnessed(@visits[i], was.crowd) }
   claim @parasites.in_play() == was.parasites.in_play()
+
+  // Nothing happens to those who aren't being cleaned, or to an idle cleaner.
   claim every fish: Fish {
     if was.crowd.place(fish) is not :being_cleaned(_, _) {
       @crowd.place(fish) == was.crowd.place(fish) and @parasites.on(fish) == was.parasites.on(fish)
@@ -110,18 +114,23 @@ fn Station.take_bites(edit self, rolls: [Roll; 2]) {
   claim @crowd.is_one_to_a_cleaner() and @day == was.day and @beat == was.beat
 
   @work(:pip, rolls[0])
+
+  // Pip's bite makes no difference to Nori's.
   spec between = self
   prove is_tempted(between, :nori, rolls[1]) == is_tempted(was, :nori, rolls[1])
   prove visits_ended(between, :nori, rolls[1]) == visits_ended(was, :nori, rolls[1])
   @work(:nori, rolls[1])
 }
 
+// The second half of a beat, in which free cleaners call customers, and others come and go.
 fn Station.move_line(edit self) {
   proved require @crowd.is_one_to_a_cleaner() and @is_ready_to_move_on()
 
   spec was = old self
   claim identical(self, Station { ..was, crowd: @crowd })
   claim @crowd.is_one_to_a_cleaner() and @is_on_schedule()
+
+  // Whoever has just had a bite taken stays in the chair.
   claim every fish: Fish {
     if was.crowd.place(fish) is :being_cleaned(_, _) { @crowd.place(fish) == was.crowd.place(fish) }
   }
@@ -179,6 +188,7 @@ fn Station.work(edit self, who: Wrasse, roll: Roll) {
     is_true_record(@visits[was.visits.size], was, self, who, roll)
   }
 
+  // The other cleaner and the audience are as they were.
   claim every other: Wrasse {
     other == who
       or (@cleaner(other) == was.cleaner(other)

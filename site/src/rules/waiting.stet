@@ -1,6 +1,5 @@
 // What a beat has to do for the fish that aren't in a chair, said of the station before it and
-// after it. Season.tick claims each rule here. None of this is built, and it mustn't call
-// Place.next.
+// after it. Season.tick claims these rules. They check Place.next, so they mustn't call it.
 import ./cast { Fish, Wrasse }
 import ./cleaner { working_hunger }
 import ./crowd { Crowd }
