@@ -12,39 +12,51 @@ The season is saved in the browser after every move. A lesson that's left half d
 
 ## The rules that it keeps
 
-The rules are in site/src/rules/, which has no vars or views. Nor do reef/standing.stet, which has the memories, and advice.stet, which has the tip.
+The rules are in site/src/rules/, which has no vars or views. Nor do reef/standing.stet, which has the memories, and advice.stet, which has the tip. What's proved of a beat is proved of `Season.tick`, which the page calls, and bite.stet and waiting.stet spell it out. Skipping to dusk is proved to be just those beats.
+
+The proofs stop at the season's moves. That each button makes the right move, and all that the page draws, is only tested. They also say nothing of a move that panics, as one may if a save has been edited to hold a huge count.
 
 **A cleaner decides whether to cheat from its hunger, training and audience.** Those three set the odds for each bite, and a seeded roll of the dice decides it.
-- Proved: a bite is a nibble exactly when that rule says so, given the cleaner's hunger and training and the length of the line, whoever the customer is. Otherwise it takes a parasite, if there's one left.
+- Proved: a bite is a nibble exactly when that rule says so, given the cleaner's hunger and training and the length of the line, whoever the customer is. Otherwise it takes a parasite, if there's one left. The rolls come from the seed, the day and the beat alone, and no move changes the seed.
 - Proved: less hunger, more training or more watchers never raises the odds, which stay between 1% and 31%.
-- Only tested: how much each of the three counts, and that lessons use the same rule.
+- Proved: a feeding plate uses the same rule, with two watchers for poise and none for patience.
+- Only tested: how much each of the three counts, that the odds are the share of rolls on which it cheats, that the dice are fair, how hunger and training change, and that the page gives a plate the right pupil and roll.
 
 **Customers judge a cleaner only by visits that they experienced or saw.** To see a visit is to be in line as it ends.
-- Proved: two histories give a fish the same opinion of a cleaner if they agree on the visits to that cleaner that it had or saw.
-- Proved: a beat of the day leaves the earlier visits as they were. Any that it adds names a fish that this cleaner was cleaning, and its witnesses are exactly those who were in line.
-- Proved: a nibble never raises an opinion, and honest work never lowers one. When a cleaner calls the next customer, it never gets one that distrusts it.
-- Only tested: that every visit is recorded, how much each counts, and where distrust begins. Generated seasons are compared with a separate tally that's kept by watching the fish.
+- Proved: two histories give a fish the same opinion of a cleaner if they agree on the visits to that cleaner that it had or saw. If they agree for both cleaners, they also give it the same trust, regard, friendship, standing and grudge, and it comes on the same days.
+- Proved: a local distrusts a cleaner just when its opinion is −30 or below, and a traveler at −20. Once it has come to the reef, a fish that trusts either is due every day, and any other just every other day.
+- Proved: a beat records just the visits that it ends, once each, with the right cleaner, customer, ending, time and number of parasites. The witnesses are exactly those who were in line.
+- Proved: no move changes or forgets a visit or a day in the logbook, and only a beat adds one. After it opens, the page makes a new season only once the player has said yes.
+- Proved: a nibble never raises an opinion, and honest work never lowers one. No fish is called to a cleaner that it distrusts.
+- Only tested: how much each visit counts, the beat at which each fish is due, and the face that it makes. Generated seasons are compared with a separate tally that's kept by watching the fish.
 - Only tested: the picture's lines of sight. While a visit goes on, they come from the line. On the beat that it ends, they come from exactly the fish that saw it, wherever those now are.
 
 **An opinion moves from where the player sees it,** visit by visit in the order that they ended, and stops at +100 and −100. A visit's figure is how far it really moved that opinion. One that moved nothing has no figure in the picture, and a 0 in the memories.
 - Proved: each visit adds its worth to the opinion as it stood, and nothing is stored beyond either end. A nibble that a fish had or saw lowers any opinion above −100, and honest work raises any below +100.
-- Proved: a fish's memories are just the visits that it had or saw, latest first, and its opinion of a cleaner is the sum of the figures in its memories of that cleaner.
-- Only tested: each memory's own figure, that the page prints them, and that each figure in the picture is how far the fish's card moved.
+- Proved: a fish's memories are just the visits that it had or saw, latest first. Each one's figure is how far it moved the opinion, which is the sum of the figures in its memories of that cleaner.
+- Only tested: that the page prints them, and that each figure in the picture is how far the fish's card moved.
 
 Opinions aren't saved, so an older save gets them by this rule as soon as it's opened. The days that are already in its logbook stay as written, which is tested.
 
 **Every parasite eaten is removed from exactly one customer.**
-- Proved: eating one takes one from that customer, none from any other, and adds one to that cleaner's count. In a beat, only a fish that's being cleaned loses any.
+- Proved: in a beat, each cleaner's count goes up by just what its own customer loses. No other fish loses any, except that at dusk the shrimp take half, rounded down, from each that missed its turn. No other move takes a parasite or changes a cleaner's count.
 - Proved: the cleaners have always eaten just what the customers have lost at the station, and each parasite that a fish ever caught is still on it, or was eaten here or by the shrimp.
-- Only tested: that a save whose counts don't balance isn't loaded.
+- Only tested: how many a fish catches in a night.
 
 **Locals wait, and travelers leave.**
-- Proved: when the line moves on at the end of a beat, a local who trusts either cleaner keeps its place until closing time, and no traveler stays once it has waited seven beats.
+- Proved: a local who trusts either cleaner keeps its place until it's called or the station closes, at beat 48. Any other fish leaves once it has waited seven beats, or at closing time, and no sooner. A traveler's countdown runs out just when it does.
+- Proved: a cleaner calls a customer only if it's free and awake, and then it passes over nobody in line who trusts it, unless the other cleaner calls that fish.
+- Proved: a wave puts a fish in line at the front, gives it no more patience, and moves nobody else.
+- Only tested: which cleaner picks first, and the order of fish that arrive together.
+
+**A cleaner has one customer at most, and a day is over by beat 61.** That's the beat at which a fish swims off if it was called at closing time with twelve parasites.
+- Proved: both hold after every move. Each beat moves the clock on by one, nothing turns it back during a day, and skipping to dusk always ends.
+- Checked as a save is read: one that could break either rule, or whose parasites don't balance, isn't loaded. The page starts a fresh season, and at its first move keeps the old text under the key "reef-wash.unread". A save's visits and logbook are taken as written.
 
 **The hermit crab's tip is true of the day, and advises only what the player can still do.** It offers a bigger or smaller breakfast, or a hungrier cleaner, only where that cleaner has such a breakfast to go to. It speaks of lost faith only if a fish stayed away or left for that reason, and of winning one back only if it will look in again before the season ends. If the only mishap is that fish were still in line at closing time, it names them. On day 10 it gives no advice.
 - Only tested, for every pair of breakfasts with every mix of mishaps, on days 1, 8, 9 and 10.
 
-Everything else is only tested: the order of the line, health, reputation, the phases of a day, that every day ends, and all that the page shows. The page tests read back its figures, lists and drawings, and try double clicks, reloads, hidden tabs, two tabs and a phone's screen.
+Everything else is only tested. Generated seasons are compared with a plain model (rules/model.tests) of hunger, training, the line, the nights, health, reputation and the logbook. The page tests read back its figures, lists and drawings, and try double clicks, reloads, hidden tabs, two tabs and a phone's screen.
 
     stet prove --thorough
     stet test --thorough --scripts
