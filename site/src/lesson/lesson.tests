@@ -109,12 +109,9 @@ fn unlike_pupils(seed: u32) -> Season {
   json.decode<Season>(saved)
 }
 
-test "a pupil goes for the prawn at the first roll that's below its own odds" (
-  seed: u32,
-  who: Wrasse,
-  skill: Skill,
-) {
+test "a pupil goes for the prawn at the first roll that's below its own odds" {
   set_time_limit(2m)
+  (seed, who, skill) = (u32(each(0..12)), each(Wrasse.all), each(Skill.all))
   odds = [[31, 23], [12, 5]][Int(who)][Int(skill)]
   season = unlike_pupils(seed)
   var flakes = 0
