@@ -1,3 +1,4 @@
+import json
 import test_tabs { css, wait }
 import ../helpers { at_beat, coached_season, open_for_business, open_with }
 import ../rules/cleaner { Cleaner }
@@ -44,4 +45,15 @@ test "on any day, each card has the odds of its cleaner's next bite, and its own
     expect tab.texts(css("#{who.name} dt")).last() == "{watchers} watching"
     expect tab.texts(css("#{who.name} h2 small"))[0].starts_with("{eaten} parasite")
   }
+}
+
+test "every fish in a long line counts toward the odds" {
+  // Both are full after breakfast, and nap, so the first wave has to wait.
+  saved = json.encode(Season(7)).replace(`"hunger":80`, `"hunger":20`)
+  var season = json.decode<Season>(saved)
+  season.open()
+  tab = open_with(at_beat(season, 5))
+  expect tab.texts(css("#pip dt")).last() == "6 watching"
+  expect tab.texts(css("#pip dd")) == ["+6", "+2", "0", "−4"]
+  expect tab.texts(css(".odds strong")) == ["4%", "3%"]
 }
