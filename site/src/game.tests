@@ -1,5 +1,6 @@
+import json
 import test_tabs { css, open_tab, wait }
-import ./helpers { open_with, season_after }
+import ./helpers { at_dusk, open_with, saved_season, season_after }
 
 with test_tabs
 
@@ -39,4 +40,29 @@ test "a lesson doesn't take the credit for another tab's" {
   other.click(css("[role=switch]"))
   other.click("Teach Pip patience")
   expect not tab.has_text(css("body"), "nothing to learn. Patience +15.")
+}
+
+// Each move that another tab can make on a first morning, and a whole day of them.
+fn moved_on(morning: Season) -> List<Season> {
+  var taught = morning, fed = morning, opened = morning
+  taught.teach(:pip, :patience, :coached)
+  fed.choose_meal(:nori, :feast)
+  opened.open()
+  var slept = at_dusk(opened)
+  slept.sleep()
+  [taught, fed, opened, at_dusk(opened), slept, Season(8)]
+}
+
+test "whatever another tab does, this one drops what it had begun, and saves nothing" {
+  set_time_limit(2m)
+  steps =
+    each("New season", "Open for business", "Teach Pip poise", "Teach Pip poise,Lower the plate")
+  later = moved_on(Season(7))[each(0..6)]
+  tab = open_with(Season(7))
+  for step in steps.split(',') { tab.click(step) }
+  expect tab.count(css("dialog")) == 1
+
+  tab.store(:local, "reef-wash", json.encode(later))
+  wait(10s)
+  expect tab.count(css("dialog")) == 0 and saved_season(tab) == later
 }
