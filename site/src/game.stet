@@ -1,6 +1,7 @@
 // The season that's being played, which is saved in the browser after every move.
 import storage
 import widgets/dialog
+import ./lesson/lesson
 import ./rules/cast { Fish, Wrasse }
 import ./rules/cleaner { Meal, Outcome, Skill }
 import ./rules/opinion
@@ -12,7 +13,7 @@ var first_season = new_season()
 pub var is_playing = false
 pub var is_fast = false
 
-live saved = storage.slot("reef-wash", @first_season, on.outside_change: @is_playing = false)
+live saved = storage.slot("reef-wash", @first_season, on.outside_change: give_way())
 
 pub live season = @saved.value
 pub live station = @season.station
@@ -22,6 +23,22 @@ pub live line = @station.crowd.line()
 pub live beat_length = if @is_fast { 400ms } else { 1s }
 
 fn new_season() -> Season { Season(u32.wrap(Random.below(1 << 32))) }
+
+// Another tab has made a move, so whatever was begun here is about a season that has changed.
+fn give_way() {
+  pause()
+  open_station.stop()
+  start_over.stop()
+  lesson.leave()
+}
+
+// A browser may freeze a hidden tab, which then misses the other tabs' moves.
+task catch_up {
+  loop {
+    await Window.wait_for(["visibilitychange"])
+    @saved.read_again()
+  }
+}
 
 // Plays the day while the person is there to see it, since a hidden tab gets no frames.
 task run_day {
@@ -41,7 +58,18 @@ pub fn teach(who: Wrasse, skill: Skill, outcome: Outcome) {
 
 pub fn choose_meal(who: Wrasse, meal: Meal) { @saved.change(it => it.choose_meal(who, meal)) }
 
-pub fn open_station() {
+pub action open_station() {
+  skip if running
+
+  unused = @season.plates_left
+  is_sure = unused == 0
+    or await dialog.confirm(
+      "Open with {unused.with_noun("plate", "plates")} unused?",
+      detail: "Plates don't keep until tomorrow.",
+      accept: "Open anyway",
+      decline: "Keep teaching",
+    )
+  if not is_sure { return }
   @saved.change(it => it.open())
   @is_playing = true
 }

@@ -66,3 +66,24 @@ test "whatever another tab does, this one drops what it had begun, and saves not
   wait(10s)
   expect tab.count(css("dialog")) == 0 and saved_season(tab) == later
 }
+
+test "a tab that was frozen catches up as it's shown" {
+  tab = open_with(Season(7))
+  tab.click("New season")
+  tab.hide()
+  tab.store(:local, "reef-wash", json.encode(season_after(3)), is_heard: false)
+  tab.show()
+  expect tab.count(css("dialog")) == 0 and tab.is_visible("Day 3 of 10")
+}
+
+test "looking away loses neither a question nor the moves that couldn't be saved" {
+  tab = open_with(Season(7))
+  tab.set_storage_full(each(false, true))
+  tab.click(css("[role=switch]"))
+  for step in ["Teach Pip patience", "Open for business"] { tab.click(step) }
+  tab.hide()
+  tab.show()
+  expect tab.is_visible("Open with 2 plates unused?")
+  tab.click("Keep teaching")
+  expect tab.is_visible("2 plates left today")
+}

@@ -46,26 +46,18 @@ task graze {
   loop {
     is_cheating = @current?.plate.stage is some(:cheating)
     await sleep(if is_cheating { time_to_react } else { time_for_a_flake })
-    if edit @current is some(lesson) {
-      if Window.is_visible() {
-        roll = game.season.lesson_roll(lesson.plate.flakes_eaten)
-        lesson.plate.advance(game.station.cleaner(lesson.who), lesson.skill, roll)
-      } else {
-        // Nobody can pull a plate that they can't see, so the lesson starts over.
-        lesson.plate = Plate()
-      }
+    var lesson = @current else return
+    if Window.is_visible() {
+      roll = game.season.lesson_roll(lesson.plate.flakes_eaten)
+      lesson.plate.advance(game.station.cleaner(lesson.who), lesson.skill, roll)
+    } else {
+      // Nobody can pull a plate that they can't see, so the lesson starts over.
+      lesson.plate = Plate()
     }
 
+    @current = lesson
     record_outcome()
   }
-}
-
-// Another tab may open the station, or use the last plate, in the middle of a lesson here.
-task give_way {
-  run while not game.season.can_teach()
-    and @current?.plate.stage is some(:ready | :eating | :cheating)
-
-  leave()
 }
 
 fn record_outcome() {

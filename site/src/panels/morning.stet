@@ -1,4 +1,3 @@
-import widgets/dialog
 import ../game
 import ../lesson/lesson
 import ../rules/cast { Fish }
@@ -9,7 +8,7 @@ import ../words { names }
 pub view Morning() {
   <header>
     <h2>"Lessons and breakfast"</h2>
-    <button class="primary" on.click={await open_station()}>"Open for business"</button>
+    <button class="primary" on.click={game.open_station()}>"Open for business"</button>
   </header>
   <p class="forecast">
     if game.station.day == 1 {
@@ -35,18 +34,6 @@ pub view Morning() {
       "Let the hermit crab teach (instant, but a little weaker)"
     </label>
   </div>
-}
-
-fn open_station() {
-  unused = game.season.plates_left
-  is_sure = unused == 0
-    or await dialog.confirm(
-      "Open with {unused.with_noun("plate", "plates")} unused?",
-      detail: "Plates don't keep until tomorrow.",
-      accept: "Open anyway",
-      decline: "Keep teaching",
-    )
-  if is_sure { game.open_station() }
 }
 
 fn forecast(station: Station) -> Text {
