@@ -64,6 +64,15 @@ test "a double click lowers the plate without pulling it" {
   expect commentary(tab) == "Pip is eating flakes. Wait for it…" and tab.count(css(".flake")) == 7
 }
 
+test "a double click on Another plate doesn't lower it" {
+  tab = open_with(Season(7))
+  tempt_pip(tab)
+  wait(5s)
+  tab.double_click("Another plate")
+  wait(10s)
+  expect saved_season(tab).plates_left == 2
+}
+
 test "a lesson that's abandoned or hidden costs nothing" {
   tab = open_with(Season(7))
   tempt_pip(tab)
