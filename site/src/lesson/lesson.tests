@@ -2,6 +2,7 @@ import json
 import test_tabs { BrowserTab, becomes_true, css, open_tab, wait }
 import ../helpers { open_with, saved_season }
 import ../rules/cleaner { Cleaner }
+import ../rules/plate { Stage }
 import ../rules/season { Season }
 import ../rules/temptation { Training }
 
@@ -71,6 +72,27 @@ test "a double click on Another plate doesn't lower it" {
   tab.double_click("Another plate")
   wait(10s)
   expect saved_season(tab).plates_left == 2
+}
+
+// A lesson in which Pip has just got to this stage, and the button is ready for a press.
+fn lesson_at(stage: Stage) -> BrowserTab {
+  tab = open_with(Season(7))
+  if stage is :ready | :eating { tab.click("Teach Pip patience") } else { tempt_pip(tab) }
+  if stage is :eating | :over(_) {
+    tab.press("space")
+    wait(720ms)
+  }
+
+  tab
+}
+
+test "at every stage of a lesson, a second quick press does nothing" {
+  tab = lesson_at(each(Stage.ready, Stage.eating, Stage.cheating, Stage.over(:caught)))
+  tab.press("space")
+  after_one = tab.screen()
+  wait(each(0ms, 300ms))
+  tab.press("space")
+  expect tab.screen() == after_one
 }
 
 test "a lesson that's abandoned or hidden costs nothing" {
