@@ -24,6 +24,7 @@ view Controls(current: Lesson) {
 
   fn take_step() {
     if lesson.steady_hand.running { return }
+    lesson.steady_hand(400ms)
     match @stage {
       :ready => lesson.lower_plate()
       :eating | :cheating => lesson.pull_plate()

@@ -31,7 +31,6 @@ pub fn leave() { @current = none }
 
 pub fn lower_plate() {
   if edit @current is some(lesson) { lesson.plate.lower() }
-  steady_hand(400ms)
 }
 
 pub fn pull_plate() {

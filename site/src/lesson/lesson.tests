@@ -51,6 +51,7 @@ test "an early pull wastes the plate, and the last plate ends the lessons" {
     expect commentary(tab).starts_with("Too soon!")
     wait(1s)
     tab.click(next)
+    wait(500ms)
   }
 
   expect tab.count(css("dialog")) == 0 and tab.is_disabled("Teach Pip patience")
