@@ -108,6 +108,15 @@ test "a lesson that's abandoned or hidden costs nothing" {
   expect saved_season(tab) == Season(7)
 }
 
+test "a pupil doesn't get away with the prawn while the player glances at another tab" {
+  tab = lesson_at(:cheating)
+  tab.hide()
+  wait(1s)
+  tab.show()
+  wait(150ms)
+  expect saved_season(tab).plates_left == 3
+}
+
 test "a lesson ends if another tab opens the station" {
   tab = open_with(Season(7))
   tab.click("Teach Pip poise")
