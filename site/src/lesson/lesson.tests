@@ -117,6 +117,18 @@ test "a pupil doesn't get away with the prawn while the player glances at anothe
   expect saved_season(tab).plates_left == 3
 }
 
+test "however briefly it's hidden, a lesson starts over unless it has ended" {
+  stage = each(Stage.ready, Stage.eating, Stage.cheating, Stage.over(:caught))
+  tab = lesson_at(stage)
+  saved = saved_season(tab)
+  tab.hide()
+  wait(each(10ms, 500ms, 1s, 20s))
+  tab.show()
+  wait(10s)
+  expect saved_season(tab) == saved
+  expect tab.is_visible(if stage is :over(_) { "Another plate" } else { "Lower the plate" })
+}
+
 test "a lesson ends if another tab opens the station" {
   tab = open_with(Season(7))
   tab.click("Teach Pip poise")
