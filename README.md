@@ -8,7 +8,7 @@ A game about raising Pip and Nori, two cleaner wrasses who would rather nibble t
 - **By day,** the customers line up and watch. Locals wait and travelers leave, so click a fish to wave it to the front. P pauses, F hurries, and ? opens the guide.
 - **At dusk,** see who's healthier and who went to the shrimp. Click a regular for every visit that it has to go on.
 
-The season is saved in the browser after every move. A lesson that's left half done isn't, and costs no plate. A move in another tab pauses this one, and closes any question or lesson that's open in it.
+The season is saved in the browser after every move. A lesson that's left half done isn't, and costs no plate. It starts over if the page is hidden. A move in another tab pauses this one, and closes any question or lesson that's open in it.
 
 ## The rules that it keeps
 

@@ -46,17 +46,19 @@ task graze {
     is_cheating = @current?.plate.stage is some(:cheating)
     await sleep(if is_cheating { time_to_react } else { time_for_a_flake })
     var lesson = @current else return
-    if Window.is_visible() {
-      roll = game.season.lesson_roll(lesson.plate.flakes_eaten)
-      lesson.plate.advance(game.station.cleaner(lesson.who), lesson.skill, roll)
-    } else {
-      // Nobody can pull a plate that they can't see, so the lesson starts over.
-      lesson.plate = Plate()
-    }
-
+    roll = game.season.lesson_roll(lesson.plate.flakes_eaten)
+    lesson.plate.advance(game.station.cleaner(lesson.who), lesson.skill, roll)
     @current = lesson
     record_outcome()
   }
+}
+
+// Nobody can pull a plate that they can't see, so the lesson starts over.
+task lift_when_hidden {
+  run while @is_lowered
+
+  while Window.is_visible() { await Window.wait_for(["visibilitychange"]) }
+  if edit @current is some(lesson) { lesson.plate = Plate() }
 }
 
 fn record_outcome() {
