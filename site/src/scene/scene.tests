@@ -41,6 +41,16 @@ test "a click on a fish in line waves it forward, and only a traveler has a fuse
   expect tab.attribute(css(".fuse"), "width") == "42"
 }
 
+test "the ninth fish in line has its name and its fuse in the picture" {
+  set_time_limit(2m)
+  tab = open_with(at_beat(coached_season(41, day: 10, pip: :feast, nori: :feast), 23))
+  expect tab.texts(css(".line button"))[8] == "Captain leaves in 7"
+  picture = tab.bounding_box(css(".scene"))
+  for label in tab.bounding_boxes(css("[data-fish=captain] :is(.name, .fuse)")) {
+    expect label.y + label.height <= picture.y + picture.height
+  }
+}
+
 test "a traveler that gives up is seen at the wreck" {
   tab = open_for_business(7)
   tab.click("Skip to dusk")
