@@ -1,6 +1,7 @@
+import json
 import test_tabs { BrowserTab, css, wait }
 import ../helpers {
-  at_beat, at_dusk, coached_season, open_for_business, open_with, saved_season, season_after,
+  at_beat, at_dusk, coached_season, open_for_business, open_with, saved_season, season_after, visit,
 }
 import ../rules/season { Season }
 
@@ -48,6 +49,38 @@ test "the ninth fish in line has its name and its fuse in the picture" {
   picture = tab.bounding_box(css(".scene"))
   for label in tab.bounding_boxes(css("[data-fish=captain] :is(.name, .fuse)")) {
     expect label.y + label.height <= picture.y + picture.height
+  }
+}
+
+// This many fish are in line. Each has a grudge, which is the lowest of its labels.
+fn line_of(length: Int) -> Season {
+  var season = Season(7)
+  season.open()
+  var station = copy season.station
+  for fish in Fish.all[..length] {
+    station.crowd.put(fish, :waiting(0, 0))
+    station.visits.extend([visit(:pip, fish, :nibbled); 2])
+  }
+
+  json.decode<Season>(
+    json.encode(season).replace(json.encode(season.station), json.encode(station))
+  )
+}
+
+test "a line of any length fits in the picture, with all its labels" {
+  set_time_limit(2m)
+  tab = open_for_business(7)
+  tab.set_reduced_motion(true)  // The fish are at their places at once.
+  tab.resize(each(360, 1280), 800)
+  for length in 1..=Fish.all.size {
+    tab.store(:local, "reef-wash", json.encode(line_of(length)))
+    picture = tab.bounding_box(css(".scene"))
+    boxes = tab.bounding_boxes(css(".in-line"))
+    expect boxes.size == length and tab.count(css(".in-line .grudge")) == length
+    for box in boxes {
+      expect picture.x <= box.x and box.x + box.width <= picture.x + picture.width
+      expect picture.y <= box.y and box.y + box.height <= picture.y + picture.height
+    }
   }
 }
 
