@@ -27,7 +27,7 @@ pub fn customer_pose(season: Season, fish: Fish) -> Pose {
   match season.station.crowd.place(fish) {
     :away => Pose { x: 1150.0, y: 100.0, size: 0.4 }
     :due(_) => if season.phase == :morning { cruising(fish) } else { approaching(fish) }
-    :waiting(_, _) => in_line(season.station.crowd.line().find(fish) else 0)
+    :waiting(_, _) => in_line(season.station.crowd.line(), fish)
     :being_cleaned(who, _) | :finished(who, _) => Pose {
       x: chair(who).x,
       y: chair(who).y,
@@ -66,8 +66,11 @@ fn approaching(fish: Fish) -> Pose {
   Pose { x: F64(470 + seat(fish) * 44), y: F64(58 + seat(fish) % 2 * 48), size: 0.36 }
 }
 
-fn in_line(position: Int) -> Pose {
-  Pose { x: F64(520 + position % 4 * 132), y: F64(318 + position / 4 * 122), size: line_size }
+// The line waits in rows of four, and moves up if it needs room for a third.
+fn in_line(line: [Fish], fish: Fish) -> Pose {
+  position = line.find(fish) else panic("every fish that's waiting is in the line")
+  top = if line.size > 8 { 262 } else { 318 }
+  Pose { x: F64(520 + position % 4 * 132), y: F64(top + position / 4 * 122), size: line_size }
 }
 
 fn at_wreck(fish: Fish) -> Pose {
