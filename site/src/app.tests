@@ -59,6 +59,17 @@ test "a save whose day would never end is put aside, and the page plays on" {
   expect tab.stored(:local, "reef-wash.unread") == saved
 }
 
+test "a dusk that's saved without its logbook doesn't leave the player with no move" {
+  dusk = season_after(1)
+  saved = json.encode(dusk).replace(json.encode(dusk.logbook), "[]")
+  tab = open_blank_tab()
+  tab.store(:local, "reef-wash", saved)
+  tab.visit("/")
+  expect tab.texts(css(".desk button")) == ["Open for business"]
+  tab.click("Hearty for Pip")
+  expect tab.stored(:local, "reef-wash.unread") == saved
+}
+
 test "a whole season can be played from the page" {
   set_time_limit(2m)
   tab = open_tab("/")
