@@ -235,6 +235,35 @@ test "a save isn't loaded if its day could run past beat 61" {
   expect (load(beat, [(:bruno, place)]) is not none) == is_loaded
 }
 
+// The third day of a season, part of the way through this phase.
+fn third_day(phase: Phase) -> Season {
+  var season = Season(1)
+  while season.station.day < 3 {
+    season.open()
+    season.skip_to_dusk()
+    season.sleep()
+  }
+
+  if phase != :morning { season.open() }
+  season.tick()
+  if phase == :evening { season.skip_to_dusk() }
+  season
+}
+
+test "a save is loaded just if its phase, its day and its logbook agree" {
+  season = third_day(each(Phase.morning, Phase.open, Phase.evening))
+  (phase, kept) = (each(Phase.all), each(0..=4))
+  logbook = (season.logbook + season.logbook)[..kept]
+  saved = json.encode(season)
+    .replace(json.encode(season.phase), json.encode(phase))
+    .replace(json.encode(season.logbook), json.encode<List<Entry>>(logbook))
+  is_as_played = phase == season.phase and logbook == season.logbook
+
+  // The station can be open at any beat of a day that isn't written up yet.
+  is_under_way = phase == :open and kept == 2
+  expect (json.try_decode<Season>(saved) is not none) == (is_as_played or is_under_way)
+}
+
 test "the longest day has 61 beats, and its save is loaded" {
   var season = load(47, [(:luna, :waiting(45, 45))]) else panic("the save was refused")
   for edit cleaner in season.station.cleaners { cleaner.training.patience = 100 }
