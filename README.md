@@ -51,7 +51,8 @@ Opinions aren't saved, so an older save gets them by this rule as soon as it's o
 
 **A cleaner has one customer at most, and a day is over by beat 61.** That's the beat at which a fish swims off if it was called at closing time with twelve parasites.
 - Proved: both hold after every move. Each beat moves the clock on by one, nothing turns it back during a day, and skipping to dusk always ends.
-- Checked as a save is read: one that could break either rule, or whose parasites don't balance, isn't loaded. The page starts a fresh season, and at its first move keeps the old text under the key "reef-wash.unread". A save's visits and logbook are taken as written.
+- Proved: it's never morning once a day's first beat has passed, or dusk until everyone has gone, and the season doesn't end before day 10. The logbook has one entry for each day that has reached dusk, in order.
+- Checked as a save is read: one that could break any of these rules, or whose parasites don't balance, isn't loaded. The page starts a fresh season, and at its first move keeps the old text under the key "reef-wash.unread". A save's visits, and the figures in its logbook, are taken as written.
 
 **The hermit crab's tip is true of the day, and advises only what the player can still do.** It offers a bigger or smaller breakfast, or a hungrier cleaner, only where that cleaner has such a breakfast to go to. It speaks of lost faith only if a fish stayed away or left for that reason, and of winning one back only if it will look in again before the season ends. If the only mishap is that fish were still in line at closing time, it names them. On day 10 it gives no advice.
 - Only tested, for every pair of breakfasts with every mix of mishaps, on days 1, 8, 9 and 10.

@@ -7,6 +7,7 @@ import ./cleaner { Meal, Outcome, Skill }
 import ./crowd { Crowd }
 import ./logbook { Entry, first_health, write_entry }
 import ./opinion { Visit, judgment_ignores_gossip, look_alike_to, trusts_either }
+import ./parasites { Parasites }
 import ./station { Station, last_beat }
 import ./temptation { Level, Roll }
 import ./waiting {
@@ -38,6 +39,13 @@ pub type Season {
   // Every day is over by the last beat.
   claim @station.is_on_schedule()
   claim @phase is :evening | :over or @station.beat < last_beat
+  // Morning is before the first beat, dusk once everyone has gone, and the end on the last day.
+  claim if @phase == :morning { @station.beat == 0 }
+  claim if @phase is :evening | :over { @station.crowd.has_dispersed() }
+  claim if @phase == :over { @station.day == last_day }
+  // The logbook has one entry for each day that has reached dusk, in order.
+  claim @logbook.size == @station.day - (if @phase is :morning | :open { 1 } else { 0 })
+  claim every i in 0..@logbook.size { @logbook[i].day == i + 1 }
   // No move changes the luck.
   claim every method { @seed == old @seed }
   // Only a beat takes a parasite from a fish, or counts one to a cleaner.
@@ -155,10 +163,12 @@ pub fn Season.tick(edit self) {
   }
 
   if @phase != :open { return }
+  health_at_dawn = @health()
   @station.tick(rolls_at(@seed, @station.day, @station.beat + 1))
   if @station.crowd.has_dispersed() {
     @phase = :evening
-    @dusk()
+    send_to_shrimp(edit @station.parasites, @station.crowd)
+    @logbook.push(write_entry(@station, health_at_dawn))
   }
 }
 
@@ -197,7 +207,10 @@ pub fn Season.sleep(edit self) {
   }
 
   for who in Wrasse.all { @station.cleaners[Int(who)].sleep(who) }
+  @phase = :morning
+  @plates_left = plates_a_day
   @station.day += 1
+  @station.beat = 0
   @dawn()
 }
 
@@ -213,11 +226,9 @@ fn rolls_at(seed: u32, day: Int, beat: Int) -> [Roll; 2] {
 }
 
 fn Season.dawn(edit self) {
+  proved require @phase == :morning
   claim is_dawn(@station)
 
-  @phase = :morning
-  @plates_left = plates_a_day
-  @station.beat = 0
   @station.crowd = Crowd {}
 
   var dice = dice_at(@seed, @station.day, 0)
@@ -286,16 +297,13 @@ spec fn has_chosen(station: Station, fish: Fish) -> Bool {
   }
 }
 
-fn Season.dusk(edit self) {
+fn send_to_shrimp(edit parasites: Parasites, crowd: Crowd) {
   claim every fish: Fish {
-    load = old @station.parasites.on(fish)
-    @station.parasites.on(fish)
-      == load - (if @station.crowd.place(fish).is_lost_business() { load / 2 } else { 0 })
+    load = old parasites.on(fish)
+    parasites.on(fish) == load - (if crowd.place(fish).is_lost_business() { load / 2 } else { 0 })
   }
 
   for fish in Fish.all {
-    if @station.crowd.place(fish).is_lost_business() { @station.parasites.visit_shrimp(fish) }
+    if crowd.place(fish).is_lost_business() { parasites.visit_shrimp(fish) }
   }
-
-  @logbook.push(write_entry(@station, @health()))
 }
