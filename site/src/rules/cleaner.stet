@@ -32,7 +32,7 @@ pub table Mouthful | fills: Int {
 }
 
 // A cleaner that's less hungry than this naps, and takes no customer.
-pub const working_hunger = 12
+const working_hunger = 12
 
 const overnight_hunger = 50
 

@@ -30,6 +30,9 @@ pub fn Parasites.on(self, fish: Fish) -> Load { @hosts[Int(fish)].carried }
 
 pub fn Parasites.eaten_by(self, cleaner: Wrasse) -> Int { @eaten[Int(cleaner)] }
 
+// Those that a fish has caught and no longer carries. New ones can't hide a loss from this.
+pub spec fn Parasites.lost_by(self, fish: Fish) -> Int { @hosts[Int(fish)].caught - @on(fish) }
+
 // Those that are on a customer or in a cleaner.
 pub spec fn Parasites.in_play(self) -> Int {
   @hosts.sum(host => host.carried) + @eaten[0] + @eaten[1]

@@ -52,6 +52,7 @@ pub type Season {
   claim every pub method except [tick, skip_to_dusk] {
     @station.parasites.eaten == old @station.parasites.eaten and every fish: Fish {
       @station.parasites.on(fish) >= old @station.parasites.on(fish)
+        and @station.parasites.lost_by(fish) == old @station.parasites.lost_by(fish)
     }
   }
   // Only a beat or a night moves the clock.
@@ -228,6 +229,7 @@ fn rolls_at(seed: u32, day: Int, beat: Int) -> [Roll; 2] {
 fn Season.dawn(edit self) {
   proved require @phase == :morning
   claim is_dawn(@station)
+  claim @station.day == old @station.day and @station.beat == 0
 
   @station.crowd = Crowd {}
 

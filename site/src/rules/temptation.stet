@@ -33,6 +33,10 @@ pub fn odds(hunger: Level, training: Training, watchers: Size) -> Int {
 }
 
 pub fn cheats(hunger: Level, training: Training, watchers: Size, roll: Roll) -> Bool {
+  // Any cleaner can be tempted, and none is by more than 31 of the hundred rolls.
+  claim if roll == 0 { result }
+  claim if roll >= 31 { not result }
+
   roll < odds(hunger, training, watchers)
 }
 
@@ -48,4 +52,11 @@ pub proof fn care_never_backfires(
   require less_hunger <= hunger and more_watchers >= watchers
   require more_training.patience >= training.patience and more_training.poise >= training.poise
   claim odds(less_hunger, more_training, more_watchers) <= odds(hunger, training, watchers)
+
+  // Nor does it turn an honest bite into a nibble.
+  claim every roll: Roll {
+    if cheats(less_hunger, more_training, more_watchers, roll) {
+      cheats(hunger, training, watchers, roll)
+    }
+  }
 }

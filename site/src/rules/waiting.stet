@@ -1,14 +1,14 @@
 // What a beat has to do for the fish that aren't in a chair, said of the station before it and
 // after it. Season.tick claims these rules. They check Place.next, so they mustn't call it.
 import ./cast { Fish, Wrasse }
-import ./cleaner { working_hunger }
 import ./crowd { Crowd }
 import ./opinion { trusts, trusts_either }
 import ./station { Station }
 
-// These are written out again, so that a slip in crowd.stet can't change the rules as well.
+// These are written out again, so that a slip in the code can't change the rules as well.
 const patience = 7
 const closing_time = 48
+const waking_hunger = 12
 
 // No local who trusts either cleaner loses its place before closing time, except to be cleaned.
 pub spec fn locals_wait(before: Station, after: Station) -> Bool {
@@ -60,7 +60,7 @@ pub spec fn moves_for_its_own_reasons(before: Station, after: Station, fish: Fis
 // A cleaner calls a customer only if it's free and awake. Then nobody who trusts it is left in
 // line, unless the call went to a fish that was at least as near the front.
 pub spec fn calls_in_turn(before: Station, after: Station, who: Wrasse) -> Bool {
-  can_work = before.cleaner(who).hunger >= working_hunger
+  can_work = before.cleaner(who).hunger >= waking_hunger
     and every fish: Fish { before.crowd.place(fish).cleaner() != who }
   if can_work {
     every fish: Fish {
