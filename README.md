@@ -18,7 +18,7 @@ The proofs stop at the season's moves. That each button makes the right move, an
 
 **A cleaner decides whether to cheat from its hunger, training and audience.** Those three set the odds for each bite, and a seeded roll of the dice decides it.
 - Proved: a bite is a nibble exactly when that rule says so, given the cleaner's hunger and training and the length of the line, whoever the customer is. Otherwise it takes a parasite, if there's one left. The rolls come from the seed, the day and the beat alone, and no move changes the seed.
-- Proved: less hunger, more training or more watchers never raises the odds, which stay between 1% and 31%.
+- Proved: less hunger, more training or more watchers never raises the odds, which stay between 1% and 31%, or turns an honest bite into a nibble.
 - Proved: a feeding plate uses the same rule, with two watchers for poise and none for patience.
 - Only tested: how much each of the three counts, that the odds are the share of rolls on which it cheats, that the dice are fair, how hunger and training change, and that the page gives a plate the right pupil and roll.
 
@@ -26,7 +26,7 @@ The proofs stop at the season's moves. That each button makes the right move, an
 - Proved: two histories give a fish the same opinion of a cleaner if they agree on the visits to that cleaner that it had or saw. If they agree for both cleaners, they also give it the same trust, regard, friendship, standing and grudge, and it comes on the same days.
 - Proved: a local distrusts a cleaner just when its opinion is −30 or below, and a traveler at −20. Once it has come to the reef, a fish that trusts either is due every day, and any other just every other day.
 - Proved: a beat records just the visits that it ends, once each, with the right cleaner, customer, ending, time and number of parasites. The witnesses are exactly those who were in line.
-- Proved: no move changes or forgets a visit or a day in the logbook, and only a beat adds one. After it opens, the page makes a new season only once the player has said yes.
+- Proved: no move changes or forgets a visit or a day in the logbook, and only a beat adds one. After it opens, the page makes a new season only once the player has said yes. That no button writes an existing one over the save is only tested.
 - Proved: a nibble never raises an opinion, and honest work never lowers one. No fish is called to a cleaner that it distrusts.
 - Only tested: how much each visit counts, the beat at which each fish is due, and the face that it makes. Generated seasons are compared with a separate tally that's kept by watching the fish.
 - Only tested: the picture's lines of sight. While a visit goes on, they come from the line. On the beat that it ends, they come from exactly the fish that saw it, wherever those now are.
@@ -45,7 +45,7 @@ Opinions aren't saved, so an older save gets them by this rule as soon as it's o
 
 **Locals wait, and travelers leave.**
 - Proved: a local who trusts either cleaner keeps its place until it's called or the station closes, at beat 48. Any other fish leaves once it has waited seven beats, or at closing time, and no sooner. A traveler's countdown runs out just when it does.
-- Proved: a cleaner calls a customer only if it's free and awake, and then it passes over nobody in line who trusts it, unless the other cleaner calls that fish.
+- Proved: a cleaner calls a customer only if it's free and awake, which takes a hunger of 12, and then it passes over nobody in line who trusts it, unless the other cleaner calls that fish.
 - Proved: a wave puts a fish in line at the front, gives it no more patience, and moves nobody else.
 - Only tested: which cleaner picks first, and the order of fish that arrive together.
 
@@ -57,7 +57,7 @@ Opinions aren't saved, so an older save gets them by this rule as soon as it's o
 **The hermit crab's tip is true of the day, and advises only what the player can still do.** It offers a bigger or smaller breakfast, or a hungrier cleaner, only where that cleaner has such a breakfast to go to. It speaks of lost faith only if a fish stayed away or left for that reason, and of winning one back only if it will look in again before the season ends. If the only mishap is that fish were still in line at closing time, it names them. On day 10 it gives no advice.
 - Only tested, for every pair of breakfasts with every mix of mishaps, on days 1, 8, 9 and 10.
 
-Everything else is only tested. Generated seasons are compared with a plain model (rules/model.tests) of hunger, training, the line, the nights, health, reputation and the logbook. The page tests read back its figures, lists and drawings, and try double clicks, reloads, hidden tabs, two tabs and a phone's screen.
+Everything else is only tested. Generated seasons are compared with a plain model (rules/model.tests) of hunger, training, the line, the nights, health, reputation and the logbook. The page tests read back its figures, lists and drawings, and try double clicks, reloads, hidden tabs, two tabs, a line of twelve and a phone's screen.
 
     stet prove --thorough
     stet test --thorough --scripts
@@ -67,6 +67,13 @@ Everything else is only tested. Generated seasons are compared with a plain mode
 - Each customer has a separate opinion of each cleaner, and lets others go ahead to one that it distrusts.
 - A fish that trusts neither goes to the shrimp. Every other day it joins the line for seven beats to watch, which is the only way to win it back. Even a local leaves after that.
 - Fish don't gossip, so newcomers arrive on set days, whatever the reputation is.
+
+## Questions for the owner
+
+- Should a lesson that's abandoned cost its plate? Today it's free, and the next try has the same rolls. So a player can watch for the flake at which a pupil cheats, cancel, and be ready for it. Spending the plate as it's lowered would stop that, but an interruption would then cost one.
+- Should the page say when it can't read a save? Today it starts afresh without a word, and only the browser's storage has the old text.
+- Should it refuse a save that's been edited to hold a huge count, or visits that never happened? Today that loads. A count near 2^63 can then make every beat fail, until the player starts a new season.
+- Should a reload keep the hermit crab's switch, the Fast button, and a first morning on which no move has been made? Today the first two go back to off, and that morning is dealt again.
 
 ## The code
 
