@@ -229,7 +229,14 @@ fn rolls_at(seed: u32, day: Int, beat: Int) -> [Roll; 2] {
 fn Season.dawn(edit self) {
   proved require @phase == :morning
   claim is_dawn(@station)
-  claim @station.day == old @station.day and @station.beat == 0
+  claim @station.parasites.eaten == old @station.parasites.eaten
+  claim every fish: Fish {
+    @station.parasites.on(fish) >= old @station.parasites.on(fish)
+  }
+
+  claim every fish: Fish {
+    @station.parasites.lost_by(fish) == old @station.parasites.lost_by(fish)
+  }
 
   @station.crowd = Crowd {}
 
