@@ -6,9 +6,11 @@ import ./rules/opinion { Ending, Visit }
 import ./rules/season { Season }
 
 // Opens the page with this season saved in the browser.
-pub fn open_with(season: Season) -> BrowserTab {
+pub fn open_with(season: Season) -> BrowserTab { open_with_text(json.encode(season)) }
+
+pub fn open_with_text(saved: Str) -> BrowserTab {
   tab = open_blank_tab()
-  tab.store(:local, "reef-wash", json.encode(season))
+  tab.store(:local, "reef-wash", saved)
   tab.visit("/")
   tab
 }
