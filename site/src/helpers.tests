@@ -94,3 +94,17 @@ pub fn season_with(visits: List<Visit>) -> Season {
   saved = json.encode(Season(7)).replace(`"visits":[]`, `"visits":` + json.encode(visits))
   json.decode<Season>(saved)
 }
+
+// A save for each number in this season's, in which that one has been replaced.
+pub fn saves_with_one_number_changed(season: Season, number: Int) -> List<Text> {
+  saved = json.encode(season)
+  numeral = ascii_set("-0123456789")
+  var saves = List<Text>(), from = 0
+  while saved[from..].bytes.find_in(numeral) is some(gap) {
+    start = from + gap
+    from = saved.bytes.skip(start, numeral)
+    saves.push("{saved[..start]}{number}{saved[from..]}")
+  }
+
+  saves
+}

@@ -90,6 +90,8 @@ pub fn Season.health(self) -> [Level; cast_size] {
 pub fn Season.can_teach(self) -> Bool { @phase == :morning and @plates_left > 0 }
 
 pub fn Season.teach(edit self, who: Wrasse, skill: Skill, outcome: Outcome) {
+  claim never panics
+
   if not @can_teach() { return }
   @plates_left -= 1
   @station.cleaners[Int(who)].learn(who, skill, outcome)
@@ -102,10 +104,14 @@ pub fn Season.lesson_roll(self, flakes_eaten: Int) -> Roll {
 }
 
 pub fn Season.choose_meal(edit self, who: Wrasse, meal: Meal) {
+  claim never panics
+
   if @phase == :morning { @station.cleaners[Int(who)].meal = meal }
 }
 
 pub fn Season.open(edit self) {
+  claim never panics
+
   if @phase != :morning { return }
   @phase = :open
   for edit cleaner in @station.cleaners { cleaner.hunger = cleaner.hunger_after_breakfast() }
@@ -122,6 +128,8 @@ pub fn Season.wave_forward(edit self, fish: Fish) {
 }
 
 pub fn Season.tick(edit self) {
+  claim never panics
+
   spec was = old self
 
   // While the station is open, each call is one beat. Dusk comes as soon as everyone has gone.
@@ -176,6 +184,7 @@ pub fn Season.tick(edit self) {
 pub fn Season.skip_to_dusk(edit self) {
   claim same as Season.watch_to_dusk
   claim terminates
+  claim never panics
   claim if old @phase == :open {
     @phase == :evening and @station.day == old @station.day
   } else {
@@ -195,6 +204,7 @@ fn Season.watch_to_dusk(edit self) {
 }
 
 pub fn Season.sleep(edit self) {
+  claim never panics
   claim if old @phase == :evening and old @station.day < last_day {
     is_dawn(@station) and @station.day == old @station.day + 1 and @station.beat == 0
   } else {

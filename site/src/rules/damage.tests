@@ -1,0 +1,102 @@
+// Whatever is done to the numbers in a save, it's either refused or good for the rest of its
+// season.
+import json { Json }
+import ../helpers { at_beat, coached_season, saves_with_one_number_changed, visit }
+import ./opinion { Visit }
+import ./season { Season }
+
+// The limits are written out again here, so that a slip in the code can't change them as well.
+fn expect_possible_counts(season: Season) {
+  station = season.station
+  expect station.visits.all(it => 0 <= it.eaten <= 12)
+  for place in station.crowd.places {
+    if place is :being_cleaned(_, eaten) { expect 0 <= eaten <= 12 }
+  }
+
+  for host in station.parasites.hosts {
+    for count in [Int(host.carried), host.caught, host.eaten_here, host.eaten_elsewhere] {
+      expect 0 <= count <= 120
+    }
+  }
+
+  for eaten in station.parasites.eaten { expect 0 <= eaten <= 1440 }
+  for entry in season.logbook { expect 0 <= entry.eaten <= 1440 }
+}
+
+fn expect_playable(take season: Season) {
+  loop {
+    expect_possible_counts(season)
+    expect json.try_decode<Season>(json.encode(season)) == season
+    match season.phase {
+      :morning => season.open()
+      :open => season.skip_to_dusk()
+      :evening => season.sleep()
+      :over => return
+    }
+  }
+}
+
+// Two fish are in the chairs, and others are in line or gone.
+fn mid_day(day: Int) -> Season { at_beat(coached_season(7, day: day), 8) }
+
+test "a save with any one number changed is refused, or can be played to its end" {
+  set_time_limit(2m)
+  season = each(mid_day(1), mid_day(2))
+  number = each(Int.min_value(), -1, 12, 13, 1440, 1441, Int.max_value())
+  for saved in saves_with_one_number_changed(season, number) {
+    if json.try_decode<Season>(saved) is some(loaded) { expect_playable(loaded) }
+  }
+}
+
+// The parasites' books as anyone could write them.
+data Account { carried: Int, caught: Int, eaten_here: Int, eaten_elsewhere: Int }
+data Books { hosts: List<Account>, eaten: List<Int> }
+
+Account is Json
+Books is Json
+
+// The books have to balance, so each of these changes several numbers.
+type Padding = at_the_shrimp | at_the_station | between_cleaners
+
+fn padded(season: Season, padding: Padding, extra: Int) -> Text {
+  written = json.encode(season.station.parasites)
+  var books = json.decode<Books>(written)
+  match padding {
+    :at_the_shrimp => {
+      books.hosts[0].caught += extra
+      books.hosts[0].eaten_elsewhere += extra
+    }
+    :at_the_station => {
+      books.hosts[0].caught += extra
+      books.hosts[0].eaten_here += extra
+      books.eaten[0] += extra
+    }
+    :between_cleaners => {
+      books.eaten[0] += extra
+      books.eaten[1] -= extra
+    }
+  }
+
+  json.encode(season).replace(written, json.encode(books))
+}
+
+test "a save whose books are padded is refused, or can be played to its end" {
+  set_time_limit(2m)
+  season = mid_day(each(1, 5, 10))
+  extra = each(-200, -1, 50, 100, 115, 1441, Int.max_value() - 1000)
+  saved = padded(season, each(Padding.all), extra)
+  if json.try_decode<Season>(saved) is some(loaded) { expect_playable(loaded) }
+}
+
+// The save has this many more visits on that day, with twelve parasites eaten in each.
+fn with_invented_visits(season: Season, day: Int, count: Size) -> Text {
+  invented = List.filled(count, Visit { ..visit(:pip, :luna, :spotless), day, eaten: 12 })
+  visits = season.station.visits
+  json.encode(season).replace(json.encode(visits), json.encode(visits + invented))
+}
+
+test "a save with invented visits is refused, or can be played to its end" {
+  set_time_limit(2m)
+  saved = with_invented_visits(mid_day(9), each(8..=11), each(1, 100, 118, 120, 121))
+  if json.try_decode<Season>(saved) is some(loaded) { expect_playable(loaded) }
+}
