@@ -14,7 +14,7 @@ The season is saved in the browser after every move. A lesson that's left half d
 
 The rules are in site/src/rules/, which has no vars or views. Nor do reef/standing.stet, which has the memories, and advice.stet, which has the tip. What's proved of a beat is proved of `Season.tick`, which the page calls, and bite.stet and waiting.stet spell it out. Skipping to dusk is proved to be just those beats.
 
-The proofs stop at the season's moves. That each button makes the right move, and all that the page draws, is only tested. They also say nothing of a move that panics, as one may if a save has been edited to hold a huge count.
+The proofs stop at the season's moves. That each button makes the right move, and all that the page draws, is only tested.
 
 **A cleaner decides whether to cheat from its hunger, training and audience.** Those three set the odds for each bite, and a seeded roll of the dice decides it.
 - Proved: a bite is a nibble exactly when that rule says so, given the cleaner's hunger and training and the length of the line, whoever the customer is. Otherwise it takes a parasite, if there's one left. The rolls come from the seed, the day and the beat alone, and no move changes the seed.
@@ -52,7 +52,13 @@ Opinions aren't saved, so an older save gets them by this rule as soon as it's o
 **A cleaner has one customer at most, and a day is over by beat 61.** That's the beat at which a fish swims off if it was called at closing time with twelve parasites.
 - Proved: both hold after every move. Each beat moves the clock on by one, nothing turns it back during a day, and skipping to dusk always ends.
 - Proved: it's never morning once a day's first beat has passed, or dusk until everyone has gone, and the season doesn't end before day 10. The logbook has one entry for each day that has reached dusk, in order.
-- Checked as a save is read: one that could break any of these rules, or whose parasites don't balance, isn't loaded. The page starts a fresh season, and at its first move keeps the old text under the key "reef-wash.unread". A save's visits, and the figures in its logbook, are taken as written.
+
+**Every season that play has saved still loads, and a save that loads can be played to its end.**
+- Checked as a save is read: one that could break any of the rules above, or whose parasites don't balance, isn't loaded. The page starts a fresh season, and at its first move keeps the old text under the key "reef-wash.unread".
+- Checked as a save is read: no count of parasites is negative, or more than 12 for a visit, 120 for one customer or 1,440 for anything else. Nor is a save loaded if play could take it past one of those. So a visit that's under way needs room for all that its customer carries, a customer for the most that it can catch in the nights that are left, and a day that isn't in the logbook yet for 12 from each fish that may still come.
+- Beyond that, a save's visits and the figures in its logbook are taken as written, even if they never happened.
+- Proved: a new season passes those checks, and so does any season after a move. No lesson, meal, opening, beat, skip or night panics.
+- Only tested: that a season is read back from its text as it was written.
 
 **The hermit crab's tip is true of the day, and advises only what the player can still do.** It offers a bigger or smaller breakfast, or a hungrier cleaner, only where that cleaner has such a breakfast to go to. It speaks of lost faith only if a fish stayed away or left for that reason, and of winning one back only if it will look in again before the season ends. If the only mishap is that fish were still in line at closing time, it names them. On day 10 it gives no advice.
 - Only tested, for every pair of breakfasts with every mix of mishaps, on days 1, 8, 9 and 10.
@@ -72,7 +78,6 @@ Everything else is only tested. Generated seasons are compared with a plain mode
 
 - Should a lesson that's abandoned cost its plate? Today it's free, and the next try has the same rolls. So a player can watch for the flake at which a pupil cheats, cancel, and be ready for it. Spending the plate as it's lowered would stop that, but an interruption would then cost one.
 - Should the page say when it can't read a save? Today it starts afresh without a word, and only the browser's storage has the old text.
-- Should it refuse a save that's been edited to hold a huge count, or visits that never happened? Today that loads. A count near 2^63 can then make every beat fail, until the player starts a new season.
 - Should a reload keep the hermit crab's switch, the Fast button, and a first morning on which no move has been made? Today the first two go back to off, and that morning is dealt again.
 
 ## The code

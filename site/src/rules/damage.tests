@@ -2,6 +2,7 @@
 // season.
 import json { Json }
 import ../helpers { at_beat, coached_season, saves_with_one_number_changed, visit }
+import ./logbook { Entry }
 import ./opinion { Visit }
 import ./season { Season }
 
@@ -99,4 +100,34 @@ test "a save with invented visits is refused, or can be played to its end" {
   set_time_limit(2m)
   saved = with_invented_visits(mid_day(9), each(8..=11), each(1, 100, 118, 120, 121))
   if json.try_decode<Season>(saved) is some(loaded) { expect_playable(loaded) }
+}
+
+fn is_loaded(saved: Str) -> Bool { json.try_decode<Season>(saved) is not none }
+
+test "a visit and a day in the logbook are taken as written, right up to their limits" {
+  season = mid_day(2)
+  (first, entry) = (season.station.visits[0], season.logbook[0])
+  eaten = each(-1, 0, 12, 13, 1440, 1441)
+  saved = json.encode(season)
+  expect is_loaded(saved.replace(json.encode(first), json.encode(Visit { ..first, eaten })))
+    == (0 <= eaten <= 12)
+  expect is_loaded(saved.replace(json.encode(entry), json.encode(Entry { ..entry, eaten })))
+    == (0 <= eaten <= 1440)
+}
+
+test "a customer's count is loaded just if the nights that are left can't take it past 120" {
+  // Bruno catches six a night at most.
+  (day, most) = each((1, 66), (9, 114), (10, 120))
+  season = mid_day(day)
+  room = most - season.station.parasites.caught_by(:bruno)
+  padding = each(Padding.at_the_shrimp, Padding.at_the_station)
+  expect is_loaded(padded(season, padding, room))
+  expect not is_loaded(padded(season, padding, room + 1))
+}
+
+test "invented visits are loaded unless they leave a day's entry no room for real ones" {
+  season = mid_day(9)
+  expect is_loaded(with_invented_visits(season, each(8, 11), 200))
+  expect is_loaded(with_invented_visits(season, 10, 108))
+  expect not is_loaded(with_invented_visits(season, 10, 109))
 }

@@ -2,7 +2,7 @@
 import json { Json }
 import ./cast { Fish, cast_size }
 import ./opinion { Ending, Visit, reputation }
-import ./parasites { Load }
+import ./parasites { Load, heaviest_load }
 import ./station { Station }
 import ./temptation { Level, level }
 
@@ -31,7 +31,17 @@ pub fn health_change(parasites: Load, was_nibbled: Bool) -> Int {
 }
 
 pub fn write_entry(station: Station, health_at_dawn: [Level; cast_size]) -> Entry {
+  proved require every visit in station.visits { 0 <= visit.eaten <= heaviest_load }
+  claim never panics
+  claim result.day == station.day and result.eaten == eaten_on(station.visits, station.day)
+
   today = station.visits.filter(visit => visit.day == station.day)
+  prove every size in 0..=today.size {
+    0 <= today[..size].sum(visit => visit.eaten) <= heaviest_load * size
+  } by {
+    sum_bounds(today[..size], visit => visit.eaten, 0, heaviest_load)
+  }
+
   var health = health_at_dawn
   for fish in Fish.all {
     if station.crowd.place(fish) == :away { continue }
@@ -50,6 +60,10 @@ pub fn write_entry(station: Station, health_at_dawn: [Level; cast_size]) -> Entr
     eaten: today.sum(visit => visit.eaten),
     health,
   }
+}
+
+pub spec fn eaten_on(visits: [Visit], day: Int) -> Int {
+  visits.sum(visit => if visit.day == day { visit.eaten } else { 0 })
 }
 
 fn count_endings(visits: [Visit], ending: Ending) -> Int { visits.count(it => it.ending == ending) }

@@ -7,6 +7,10 @@ pub const heaviest_load = 12
 
 pub type Load = Int where 0 <= it <= heaviest_load
 
+// No season gives more than a full load a day, for one customer or for all twelve.
+pub const most_for_a_customer = 120
+pub const most_for_the_reef = 1440
+
 // One customer's parasites: those that it has now, and what became of all the others.
 pub data Host { carried: Load = 0, caught: Int = 0, eaten_here: Int = 0, eaten_elsewhere: Int = 0 }
 
@@ -20,6 +24,11 @@ pub type Parasites {
   claim every host in @hosts {
     host.caught == host.carried + host.eaten_here + host.eaten_elsewhere
   }
+  // No count is negative, or more than a season could give.
+  claim every host in @hosts {
+    host.eaten_here >= 0 and host.eaten_elsewhere >= 0 and host.caught <= most_for_a_customer
+  }
+  claim every count in @eaten { 0 <= count <= most_for_the_reef }
 
 pub Host is Json
 pub Parasites is Json
@@ -30,8 +39,10 @@ pub fn Parasites.on(self, fish: Fish) -> Load { @hosts[Int(fish)].carried }
 
 pub fn Parasites.eaten_by(self, cleaner: Wrasse) -> Int { @eaten[Int(cleaner)] }
 
+pub fn Parasites.caught_by(self, fish: Fish) -> Int { @hosts[Int(fish)].caught }
+
 // Those that a fish has caught and no longer carries. New ones can't hide a loss from this.
-pub spec fn Parasites.lost_by(self, fish: Fish) -> Int { @hosts[Int(fish)].caught - @on(fish) }
+pub spec fn Parasites.lost_by(self, fish: Fish) -> Int { @caught_by(fish) - @on(fish) }
 
 // Those that are on a customer or in a cleaner.
 pub spec fn Parasites.in_play(self) -> Int {
@@ -63,6 +74,11 @@ pub fn Parasites.visit_shrimp(edit self, customer: Fish) {
 }
 
 pub fn Parasites.infest(edit self, customer: Fish, count: Load) {
+  proved require @caught_by(customer) + count <= most_for_a_customer
+  claim every fish: Fish {
+    @caught_by(fish) <= old @caught_by(fish) + (if fish == customer { count } else { 0 })
+  }
+
   edit host = @hosts[Int(customer)]
   settled = min(count, heaviest_load - host.carried)
   host.carried += settled

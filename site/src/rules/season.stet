@@ -5,6 +5,10 @@ import ./bite { are_others_untouched, are_visits_recorded, bit_by_the_rule, is_c
 import ./cast { Fish, Wrasse, cast_size }
 import ./cleaner { Meal, Outcome, Skill }
 import ./crowd { Crowd }
+import ./limits {
+  are_visits_in_limits, beat_keeps_limits, has_room_for_a_day, has_room_for_nights,
+  is_logbook_in_limits,
+}
 import ./logbook { Entry, first_health, write_entry }
 import ./opinion { Visit, judgment_ignores_gossip, look_alike_to, trusts_either }
 import ./parasites { Parasites }
@@ -46,6 +50,10 @@ pub type Season {
   // The logbook has one entry for each day that has reached dusk, in order.
   claim @logbook.size == @station.day - (if @phase is :morning | :open { 1 } else { 0 })
   claim every i in 0..@logbook.size { @logbook[i].day == i + 1 }
+  // No count of parasites is negative, or more than a season could give.
+  claim are_visits_in_limits(@station)
+  claim has_room_for_nights(@station.parasites, last_day - @station.day)
+  claim is_logbook_in_limits(@logbook, @station)
   // No move changes the luck.
   claim every method { @seed == old @seed }
   // Only a beat takes a parasite from a fish, or counts one to a cleaner.
@@ -173,7 +181,9 @@ pub fn Season.tick(edit self) {
 
   if @phase != :open { return }
   health_at_dawn = @health()
+  prove 1 <= @station.day <= last_day and 0 <= @station.beat < last_beat
   @station.tick(rolls_at(@seed, @station.day, @station.beat + 1))
+  proof beat_keeps_limits(was.station, @station, rolls)
   if @station.crowd.has_dispersed() {
     @phase = :evening
     send_to_shrimp(edit @station.parasites, @station.crowd)
@@ -237,7 +247,9 @@ fn rolls_at(seed: u32, day: Int, beat: Int) -> [Roll; 2] {
 }
 
 fn Season.dawn(edit self) {
-  proved require @phase == :morning
+  proved require @phase == :morning and has_room_for_a_day(@station, @station.day)
+  proved require has_room_for_nights(@station.parasites, last_day - @station.day + 1)
+  claim never panics
   claim is_dawn(@station)
   claim @station.parasites.eaten == old @station.parasites.eaten
   claim every fish: Fish {
@@ -251,18 +263,36 @@ fn Season.dawn(edit self) {
   @station.crowd = Crowd {}
 
   var dice = dice_at(@seed, @station.day, 0)
-  var present = Fish.all.filter(fish => fish.first_day <= @station.day)
-  dice.shuffle(edit present)
+  present = shuffled_cast(@station.day, edit dice)
   prove every fish: Fish { Fish.all[Int(fish)] == fish }
-  prove every fish: Fish { present.has(fish) == (fish.first_day <= @station.day) }
   var coming = 0
   for at, fish in present {
+    invariant 0 <= coming <= at
+    invariant every other: Fish {
+      @station.parasites.on(other) >= old @station.parasites.on(other)
+    }
+
+    invariant every other: Fish {
+      @station.parasites.caught_by(other)
+        <= old @station.parasites.caught_by(other)
+          + (if present[..at].has(other) { other.itch + 2 } else { 0 })
+    }
+
+    invariant every other: Fish {
+      if @station.crowd.place(other) is :due(beat) { 1 <= beat <= 23 }
+    }
+
     invariant every other: Fish {
       if present[..at].has(other) {
         has_chosen(@station, other)
       } else {
         @station.crowd.place(other) == :away
       }
+    }
+
+    prove not present[..at].has(fish)
+    prove every other: Fish {
+      present[..at + 1].has(other) == (present[..at].has(other) or other == fish)
     }
 
     @station.parasites.infest(fish, fish.itch + dice.below(3))
@@ -273,6 +303,20 @@ fn Season.dawn(edit self) {
       @station.crowd.put(fish, :elsewhere)
     }
   }
+}
+
+// Each fish that has come to the reef by this day, once.
+fn shuffled_cast(day: Int, edit dice: random.Rng) -> List<Fish> {
+  claim every fish: Fish { result.has(fish) == (fish.first_day <= day) }
+  claim result.size <= cast_size and result.all_distinct(fish => fish)
+
+  var present = Fish.all.filter(fish => fish.first_day <= day)
+  prove present.all_distinct(fish => fish)
+  spec in_order = present
+  dice.shuffle(edit present)
+  proof permutation_distinct(present, in_order, fish => fish)
+  prove every fish: Fish { Fish.all[Int(fish)] == fish }
+  present
 }
 
 // A fish that has given up on both cleaners still swims by every other day, to watch.

@@ -6,8 +6,9 @@ import ./bite {
 import ./cast { Fish, Wrasse }
 import ./cleaner { Cleaner }
 import ./crowd { Crowd, Place, closing_beat, traveler_patience }
+import ./limits { are_visits_in_limits }
 import ./opinion { Ending, Visit, trusts, trusts_either }
-import ./parasites { Load, Parasites }
+import ./parasites { Load, Parasites, heaviest_load }
 import ./temptation { Roll, cheats }
 import ./waiting { calls_in_turn, moves_for_its_own_reasons }
 
@@ -47,6 +48,7 @@ spec fn is_in_time(place: Place, load: Load, now: Int) -> Bool {
 // `rolls` has one for each cleaner.
 pub fn Station.tick(edit self, rolls: [Roll; 2]) {
   proved require @crowd.is_one_to_a_cleaner() and @is_on_schedule() and @beat < last_beat
+  proved require are_visits_in_limits(self)
 
   // The past is never rewritten.
   claim @visits.starts_with(old @visits)
@@ -84,7 +86,7 @@ pub fn Station.tick(edit self, rolls: [Roll; 2]) {
 
 // The first half of a beat.
 fn Station.take_bites(edit self, rolls: [Roll; 2]) {
-  proved require @crowd.is_one_to_a_cleaner()
+  proved require @crowd.is_one_to_a_cleaner() and are_visits_in_limits(self)
 
   spec was = old self
   claim bit_by_the_rule(was, self, :pip, rolls[0])
@@ -166,6 +168,11 @@ spec fn was_witnessed(visit: Visit, crowd: Crowd) -> Bool {
 // A cleaner that has a customer takes one mouthful, which is either a parasite or slime.
 fn Station.work(edit self, who: Wrasse, roll: Roll) {
   proved require @crowd.is_one_to_a_cleaner()
+  proved require every fish: Fish {
+    if @crowd.place(fish) is :being_cleaned(cleaner, eaten) and cleaner == who {
+      eaten <= heaviest_load
+    }
+  }
 
   spec was = old self
   spec mood = was.cleaner(who)
@@ -282,6 +289,9 @@ spec fn Station.is_ready_to_move_on(self) -> Bool {
 }
 
 fn Station.crowd_moved_on(self) -> Crowd {
+  proved require @is_ready_to_move_on()
+  claim never panics
+
   // No local who trusts either cleaner loses its place in line before closing time.
   claim every fish: Fish {
     if fish.kind == :local
@@ -304,9 +314,7 @@ fn Station.crowd_moved_on(self) -> Crowd {
   }
 
   claim if @crowd.is_one_to_a_cleaner() { result.is_one_to_a_cleaner() }
-  claim if @is_ready_to_move_on() {
-    every fish in Fish.all { is_in_time(result.place(fish), @parasites.on(fish), @beat) }
-  }
+  claim every fish in Fish.all { is_in_time(result.place(fish), @parasites.on(fish), @beat) }
 
   var moved = @crowd
   for fish in Fish.all {

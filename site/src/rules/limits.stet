@@ -1,0 +1,84 @@
+// Season claims these limits on its counts of parasites, so a save that breaks one isn't loaded.
+// Each leaves room for what play can still add, or a save could load today and be refused tomorrow.
+import ./bite { are_visits_recorded, bit_by_the_rule }
+import ./cast { Fish, cast_size }
+import ./crowd { Crowd }
+import ./logbook { Entry, eaten_on }
+import ./parasites { Parasites, heaviest_load, most_for_a_customer, most_for_the_reef }
+import ./season { last_day }
+import ./station { Station }
+import ./temptation { Roll }
+import ./waiting { moves_for_its_own_reasons }
+
+// A visit takes one load at most, and one that's under way may yet take all that's on its customer.
+pub spec fn are_visits_in_limits(station: Station) -> Bool {
+  (every visit in station.visits { 0 <= visit.eaten <= heaviest_load }) and every fish in Fish.all {
+    if station.crowd.place(fish) is :being_cleaned(_, eaten) {
+      0 <= eaten <= heaviest_load - station.parasites.on(fish)
+    }
+  }
+}
+
+// A fish catches up to two more than its itch in a night.
+pub spec fn has_room_for_nights(parasites: Parasites, nights: Int) -> Bool {
+  every fish in Fish.all {
+    parasites.caught_by(fish) + nights * (fish.itch + 2) <= most_for_a_customer
+  }
+}
+
+// A day that isn't in the logbook yet will get the sum of its visits.
+pub spec fn is_logbook_in_limits(logbook: [Entry], station: Station) -> Bool {
+  (every entry in logbook { 0 <= entry.eaten <= most_for_the_reef })
+    and every day in station.day..=last_day { most_eaten_on(station, day) <= most_for_the_reef }
+}
+
+// Even if every fish comes that day, its visits won't add up to too much.
+pub spec fn has_room_for_a_day(station: Station, day: Int) -> Bool {
+  eaten_on(station.visits, day) + cast_size * heaviest_load <= most_for_the_reef
+}
+
+// What that day's visits add up to, if each one that's still to come takes a full load.
+spec fn most_eaten_on(station: Station, day: Int) -> Int {
+  to_come = if day == station.day { visits_to_come(station.crowd) } else { cast_size }
+  eaten_on(station.visits, day) + to_come * heaviest_load
+}
+
+spec fn visits_to_come(crowd: Crowd) -> Int { Fish.all.count(fish => awaits_visit(crowd, fish)) }
+
+spec fn awaits_visit(crowd: Crowd, fish: Fish) -> Bool {
+  crowd.place(fish) is :due(_) | :waiting(_, _) | :being_cleaned(_, _)
+}
+
+// Each visit that a beat records is one that there was room for.
+pub proof fn beat_keeps_limits(before: Station, after: Station, rolls: [Roll; 2]) {
+  require are_visits_in_limits(before) and after.day == before.day
+  require after.visits.starts_with(before.visits) and are_visits_recorded(before, after, rolls)
+  require bit_by_the_rule(before, after, :pip, rolls[0])
+  require bit_by_the_rule(before, after, :nori, rolls[1])
+  require every fish: Fish { moves_for_its_own_reasons(before, after, fish) }
+  require every fish: Fish { after.parasites.on(fish) <= before.parasites.on(fish) }
+  claim are_visits_in_limits(after)
+  claim every day: Int { most_eaten_on(after, day) <= most_eaten_on(before, day) }
+
+  spec added = after.visits[before.visits.size..]
+  prove after.visits == before.visits + added and added.size <= 2
+  prove every fish: Fish { Fish.all[Int(fish)] == fish }
+  prove every visit in added { 0 <= visit.eaten <= heaviest_load and visit.day == after.day }
+  prove every fish: Fish {
+    awaits_visit(before.crowd, fish) or not awaits_visit(after.crowd, fish)
+  }
+
+  prove every visit in added {
+    awaits_visit(before.crowd, visit.customer) and not awaits_visit(after.crowd, visit.customer)
+  }
+
+  prove if added.size == 2 { added[0].customer != added[1].customer }
+  prove visits_to_come(after.crowd) + added.size <= visits_to_come(before.crowd)
+  prove every day: Int {
+    eaten_on(after.visits, day) == eaten_on(before.visits, day) + eaten_on(added, day)
+  }
+
+  prove every day: Int {
+    eaten_on(added, day) <= (if day == after.day { added.size * heaviest_load } else { 0 })
+  }
+}
