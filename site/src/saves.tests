@@ -28,3 +28,11 @@ test "the same save, unedited, goes on from where it was left" {
   tab.click("Skip to dusk")
   expect tab.texts(css(".youngster h2 small")) == ["7 parasites eaten", "10 parasites eaten"]
 }
+
+test "a fish can be waved past one that a save has put as far forward as a number goes" {
+  tab = open_with_text(
+    six_beats().replace(`"waiting":[4,4]`, `"waiting":[4,` + "{Int.min_value()}]")
+  )
+  tab.click("Wave Paloma to the front")
+  expect tab.texts(css(".line button")) == ["Paloma leaves in 3", "Dotty", "Bruno", "Marmalade"]
+}
