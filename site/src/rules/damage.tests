@@ -30,7 +30,11 @@ fn expect_playable(take season: Season) {
     expect json.try_decode<Season>(json.encode(season)) == season
     match season.phase {
       :morning => season.open()
-      :open => season.skip_to_dusk()
+      :open => {
+        for fish in season.station.crowd.line() { season.wave_forward(fish) }
+        expect json.try_decode<Season>(json.encode(season)) == season
+        season.skip_to_dusk()
+      }
       :evening => season.sleep()
       :over => return
     }
@@ -43,7 +47,7 @@ fn mid_day(day: Int) -> Season { at_beat(coached_season(7, day: day), 8) }
 test "a save with any one number changed is refused, or can be played to its end" {
   set_time_limit(2m)
   season = each(mid_day(1), mid_day(2))
-  number = each(Int.min_value(), -1, 12, 13, 1440, 1441, Int.max_value())
+  number = each(Int.min_value(), Int.min_value() + 1, -1, 12, 13, 1440, 1441, Int.max_value())
   for saved in saves_with_one_number_changed(season, number) {
     if json.try_decode<Season>(saved) is some(loaded) { expect_playable(loaded) }
   }

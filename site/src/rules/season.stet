@@ -126,6 +126,7 @@ pub fn Season.open(edit self) {
 }
 
 pub fn Season.wave_forward(edit self, fish: Fish) {
+  claim never panics
   claim if @phase == :open {
     was_waved(old @station.crowd, @station.crowd, fish)
   } else {
