@@ -46,7 +46,7 @@ Opinions aren't saved, so an older save gets them by this rule as soon as it's o
 **Locals wait, and travelers leave.**
 - Proved: a local who trusts either cleaner keeps its place until it's called or the station closes, at beat 48. Any other fish leaves once it has waited seven beats, or at closing time, and no sooner. A traveler's countdown runs out just when it does.
 - Proved: a cleaner calls a customer only if it's free and awake, which takes a hunger of 12, and then it passes over nobody in line who trusts it, unless the other cleaner calls that fish.
-- Proved: a wave puts a fish in line at the front, gives it no more patience, and moves nobody else.
+- Proved: a wave puts a fish in line at the front, and leaves the others in their order. It gives nobody more patience, and moves no fish that isn't in line.
 - Only tested: which cleaner picks first, and the order of fish that arrive together.
 
 **A cleaner has one customer at most, and a day is over by beat 61.** That's the beat at which a fish swims off if it was called at closing time with twelve parasites.
@@ -57,7 +57,7 @@ Opinions aren't saved, so an older save gets them by this rule as soon as it's o
 - Checked as a save is read: one that could break any of the rules above, or whose parasites don't balance, isn't loaded. The page starts a fresh season, and at its first move keeps the old text under the key "reef-wash.unread".
 - Checked as a save is read: no count of parasites is negative, or more than 12 for a visit, 120 for one customer or 1,440 for anything else. Nor is a save loaded if play could take it past one of those. So a visit that's under way needs room for all that its customer carries, a customer for the most that it can catch in the nights that are left, and a day that isn't in the logbook yet for 12 from each fish that may still come.
 - Beyond that, a save's visits and the figures in its logbook are taken as written, even if they never happened.
-- Proved: a new season passes those checks, and so does any season after a move. No lesson, meal, opening, beat, skip or night panics.
+- Proved: a new season passes those checks, and so does any season after a move. No move panics, whatever numbers the save held.
 - Only tested: that a season is read back from its text as it was written.
 
 **The hermit crab's tip is true of the day, and advises only what the player can still do.** It offers a bigger or smaller breakfast, or a hungrier cleaner, only where that cleaner has such a breakfast to go to. It speaks of lost faith only if a fish stayed away or left for that reason, and of winning one back only if it will look in again before the season ends. If the only mishap is that fish were still in line at closing time, it names them. On day 10 it gives no advice.

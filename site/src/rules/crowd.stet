@@ -47,6 +47,8 @@ pub fn Crowd.line(self) -> List<Fish> {
     every j in i..result.size { @place(result[i]).ticket() <= @place(result[j]).ticket() }
   }
 
+  claim result.all_distinct(fish => fish)
+
   Fish.all.filter(fish => @place(fish) is :waiting(_, _)).sorted_by(fish => @place(fish).ticket())
 }
 
@@ -93,9 +95,26 @@ pub spec fn Crowd.is_one_to_a_cleaner(self) -> Bool {
 pub fn Crowd.wave_forward(edit self, fish: Fish) {
   claim was_waved(old self, self, fish)
 
-  :waiting(since, _) = @place(fish) else return
-  front = @line().first() else return
-  @put(fish, :waiting(since, @place(front).ticket() - 1))
+  if @place(fish) is not :waiting(_, _) { return }
+
+  // The whole line gets new tickets, so that no number of waves can run out of lower ones. They're
+  // negative, since a fish that arrives later takes its beat as its ticket.
+  line = @line()
+  for at, other in line {
+    invariant every it: Fish {
+      if not line[..at].has(it) { @place(it) == old @place(it) }
+    }
+
+    invariant every i in 0..at {
+      old @place(line[i]) is :waiting(since, _)
+        and @place(line[i]) == :waiting(since, (if line[i] == fish { -1 } else { i }) - cast_size)
+    }
+
+    prove not line[..at].has(other)
+    :waiting(since, _) = @place(other) else never
+    position = if other == fish { -1 } else { at }
+    @put(other, :waiting(since, position - cast_size))
+  }
 }
 
 pub fn Crowd.has_dispersed(self) -> Bool {

@@ -79,15 +79,22 @@ spec fn was_called(before: Station, after: Station, who: Wrasse, fish: Fish) -> 
   before.crowd.place(fish) is :waiting(_, _) and after.crowd.place(fish).cleaner() == who
 }
 
-// A fish in line goes ahead of all the others, and gains no patience by it. Nobody else moves.
+// A fish in line goes ahead of all the others, who keep their order. Nobody gains any patience by
+// it, or joins or leaves the line.
 pub spec fn was_waved(before: Crowd, after: Crowd, waved: Fish) -> Bool {
-  every fish: Fish {
-    if fish == waved and before.place(fish) is :waiting(since, _) {
-      after.place(fish) is :waiting(still_since, ticket)
-        and still_since == since
-        and every other: Fish {
-          if before.place(other) is :waiting(_, behind) { ticket < behind }
-        }
+  if before.place(waved) is not :waiting(_, _) { return after == before }
+  line = before.line()
+  is_in_order = every i in 0..line.size {
+    line[i] == waved
+      or (after.place(waved).ticket() < after.place(line[i]).ticket() and every j in 0..i {
+        after.place(line[j]).ticket() < after.place(line[i]).ticket()
+      })
+  }
+
+  is_in_order and every fish: Fish {
+    if before.place(fish) is :waiting(since, _) {
+      // A fish that arrives later has a ticket above 0, and so goes behind.
+      after.place(fish) is :waiting(still_since, ticket) and still_since == since and ticket <= 0
     } else {
       after.place(fish) == before.place(fish)
     }
