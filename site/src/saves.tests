@@ -1,7 +1,7 @@
 // What a player finds on coming back to a save that's been damaged, or one that hasn't.
 import json
 import test_tabs { css }
-import ./helpers { at_beat, open_with_text, saved_season }
+import ./helpers { at_beat, open_with_text, saved_season, season_after }
 import ./rules/season { Season }
 
 with test_tabs
@@ -35,4 +35,20 @@ test "a fish can be waved past one that a save has put as far forward as a numbe
   )
   tab.click("Wave Paloma to the front")
   expect tab.texts(css(".line button")) == ["Paloma leaves in 3", "Dotty", "Bruno", "Marmalade"]
+}
+
+test "a visit at the earliest beat there is doesn't take away the day's buttons" {
+  tab = open_with_text(six_beats().replace(`"beat":5`, `"beat":` + "{Int.min_value()}"))
+  expect tab.texts(css(".news li"))
+    == ["Nori left Tango spotless, with 4 watching.", "Pip nibbled Duchess, with 4 watching."]
+  tab.click("Skip to dusk")
+  expect tab.is_visible("Dusk on day 1")
+}
+
+test "a logbook with the lowest reputation there is doesn't keep the player up all night" {
+  saved = json.encode(season_after(1))
+  tab = open_with_text(saved.replace(`"reputation":3`, `"reputation":` + "{Int.min_value()}"))
+  expect tab.texts(css(".tally .gold")) == ["−9223372036854775808"]
+  tab.click("Sleep until morning")
+  expect tab.is_visible("Day 2 of 10")
 }
