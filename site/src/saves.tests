@@ -1,7 +1,10 @@
 // What a player finds on coming back to a save that's been damaged, or one that hasn't.
 import json
 import test_tabs { css }
-import ./helpers { at_beat, open_with_text, saved_season, season_after }
+import ./helpers {
+  at_beat, coached_season, open_with, open_with_text, saved_season, saves_with_one_number_changed,
+  season_after,
+}
 import ./rules/season { Season }
 
 with test_tabs
@@ -51,4 +54,26 @@ test "a logbook with the lowest reputation there is doesn't keep the player up a
   expect tab.texts(css(".tally .gold")) == ["−9223372036854775808"]
   tab.click("Sleep until morning")
   expect tab.is_visible("Day 2 of 10")
+}
+
+// The last day, with fish in the chairs, in line and gone. Only its own visits are kept, since each
+// has numbers to change.
+fn last_day() -> Season {
+  season = at_beat(coached_season(7, day: 10), 12)
+  visits = season.station.visits
+  todays = visits.filter(visit => visit.day == 10)
+  json.decode<Season>(json.encode(season).replace(json.encode(visits), json.encode(todays)))
+}
+
+test "whichever number of a save is changed, the page can play one that loads to its end" {
+  set_time_limit(2m)
+  tab = open_with(last_day())
+  tab.click("The logbook")
+  for saved in saves_with_one_number_changed(last_day(), each(Int.min_value(), Int.max_value())) {
+    if json.try_decode<Season>(saved) is none { continue }
+    tab.store(:local, "reef-wash", saved)
+    for step in ["Skip to dusk", "Watch the full moon rise"] { tab.click(step) }
+    expect tab.is_visible("Start a new season") and tab.count(css(".tally dd")) == 6
+    expect tab.count(css("tbody tr")) == 10 and tab.count(css(".reputation circle")) == 10
+  }
 }
