@@ -58,7 +58,7 @@ Opinions aren't saved, so an older save gets them by this rule as soon as it's o
 - Checked as a save is read: no count of parasites is negative, or more than 12 for a visit, 120 for one customer or 1,440 for anything else. Nor is a save loaded if play could take it past one of those. So a visit that's under way needs room for all that its customer carries, a customer for the most that it can catch in the nights that are left, and a day that isn't in the logbook yet for 12 from each fish that may still come.
 - Beyond that, a save's visits and the figures in its logbook are taken as written, even if they never happened.
 - Proved: a new season passes those checks, and so does any season after a move. No move panics, whatever numbers the save held.
-- Only tested: that a season is read back from its text as it was written.
+- Only tested: that a season is read back from its text as it was written, and that the page can draw a save that loads. Each number in a save is tried at both extremes.
 
 **The hermit crab's tip is true of the day, and advises only what the player can still do.** It offers a bigger or smaller breakfast, or a hungrier cleaner, only where that cleaner has such a breakfast to go to. It speaks of lost faith only if a fish stayed away or left for that reason, and of winning one back only if it will look in again before the season ends. If the only mishap is that fish were still in line at closing time, it names them. On day 10 it gives no advice.
 - Only tested, for every pair of breakfasts with every mix of mishaps, on days 1, 8, 9 and 10.

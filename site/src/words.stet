@@ -24,7 +24,8 @@ pub fn headlines(station: Station) -> List<Headline> {
     news.push(Headline { beat, fish, text: "{fish.title} {reason}.", is_good: false })
   }
 
-  news.sorted_by(headline => -headline.beat)
+  news.sort_with((one, other) => one.beat > other.beat)
+  news
 }
 
 table why_it_left(why: Farewell) -> Str? {
@@ -70,6 +71,6 @@ pub fn names(fishes: [Fish]) -> Text {
   if others.is_empty() { "{last.title}" } else { "{others} and {last.title}" }
 }
 
-pub fn signed(number: Int) -> Text {
+pub fn signed(number: i128) -> Text {
   if number > 0 { "+{number}" } else if number < 0 { "−{-number}" } else { "0" }
 }

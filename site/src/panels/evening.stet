@@ -18,7 +18,7 @@ pub view Evening() {
       if today.day == last_day { "Watch the full moon rise" } else { "Sleep until morning" }
     </button>
   </header>
-  <Tally entries={[today]} reputation={signed(today.reputation - yesterday)}/>
+  <Tally entries={[today]} reputation={signed(i128(today.reputation) - yesterday)}/>
   <p class="tip"><b>"The hermit crab says: "</b>{advice.tip(game.station)}</p>
 }
 
@@ -40,13 +40,14 @@ pub view Finale() {
   </p>
 }
 
+// A save's logbook is taken as written, so its figures may add up to more than an Int holds.
 view Tally(entries: [Entry], reputation: Str) {
   <dl class="tally">
     <div><dt>"Reputation"</dt><dd class="gold">{reputation}</dd></div>
-    <div><dt>"Spotless"</dt><dd class="good">{entries.sum(it => it.spotless)}</dd></div>
-    <div><dt>"Unfinished"</dt><dd>{entries.sum(it => it.unfinished)}</dd></div>
-    <div><dt>"Nibbled"</dt><dd class="bad">{entries.sum(it => it.nibbled)}</dd></div>
-    <div><dt>"Went elsewhere"</dt><dd>{entries.sum(it => it.lost)}</dd></div>
+    <div><dt>"Spotless"</dt><dd class="good">{entries.sum(it => i128(it.spotless))}</dd></div>
+    <div><dt>"Unfinished"</dt><dd>{entries.sum(it => i128(it.unfinished))}</dd></div>
+    <div><dt>"Nibbled"</dt><dd class="bad">{entries.sum(it => i128(it.nibbled))}</dd></div>
+    <div><dt>"Went elsewhere"</dt><dd>{entries.sum(it => i128(it.lost))}</dd></div>
     <div><dt>"Parasites eaten"</dt><dd>{entries.sum(it => it.eaten)}</dd></div>
   </dl>
 }

@@ -53,7 +53,8 @@ pub view History() {
 
 fn x_of(day: Int) -> Int { day * 40 }
 
-fn y_of(amount: Int) -> Int { 215 - amount * 2 }
+// A save's logbook is taken as written, so a reputation may be any Int at all.
+fn y_of(amount: Int) -> F64 { 215.0 - F64(amount) * 2.0 }
 
 view Chart(rows: [Row]) {
   <figure class="panel">
@@ -64,7 +65,7 @@ view Chart(rows: [Row]) {
     <svg viewBox="0 0 420 245" role="img" aria-label="Reputation and health, by day">
       for amount in 0..=100 by 25 {
         <path class="rule" d="M32 {y_of(amount)}H412"/>
-        <text x="15" y={y_of(amount) + 4}>{amount}</text>
+        <text x="15" y={y_of(amount) + 4.0}>{amount}</text>
       }
       for day in 1..=last_day {
         <text x={x_of(day)} y="236">
@@ -79,7 +80,7 @@ view Chart(rows: [Row]) {
   </figure>
 }
 
-view Series(points: [(Int, Int)]) {
+view Series(points: [(Int, F64)]) {
   <polyline points={points.map(((x, y)) => "{x},{y}").join(" ")}/>
   for (x, y) in points key x { <circle cx={x} cy={y} r="4"/> }
 }
