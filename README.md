@@ -10,6 +10,10 @@ A game about raising Pip and Nori, two cleaner wrasses who would rather nibble t
 
 The season is saved in the browser after every move. A lesson that's left half done isn't, and costs no plate. It starts over if the page is hidden. A move in another tab pauses this one, and closes any question or lesson that's open in it.
 
+If the save can't be read, the page starts a new season and says "Your saved season couldn't be read, so this is a new one." The notice doesn't block play, and goes when it's dismissed or a move is made. A reload before any move shows it again. The first move keeps the old text under the key "reef-wash.unread". A press that changes nothing, such as on the breakfast that's already chosen, isn't a move.
+
+The hermit crab's switch and Fast outlast a reload and a new season. Each is off for a new player, or if what was stored for it can't be read. Changing one isn't a move, so it leaves the save and any other tab alone. An open tab keeps its own settings, and a page that's opened later gets the last choice that was made for each. A reloaded day still opens paused.
+
 ## The rules that it keeps
 
 The rules are in site/src/rules/, which has no vars or views. Nor do reef/standing.stet, which has the memories, and advice.stet, which has the tip. What's proved of a beat is proved of `Season.tick`, which the page calls, and bite.stet and waiting.stet spell it out. Skipping to dusk is proved to be just those beats.
@@ -54,7 +58,7 @@ Opinions aren't saved, so an older save gets them by this rule as soon as it's o
 - Proved: it's never morning once a day's first beat has passed, or dusk until everyone has gone, and the season doesn't end before day 10. The logbook has one entry for each day that has reached dusk, in order.
 
 **Every season that play has saved still loads, and a save that loads can be played to its end.**
-- Checked as a save is read: one that could break any of the rules above, or whose parasites don't balance, isn't loaded. The page starts a fresh season, and at its first move keeps the old text under the key "reef-wash.unread".
+- Checked as a save is read: one that could break any of the rules above, or whose parasites don't balance, isn't loaded.
 - Checked as a save is read: no count of parasites is negative, or more than 12 for a visit, 120 for one customer or 1,440 for anything else. Nor is a save loaded if play could take it past one of those. So a visit that's under way needs room for all that its customer carries, a customer for the most that it can catch in the nights that are left, and a day that isn't in the logbook yet for 12 from each fish that may still come.
 - Beyond that, a save's visits and the figures in its logbook are taken as written, even if they never happened.
 - Proved: a new season passes those checks, and so does any season after a move. No move panics, whatever numbers the save held.
@@ -73,12 +77,8 @@ Everything else is only tested. Generated seasons are compared with a plain mode
 - Each customer has a separate opinion of each cleaner, and lets others go ahead to one that it distrusts.
 - A fish that trusts neither goes to the shrimp. Every other day it joins the line for seven beats to watch, which is the only way to win it back. Even a local leaves after that.
 - Fish don't gossip, so newcomers arrive on set days, whatever the reputation is.
-
-## Questions for the owner
-
-- Should a lesson that's abandoned cost its plate? Today it's free, and the next try has the same rolls. So a player can watch for the flake at which a pupil cheats, cancel, and be ready for it. Spending the plate as it's lowered would stop that, but an interruption would then cost one.
-- Should the page say when it can't read a save? Today it starts afresh without a word, and only the browser's storage has the old text.
-- Should a reload keep the hermit crab's switch, the Fast button, and a first morning on which no move has been made? Today the first two go back to off, and that morning is dealt again.
+- An abandoned lesson is free, since an interruption shouldn't cost a plate. The next try has the same rolls.
+- A first morning isn't saved until a move is made, so an untouched one may be dealt again on a reload.
 
 ## The code
 
