@@ -37,3 +37,7 @@
 .desk header > :last-child { margin-inline-start: auto; }
 .desk :is(h2, p, ul, dl, dd) { margin: 0; }
 .desk h2 { font-size: 1.15rem; }
+
+/* The notice lies over the top of the picture, where it covers no control, and moves up for a dialog. */
+.toasts { --toasts-inset: 5.75rem 0 auto; margin-inline: auto; }
+:root:has(:modal) .toasts { --toasts-inset: 0 0 auto; }

@@ -1,4 +1,5 @@
 import widgets/dialog { ConfirmDialog }
+import widgets/toasts { ToastList }
 import widgets/tooltips { Tooltips }
 import ./art/animals { Outlines }
 import ./game
@@ -32,6 +33,7 @@ view Page() {
     <Classroom/>
     <Guide/>
     <ConfirmDialog/>
+    <ToastList/>
     <Tooltips/>
   </div>
 }

@@ -1,6 +1,7 @@
 // The season that's being played, which is saved in the browser after every move.
 import storage
 import widgets/dialog
+import widgets/toasts
 import ./lesson/lesson
 import ./rules/cast { Fish, Wrasse }
 import ./rules/cleaner { Meal, Outcome, Skill }
@@ -38,6 +39,21 @@ task catch_up {
     await Window.wait_for(["visibilitychange"])
     @saved.read_again()
   }
+}
+
+// The slot has found a season once a move is made, even one that can't be saved. It also keeps its
+// season if the save is damaged while the page is open, and then this isn't a new one.
+task report_unreadable_save {
+  run while @saved.is_unreadable and @saved.found is none
+
+  // A screen reader only announces what's added to a list that's already there.
+  await next_draw()
+  _ = await toasts.show_with_button(
+    "Your saved season couldn't be read, so this is a new one.",
+    "OK",
+    kind: :warning,
+    duration: 0s,
+  )
 }
 
 // Plays the day while the person is there to see it, since a hidden tab gets no frames.

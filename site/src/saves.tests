@@ -1,6 +1,6 @@
 // What a player finds on coming back to a save that's been damaged, or one that hasn't.
 import json
-import test_tabs { css }
+import test_tabs { css, open_tab, wait }
 import ./helpers {
   at_beat, coached_season, open_with, open_with_text, saved_season, saves_with_one_number_changed,
   season_after,
@@ -8,6 +8,8 @@ import ./helpers {
 import ./rules/season { Season }
 
 with test_tabs
+
+const notice = "Your saved season couldn't be read, so this is a new one."
 
 // Seed 7's first day, with no lessons. Pip nibbled Duchess at beat 5, after eating two parasites.
 fn six_beats() -> Text {
@@ -21,13 +23,17 @@ test "a save with more in a visit than a fish can carry, or less than none, is p
   saved = six_beats().replace(`"duchess","eaten":2`, `"duchess","eaten":` + "{eaten}")
   tab = open_with_text(saved)
   expect tab.is_visible("Day 1 of 10") and tab.is_visible("3 plates left today")
+  expect tab.is_visible(notice)
   tab.click("Hearty for Pip")
-  expect tab.stored(:local, "reef-wash.unread") == saved
+  expect not tab.is_visible(notice) and tab.stored(:local, "reef-wash.unread") == saved
+  tab.reload()
+  expect not tab.is_visible(notice)
 }
 
 test "the same save, unedited, goes on from where it was left" {
   tab = open_with_text(six_beats())
   expect tab.is_visible("Paused") and saved_season(tab).station.beat == 6
+  expect not tab.is_visible(notice)
   tab.click("Skip to dusk")
   expect tab.texts(css(".youngster h2 small")) == ["7 parasites eaten", "10 parasites eaten"]
 }
@@ -76,4 +82,83 @@ test "whichever number of a save is changed, the page can play one that loads to
     expect tab.is_visible("Start a new season") and tab.count(css(".tally dd")) == 6
     expect tab.count(css("tbody tr")) == 10 and tab.count(css(".reputation circle")) == 10
   }
+}
+
+fn cut_off() -> Text {
+  saved = json.encode(season_after(6))
+  saved[..saved.size / 2]
+}
+
+test "the notice stays until it's dismissed, and a reload before any move brings it back" {
+  saved = each(cut_off(), "", "null")
+  tab = open_with_text(saved)
+  wait(1h)
+  expect tab.texts(css("[aria-live=polite] .toast")) == ["{notice} OK ×"]
+  tab.click(each("OK", "Dismiss"))
+  tab.hide()
+  tab.show()
+  wait(1s)
+  expect not tab.is_visible(notice) and tab.stored(:local, "reef-wash") == saved
+  tab.reload()
+  expect tab.is_visible(notice)
+}
+
+test "any move ends the notice, even one that can't be saved" {
+  tab = open_with_text(cut_off())
+  tab.set_storage_full(each(false, true))
+  steps = each(
+    ["Feast for Nori"][..],
+    ["Open for business", "Open anyway"][..],
+    ["New season", "Start over"][..],
+    ["Teach Pip poise", "Lower the plate"][..],
+  )
+  for step in steps {
+    expect tab.is_visible(notice)
+    tab.click(step)
+  }
+
+  wait(10s)
+  expect not tab.is_visible(notice)
+}
+
+test "a first visit has no notice, and nor has a season that's started over" {
+  tab = open_tab("/")
+  expect not tab.is_visible(notice)
+  for step in ["New season", "Start over"] { tab.click(step) }
+  expect not tab.is_visible(notice)
+  tab.reload()
+  expect not tab.is_visible(notice)
+}
+
+test "a move in another tab ends the notice in this one" {
+  tab = open_with_text(cut_off())
+  other = open_tab("/")
+  expect tab.is_visible(notice) and other.is_visible(notice)
+  other.click("Hearty for Pip")
+  expect not tab.is_visible(notice)
+}
+
+test "a page that's open when its save is damaged goes on with its own season, and has no notice" {
+  tab = open_with(season_after(6))
+  tab.store(:local, "reef-wash", cut_off())
+  expect tab.is_visible("Dusk on day 6") and not tab.is_visible(notice)
+  tab.click("Sleep until morning")
+  expect saved_season(tab).station.day == 7 and tab.stored(:local, "reef-wash.unread") == cut_off()
+}
+
+test "the notice is in view without scrolling, and covers neither a control nor a lesson" {
+  set_time_limit(2m)
+  (width, height) = each((360, 640), (1280, 720))
+  tab = open_with_text(cut_off())
+  tab.resize(width, height)
+  wait(1s)
+  box = tab.bounding_box(css(".toast"))
+  expect 0.0 <= box.x and box.x + box.width <= F64(width)
+  expect 0.0 <= box.y and box.y + box.height <= F64(height)
+  expect not tab.bounding_boxes(css(":is(header, main) :is(button, input)"))
+    .any(it => it.overlaps(box))
+
+  tab.click("Teach Pip poise")
+  wait(1s)
+  expect not tab.bounding_box(css(".toast")).overlaps(tab.bounding_box(css("dialog svg")))
 }
