@@ -82,6 +82,6 @@ Everything else is only tested. Generated seasons are compared with a plain mode
 
 ## The code
 
-In site/src/, game.stet holds the saved season, art/ has the drawings, scene/ the station, lesson/ the feeding plate, panels/ the controls, and reef/ the regulars, the map and the logbook.
+In site/src/, game.stet holds the saved season, settings.stet stores the switch and Fast, art/ has the drawings, scene/ the station, lesson/ the feeding plate, panels/ the controls, and reef/ the regulars, the map and the logbook.
 
 It uses Stet's look, icons, dialogs, tabs, tooltips, shortcuts and data table, and a toast for the notice. The news isn't in toasts, since it comes every few seconds and has a fixed place under the picture. The chart is drawn by hand, since there's no part for one.

@@ -7,12 +7,14 @@ import ./rules/cast { Fish, Wrasse }
 import ./rules/cleaner { Meal, Outcome, Skill }
 import ./rules/opinion
 import ./rules/season { Season }
+import ./settings
 
 var first_season = new_season()
 
 // A day stays paused after a reload, and when another tab takes over.
 pub var is_playing = false
-pub var is_fast = false
+
+pub var is_fast = settings.recall(:fast)
 
 live saved = storage.slot("reef-wash", @first_season, on.outside_change: give_way())
 
@@ -94,7 +96,10 @@ pub fn pause() { @is_playing = false }
 
 pub fn toggle_pause() { @is_playing = not @is_playing }
 
-pub fn toggle_speed() { @is_fast = not @is_fast }
+pub fn toggle_speed() {
+  @is_fast = not @is_fast
+  settings.remember(:fast, @is_fast)
+}
 
 pub fn wave_forward(fish: Fish) { @saved.change(it => it.wave_forward(fish)) }
 

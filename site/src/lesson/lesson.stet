@@ -3,6 +3,7 @@ import ../game
 import ../rules/cast { Wrasse }
 import ../rules/cleaner { Skill }
 import ../rules/plate { Plate }
+import ../settings
 
 const time_for_a_flake = 750ms
 const time_to_react = 1100ms
@@ -12,11 +13,14 @@ pub data Lesson { who: Wrasse, skill: Skill, skill_before: Int, plate: Plate = P
 pub var current: Lesson? = none
 
 // For anyone who'd rather not test their reflexes, the hermit crab can give the lessons.
-pub var is_coached = false
+pub var is_coached = settings.recall(:coached)
 
 live is_lowered = @current?.plate.stage is some(:eating | :cheating)
 
-pub fn set_coached(is_wanted: Bool) { @is_coached = is_wanted }
+pub fn set_coached(is_wanted: Bool) {
+  @is_coached = is_wanted
+  settings.remember(:coached, is_wanted)
+}
 
 pub fn begin(who: Wrasse, skill: Skill) {
   if not game.season.can_teach() { return }
