@@ -108,6 +108,13 @@ test "a lesson that's abandoned or hidden costs nothing" {
   expect saved_season(tab) == Season(7)
 }
 
+test "Cancel costs no plate and no patience, even while the pupil is at the prawn" {
+  tab = lesson_at(:cheating)
+  tab.click("Cancel")
+  wait(5s)
+  expect tab.is_visible("3 plates left today") and tab.texts(css(".skill b"))[0] == "0"
+}
+
 test "a pupil doesn't get away with the prawn while the player glances at another tab" {
   tab = lesson_at(:cheating)
   tab.hide()
