@@ -61,7 +61,6 @@ pub proof fn beat_keeps_limits(before: Station, after: Station, rolls: [Roll; 2]
   claim every day: Int { most_eaten_on(after, day) <= most_eaten_on(before, day) }
 
   spec added = after.visits[before.visits.size..]
-  prove after.visits == before.visits + added and added.size <= 2
   prove every fish: Fish { Fish.all[Int(fish)] == fish }
   prove every visit in added { 0 <= visit.eaten <= heaviest_load and visit.day == after.day }
   prove every fish: Fish {
@@ -74,11 +73,4 @@ pub proof fn beat_keeps_limits(before: Station, after: Station, rolls: [Roll; 2]
 
   prove if added.size == 2 { added[0].customer != added[1].customer }
   prove visits_to_come(after.crowd) + added.size <= visits_to_come(before.crowd)
-  prove every day: Int {
-    eaten_on(after.visits, day) == eaten_on(before.visits, day) + eaten_on(added, day)
-  }
-
-  prove every day: Int {
-    eaten_on(added, day) <= (if day == after.day { added.size * heaviest_load } else { 0 })
-  }
 }

@@ -38,8 +38,6 @@ pub fn write_entry(station: Station, health_at_dawn: [Level; cast_size]) -> Entr
   today = station.visits.filter(visit => visit.day == station.day)
   prove every size in 0..=today.size {
     0 <= today[..size].sum(visit => visit.eaten) <= heaviest_load * size
-  } by {
-    sum_bounds(today[..size], visit => visit.eaten, 0, heaviest_load)
   }
 
   var health = health_at_dawn
