@@ -10,9 +10,9 @@ A game about raising Pip and Nori, two cleaner wrasses who would rather nibble t
 
 The season is saved in the browser after every move. A lesson that's left half done isn't, and costs no plate. It starts over if the page is hidden. A move in another tab pauses this one, and closes any question or lesson that's open in it.
 
-If the save can't be read, the page starts a new season and says "Your saved season couldn't be read, so this is a new one." The notice doesn't block play, and goes when it's dismissed or a move is made. A reload before any move shows it again. The first move keeps the old text under the key "reef-wash.unread". A press that changes nothing, such as on the breakfast that's already chosen, isn't a move.
+If the save can't be read, the page starts a new season and says "Your saved season couldn't be read, so this is a new one." The notice doesn't block play, and goes when it's dismissed or a move is made. A reload before any move shows it again. The first move keeps the old text under the key "reef-wash.unread". A press that changes nothing, such as on the breakfast that's already chosen, isn't a move. A page that already has a season when its save is damaged goes on with that season, and shows no notice.
 
-The hermit crab's switch and Fast outlast a reload and a new season. Each is off for a new player, or if what was stored for it can't be read. Changing one isn't a move, so it leaves the save and any other tab alone. An open tab keeps its own settings, and a page that's opened later gets the last choice that was made for each. A reloaded day still opens paused.
+The hermit crab's switch and Fast outlast a reload and a new season. Each is off for a new player, or if what was stored for it can't be read. Changing one isn't a move, so it leaves the save and any other tab alone. An open tab keeps its own settings, and a page that's opened later gets the last choice that was made for each. If the browser's storage is full, a choice lasts only until the page is reloaded. A reloaded day still opens paused.
 
 ## The rules that it keeps
 
@@ -63,6 +63,7 @@ Opinions aren't saved, so an older save gets them by this rule as soon as it's o
 - Beyond that, a save's visits and the figures in its logbook are taken as written, even if they never happened.
 - Proved: a new season passes those checks, and so does any season after a move. No move panics, whatever numbers the save held.
 - Only tested: that a season is read back from its text as it was written, and that the page can draw a save that loads. Each number in a save is tried at both extremes.
+- Only tested: the notice, which is in a live region but hasn't been tried with a real screen reader, and the two settings.
 
 **The hermit crab's tip is true of the day, and advises only what the player can still do.** It offers a bigger or smaller breakfast, or a hungrier cleaner, only where that cleaner has such a breakfast to go to. It speaks of lost faith only if a fish stayed away or left for that reason, and of winning one back only if it will look in again before the season ends. If the only mishap is that fish were still in line at closing time, it names them. On day 10 it gives no advice.
 - Only tested, for every pair of breakfasts with every mix of mishaps, on days 1, 8, 9 and 10.

@@ -38,6 +38,6 @@
 .desk :is(h2, p, ul, dl, dd) { margin: 0; }
 .desk h2 { font-size: 1.15rem; }
 
-/* The notice lies over the top of the picture, where it covers no control, and moves up for a dialog. */
+/* The notice lies over the top of the picture, clear of the controls. A dialog moves it up. */
 .toasts { --toasts-inset: 5.75rem 0 auto; margin-inline: auto; }
 :root:has(:modal) .toasts { --toasts-inset: 0 0 auto; }

@@ -36,6 +36,8 @@ pub fn write_entry(station: Station, health_at_dawn: [Level; cast_size]) -> Entr
   claim result.day == station.day and result.eaten == eaten_on(station.visits, station.day)
 
   today = station.visits.filter(visit => visit.day == station.day)
+
+  // The sum can't overflow on the way.
   prove every size in 0..=today.size {
     0 <= today[..size].sum(visit => visit.eaten) <= heaviest_load * size
   }

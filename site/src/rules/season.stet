@@ -84,6 +84,7 @@ pub Phase is Json
 pub Season is Json
 
 pub fn Season.new(seed: u32) -> Season {
+  claim never panics
   claim is_dawn(result.station) and result.station.visits.is_empty()
 
   var season = Season { seed }
