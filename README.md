@@ -5,7 +5,7 @@ A game about raising Pip and Nori, two cleaner wrasses who would rather nibble t
     stet run    # serves it at http://127.0.0.1:8080, and needs Node 22.15 or later
 
 - **In the morning,** you have three feeding plates. Pull one away just as your pupil goes for the prawn, to teach patience or poise. If you'd rather not test your reflexes, the hermit crab will teach. Then choose the breakfasts: a hungry cleaner cheats, and a full one naps.
-- **By day,** the customers line up and watch. Locals wait and travelers leave, so click a fish to wave it to the front. P pauses, F hurries, and ? opens the guide.
+- **By day,** the customers line up and watch. Locals wait and travelers leave, so click a fish to wave it to the front. You can also send one to Pip or Nori, put a cleaner on a break, or give it a snack. P pauses, F hurries, and ? opens the guide.
 - **At dusk,** see who's healthier and who went to the shrimp. Click a regular for every visit that it has to go on.
 
 The season is saved in the browser after every move. A lesson that's left half done isn't, and costs no plate. It starts over if the page is hidden. A move in another tab pauses this one, and closes any question or lesson that's open in it.
@@ -13,6 +13,16 @@ The season is saved in the browser after every move. A lesson that's left half d
 If the save can't be read, the page starts a new season and says "Your saved season couldn't be read, so this is a new one." The notice doesn't block play, and goes when it's dismissed or a move is made. A reload before any move shows it again. The first move keeps the old text under the key "reef-wash.unread". A press that changes nothing, such as on the breakfast that's already chosen, isn't a move. A page that already has a season when its save is damaged goes on with that season, and shows no notice.
 
 The hermit crab's switch and Fast outlast a reload and a new season. Each is off for a new player, or if what was stored for it can't be read. Changing one isn't a move, so it leaves the save and any other tab alone. An open tab keeps its own settings, and a page that's opened later gets the last choice that was made for each. If the browser's storage is full, a choice lasts only until the page is reloaded. A reloaded day still opens paused.
+
+## Orders
+
+There are three orders, which are given while the station is open, paused or not. Each is a saved move, and takes no beat. They outlast a reload, and "Skip to dusk" plays on with them as they stand. An older save loads with none.
+
+- **Send** a fish in line to Pip or Nori. It goes to the front, as in a wave, and then only that cleaner may call it. It goes on watching, and gains no patience. Sending it again replaces the order, "Either" cancels the order and leaves the fish in its place, and waves keep all orders. The order ends when the fish leaves the line. A fish can't be sent to a cleaner that it distrusts. If it loses that trust while waiting, the order ends for good, and the other cleaner may call it in that same beat.
+- **A break** lets a cleaner finish with its customer, and then call nobody until it's called back, or until dusk. It gets hungry as usual, and fish leave when they would have. Both may be on a break at once.
+- **A snack** is one of the morning's unused plates, and keeps for that day only. It lowers a cleaner's hunger by 20 at once, to no less than 0, even during a visit or a break. It teaches nothing, and isn't a parasite. A cleaner whose hunger is below 12 refuses it, and it's kept. Opening asks about unused plates only if all three are unused.
+
+When the hermit crab names fish that couldn't wait or were in line at closing time, one may have left on a beat when only an order kept a cleaner that it trusted idle. Then he says "Your orders kept Nori idle." in place of any advice, on day 10 too. For a cleaner that got too full on no breakfast, he advises a break between customers, except on day 10.
 
 ## The rules that it keeps
 
