@@ -1,3 +1,5 @@
+import codec
+import sha256
 import ./crowd { Place }
 import ./opinion { Visit, opinion }
 
@@ -324,4 +326,19 @@ test "each flake of each plate has its own roll" {
 
   // Of 24 rolls, about three repeat an earlier one by chance.
   expect Set.of(rolls).size >= 18
+}
+
+// This was recorded before there were orders. If a rule is changed on purpose, record it again.
+test "with no orders, seasons play as they always have" {
+  set_time_limit(2m)
+  var record = ""
+  for seed in 0..16 {
+    outcome = [none, some(Outcome.coached), some(Outcome.caught)][seed % 3]
+    season = play(u32(seed), outcome, Meal.all[seed % 4], Meal.all[seed / 4], waves: seed >= 8)
+    Station { cleaners, crowd, parasites, visits, .. } = season.station
+    record += json.encode(cleaners) + json.encode(crowd) + json.encode(parasites)
+    record += json.encode(visits) + json.encode(season.logbook)
+  }
+
+  expect codec.hex(sha256.sha256(record))[..16] == "a3b5a4ce3cbbb3d8"
 }
