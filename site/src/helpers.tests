@@ -20,10 +20,17 @@ pub fn saved_season(tab: BrowserTab) -> Season {
 }
 
 // Opens the station on a first day whose luck is fixed, and leaves it paused.
-pub fn open_for_business(seed: u32) -> BrowserTab {
+pub fn open_for_business(seed: u32) -> BrowserTab { open_with(untaught_season(seed)) }
+
+// A season that has just opened on this day, with no lessons and light breakfasts.
+pub fn untaught_season(seed: u32, day: Int = 1) -> Season {
   var season = Season(seed)
-  season.open()
-  open_with(season)
+  loop {
+    season.open()
+    if season.station.day == day { return season }
+    season.skip_to_dusk()
+    season.sleep()
+  }
 }
 
 // A season at dusk on this day, played with the hermit crab's lessons and hearty breakfasts.

@@ -1,5 +1,5 @@
-// A plain model of what the proofs leave out: hunger, training, the order of the line, the nights,
-// health and the logbook. It watches the fish, has its own figures, and never reads the visits.
+// A plain model of hunger, training, the line and its orders, the nights, health and the logbook.
+// It watches the fish, has its own figures, and never reads the visits.
 import random
 import ./cast { Fish, Wrasse }
 import ./cleaner { Cleaner, Meal, Outcome, Skill }
@@ -13,6 +13,7 @@ data Model {
   pupils: [Pupil; 2] = [Pupil {}; 2],
   plates: Int = 3,
   line: List<Fish> = [],
+  sent: Map<Fish, Wrasse> = Map(),
   opinions: [[Int; 2]; 12] = [[0; 2]; 12],
   health: [Int; 12] = [50; 12],
   spotless: List<Fish> = [],
@@ -38,6 +39,31 @@ fn Model.wave(edit self, fish: Fish) {
   @line.insert(0, fish)
 }
 
+fn Model.trusts(self, fish: Fish, who: Wrasse) -> Bool {
+  @opinions[Int(fish)][Int(who)] > (if fish.kind == :local { -30 } else { -20 })
+}
+
+fn Model.send(edit self, fish: Fish, who: Wrasse) {
+  if not @line.has(fish) or not @trusts(fish, who) { return }
+  @wave(fish)
+  @sent[fish] = who
+}
+
+fn Model.expect_calls(edit self, before: Station, after: Station) {
+  for fish, who in copy @sent {
+    if not @trusts(fish, who) { _ = @sent.swap_remove(fish) }
+  }
+
+  for who in (if after.beat % 2 == 0 { [Wrasse.pip, :nori] } else { [Wrasse.nori, :pip] }) {
+    is_busy = before.crowd.places.any(place => place.cleaner() == who)
+    can_call = not is_busy and @pupils[Int(who)].hunger >= 12
+    next =
+      @line.first_where(it => can_call and @trusts(it, who) and (@sent.get(it) else who) == who)
+    expect next == Fish.all.first_where(it => after.crowd.place(it) == :being_cleaned(who, 0))
+    @line.retain(fish => fish != next)
+  }
+}
+
 fn Model.watch_beat(edit self, before: Station, after: Station) {
   for fish in Fish.all {
     :being_cleaned(who, _) = before.crowd.place(fish) else continue
@@ -57,9 +83,11 @@ fn Model.watch_beat(edit self, before: Station, after: Station) {
     }
   }
 
+  @expect_calls(before, after)
   for i, edit pupil in @pupils { pupil.hunger = min(pupil.hunger + [2, 1][i], 100) }
   waiting = Fish.all.filter(fish => after.crowd.place(fish) is :waiting(_, _))
   @line = @line.filter(fish => waiting.has(fish)) + waiting.filter(fish => not @line.has(fish))
+  @sent.retain((fish, _) => waiting.has(fish))
 }
 
 fn Model.judge(edit self, who: Wrasse, customer: Fish, felt: Int, seen: Int) {
@@ -100,6 +128,10 @@ fn Model.sleep(edit self) {
 
 fn Model.expect_same(self, season: Season) {
   expect season.plates_left == @plates and season.station.crowd.line() == @line
+  for fish in Fish.all {
+    expect season.station.orders.sent_to(fish) == @sent.get(fish)
+  }
+
   for who in Wrasse.all {
     Cleaner { hunger, training, meal } = season.station.cleaner(who)
     expect Pupil { hunger, skills: [training.patience, training.poise], meal } == @pupils[Int(who)]
@@ -143,7 +175,27 @@ fn play_morning(edit season: Season, edit model: Model, edit player: random.Rng,
   model.expect_same(season)
 }
 
-test "a season agrees with a plain model, whatever the player does" (seed: u32, is_careful: Bool) {
+fn give_order(edit season: Season, edit model: Model, edit player: random.Rng) {
+  (fish, who) = (Fish.all[player.below(12)], Wrasse.all[player.below(2)])
+  match player.below(24) {
+    0..=15 => {
+      season.send(fish, who)
+      model.send(fish, who)
+    }
+    else => {
+      season.send_to_either(fish)
+      _ = model.sent.swap_remove(fish)
+    }
+  }
+
+  model.expect_same(season)
+}
+
+test "a season agrees with a plain model, whatever the player does" (
+  seed: u32,
+  is_careful: Bool,
+  gives_orders: Bool,
+) {
   set_time_limit(2m)
   var season = Season(seed), model = Model {}, player = random.new(seed)
   expect_fair_night(Station {}, season.station)
@@ -153,6 +205,10 @@ test "a season agrees with a plain model, whatever the player does" (seed: u32, 
       fish = Fish.all[player.below(12)]
       season.wave_forward(fish)
       model.wave(fish)
+      if gives_orders {
+        for _ in 0..player.below(4) { give_order(edit season, edit model, edit player) }
+      }
+
       before = season.station
       season.tick()
       model.watch_beat(before, season.station)

@@ -67,8 +67,8 @@ pub type Season {
   claim every pub method except [tick, skip_to_dusk, sleep] {
     @station.day == old @station.day and @station.beat == old @station.beat
   }
-  // Only those, or a wave, can move a fish.
-  claim every pub method except [tick, skip_to_dusk, sleep, wave_forward] {
+  // Only those, a wave or a send can move a fish.
+  claim every pub method except [tick, skip_to_dusk, sleep, wave_forward, send] {
     @station.crowd == old @station.crowd
   }
   // No move changes or forgets a visit, or a day in the logbook.
@@ -135,6 +135,20 @@ pub fn Season.wave_forward(edit self, fish: Fish) {
   }
 
   if @phase == :open { @station.crowd.wave_forward(fish) }
+}
+
+pub fn Season.send(edit self, fish: Fish, who: Wrasse) {
+  claim never panics
+
+  if @phase != :open or not @station.can_send(fish, who) { return }
+  @station.crowd.wave_forward(fish)
+  @station.orders.sent[Int(fish)] = who
+}
+
+pub fn Season.send_to_either(edit self, fish: Fish) {
+  claim never panics
+
+  @station.orders.sent[Int(fish)] = none
 }
 
 pub fn Season.tick(edit self) {

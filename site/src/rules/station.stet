@@ -8,6 +8,7 @@ import ./cleaner { Cleaner }
 import ./crowd { Crowd, Place, closing_beat, traveler_patience }
 import ./limits { are_visits_in_limits }
 import ./opinion { Ending, Visit, trusts, trusts_either }
+import ./orders { Orders }
 import ./parasites { Load, Parasites, heaviest_load }
 import ./temptation { Roll, cheats }
 import ./waiting { calls_in_turn, moves_for_its_own_reasons }
@@ -23,11 +24,16 @@ pub data Station {
   crowd: Crowd = Crowd {},
   parasites: Parasites = Parasites(),
   visits: List<Visit> = [],
+  orders: Orders = Orders {},
 }
 
 pub Station is Json
 
 pub fn Station.cleaner(self, who: Wrasse) -> Cleaner { @cleaners[Int(who)] }
+
+pub fn Station.can_send(self, fish: Fish, who: Wrasse) -> Bool {
+  @crowd.place(fish) is :waiting(_, _) and trusts(@visits, fish, who)
+}
 
 // Everyone will have gone by the last beat, wherever they are now.
 pub spec fn Station.is_on_schedule(self) -> Bool {
@@ -79,7 +85,9 @@ pub fn Station.tick(edit self, rolls: [Roll; 2]) {
 
   @beat += 1
   @take_bites(rolls)
+  @end_lapsed_orders()  // A fish that has just lost its trust can go to the other cleaner at once.
   @move_line()
+  @end_lapsed_orders()  // Some have left the line.
   @cleaners[0].grow_hungry(:pip)
   @cleaners[1].grow_hungry(:nori)
 }
@@ -122,6 +130,15 @@ fn Station.take_bites(edit self, rolls: [Roll; 2]) {
   prove is_tempted(between, :nori, rolls[1]) == is_tempted(was, :nori, rolls[1])
   prove visits_ended(between, :nori, rolls[1]) == visits_ended(was, :nori, rolls[1])
   @work(:nori, rolls[1])
+}
+
+// A fish's order lasts for as long as it could still be given.
+fn Station.end_lapsed_orders(edit self) {
+  for fish in Fish.all {
+    if @orders.sent_to(fish) is some(who) and not @can_send(fish, who) {
+      @orders.sent[Int(fish)] = none
+    }
+  }
 }
 
 // The second half of a beat, in which free cleaners call customers, and others come and go.
@@ -257,7 +274,8 @@ fn Station.finish(edit self, cleaner: Wrasse, customer: Fish, eaten: Int, ending
   @crowd.put(customer, :finished(cleaner, @beat))
 }
 
-// The first in line who trusts this cleaner steps up, if it's free and has an appetite.
+// If this cleaner is free and has an appetite, it calls the first in line who trusts it, and whom
+// the orders allow.
 fn Station.call_next(edit self, who: Wrasse) {
   // No fish is ever handed to a cleaner that it distrusts.
   claim every fish: Fish {
@@ -275,7 +293,8 @@ fn Station.call_next(edit self, who: Wrasse) {
   claim if old @is_ready_to_move_on() { @is_ready_to_move_on() }
 
   if @crowd.customer_of(who) is not none or not @cleaner(who).wants_work() { return }
-  next = @crowd.line().first_where(fish => trusts(@visits, fish, who)) else return
+  next = @crowd.line()
+    .first_where(fish => trusts(@visits, fish, who) and @orders.allow_call(who, fish)) else return
   @crowd.put(next, :being_cleaned(who, 0))
 }
 

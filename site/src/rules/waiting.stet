@@ -58,13 +58,15 @@ pub spec fn moves_for_its_own_reasons(before: Station, after: Station, fish: Fis
 }
 
 // A cleaner calls a customer only if it's free and awake. Then nobody who trusts it is left in
-// line, unless the call went to a fish that was at least as near the front.
+// line, unless that fish is sent to the other, or the call went to one at least as near the front.
 pub spec fn calls_in_turn(before: Station, after: Station, who: Wrasse) -> Bool {
   can_work = before.cleaner(who).hunger >= waking_hunger
     and every fish: Fish { before.crowd.place(fish).cleaner() != who }
   if can_work {
     every fish: Fish {
-      if before.crowd.place(fish) is :waiting(_, ticket) and trusts(after.visits, fish, who) {
+      if before.crowd.place(fish) is :waiting(_, ticket)
+          and trusts(after.visits, fish, who)
+          and not is_for_the_other(before, after, who, fish) {
         after.crowd.place(fish) is :being_cleaned(_, _) or any other: Fish {
           was_called(before, after, who, other) and before.crowd.place(other).ticket() <= ticket
         }
@@ -73,6 +75,13 @@ pub spec fn calls_in_turn(before: Station, after: Station, who: Wrasse) -> Bool 
   } else {
     every fish: Fish { not was_called(before, after, who, fish) }
   }
+}
+
+// An order doesn't count at the beat in which its fish stops trusting that cleaner.
+spec fn is_for_the_other(before: Station, after: Station, who: Wrasse, fish: Fish) -> Bool {
+  before.orders.sent_to(fish) is some(chosen)
+    and chosen != who
+    and trusts(after.visits, fish, chosen)
 }
 
 spec fn was_called(before: Station, after: Station, who: Wrasse, fish: Fish) -> Bool {

@@ -1,0 +1,13 @@
+// The player's standing orders, which say whom a cleaner may call.
+import json { Json }
+import ./cast { Fish, Wrasse, cast_size }
+
+pub data Orders { sent: [Wrasse?; cast_size] = [none; cast_size] }
+
+pub Orders is Json
+
+pub fn Orders.sent_to(self, fish: Fish) -> Wrasse? { @sent[Int(fish)] }
+
+pub fn Orders.allow_call(self, who: Wrasse, fish: Fish) -> Bool {
+  @sent_to(fish) is none or @sent_to(fish) == who
+}

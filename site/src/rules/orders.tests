@@ -1,0 +1,72 @@
+// With seed 7 and no orders, Pip nibbles Duchess at beat 5, and calls Bruno at beat 7.
+import ../helpers { at_beat, at_dusk, untaught_season }
+import ./opinion { opinion }
+import ./season { Season }
+
+fn first_day_at(beat: Int) -> Season { at_beat(untaught_season(7), beat) }
+
+// The fish that this cleaner called at the latest beat.
+fn called_by(season: Season, who: Wrasse) -> Fish? {
+  Fish.all.first_where(fish => season.station.crowd.place(fish) == :being_cleaned(who, 0))
+}
+
+test "a fish that's sent to Nori is passed over by Pip, and its order ends as it's called" {
+  var season = first_day_at(6)
+  expect called_by(at_beat(season, 7), :pip) == Fish.bruno and at_dusk(season).station.beat == 17
+  season.send(:bruno, :nori)
+  season.tick()
+  expect called_by(season, :pip) == Fish.marmalade
+  season.tick()
+  expect called_by(season, :nori) == Fish.bruno and season.station.orders.sent_to(:bruno) is none
+  season.skip_to_dusk()
+  expect season.station.beat == 16 and season.station.parasites.eaten == [8, 8]
+}
+
+test "Either cancels an order, and leaves the fish at the front" {
+  var season = first_day_at(6)
+  season.send(:dotty, :nori)
+  season.send_to_either(:dotty)
+  expect season.station.crowd.line() == [Fish.dotty, :bruno, :marmalade, :paloma]
+  expect called_by(at_beat(season, 7), :pip) == Fish.dotty
+  expect called_by(at_beat(season, 8), :nori) == Fish.bruno
+}
+
+test "sending a fish again replaces its order, and a wave keeps everyone's" {
+  var season = first_day_at(6)
+  season.send(:dotty, :nori)
+  season.send(:paloma, :nori)
+  season.send(:dotty, :pip)
+  expect season.station.crowd.line() == [Fish.dotty, :paloma, :bruno, :marmalade]
+  season.wave_forward(:paloma)
+  season.wave_forward(:bruno)
+  expect season.station.crowd.line().map(fish => season.station.orders.sent_to(fish))
+    == [none, some(Wrasse.nori), some(Wrasse.pip), none]
+}
+
+test "only a fish that's in line can be sent" {
+  before = each(Season(7), first_day_at(6), first_day_at(17))
+  var season = copy before
+  for fish in [Fish.duchess, :tango, :luna] { season.send(fish, each(Wrasse.all)) }
+  expect season == before
+}
+
+test "an order ends with the fish's trust, and the other cleaner calls it in that same beat" {
+  var season = at_beat(untaught_season(5, day: 3), 3)
+  expect season.station.crowd.line() == [Fish.duchess, :bristle, :tango]
+  expect opinion(season.station.visits, :bristle, :pip) == -26
+  season.send(:bristle, :pip)
+  expect season.station.orders.sent_to(:bristle) == Wrasse.pip
+  season.tick()
+  expect opinion(season.station.visits, :bristle, :pip) == -32
+  expect called_by(season, :nori) == Fish.bristle and season.station.orders == Orders {}
+}
+
+test "a fish that's sent to a cleaner that it distrusts keeps its place, and any order that it had" {
+  var season = at_beat(untaught_season(5, day: 3), 4)
+  season.send(:bristle, :nori)
+  season.wave_forward(:tango)
+  expect season.station.orders.sent_to(:bristle) == Wrasse.nori
+  before = season
+  season.send(:bristle, :pip)
+  expect season == before
+}
