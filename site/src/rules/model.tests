@@ -14,6 +14,7 @@ data Model {
   plates: Int = 3,
   line: List<Fish> = [],
   sent: Map<Fish, Wrasse> = Map(),
+  breaks: [Bool; 2] = [false; 2],
   opinions: [[Int; 2]; 12] = [[0; 2]; 12],
   health: [Int; 12] = [50; 12],
   spotless: List<Fish> = [],
@@ -56,7 +57,7 @@ fn Model.expect_calls(edit self, before: Station, after: Station) {
 
   for who in (if after.beat % 2 == 0 { [Wrasse.pip, :nori] } else { [Wrasse.nori, :pip] }) {
     is_busy = before.crowd.places.any(place => place.cleaner() == who)
-    can_call = not is_busy and @pupils[Int(who)].hunger >= 12
+    can_call = not is_busy and @pupils[Int(who)].hunger >= 12 and not @breaks[Int(who)]
     next =
       @line.first_where(it => can_call and @trusts(it, who) and (@sent.get(it) else who) == who)
     expect next == Fish.all.first_where(it => after.crowd.place(it) == :being_cleaned(who, 0))
@@ -88,6 +89,7 @@ fn Model.watch_beat(edit self, before: Station, after: Station) {
   waiting = Fish.all.filter(fish => after.crowd.place(fish) is :waiting(_, _))
   @line = @line.filter(fish => waiting.has(fish)) + waiting.filter(fish => not @line.has(fish))
   @sent.retain((fish, _) => waiting.has(fish))
+  if after.crowd.places.all(it => it is :away | :elsewhere | :gone(_, _)) { @breaks = [false; 2] }
 }
 
 fn Model.judge(edit self, who: Wrasse, customer: Fish, felt: Int, seen: Int) {
@@ -135,6 +137,7 @@ fn Model.expect_same(self, season: Season) {
   for who in Wrasse.all {
     Cleaner { hunger, training, meal } = season.station.cleaner(who)
     expect Pupil { hunger, skills: [training.patience, training.poise], meal } == @pupils[Int(who)]
+    expect season.station.orders.is_on_break(who) == @breaks[Int(who)]
   }
 }
 
@@ -181,6 +184,11 @@ fn give_order(edit season: Season, edit model: Model, edit player: random.Rng) {
     0..=15 => {
       season.send(fish, who)
       model.send(fish, who)
+    }
+    16..=19 => {
+      is_on_break = player.below(3) == 0
+      season.set_break(who, is_on_break)
+      model.breaks[Int(who)] = is_on_break
     }
     else => {
       season.send_to_either(fish)

@@ -2,12 +2,14 @@
 import json { Json }
 import ./cast { Fish, Wrasse, cast_size }
 
-pub data Orders { sent: [Wrasse?; cast_size] = [none; cast_size] }
+pub data Orders { sent: [Wrasse?; cast_size] = [none; cast_size], breaks: [Bool; 2] = [false; 2] }
 
 pub Orders is Json
 
 pub fn Orders.sent_to(self, fish: Fish) -> Wrasse? { @sent[Int(fish)] }
 
+pub fn Orders.is_on_break(self, who: Wrasse) -> Bool { @breaks[Int(who)] }
+
 pub fn Orders.allow_call(self, who: Wrasse, fish: Fish) -> Bool {
-  @sent_to(fish) is none or @sent_to(fish) == who
+  not @is_on_break(who) and (@sent_to(fish) is none or @sent_to(fish) == who)
 }

@@ -1,7 +1,8 @@
 // With seed 7 and no orders, Pip nibbles Duchess at beat 5, and calls Bruno at beat 7.
-import ../helpers { at_beat, at_dusk, untaught_season }
-import ./opinion { opinion }
+import ../helpers { at_beat, at_dusk, untaught_season, visit }
+import ./opinion { Ending, Visit, opinion }
 import ./season { Season }
+import ./station { Station }
 
 fn first_day_at(beat: Int) -> Season { at_beat(untaught_season(7), beat) }
 
@@ -69,4 +70,57 @@ test "a fish that's sent to a cleaner that it distrusts keeps its place, and any
   before = season
   season.send(:bristle, :pip)
   expect season == before
+}
+
+test "a cleaner on a break finishes with its customer, and a fish that's sent to it may leave" {
+  var season = first_day_at(3)
+  season.send(:paloma, :nori)
+  season.set_break(:nori, true)
+  season = at_beat(season, 7)
+  expect season.station.visits.map(it => (it.beat, it.cleaner, it.customer, it.ending))[1]
+    == (6, Wrasse.nori, Fish.tango, Ending.spotless)
+  expect called_by(season, :pip) == Fish.bruno and season.station.crowd.line()[0] == :paloma
+  season.skip_to_dusk()
+  expect season.station.crowd.place(:paloma) == :gone(:impatient, 9)
+  expect season.station.beat == 21 and season.station.parasites.eaten == [10, 4]
+  season.sleep()
+  expect season.station.orders == Orders {}
+}
+
+test "with both on a break, everyone leaves when they would have, and the cleaners go hungry" {
+  var season = first_day_at(0)
+  for who in Wrasse.all { season.set_break(who, true) }
+  dusk = at_dusk(season).station
+  expect dusk.crowd.place(:tango) == :gone(:impatient, 8)
+  expect dusk.crowd.place(:paloma) == :gone(:impatient, 9)
+  expect dusk.crowd.places.count(place => place == :gone(:closed, 48)) == 4 and dusk.beat == 48
+  expect dusk.parasites.eaten == [0, 0] and dusk.cleaners.all(it => it.hunger == 100)
+
+  season = at_beat(season, 4)
+  season.set_break(:nori, false)
+  expect called_by(at_beat(season, 5), :nori) == Fish.duchess
+}
+
+test "a break can't begin in the morning or at dusk" {
+  before = each(Season(7), first_day_at(17))
+  var season = copy before
+  season.set_break(:pip, true)
+  expect season == before
+}
+
+test "a fish that comes to trust a cleaner again doesn't get its order back" {
+  var station = Station { beat: 1, visits: [visit(:pip, :tango, :spotless)] }
+  station.visits.extend([Visit { ..visit(:pip, :luna, :nibbled), witnesses: [:tango] }; 6])
+  station.orders.sent[Int(Fish.tango)] = :pip
+  station.orders.breaks = [true; 2]
+  station.crowd.put(:tango, :waiting(1, 1))
+  station.crowd.put(:bruno, :being_cleaned(:pip, 0))
+  station.tick([0, 0])
+  expect opinion(station.visits, :tango, :pip) == -22
+
+  station.tick([99, 99])
+  station.crowd.put(:dotty, :being_cleaned(:pip, 0))
+  station.tick([99, 99])
+  expect opinion(station.visits, :tango, :pip) == -17
+  expect station.can_send(:tango, :pip) and station.orders.sent_to(:tango) is none
 }

@@ -151,6 +151,12 @@ pub fn Season.send_to_either(edit self, fish: Fish) {
   @station.orders.sent[Int(fish)] = none
 }
 
+pub fn Season.set_break(edit self, who: Wrasse, is_on_break: Bool) {
+  claim never panics
+
+  if @phase == :open { @station.orders.breaks[Int(who)] = is_on_break }
+}
+
 pub fn Season.tick(edit self) {
   claim never panics
 
@@ -202,6 +208,7 @@ pub fn Season.tick(edit self) {
   proof beat_keeps_limits(was.station, @station, rolls)
   if @station.crowd.has_dispersed() {
     @phase = :evening
+    @station.orders.breaks = [false; 2]
     send_to_shrimp(edit @station.parasites, @station.crowd)
     @logbook.push(write_entry(@station, health_at_dawn))
   }

@@ -57,10 +57,12 @@ pub spec fn moves_for_its_own_reasons(before: Station, after: Station, fish: Fis
   }
 }
 
-// A cleaner calls a customer only if it's free and awake. Then nobody who trusts it is left in
-// line, unless that fish is sent to the other, or the call went to one at least as near the front.
+// A cleaner calls a customer only if it's free, awake and not on a break. Then nobody who trusts it
+// is left in line, unless that fish is sent to the other, or the call went to one that was at least
+// as near the front.
 pub spec fn calls_in_turn(before: Station, after: Station, who: Wrasse) -> Bool {
   can_work = before.cleaner(who).hunger >= waking_hunger
+    and not before.orders.is_on_break(who)
     and every fish: Fish { before.crowd.place(fish).cleaner() != who }
   if can_work {
     every fish: Fish {
