@@ -6,7 +6,7 @@ import ./lesson/lesson
 import ./rules/cast { Fish, Wrasse }
 import ./rules/cleaner { Meal, Outcome, Skill }
 import ./rules/opinion
-import ./rules/season { Season }
+import ./rules/season { Season, plates_a_day }
 import ./settings
 
 var first_season = new_season()
@@ -79,11 +79,10 @@ pub fn choose_meal(who: Wrasse, meal: Meal) { @saved.change(it => it.choose_meal
 pub action open_station() {
   skip if running
 
-  unused = @season.plates_left
-  is_sure = unused == 0
+  is_sure = @season.plates_left < plates_a_day
     or await dialog.confirm(
-      "Open with {unused.with_noun("plate", "plates")} unused?",
-      detail: "Plates don't keep until tomorrow.",
+      "Open with {plates_a_day} plates unused?",
+      detail: "They'll become snacks, which don't keep until tomorrow.",
       accept: "Open anyway",
       decline: "Keep teaching",
     )

@@ -4,19 +4,17 @@ import ./helpers { at_dusk, open_with, saved_season, season_after }
 
 with test_tabs
 
-test "a question about today's last plate can't waste tomorrow's three" {
-  var morning = Season(7)
-  for who in Wrasse.all { morning.teach(who, :patience, :coached) }
-  tab = open_with(morning)
+test "a question about today's plates can't waste tomorrow's" {
+  tab = open_with(Season(7))
   tab.click("Open for business")
-  expect tab.is_visible("Open with 1 plate unused?")
+  expect tab.is_visible("Open with 3 plates unused?")
 
   other = open_tab("/")
   for step in ["Open for business", "Open anyway", "Skip to dusk", "Sleep until morning"] {
     other.click(step)
   }
 
-  expect not tab.is_visible("Open with 1 plate unused?")
+  expect not tab.is_visible("Open with 3 plates unused?")
 }
 
 test "a question about a finished season can't erase the next one" {
@@ -79,11 +77,10 @@ test "a tab that was frozen catches up as it's shown" {
 test "looking away loses neither a question nor the moves that couldn't be saved" {
   tab = open_with(Season(7))
   tab.set_storage_full(each(false, true))
-  tab.click(css("[role=switch]"))
-  for step in ["Teach Pip patience", "Open for business"] { tab.click(step) }
+  for step in ["Feast for Pip", "Open for business"] { tab.click(step) }
   tab.hide()
   tab.show()
-  expect tab.is_visible("Open with 2 plates unused?")
+  expect tab.is_visible("Open with 3 plates unused?")
   tab.click("Keep teaching")
-  expect tab.is_visible("2 plates left today")
+  expect tab.attribute("Feast for Pip", "aria-pressed") == "true"
 }

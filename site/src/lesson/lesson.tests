@@ -145,16 +145,17 @@ test "a lesson ends if another tab opens the station" {
   expect tab.count(css("dialog")) == 0
 }
 
-test "the hermit crab teaches at once, and unused plates get a warning" {
+test "the hermit crab teaches at once, and only three unused plates get a warning" {
   tab = open_with(Season(7))
+  tab.click("Open for business")
+  expect tab.is_visible("Open with 3 plates unused?")
+  expect tab.is_visible("They'll become snacks, which don't keep until tomorrow.")
+  tab.click("Keep teaching")
   tab.click(css("[role=switch]"))
   tab.click("Teach Nori patience")
   tab.click("Teach Pip poise")
   expect tab.texts(css(".skill b")) == ["0", "15", "12", "0"]
-  tab.click("Open for business")
-  expect tab.is_visible("Open with 1 plate unused?")
-  tab.click("Keep teaching")
-  tab.click("Teach Pip poise")
+  if each(false, true) { tab.click("Teach Pip poise") }
   tab.click("Open for business")
   expect tab.is_visible("Pause")
 }

@@ -29,9 +29,10 @@ pub table Outcome | merit: Int {
 pub table Mouthful | fills: Int {
   parasite         | 4
   slime            | 12
+  snack            | 20
 }
 
-// A cleaner that's less hungry than this naps, and takes no customer.
+// A cleaner that's less hungry than this naps, and takes no customer or snack.
 const working_hunger = 12
 
 const overnight_hunger = 50
@@ -61,6 +62,8 @@ pub fn Cleaner.learn(edit self, who: Wrasse, skill: Skill, outcome: Outcome) {
 pub fn Cleaner.hunger_after_breakfast(self) -> Level { level(@hunger - @meal.fills) }
 
 pub fn Cleaner.wants_work(self) -> Bool { @hunger >= working_hunger }
+
+pub fn Cleaner.wants_snack(self) -> Bool { @hunger >= working_hunger }
 
 pub fn Cleaner.is_full(self) -> Bool { @hunger == 0 }
 

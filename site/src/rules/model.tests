@@ -50,6 +50,13 @@ fn Model.send(edit self, fish: Fish, who: Wrasse) {
   @sent[fish] = who
 }
 
+fn Model.snack(edit self, who: Wrasse) {
+  hunger = @pupils[Int(who)].hunger
+  if @plates == 0 or hunger < 12 { return }
+  @plates -= 1
+  @pupils[Int(who)].hunger = max(hunger - 20, 0)
+}
+
 fn Model.expect_calls(edit self, before: Station, after: Station) {
   for fish, who in copy @sent {
     if not @trusts(fish, who) { _ = @sent.swap_remove(fish) }
@@ -189,6 +196,10 @@ fn give_order(edit season: Season, edit model: Model, edit player: random.Rng) {
       is_on_break = player.below(3) == 0
       season.set_break(who, is_on_break)
       model.breaks[Int(who)] = is_on_break
+    }
+    20 => {
+      season.give_snack(who)
+      model.snack(who)
     }
     else => {
       season.send_to_either(fish)

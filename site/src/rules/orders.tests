@@ -101,10 +101,11 @@ test "with both on a break, everyone leaves when they would have, and the cleane
   expect called_by(at_beat(season, 5), :nori) == Fish.duchess
 }
 
-test "a break can't begin in the morning or at dusk" {
+test "there are no breaks or snacks in the morning or at dusk" {
   before = each(Season(7), first_day_at(17))
   var season = copy before
   season.set_break(:pip, true)
+  season.give_snack(:pip)
   expect season == before
 }
 
@@ -123,4 +124,47 @@ test "a fish that comes to trust a cleaner again doesn't get its order back" {
   station.tick([99, 99])
   expect opinion(station.visits, :tango, :pip) == -17
   expect station.can_send(:tango, :pip) and station.orders.sent_to(:tango) is none
+}
+
+test "three snacks in the middle of a visit stop a nibble, and leave the job unfinished" {
+  var season = first_day_at(4)
+  for hunger in [40, 20, 0] {
+    season.give_snack(:pip)
+    expect season.station.cleaner(:pip).hunger == hunger
+  }
+
+  fed = season
+  season.give_snack(:nori)
+  expect season == fed and season.plates_left == 0
+
+  season.tick()
+  expect season.station.visits.map(it => (it.beat, it.customer, it.ending))
+    == [(5, Fish.duchess, Ending.unfinished)]
+  expect season.station.parasites.eaten_by(:pip) == fed.station.parasites.eaten_by(:pip) + 1
+  expect season.station.parasites.on(:duchess) == 1
+  expect at_beat(season, 7).station.crowd.customer_of(:pip) is none
+}
+
+test "a snack that's refused is kept, but not until tomorrow" {
+  var season = Season(7)
+  season.teach(:pip, :patience, :coached)
+  season.choose_meal(:nori, :feast)
+  season.open()
+  for _ in 0..2 {
+    season.give_snack(:nori)
+    expect season.station.cleaner(:nori).hunger == 0 and season.plates_left == 1
+  }
+
+  season.skip_to_dusk()
+  season.sleep()
+  expect season.plates_left == 3
+}
+
+test "a cleaner takes a snack from a hunger of 12, even on a break" {
+  (before, after, left) = each((11, 11, 3), (12, 0, 2), (21, 1, 2))
+  saved = json.encode(first_day_at(0)).replace(`"hunger":60`, `"hunger":` + "{before}")
+  var season = json.decode<Season>(saved)
+  season.set_break(:pip, true)
+  season.give_snack(:pip)
+  expect season.station.cleaner(:pip).hunger == after and season.plates_left == left
 }

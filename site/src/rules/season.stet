@@ -157,6 +157,15 @@ pub fn Season.set_break(edit self, who: Wrasse, is_on_break: Bool) {
   if @phase == :open { @station.orders.breaks[Int(who)] = is_on_break }
 }
 
+// While the station is open, the plates that are left are the snacks.
+pub fn Season.give_snack(edit self, who: Wrasse) {
+  claim never panics
+
+  if @phase != :open or @plates_left == 0 or not @station.cleaner(who).wants_snack() { return }
+  @plates_left -= 1
+  @station.cleaners[Int(who)].swallow(:snack)
+}
+
 pub fn Season.tick(edit self) {
   claim never panics
 

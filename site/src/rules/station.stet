@@ -294,7 +294,8 @@ fn Station.call_next(edit self, who: Wrasse) {
 
   if @crowd.customer_of(who) is not none or not @cleaner(who).wants_work() { return }
   next = @crowd.line()
-    .first_where(fish => trusts(@visits, fish, who) and @orders.allow_call(who, fish)) else return
+      .first_where(fish => trusts(@visits, fish, who) and @orders.allow_call(who, fish))
+    else return
   @crowd.put(next, :being_cleaned(who, 0))
 }
 
