@@ -29,7 +29,11 @@ fn about_the_day(station: Station) -> Tip {
   if quitters.size >= hurried.size and most_often(quitters) is some(who) {
     return Tip {
       report: "{who.title} got too full to finish the job.",
-      advice: if can_eat_less(station, who) { "Try a smaller breakfast, or none." } else { none },
+      advice: if can_eat_less(station, who) {
+        "Try a smaller breakfast, or none."
+      } else {
+        "Give {who.title} a break between customers."
+      },
     }
   }
 
@@ -37,7 +41,7 @@ fn about_the_day(station: Station) -> Tip {
   if not faithless.is_empty() { return about_lost_faith(station, faithless) }
   if not shut_out.is_empty() {
     verb = if shut_out.size == 1 { "was" } else { "were" }
-    return Tip { report: "{names(shut_out)} {verb} still in line at closing time." }
+    return about_leaving(station, shut_out, "{verb} still in line at closing time", none)
   }
 
   Tip {
@@ -77,10 +81,16 @@ fn about_hurry(station: Station, hurried: [Fish]) -> Tip {
     else => ", and keep the cleaners hungry enough to stay awake"
   }
 
-  Tip {
-    report: "{names(hurried)} couldn't wait.",
-    advice: "Wave travelers to the front{and_feed_less}.",
-  }
+  about_leaving(station, hurried, "couldn't wait", "Wave travelers to the front{and_feed_less}.")
+}
+
+// If the player's orders had a part in it, that goes in the report, so that it's said on the last
+// day too.
+fn about_leaving(station: Station, leavers: [Fish], fate: Str, advice: Text?) -> Tip {
+  report = "{names(leavers)} {fate}."
+  idlers = Wrasse.all.filter(who => leavers.any(fish => station.orders.kept_idle(who, fish)))
+  if idlers.is_empty() { return Tip { report, advice } }
+  Tip { report: "{report} Your orders kept {idlers.map(who => who.title).join(" and ")} idle." }
 }
 
 fn about_lost_faith(station: Station, faithless: [Fish]) -> Tip {

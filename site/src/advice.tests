@@ -1,6 +1,7 @@
-import ./helpers { visit }
+import ./helpers { at_dusk, coached_season, untaught_season, visit }
 import ./rules/cleaner { Meal }
 import ./rules/opinion { Visit }
+import ./rules/orders { Orders }
 
 fn add_visit(edit station: Station, day: Int, cleaner: Wrasse, ending: Ending) {
   station.visits.push(Visit {
@@ -94,6 +95,8 @@ fn expect_can_be_followed(advice: Str, report: Str, station: Station) {
     if report.starts_with(who.title) {
       expect advice.contains("bigger") == (report.contains("slime") and meal != :feast)
       expect advice.contains("smaller") == (report.contains("too full") and meal != :skipped)
+      expect (advice == "Give {who.title} a break between customers.")
+        == (report.contains("too full") and meal == :skipped)
     }
 
     is_kept_hungry = advice.contains("cleaners hungry") or advice.contains("{who.title} hungry")
@@ -123,4 +126,71 @@ test "whatever went wrong, the tip is true of the day, and advises only what can
       }
     }
   }
+}
+
+test "a cleaner that got too full on no breakfast is advised a break" {
+  season = at_dusk(coached_season(10, day: 7, pip: :hearty, nori: :skipped))
+  expect tip(season.station)
+    == "Nori got too full to finish the job. Give Nori a break between customers."
+}
+
+test "orders are blamed in place of advice, and only on the day that they were given" {
+  var season = untaught_season(7)
+  for who in Wrasse.all { season.set_break(who, true) }
+  season.skip_to_dusk()
+  expect tip(season.station)
+    == "Paloma and Tango couldn't wait. Your orders kept Pip and Nori idle."
+  season.sleep()
+  expect season.station.orders == Orders {}
+}
+
+// A day on which this fish is alone in line, and leaves at the next beat.
+fn last_chance(fish: Fish, day: Int = 1) -> Station {
+  var station = Station { day, beat: if fish.kind == :local { 47 } else { 7 } }
+  station.crowd.put(fish, :waiting(1, 1))
+  station
+}
+
+fn tip_after_a_beat(take station: Station) -> Text {
+  station.tick([99, 99])
+  tip(station)
+}
+
+test "a send is blamed if the other cleaner was idle, for a hurry or at closing time, on any day" {
+  (fish, report) = each(
+    (Fish.tango, "Tango couldn't wait."),
+    (Fish.bruno, "Bruno was still in line at closing time."),
+  )
+  (chosen, other) = each((Wrasse.pip, "Nori"), (Wrasse.nori, "Pip"))
+  var station = last_chance(fish, day: each(1, 10))
+  station.orders.sent[Int(fish)] = chosen
+  station.cleaners[Int(chosen)].hunger = 11
+  expect tip_after_a_beat(station) == "{report} Your orders kept {other} idle."
+}
+
+test "a break isn't blamed if the cleaner couldn't have called that fish anyway" {
+  var station = last_chance(:tango)
+  station.orders.breaks = [true; 2]
+  match each("napping", "cleaning", "saying goodbye", "distrusted") {
+    "napping" => station.cleaners[0].hunger = 11
+    "cleaning" => station.crowd.put(:bruno, :being_cleaned(:pip, 0))
+    "saying goodbye" => station.crowd.put(:bruno, :finished(:pip, 7))
+    else => station.visits.push(visit(:pip, :tango, :nibbled))
+  }
+
+  expect tip_after_a_beat(station) == "Tango couldn't wait. Your orders kept Nori idle."
+}
+
+test "only the beat on which a fish left counts, and only the fish that are named" {
+  var station = untaught_season(7).station
+  while not station.crowd.has_dispersed() {
+    // Both are called back just in time for the travelers, but two locals are waved ahead of them.
+    station.orders.breaks = [station.beat != 7; 2]
+    for fish in [Fish.bruno, :dotty] { station.crowd.wave_forward(fish) }
+    station.tick([99, 99])
+  }
+
+  expect station.crowd.place(:duchess) == :gone(:closed, 48)
+  expect station.orders.kept_idle(:pip, :duchess)
+  expect tip(station).starts_with("Paloma and Tango couldn't wait. Wave travelers")
 }

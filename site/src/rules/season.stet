@@ -11,6 +11,7 @@ import ./limits {
 }
 import ./logbook { Entry, first_health, write_entry }
 import ./opinion { Visit, judgment_ignores_gossip, look_alike_to, trusts_either }
+import ./orders { Orders }
 import ./parasites { Parasites }
 import ./station { Station, last_beat }
 import ./temptation { Level, Roll }
@@ -264,6 +265,7 @@ pub fn Season.sleep(edit self) {
   @plates_left = plates_a_day
   @station.day += 1
   @station.beat = 0
+  @station.orders = Orders {}
   @dawn()
 }
 

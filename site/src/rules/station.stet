@@ -146,7 +146,7 @@ fn Station.move_line(edit self) {
   proved require @crowd.is_one_to_a_cleaner() and @is_ready_to_move_on()
 
   spec was = old self
-  claim identical(self, Station { ..was, crowd: @crowd })
+  claim identical(self, Station { ..was, crowd: @crowd, orders: @orders })
   claim @crowd.is_one_to_a_cleaner() and @is_on_schedule()
 
   // Whoever has just had a bite taken stays in the chair.
@@ -172,6 +172,7 @@ fn Station.move_line(edit self) {
 
   @call_next(first)
   @call_next(second)
+  @note_idlers()
   @crowd = @crowd_moved_on()
 }
 
@@ -292,11 +293,28 @@ fn Station.call_next(edit self, who: Wrasse) {
   claim if old @crowd.is_one_to_a_cleaner() { @crowd.is_one_to_a_cleaner() }
   claim if old @is_ready_to_move_on() { @is_ready_to_move_on() }
 
-  if @crowd.customer_of(who) is not none or not @cleaner(who).wants_work() { return }
+  if not @is_available(who) { return }
   next = @crowd.line()
       .first_where(fish => trusts(@visits, fish, who) and @orders.allow_call(who, fish))
     else return
   @crowd.put(next, :being_cleaned(who, 0))
+}
+
+fn Station.is_available(self, who: Wrasse) -> Bool {
+  @crowd.customer_of(who) is none and @cleaner(who).wants_work()
+}
+
+// Once the calls are made, only an order can have left a fish in line with a cleaner that's
+// available, and that it trusts.
+fn Station.note_idlers(edit self) {
+  for fish in Fish.all {
+    if @crowd.place(fish) is not :waiting(_, _) { continue }
+    @orders.idlers[Int(fish)] = [@could_call(:pip, fish), @could_call(:nori, fish)]
+  }
+}
+
+fn Station.could_call(self, who: Wrasse, fish: Fish) -> Bool {
+  @is_available(who) and trusts(@visits, fish, who)
 }
 
 // In the middle of a beat, some fish are still where they should have been at the one before.
