@@ -102,6 +102,10 @@ pub fn toggle_speed() {
 
 pub fn wave_forward(fish: Fish) { @saved.change(it => it.wave_forward(fish)) }
 
+pub fn send(fish: Fish, who: Wrasse) { @saved.change(it => it.send(fish, who)) }
+
+pub fn send_to_either(fish: Fish) { @saved.change(it => it.send_to_either(fish)) }
+
 pub fn skip_to_dusk() { @saved.change(it => it.skip_to_dusk()) }
 
 pub fn go_to_sleep() { @saved.change(it => it.sleep()) }

@@ -43,7 +43,7 @@ test "a fish can be waved past one that a save has put as far forward as a numbe
     six_beats().replace(`"waiting":[4,4]`, `"waiting":[4,` + "{Int.min_value()}]")
   )
   tab.click("Wave Paloma to the front")
-  expect tab.texts(css(".line button")) == ["Paloma leaves in 3", "Dotty", "Bruno", "Marmalade"]
+  expect tab.texts(css(".wave")) == ["Paloma leaves in 3", "Dotty", "Bruno", "Marmalade"]
 }
 
 test "a visit at the earliest beat there is doesn't take away the day's buttons" {

@@ -2,8 +2,5 @@
 .row { --gap: 0.4rem; }
 [aria-pressed="true"] { background: var(--calm); color: var(--ink); }
 
-.line { display: flex; flex-wrap: wrap; gap: 0.35rem; align-items: center; min-height: 2rem; font-size: 0.9rem; outline: none; }
-.line small { color: var(--sun); font-variant-numeric: tabular-nums; }
-.line .grudge { color: var(--bad); }
 .news { list-style: none; padding: 0; font-size: 0.9rem; min-height: 2lh; }
 .news li + li { opacity: 0.75; }

@@ -1,9 +1,9 @@
 // The panel under the picture, which says what's going on and what to do next.
 import icons { Icon }
 import ../game
-import ../rules/cast { Fish }
 import ../words
 import ./evening { Evening, Finale }
+import ./line { Line }
 import ./morning { Morning }
 
 pub view Desk() {
@@ -34,16 +34,7 @@ view Business() {
       </button>
     </div>
   </header>
-  <div class="line" role="group" aria-label="The line" tabindex="-1">
-    <span class="muted">
-      if game.line.is_empty() {
-        "Nobody's in line, so nobody's watching."
-      } else {
-        "Wave to the front:"
-      }
-    </span>
-    for fish in game.line { <Waiter fish={fish}/> }
-  </div>
+  <Line/>
   <ul class="news" aria-label="Latest news" aria-live="polite">
     for i, headline in words.headlines(game.station) key headline.fish {
       if i < 2 {
@@ -53,20 +44,4 @@ view Business() {
       }
     }
   </ul>
-}
-
-view Waiter(fish: Fish) {
-  <button
-    class="small"
-    aria-label="Wave {fish.title} to the front"
-    on.click={game.wave_forward(fish)}
-  >
-    {fish.title}
-    if game.station.crowd.place(fish).beats_left(fish, game.station.beat) is some(left) {
-      <small>" leaves in {left}"</small>
-    }
-    if words.grudge(game.station.visits, fish) is some(grudge) {
-      <small class="grudge">" {grudge}"</small>
-    }
-  </button>
 }

@@ -10,7 +10,7 @@ test "the line and the news follow the day" {
   expect tab.is_visible("Nobody's in line, so nobody's watching.")
   tab.click("Resume")
   wait(7500ms)
-  expect tab.texts(css(".line button")) == ["Marmalade", "Paloma leaves in 2", "Dotty"]
+  expect tab.texts(css(".wave")) == ["Marmalade", "Paloma leaves in 2", "Dotty"]
   expect tab.texts(css(".news li"))
     == ["Nori left Tango spotless, with 4 watching.", "Pip nibbled Duchess, with 4 watching."]
   wait(2s)
@@ -22,7 +22,7 @@ test "a traveler who's waved to the front is cleaned in time" {
   tab.click("Resume")
   wait(3500ms)
   tab.click("Wave Paloma to the front")
-  expect tab.texts(css(".line button")) == ["Paloma leaves in 6", "Bruno", "Marmalade"]
+  expect tab.texts(css(".wave")) == ["Paloma leaves in 6", "Bruno", "Marmalade"]
   tab.click("Skip to dusk")
   expect saved_season(tab).station.crowd.place(:paloma) is :gone(:served, _)
 }
@@ -70,7 +70,7 @@ test "two tabs don't run the day twice as fast" {
   second.click("Resume")
   wait(5s)
   expect saved_season(first).station.beat == 5
-  expect first.texts(css(".line button")) == second.texts(css(".line button"))
+  expect first.texts(css(".wave")) == second.texts(css(".wave"))
 }
 
 test "a fish in line says whom it's avoiding" {
@@ -83,8 +83,7 @@ test "a fish in line says whom it's avoiding" {
   season.open()
   season.tick()
   tab = open_with(season)
-  expect tab.texts(css(".line button"))
-    == ["Duchess avoids Nori", "Tango leaves in 7 only watching"]
+  expect tab.texts(css(".wave")) == ["Duchess avoids Nori", "Tango leaves in 7 only watching"]
   expect tab.texts(css("[data-fish=duchess] .grudge")) == ["avoids Nori"]
   tab.click("Resume")
   wait(7500ms)

@@ -38,14 +38,14 @@ test "a click on a fish in line waves it forward, and only a traveler has a fuse
   wait(4500ms)
   tab.click("Pause")
   tab.click(css("[data-fish=dotty] .body"))
-  expect tab.texts(css(".line button")) == ["Dotty", "Bruno", "Marmalade", "Paloma leaves in 5"]
+  expect tab.texts(css(".wave")) == ["Dotty", "Bruno", "Marmalade", "Paloma leaves in 5"]
   expect tab.attribute(css(".fuse"), "width") == "42"
 }
 
 test "the ninth fish in line has its name and its fuse in the picture" {
   set_time_limit(2m)
   tab = open_with(at_beat(coached_season(41, day: 10, pip: :feast, nori: :feast), 23))
-  expect tab.texts(css(".line button"))[8] == "Captain leaves in 7"
+  expect tab.texts(css(".wave"))[8] == "Captain leaves in 7"
   picture = tab.bounding_box(css(".scene"))
   for label in tab.bounding_boxes(css("[data-fish=captain] :is(.name, .fuse)")) {
     expect label.y + label.height <= picture.y + picture.height
