@@ -24,7 +24,7 @@ view Page() {
     <Masthead/>
     <main class="board">
       <div class="stage"><Scene/><Desk/></div>
-      <div class="youngsters">
+      <div class="youngsters" class.at-work={game.season.phase == :open}>
         for who in Wrasse.all { <YoungsterCard who={who}/> }
       </div>
     </main>

@@ -106,6 +106,12 @@ pub fn send(fish: Fish, who: Wrasse) { @saved.change(it => it.send(fish, who)) }
 
 pub fn send_to_either(fish: Fish) { @saved.change(it => it.send_to_either(fish)) }
 
+pub fn set_break(who: Wrasse, is_on_break: Bool) {
+  @saved.change(it => it.set_break(who, is_on_break))
+}
+
+pub fn give_snack(who: Wrasse) { @saved.change(it => it.give_snack(who)) }
+
 pub fn skip_to_dusk() { @saved.change(it => it.skip_to_dusk()) }
 
 pub fn go_to_sleep() { @saved.change(it => it.sleep()) }

@@ -2,6 +2,7 @@
 import icons { Icon }
 import ../game
 import ../words
+import ./crew { Crew }
 import ./evening { Evening, Finale }
 import ./line { Line }
 import ./morning { Morning }
@@ -34,6 +35,7 @@ view Business() {
       </button>
     </div>
   </header>
+  <Crew/>
   <Line/>
   <ul class="news" aria-label="Latest news" aria-live="polite">
     for i, headline in words.headlines(game.station) key headline.fish {
