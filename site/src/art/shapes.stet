@@ -5,7 +5,7 @@ import ../rules/cast { Fish }
 pub data Point { x: F64, y: F64 }
 
 // `patches` are filled and `marks` are stroked, and both are trimmed to the body. Parasites settle
-// in an ellipse around `flank`, whose radii are `spread`.
+// in an ellipse around `flank`, whose radii are `spread`. No fin reaches below `depth`.
 pub data Shape {
   body: Text,
   tail: Text,
@@ -16,6 +16,7 @@ pub data Shape {
   mouth: (Int, Int),
   flank: (Int, Int),
   spread: (Int, Int),
+  depth: Int = 48,
 }
 
 const shapes: List<Shape> = Fish.all.map(draw)
@@ -77,6 +78,7 @@ fn draw(fish: Fish) -> Shape {
       mouth: (-44, 12),
       flank: (12, 0),
       spread: (31, 32),
+      depth: 54,
     }
     :bristle => Shape {
       body: "M-46 4C-46-22-26-37-2-37C22-37 36-18 46-6V7C36 20 22 38-2 38C-26 38-46 28-46 4Z",
@@ -88,6 +90,7 @@ fn draw(fish: Fish) -> Shape {
       mouth: (-36, 13),
       flank: (7, 2),
       spread: (29, 30),
+      depth: 52,
     }
     :morris => Shape {
       body: "M-76 0C-72-18-50-24-30-20C-8-16 0-4 20-8C40-12 50-22 66-14L70 2C54-2 46 14 24 18C0 23-12 10-32 12C-50 15-72 16-76 0Z",
@@ -164,6 +167,7 @@ fn draw(fish: Fish) -> Shape {
       mouth: (-46, 10),
       flank: (7, 1),
       spread: (32, 33),
+      depth: 68,
     }
   }
 }

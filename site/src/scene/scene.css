@@ -24,6 +24,7 @@ text {
 
 @media (max-width: 36rem) {
   .name { font-size: 24px; }
+  .caption { transform: translateY(8px); }
 }
 
 @keyframes jolt { from { transform: rotate(-4deg); } to { transform: translateX(8px) rotate(4deg); } }

@@ -1,6 +1,7 @@
 // The picture of the station.
 import ../art/animals { Customer, Youngster }
 import ../art/scenery { Night, Seabed, Water }
+import ../art/shapes { shape_of }
 import ../game
 import ../rules/cast { Fish, Wrasse }
 import ../words
@@ -30,7 +31,6 @@ pub view Scene() {
 view Visitor(fish: Fish) {
   live pose = staging.customer_pose(game.season, fish)
   live mood = staging.customer_mood(game.station, fish)
-  live reach = 48.0 * @pose.size
 
   <Swimmer
     pose={@pose}
@@ -47,14 +47,23 @@ view Visitor(fish: Fish) {
       mood={@mood}
     />
     view labels() {
-      if @pose.size > 0.5 { <text class="name" y={@reach + 14.0}>{fish.title}</text> }
-      if game.line.has(fish) and words.grudge(game.station.visits, fish) is some(grudge) {
-        <text class="grudge" y={@reach + 44.0}>{grudge}</text>
+      if @pose.size > 0.5 {
+        <Caption fish={fish} y={F64(shape_of(fish).depth) * @pose.size}/>
       }
-      <Fuse fish={fish} y={@reach + 21.0}/>
-      if game.season.phase == :open { <Reaction fish={fish} top={-@reach}/> }
+      if game.season.phase == :open { <Reaction fish={fish} top={-48.0 * @pose.size}/> }
     }
   </Swimmer>
+}
+
+// What's written under a fish, whose lowest fin ends at `y`.
+view Caption(fish: Fish, y: F64) {
+  <g class="caption">
+    <text class="name" y={y + 16.0}>{fish.title}</text>
+    <Fuse fish={fish} y={y + 23.0}/>
+    if game.line.has(fish) and words.grudge(game.station.visits, fish) is some(grudge) {
+      <text class="grudge" y={y + 46.0}>{grudge}</text>
+    }
+  </g>
 }
 
 view Worker(who: Wrasse) {

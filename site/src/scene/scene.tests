@@ -4,6 +4,7 @@ import ../helpers {
   at_beat, at_dusk, coached_season, open_for_business, open_with, saved_season, season_after, visit,
 }
 import ../rules/season { Season }
+import ../rules/station { Station }
 
 with test_tabs
 
@@ -62,6 +63,10 @@ fn line_of(length: Int) -> Season {
     station.visits.extend([visit(:pip, fish, :nibbled); 2])
   }
 
+  with_station(season, station)
+}
+
+fn with_station(season: Season, station: Station) -> Season {
   json.decode<Season>(
     json.encode(season).replace(json.encode(season.station), json.encode(station))
   )
@@ -80,6 +85,48 @@ test "a line of any length fits in the picture, with all its labels" {
     for box in boxes {
       expect picture.x <= box.x and box.x + box.width <= picture.x + picture.width
       expect picture.y <= box.y and box.y + box.height <= picture.y + picture.height
+    }
+  }
+}
+
+// One fish is right above another: in the chairs, in a line of two rows, and in one of three.
+fn stacked(upper: Fish, lower: Fish) -> List<Season> {
+  others = Fish.all.filter(fish => fish != upper and fish != lower)
+  order = [upper][..] + others[..3] + [lower] + others[3..]
+  full = line_of(12)
+  [0, 8, 12].map(length => {
+    var station = copy full.station
+    for at, fish in order {
+      station.crowd.put(fish, if at < length { :waiting(0, at) } else { :away })
+    }
+
+    if length == 0 {
+      station.crowd.put(upper, :being_cleaned(:pip, 0))
+      station.crowd.put(lower, :being_cleaned(:nori, 0))
+    }
+
+    with_station(full, station)
+  })
+}
+
+test "no customer's name or label overlaps a customer, however tall their fins are" {
+  set_time_limit(2m)
+  tall = [Fish.luna, :duchess, :bristle, :captain]
+  var morning = season_after(9)
+  morning.sleep()
+  var seasons: List<Season> = [morning]
+  for upper in tall {
+    for lower in tall.filter(fish => fish != upper) { seasons.extend(stacked(upper, lower)) }
+  }
+
+  tab = open_for_business(7)
+  tab.set_reduced_motion(true)
+  tab.resize(each(360, 1280), 800)
+  for season in seasons {
+    tab.store(:local, "reef-wash", json.encode(season))
+    drawn = tab.bounding_boxes(css("[data-fish] :is(.body, .fins, .tail)"))
+    for label in tab.bounding_boxes(css("[data-fish] :is(.name, .grudge, .sent)")) {
+      expect not drawn.any(part => part.overlaps(label))
     }
   }
 }

@@ -15,8 +15,8 @@ const line_size = 0.78
 const snout = 42.0
 
 pub table chair(who: Wrasse) -> Point {
-  :pip  => Point { x: 292.0, y: 222.0 }
-  :nori => Point { x: 292.0, y: 424.0 }
+  :pip  => Point { x: 292.0, y: 212.0 }
+  :nori => Point { x: 292.0, y: 434.0 }
 }
 
 pub fn customer_pose(season: Season, fish: Fish) -> Pose {
@@ -66,11 +66,12 @@ fn approaching(fish: Fish) -> Pose {
   Pose { x: F64(470 + seat(fish) * 44), y: F64(58 + seat(fish) % 2 * 48), size: 0.36 }
 }
 
-// The line waits in rows of four, and moves up if it needs room for a third.
+// The line waits in rows of four, which leave room for the tallest fins and a caption. With a third
+// row, the fish are drawn smaller.
 fn in_line(line: [Fish], fish: Fish) -> Pose {
   position = line.find(fish) else panic("every fish that's waiting is in the line")
-  top = if line.size > 8 { 262 } else { 318 }
-  Pose { x: F64(520 + position % 4 * 132), y: F64(top + position / 4 * 122), size: line_size }
+  (top, spacing, size) = if line.size > 8 { (236, 132, 0.58) } else { (318, 158, line_size) }
+  Pose { x: F64(520 + position % 4 * 132), y: F64(top + position / 4 * spacing), size }
 }
 
 fn at_wreck(fish: Fish) -> Pose {
