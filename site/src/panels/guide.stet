@@ -2,6 +2,7 @@
 import widgets/dialog { Dialog }
 import widgets/shortcuts { Command }
 import ../game
+import ../rules/cleaner { Mouthful }
 import ../rules/crowd { traveler_patience }
 import ../rules/season { last_day, plates_a_day }
 
@@ -51,6 +52,19 @@ pub view Guide() {
     <p>
       "Locals wait until closing time, but travelers leave after {traveler_patience} bites' time, so wave them to the front. "
       "Everyone in line is watching, which keeps the cleaners honest and makes a nibble costly."
+    </p>
+    <h3>"Give orders"</h3>
+    <p>
+      <b>"Send"</b>
+      " a fish in line to a cleaner that it trusts. It goes to the front, and waits for that one alone, until you choose Either."
+    </p>
+    <p>
+      "A " <b>"break"</b>
+      " lets a cleaner finish with its customer, and then call nobody until you call it back. It goes on getting hungry."
+    </p>
+    <p>
+      "Each unused plate is a " <b>"snack"</b>
+      " for that day, and takes {Mouthful.snack.fills} off a cleaner's hunger at once. Orders take no time, and you can give them while paused."
     </p>
     <h3>"Earn a name"</h3>
     <p>

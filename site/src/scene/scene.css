@@ -20,10 +20,14 @@ text {
 .name { font-size: 16px; }
 .name.cleaner { fill: var(--sun); }
 .grudge { font-size: 14px; fill: #ffb0a6; }
+.sent { font-size: 16px; fill: var(--calm); }
+.break-sign { fill: #fce8bd; stroke: #6b4423; stroke-width: 3; }
+.break-sign text { font-size: 19px; fill: var(--ink); stroke: none; }
 .snore { font-size: 20px; animation: bob 1s ease-in-out infinite alternate; }
 
 @media (max-width: 36rem) {
   .name { font-size: 24px; }
+  .sent { font-size: 20px; }
   .caption { transform: translateY(8px); }
 }
 

@@ -60,7 +60,10 @@ view Caption(fish: Fish, y: F64) {
   <g class="caption">
     <text class="name" y={y + 16.0}>{fish.title}</text>
     <Fuse fish={fish} y={y + 23.0}/>
-    if game.line.has(fish) and words.grudge(game.station.visits, fish) is some(grudge) {
+    // There's room for one reason why it lets others go ahead, and an order covers any grudge.
+    if game.station.orders.sent_to(fish) is some(who) {
+      <text class="sent" y={y + 46.0}>"for {who.title}"</text>
+    } else if game.line.has(fish) and words.grudge(game.station.visits, fish) is some(grudge) {
       <text class="grudge" y={y + 46.0}>{grudge}</text>
     }
   </g>
@@ -76,8 +79,17 @@ view Worker(who: Wrasse) {
       if staging.is_napping(game.season, who) {
         <text class="snore" x={46.0 * @pose.size} y={-12.0 * @pose.size}>"z Z z"</text>
       }
+      if staging.is_resting(game.season, who) { <BreakSign/> }
     }
   </Swimmer>
+}
+
+view BreakSign() {
+  <g class="break-sign">
+    <path d="M-30 28-22 12M30 28 22 12"/>
+    <rect x="-58" y="28" width="116" height="32" rx="7"/>
+    <text y="51">"On a break"</text>
+  </g>
 }
 
 // The labels travel with the animal, but don't shrink or turn around with it.

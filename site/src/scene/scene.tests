@@ -1,7 +1,8 @@
 import json
 import test_tabs { BrowserTab, css, wait }
 import ../helpers {
-  at_beat, at_dusk, coached_season, open_for_business, open_with, saved_season, season_after, visit,
+  at_beat, at_dusk, coached_season, open_for_business, open_with, saved_season, season_after,
+  untaught_season, visit,
 }
 import ../rules/season { Season }
 import ../rules/station { Station }
@@ -43,6 +44,33 @@ test "a click on a fish in line waves it forward, and only a traveler has a fuse
   expect tab.attribute(css(".fuse"), "width") == "42"
 }
 
+test "a sent fish is marked in the picture, until its order ends" {
+  tab = open_with(at_beat(untaught_season(7), 6))
+  for step in ["Send Bruno to Nori", "Send Dotty to Pip"] { tab.click(step) }
+  tab.reload()
+  expect tab.texts(css("[data-fish=bruno] .sent")) == ["for Nori"]
+  expect tab.texts(css(".scene .sent")) == ["for Nori", "for Pip"]
+  tab.click("Send Dotty to either")
+  expect tab.texts(css(".scene .sent")) == ["for Nori"]
+  tab.click("Resume")
+  wait(2500ms)
+  expect tab.count(css(".scene .sent")) == 0
+}
+
+test "a break has a sign and a nap has a snore, once the customer has gone" {
+  var season = at_beat(untaught_season(7), 4)
+  for _ in 0..3 { season.give_snack(:pip) }
+  tab = open_with(season)
+  tab.click("Put Pip on a break")
+  expect tab.texts(css("[data-cleaner=pip] text")) == ["Pip"]
+  tab.click("Resume")
+  wait(3500ms)
+  expect tab.texts(css("[data-cleaner=pip] text")) == ["Pip", "On a break"]
+  expect tab.texts(css("[data-cleaner=nori] text")) == ["Nori"]
+  tab.click("Call Pip back")
+  expect tab.texts(css("[data-cleaner=pip] text")) == ["Pip", "z Z z"]
+}
+
 test "the ninth fish in line has its name and its fuse in the picture" {
   set_time_limit(2m)
   tab = open_with(at_beat(coached_season(41, day: 10, pip: :feast, nori: :feast), 23))
@@ -53,7 +81,7 @@ test "the ninth fish in line has its name and its fuse in the picture" {
   }
 }
 
-// This many fish are in line. Each has a grudge, which is the lowest of its labels.
+// This many fish are in line. Each has a grudge or an order, which is the lowest of its labels.
 fn line_of(length: Int) -> Season {
   var season = Season(7)
   season.open()
@@ -61,6 +89,7 @@ fn line_of(length: Int) -> Season {
   for fish in Fish.all[..length] {
     station.crowd.put(fish, :waiting(0, 0))
     station.visits.extend([visit(:pip, fish, :nibbled); 2])
+    if Int(fish) % 2 == 1 { station.orders.sent[Int(fish)] = :nori }
   }
 
   with_station(season, station)
@@ -81,7 +110,7 @@ test "a line of any length fits in the picture, with all its labels" {
     tab.store(:local, "reef-wash", json.encode(line_of(length)))
     picture = tab.bounding_box(css(".scene"))
     boxes = tab.bounding_boxes(css(".in-line"))
-    expect boxes.size == length and tab.count(css(".in-line .grudge")) == length
+    expect boxes.size == length and tab.count(css(".in-line :is(.grudge, .sent)")) == length
     for box in boxes {
       expect picture.x <= box.x and box.x + box.width <= picture.x + picture.width
       expect picture.y <= box.y and box.y + box.height <= picture.y + picture.height
@@ -100,6 +129,7 @@ fn stacked(upper: Fish, lower: Fish) -> List<Season> {
       station.crowd.put(fish, if at < length { :waiting(0, at) } else { :away })
     }
 
+    for fish in order[length..] { station.orders.sent[Int(fish)] = none }
     if length == 0 {
       station.crowd.put(upper, :being_cleaned(:pip, 0))
       station.crowd.put(lower, :being_cleaned(:nori, 0))

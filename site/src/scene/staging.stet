@@ -95,7 +95,8 @@ pub fn cleaner_pose(season: Season, who: Wrasse) -> Pose {
     return Pose { x: x + spot.x * chair_size + snout, y: y + spot.y * chair_size, size: 0.85 }
   }
 
-  Pose { x: x - 140.0, y: y - 52.0, size: 0.95, faces_left: false }
+  // On a break, it turns its back on the line.
+  Pose { x: x - 140.0, y: y - 52.0, size: 0.95, faces_left: is_resting(season, who) }
 }
 
 // Whether a visit ended at this very beat.
@@ -132,8 +133,13 @@ pub fn customer_mood(station: Station, fish: Fish) -> Mood {
   if trusts_either(station.visits, fish) { :calm } else { :wary }
 }
 
+// A cleaner that's put on a break is drawn at work until its customer has gone.
+pub fn is_resting(season: Season, who: Wrasse) -> Bool {
+  season.station.orders.is_on_break(who) and season.station.crowd.customer_of(who) is none
+}
+
 pub fn is_napping(season: Season, who: Wrasse) -> Bool {
-  is_idle = season.station.crowd.customer_of(who) is none
+  is_idle = season.station.crowd.customer_of(who) is none and not is_resting(season, who)
   season.phase == :evening
     or (season.phase == :open and is_idle and not season.station.cleaner(who).wants_work())
 }
