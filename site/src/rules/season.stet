@@ -3,20 +3,21 @@ import json { Json }
 import random
 import ./bite { are_others_untouched, are_visits_recorded, bit_by_the_rule, is_credited }
 import ./cast { Fish, Wrasse, cast_size }
-import ./cleaner { Meal, Outcome, Skill }
+import ./cleaner { Cleaner, Meal, Outcome, Skill }
 import ./crowd { Crowd }
 import ./limits {
   are_visits_in_limits, beat_keeps_limits, has_room_for_a_day, has_room_for_nights,
   is_logbook_in_limits,
 }
 import ./logbook { Entry, first_health, write_entry }
-import ./opinion { Visit, judgment_ignores_gossip, look_alike_to, trusts_either }
+import ./opinion { Visit, judgment_ignores_gossip, look_alike_to, trusts, trusts_either }
 import ./orders { Orders }
 import ./parasites { Parasites }
 import ./station { Station, last_beat }
 import ./temptation { Level, Roll }
 import ./waiting {
-  calls_in_turn, locals_wait, moves_for_its_own_reasons, travelers_leave, was_waved,
+  calls_in_turn, is_blamed_fairly, keeps_its_order, locals_wait, moves_for_its_own_reasons,
+  obeys_orders, travelers_leave, was_waved,
 }
 
 pub const last_day = 10
@@ -55,6 +56,18 @@ pub type Season {
   claim are_visits_in_limits(@station)
   claim has_room_for_nights(@station.parasites, last_day - @station.day)
   claim is_logbook_in_limits(@logbook, @station)
+  // Nobody is sent anywhere or on a break unless the station is open.
+  claim @station.are_orders_valid()
+  claim if @phase != :open { @station.orders.breaks == [false; 2] }
+  claim if @phase == :morning { @station.orders == Orders {} }
+  // A wave, a snack or a morning's move leaves the orders as they stand.
+  claim every pub method except [tick, skip_to_dusk, sleep, send, send_to_either, set_break] {
+    @station.orders == old @station.orders
+  }
+  // A plate is only spent on a lesson or a snack, and none comes back until the next day.
+  claim every pub method except [teach, give_snack] {
+    @plates_left == (if @station.day == old @station.day { old @plates_left } else { plates_a_day })
+  }
   // No move changes the luck.
   claim every method { @seed == old @seed }
   // Only a beat takes a parasite from a fish, or counts one to a cleaner.
@@ -101,6 +114,7 @@ pub fn Season.can_teach(self) -> Bool { @phase == :morning and @plates_left > 0 
 
 pub fn Season.teach(edit self, who: Wrasse, skill: Skill, outcome: Outcome) {
   claim never panics
+  claim identical(self, old self) or @plates_left == old @plates_left - 1
 
   if not @can_teach() { return }
   @plates_left -= 1
@@ -141,6 +155,17 @@ pub fn Season.wave_forward(edit self, fish: Fish) {
 pub fn Season.send(edit self, fish: Fish, who: Wrasse) {
   claim never panics
 
+  spec was = old @station
+  claim if @phase == :open
+      and was.crowd.place(fish) is :waiting(_, _)
+      and trusts(was.visits, fish, who) {
+    was_waved(was.crowd, @station.crowd, fish) and has_new_order(was, @station, fish, who)
+  } else {
+    identical(self, old self)
+  }
+
+  claim @phase == old @phase
+
   if @phase != :open or not @station.can_send(fish, who) { return }
   @station.crowd.wave_forward(fish)
   @station.orders.sent[Int(fish)] = who
@@ -148,12 +173,30 @@ pub fn Season.send(edit self, fish: Fish, who: Wrasse) {
 
 pub fn Season.send_to_either(edit self, fish: Fish) {
   claim never panics
+  claim has_new_order(old @station, @station, fish, none) and @phase == old @phase
 
   @station.orders.sent[Int(fish)] = none
 }
 
+// This fish has this order, and nothing else has changed, except perhaps the line.
+spec fn has_new_order(before: Station, after: Station, fish: Fish, order: Wrasse?) -> Bool {
+  orders = Orders { ..before.orders, sent: after.orders.sent }
+  identical(after, Station { ..before, crowd: after.crowd, orders }) and every other: Fish {
+    orders.sent_to(other) == (if other == fish { order } else { before.orders.sent_to(other) })
+  }
+}
+
 pub fn Season.set_break(edit self, who: Wrasse, is_on_break: Bool) {
   claim never panics
+
+  spec was = old @station
+  claim identical(@station, Station { ..was, orders: @station.orders }) and @phase == old @phase
+  claim @station.orders == Orders { ..was.orders, breaks: @station.orders.breaks }
+  claim every other: Wrasse {
+    is_told = @phase == :open and other == who
+    @station.orders.is_on_break(other)
+      == (if is_told { is_on_break } else { was.orders.is_on_break(other) })
+  }
 
   if @phase == :open { @station.orders.breaks[Int(who)] = is_on_break }
 }
@@ -161,6 +204,19 @@ pub fn Season.set_break(edit self, who: Wrasse, is_on_break: Bool) {
 // While the station is open, the plates that are left are the snacks.
 pub fn Season.give_snack(edit self, who: Wrasse) {
   claim never panics
+
+  // It costs a plate and takes 20 off one cleaner's hunger, or else it's refused and kept.
+  spec was = old @station
+  claim identical(@station, Station { ..was, cleaners: @station.cleaners }) and @phase == old @phase
+  claim if @phase == :open and old @plates_left > 0 and was.cleaner(who).hunger >= 12 {
+    @plates_left == old @plates_left - 1 and every other: Wrasse {
+      (before, after) = (was.cleaner(other), @station.cleaner(other))
+      after.hunger == max(before.hunger - (if other == who { 20 } else { 0 }), 0)
+        and after == Cleaner { ..before, hunger: after.hunger }
+    }
+  } else {
+    identical(self, old self)
+  }
 
   if @phase != :open or @plates_left == 0 or not @station.cleaner(who).wants_snack() { return }
   @plates_left -= 1
@@ -209,6 +265,22 @@ pub fn Season.tick(edit self) {
 
   claim if was.phase == :open {
     every who: Wrasse { calls_in_turn(was.station, @station, who) }
+  }
+
+  // The orders are obeyed, last as long as they should, and are blamed only for what they did.
+  claim if was.phase == :open {
+    every who: Wrasse { obeys_orders(was.station, @station, who) }
+  }
+
+  claim if was.phase == :open {
+    every fish: Fish { keeps_its_order(was.station, @station, fish) }
+  }
+
+  claim if @phase == :open { @station.orders.breaks == was.station.orders.breaks }
+  claim if was.phase == :open {
+    every who: Wrasse {
+      every fish: Fish { is_blamed_fairly(was.station, @station, who, fish) }
+    }
   }
 
   if @phase != :open { return }

@@ -11,7 +11,9 @@ import ./opinion { Ending, Visit, trusts, trusts_either }
 import ./orders { Orders }
 import ./parasites { Load, Parasites, heaviest_load }
 import ./temptation { Roll, cheats }
-import ./waiting { calls_in_turn, moves_for_its_own_reasons }
+import ./waiting {
+  calls_in_turn, is_blamed_fairly, keeps_its_order, moves_for_its_own_reasons, obeys_orders,
+}
 
 // A fish that's called at closing time with the heaviest load swims off at this beat. Nothing stops
 // a day here, and the proofs show that none gets further.
@@ -33,6 +35,13 @@ pub fn Station.cleaner(self, who: Wrasse) -> Cleaner { @cleaners[Int(who)] }
 
 pub fn Station.can_send(self, fish: Fish, who: Wrasse) -> Bool {
   @crowd.place(fish) is :waiting(_, _) and trusts(@visits, fish, who)
+}
+
+// A fish is only sent while it's in line, and to a cleaner that it trusts.
+pub spec fn Station.are_orders_valid(self) -> Bool {
+  every fish in Fish.all {
+    if @orders.sent_to(fish) is some(who) { @can_send(fish, who) }
+  }
 }
 
 // Everyone will have gone by the last beat, wherever they are now.
@@ -80,6 +89,13 @@ pub fn Station.tick(edit self, rolls: [Roll; 2]) {
   claim every fish: Fish { moves_for_its_own_reasons(old self, self, fish) }
   claim calls_in_turn(old self, self, :pip)
   claim calls_in_turn(old self, self, :nori)
+  claim every who: Wrasse { obeys_orders(old self, self, who) }
+  claim every fish: Fish { keeps_its_order(old self, self, fish) }
+  claim every who: Wrasse {
+    every fish: Fish { is_blamed_fairly(old self, self, who, fish) }
+  }
+
+  claim @orders.breaks == old @orders.breaks
   claim @day == old @day and @beat == old @beat + 1
   claim @crowd.is_one_to_a_cleaner() and @is_on_schedule()
 
@@ -122,6 +138,7 @@ fn Station.take_bites(edit self, rolls: [Roll; 2]) {
   }
 
   claim @crowd.is_one_to_a_cleaner() and @day == was.day and @beat == was.beat
+  claim @orders == was.orders
 
   @work(:pip, rolls[0])
 
@@ -134,7 +151,25 @@ fn Station.take_bites(edit self, rolls: [Roll; 2]) {
 
 // A fish's order lasts for as long as it could still be given.
 fn Station.end_lapsed_orders(edit self) {
-  for fish in Fish.all {
+  spec was = old self
+  claim identical(self, Station { ..was, orders: Orders { ..was.orders, sent: @orders.sent } })
+  claim every fish: Fish { keeps_its_order(was, self, fish) }
+
+  prove every fish: Fish { Fish.all[Int(fish)] == fish }
+  for at, fish in Fish.all {
+    invariant identical(self, Station {
+      ..was,
+      orders: Orders { ..was.orders, sent: @orders.sent },
+    })
+
+    invariant every other: Fish {
+      if Int(other) < at {
+        keeps_its_order(was, self, other)
+      } else {
+        @orders.sent_to(other) == was.orders.sent_to(other)
+      }
+    }
+
     if @orders.sent_to(fish) is some(who) and not @can_send(fish, who) {
       @orders.sent[Int(fish)] = none
     }
@@ -144,9 +179,11 @@ fn Station.end_lapsed_orders(edit self) {
 // The second half of a beat, in which free cleaners call customers, and others come and go.
 fn Station.move_line(edit self) {
   proved require @crowd.is_one_to_a_cleaner() and @is_ready_to_move_on()
+  proved require @are_orders_valid()
 
   spec was = old self
   claim identical(self, Station { ..was, crowd: @crowd, orders: @orders })
+  claim @orders.sent == was.orders.sent and @orders.breaks == was.orders.breaks
   claim @crowd.is_one_to_a_cleaner() and @is_on_schedule()
 
   // Whoever has just had a bite taken stays in the chair.
@@ -162,6 +199,10 @@ fn Station.move_line(edit self) {
 
   claim every fish: Fish { moves_for_its_own_reasons(was, self, fish) }
   claim every who: Wrasse { calls_in_turn(was, self, who) }
+  claim every who: Wrasse { obeys_orders(was, self, who) }
+  claim every who: Wrasse {
+    every fish: Fish { is_blamed_fairly(was, self, who, fish) }
+  }
 
   // They take turns at having the first pick.
   (first, second) = if @beat % 2 == 0 {
@@ -278,12 +319,16 @@ fn Station.finish(edit self, cleaner: Wrasse, customer: Fish, eaten: Int, ending
 // If this cleaner is free and has an appetite, it calls the first in line who trusts it, and whom
 // the orders allow.
 fn Station.call_next(edit self, who: Wrasse) {
+  proved require every fish: Fish {
+    if @orders.sent_to(fish) is some(chosen) { trusts(@visits, fish, chosen) }
+  }
+
   // No fish is ever handed to a cleaner that it distrusts.
   claim every fish: Fish {
     @crowd.place(fish) == old @crowd.place(fish) or trusts(@visits, fish, who)
   }
 
-  claim calls_in_turn(old self, self, who)
+  claim calls_in_turn(old self, self, who) and obeys_orders(old self, self, who)
   claim identical(self, Station { ..old self, crowd: @crowd })
   claim every fish: Fish {
     @crowd.place(fish) == old @crowd.place(fish)
@@ -307,6 +352,19 @@ fn Station.is_available(self, who: Wrasse) -> Bool {
 // Once the calls are made, only an order can have left a fish in line with a cleaner that's
 // available, and that it trusts.
 fn Station.note_idlers(edit self) {
+  spec was = old self
+  claim identical(self, Station { ..was, orders: Orders { ..was.orders, idlers: @orders.idlers } })
+  claim every who: Wrasse {
+    every fish: Fish {
+      @orders.kept_idle(who, fish)
+        == if was.crowd.place(fish) is :waiting(_, _) {
+          was.could_call(who, fish)
+        } else {
+          was.orders.kept_idle(who, fish)
+        }
+    }
+  }
+
   for fish in Fish.all {
     if @crowd.place(fish) is not :waiting(_, _) { continue }
     @orders.idlers[Int(fish)] = [@could_call(:pip, fish), @could_call(:nori, fish)]

@@ -61,10 +61,7 @@ pub spec fn moves_for_its_own_reasons(before: Station, after: Station, fish: Fis
 // is left in line, unless that fish is sent to the other, or the call went to one that was at least
 // as near the front.
 pub spec fn calls_in_turn(before: Station, after: Station, who: Wrasse) -> Bool {
-  can_work = before.cleaner(who).hunger >= waking_hunger
-    and not before.orders.is_on_break(who)
-    and every fish: Fish { before.crowd.place(fish).cleaner() != who }
-  if can_work {
+  if is_free_and_awake(before, who) and not before.orders.is_on_break(who) {
     every fish: Fish {
       if before.crowd.place(fish) is :waiting(_, ticket)
           and trusts(after.visits, fish, who)
@@ -77,6 +74,47 @@ pub spec fn calls_in_turn(before: Station, after: Station, who: Wrasse) -> Bool 
   } else {
     every fish: Fish { not was_called(before, after, who, fish) }
   }
+}
+
+spec fn is_free_and_awake(station: Station, who: Wrasse) -> Bool {
+  station.cleaner(who).hunger >= waking_hunger
+    and every fish: Fish { station.crowd.place(fish).cleaner() != who }
+}
+
+// No cleaner calls a fish that's sent to the other, or calls anyone while it's on a break.
+pub spec fn obeys_orders(before: Station, after: Station, who: Wrasse) -> Bool {
+  every fish: Fish {
+    if was_called(before, after, who, fish) { not is_held_back(before, after, who, fish) }
+  }
+}
+
+// A fish keeps its order until it leaves the line or distrusts that cleaner. No beat gives it one.
+pub spec fn keeps_its_order(before: Station, after: Station, fish: Fish) -> Bool {
+  is_kept = before.orders.sent_to(fish) is some(who)
+    and before.crowd.place(fish) is :waiting(_, _)
+    and after.crowd.place(fish) is :waiting(_, _)
+    and trusts(after.visits, fish, who)
+  after.orders.sent_to(fish) == (if is_kept { before.orders.sent_to(fish) } else { none })
+}
+
+// As a fish gives up, it's noted whether only an order kept a cleaner that it trusted idle. That
+// note then stands.
+pub spec fn is_blamed_fairly(before: Station, after: Station, who: Wrasse, fish: Fish) -> Bool {
+  is_blamed = after.orders.kept_idle(who, fish)
+  if before.crowd.place(fish) is not :waiting(_, _) {
+    return is_blamed == before.orders.kept_idle(who, fish)
+  }
+
+  is_idle = is_free_and_awake(before, who)
+    and every other: Fish { not was_called(before, after, who, other) }
+  if after.crowd.place(fish) is :gone(_, _) {
+    is_blamed
+      == (is_idle and trusts(after.visits, fish, who) and is_held_back(before, after, who, fish))
+  }
+}
+
+spec fn is_held_back(before: Station, after: Station, who: Wrasse, fish: Fish) -> Bool {
+  before.orders.is_on_break(who) or is_for_the_other(before, after, who, fish)
 }
 
 // An order doesn't count at the beat in which its fish stops trusting that cleaner.
