@@ -1,9 +1,13 @@
 // Whatever is done to the numbers in a save, it's either refused or good for the rest of its
 // season.
 import json { Json }
-import ../helpers { at_beat, coached_season, saves_with_one_number_changed, visit }
+import ../helpers {
+  at_beat, at_dusk, coached_season, saves_with_one_number_changed, untaught_season, visit,
+}
+import ./cast { Fish, Wrasse }
 import ./logbook { Entry }
 import ./opinion { Visit }
+import ./orders { Orders }
 import ./season { Season }
 
 // The limits are written out again here, so that a slip in the code can't change them as well.
@@ -44,9 +48,15 @@ fn expect_playable(take season: Season) {
 // Two fish are in the chairs, and others are in line or gone.
 fn mid_day(day: Int) -> Season { at_beat(coached_season(7, day: day), 8) }
 
+fn under_orders(take season: Season) -> Season {
+  for fish in season.station.crowd.line() { season.send(fish, :nori) }
+  season.set_break(:nori, true)
+  season
+}
+
 test "a save with any one number changed is refused, or can be played to its end" {
   set_time_limit(2m)
-  season = each(mid_day(1), mid_day(2))
+  season = each(mid_day(1), mid_day(2), under_orders(mid_day(2)))
   number = each(Int.min_value(), Int.min_value() + 1, -1, 12, 13, 1440, 1441, Int.max_value())
   for saved in saves_with_one_number_changed(season, number) {
     if json.try_decode<Season>(saved) is some(loaded) { expect_playable(loaded) }
@@ -134,4 +144,23 @@ test "invented visits are loaded unless they leave a day's entry no room for rea
   expect is_loaded(with_invented_visits(season, each(8, 11), 200))
   expect is_loaded(with_invented_visits(season, 10, 108))
   expect not is_loaded(with_invented_visits(season, 10, 109))
+}
+
+fn with_orders(season: Season, orders: Orders) -> Text {
+  json.encode(season).replace(json.encode(season.station.orders), json.encode(orders))
+}
+
+test "a sent fish is loaded just if it's in line, and trusts that cleaner" {
+  // Bristle, Tango and Dotty are in line, and Bristle has just given up on Pip.
+  season = at_beat(untaught_season(5, day: 3), 4)
+  (fish, who) = (each(Fish.all), each(Wrasse.all))
+  var orders = Orders {}
+  orders.sent[Int(fish)] = who
+  expect is_loaded(with_orders(season, orders))
+    == (fish is :tango | :dotty or (fish == :bristle and who == :nori))
+}
+
+test "a break is loaded just if the station is open" {
+  season = each(Season(7), mid_day(1), at_dusk(mid_day(1)))
+  expect is_loaded(with_orders(season, Orders { breaks: [false, true] })) == (season.phase == :open)
 }

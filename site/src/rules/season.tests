@@ -93,13 +93,24 @@ test "a move that's made twice, or at the wrong time, does nothing" {
   expect season.station.day == 2 and season.logbook.size == 1
 }
 
-type Move = teach(Wrasse, Skill, Outcome) | feed(Wrasse, Meal) | wave(Fish)
+type Move =
+  | teach(Wrasse, Skill, Outcome)
+  | feed(Wrasse, Meal)
+  | wave(Fish)
+  | send(Fish, Wrasse)
+  | send_to_either(Fish)
+  | set_break(Wrasse, Bool)
+  | give_snack(Wrasse)
 
 fn make_move(edit season: Season, move: Move) {
   match move {
     :teach(who, skill, outcome) => season.teach(who, skill, outcome)
     :feed(who, meal) => season.choose_meal(who, meal)
     :wave(fish) => season.wave_forward(fish)
+    :send(fish, who) => season.send(fish, who)
+    :send_to_either(fish) => season.send_to_either(fish)
+    :set_break(who, is_on_break) => season.set_break(who, is_on_break)
+    :give_snack(who) => season.give_snack(who)
   }
 }
 
@@ -299,7 +310,11 @@ test "the dice are fair, and each cleaner, beat, day and seed has its own roll" 
   expect repeats.all(count => 400 < count < 600)
 }
 
-test "skipping to dusk, or reloading, changes nothing about a day" (seed: u32, is_careful: Bool) {
+test "skipping to dusk, or reloading, changes nothing about a day" (
+  seed: u32,
+  is_careful: Bool,
+  moves: List<Move>,
+) {
   set_time_limit(2m)
   var season = Season(seed), player = random.new(seed)
   while season.phase != :over {
@@ -309,6 +324,7 @@ test "skipping to dusk, or reloading, changes nothing about a day" (seed: u32, i
 
     season.open()
     for _ in 0..player.below(25) { season.tick() }
+    for move in moves { make_move(edit season, move) }
     var skipped = json.decode<Season>(json.encode(season))
     skipped.skip_to_dusk()
     while season.phase == :open { season.tick() }
