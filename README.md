@@ -59,9 +59,18 @@ Opinions aren't saved, so an older save gets them by this rule as soon as it's o
 
 **Locals wait, and travelers leave.**
 - Proved: a local who trusts either cleaner keeps its place until it's called or the station closes, at beat 48. Any other fish leaves once it has waited seven beats, or at closing time, and no sooner. A traveler's countdown runs out just when it does.
-- Proved: a cleaner calls a customer only if it's free and awake, which takes a hunger of 12, and then it passes over nobody in line who trusts it, unless the other cleaner calls that fish.
+- Proved: a cleaner calls a customer only if it's free, awake and not on a break. Being awake takes a hunger of 12. Then it passes over nobody in line who trusts it, unless that fish is sent to the other cleaner, or is called by it.
 - Proved: a wave puts a fish in line at the front, and leaves the others in their order. It gives nobody more patience, and moves no fish that isn't in line.
 - Only tested: which cleaner picks first, and the order of fish that arrive together.
+
+**Orders are obeyed, and do nothing else.** All the other rules here are proved whatever orders are given.
+- Proved: no cleaner calls a fish that's sent to the other, or calls anyone while on a break.
+- Proved: a send is taken just if the station is open, and the fish is in line and trusts that cleaner. It then moves the line as a wave does, and sets that fish's order. "Either" clears one fish's order, and moves nobody.
+- Proved: a beat ends a fish's order just if it leaves the line or distrusts that cleaner, and never gives it one. A break lasts until the player ends it, or until dusk. Waves and snacks keep all orders, and a morning has none.
+- Proved: a snack is taken just if the station is open, a plate is left and the cleaner's hunger is 12 or more. It takes 20 off that hunger, to no less than 0, and changes nothing else at the station.
+- Proved: each lesson or snack costs one of the day's three plates, nothing else does, and none comes back until the next morning.
+- Proved: giving an order changes no seed, day, beat, visit or parasite, and so no opinion and no roll for a bite.
+- Only tested: that with no orders a season plays as it did before there were any. Sixteen seasons were recorded then, and are played again.
 
 **A cleaner has one customer at most, and a day is over by beat 61.** That's the beat at which a fish swims off if it was called at closing time with twelve parasites.
 - Proved: both hold after every move. Each beat moves the clock on by one, nothing turns it back during a day, and skipping to dusk always ends.
@@ -70,15 +79,17 @@ Opinions aren't saved, so an older save gets them by this rule as soon as it's o
 **Every season that play has saved still loads, and a save that loads can be played to its end.**
 - Checked as a save is read: one that could break any of the rules above, or whose parasites don't balance, isn't loaded.
 - Checked as a save is read: no count of parasites is negative, or more than 12 for a visit, 120 for one customer or 1,440 for anything else. Nor is a save loaded if play could take it past one of those. So a visit that's under way needs room for all that its customer carries, a customer for the most that it can catch in the nights that are left, and a day that isn't in the logbook yet for 12 from each fish that may still come.
-- Beyond that, a save's visits and the figures in its logbook are taken as written, even if they never happened.
+- Checked as a save is read: a fish is only sent if it's in line and trusts that cleaner, and there's no break unless the station is open.
+- Beyond that, a save's visits, the figures in its logbook and its notes of who was kept idle are taken as written, even if they never happened.
 - Proved: a new season passes those checks, and so does any season after a move. No move panics, whatever numbers the save held.
 - Only tested: that a season is read back from its text as it was written, and that the page can draw a save that loads. Each number in a save is tried at both extremes.
 - Only tested: the notice, which is in a live region but hasn't been tried with a real screen reader, and the two settings.
 
 **The hermit crab's tip is true of the day, and advises only what the player can still do.** It offers a bigger or smaller breakfast, or a hungrier cleaner, only where that cleaner has such a breakfast to go to. It speaks of lost faith only if a fish stayed away or left for that reason, and of winning one back only if it will look in again before the season ends. If the only mishap is that fish were still in line at closing time, it names them. On day 10 it gives no advice.
 - Only tested, for every pair of breakfasts with every mix of mishaps, on days 1, 8, 9 and 10.
+- Proved: as a fish gives up, a cleaner is noted as kept idle just if the fish trusted it, it was free and awake and called nobody, and it was on a break or the fish was sent to the other. No later beat of that day changes the note. That the crab says what the notes do is only tested.
 
-Everything else is only tested. Generated seasons are compared with a plain model (rules/model.tests) of hunger, training, the line, the nights, health, reputation and the logbook. The page tests read back its figures, lists and drawings, and try double clicks, reloads, hidden tabs, two tabs, a line of twelve and a phone's screen.
+Everything else is only tested. Generated seasons are compared with a plain model (rules/model.tests) of hunger, training, the line and its orders, the nights, health, reputation and the logbook. The page tests read back its figures, lists and drawings, and try double clicks, reloads, hidden tabs, two tabs, a line of twelve and a phone's screen.
 
     stet prove --thorough
     stet test --thorough --scripts
@@ -89,10 +100,13 @@ Everything else is only tested. Generated seasons are compared with a plain mode
 - A fish that trusts neither goes to the shrimp. Every other day it joins the line for seven beats to watch, which is the only way to win it back. Even a local leaves after that.
 - Fish don't gossip, so newcomers arrive on set days, whatever the reputation is.
 - An abandoned lesson is free, since an interruption shouldn't cost a plate. The next try has the same rolls.
+- Sending a fish to the same cleaner again brings it back to the front. A send that's refused moves nothing, and keeps any earlier order.
+- The crab doesn't blame an order for a nap, even one that followed a snack, or for the beat in which a customer swims off.
+- In the picture, a sent fish's "for Nori" takes the place of its "avoids Pip". The line shows both. A cleaner's break is drawn once its customer has gone, even if it's full enough to nap.
 - A first morning isn't saved until a move is made, so an untouched one may be dealt again on a reload.
 
 ## The code
 
 In site/src/, game.stet holds the saved season, settings.stet stores the switch and Fast, art/ has the drawings, scene/ the station, lesson/ the feeding plate, panels/ the controls, and reef/ the regulars, the map and the logbook.
 
-It uses Stet's look, icons, dialogs, tabs, tooltips, shortcuts and data table, and a toast for the notice. The news isn't in toasts, since it comes every few seconds and has a fixed place under the picture. The chart is drawn by hand, since there's no part for one.
+It uses Stet's look, icons, dialogs, tabs, tooltips, shortcuts and data table, and a toast for the notice. The news isn't in toasts, since it comes every few seconds and has its own place under the line. The line is a row of cards and not a data table, since it mustn't be sorted, and has to fit on the screen with the picture. The chart is drawn by hand, since there's no part for one.
