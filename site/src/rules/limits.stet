@@ -67,6 +67,7 @@ pub proof fn beat_keeps_limits(before: Station, after: Station, rolls: [Roll; 2]
     awaits_visit(before.crowd, fish) or not awaits_visit(after.crowd, fish)
   }
 
+  // Each new visit uses up the room that was kept for its customer.
   prove every visit in added {
     awaits_visit(before.crowd, visit.customer) and not awaits_visit(after.crowd, visit.customer)
   }

@@ -155,13 +155,7 @@ fn Station.end_lapsed_orders(edit self) {
   claim identical(self, Station { ..was, orders: Orders { ..was.orders, sent: @orders.sent } })
   claim every fish: Fish { keeps_its_order(was, self, fish) }
 
-  prove every fish: Fish { Fish.all[Int(fish)] == fish }
   for at, fish in Fish.all {
-    invariant identical(self, Station {
-      ..was,
-      orders: Orders { ..was.orders, sent: @orders.sent },
-    })
-
     invariant every other: Fish {
       if Int(other) < at {
         keeps_its_order(was, self, other)
