@@ -53,9 +53,9 @@ test "the tip offers nothing bigger than a feast" {
     == "Pip has a taste for slime, and nibbled 1 customer. Teach some patience."
 }
 
-test "the tip offers nothing smaller than no breakfast" {
+test "the tip offers a break where there's no smaller breakfast" {
   expect tip_at_dusk(coached_season(8, day: 9, nori: :skipped))
-    == "Nori got too full to finish the job."
+    == "Nori got too full to finish the job. Give Nori a break between customers."
 }
 
 test "the tip doesn't take closing time for lost faith" {
