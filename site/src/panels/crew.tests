@@ -1,5 +1,5 @@
 import json
-import test_tabs { css, wait }
+import test_tabs { css, open_blank_tab, wait }
 import ../helpers {
   at_beat, coached_season, open_for_business, open_with, open_with_text, saved_season,
   untaught_season,
@@ -99,4 +99,17 @@ test "every order is under the picture and fits the screen, with a long line" {
   for box in [tab.bounding_boxes(css(".waiter"))[0], tab.bounding_box(css("#nori .odds"))] {
     expect box.y + box.height <= 720.0
   }
+}
+
+test "a finger can give each order on a phone" {
+  set_time_limit(2m)
+  tab = open_blank_tab()
+  tab.add_touch_screen()
+  tab.resize(360, 740)
+  tab.store(:local, "reef-wash", json.encode(at_beat(untaught_season(5, day: 3), 4)))
+  tab.visit("/")
+  for step in ["Send Bristle to Nori", "Put Pip on a break", "Give Nori a snack"] { tab.tap(step) }
+  expect tab.texts(css(".wave .sent, .resting, #snacks"))
+    == ["Call back", "2 snacks left", "for Nori"]
+  expect tab.bounding_box("Send Bristle to Nori").height >= 36.0
 }
