@@ -24,6 +24,15 @@ There are three orders, which are given while the station is open, paused or not
 
 When the hermit crab names fish that couldn't wait or were in line at closing time, one may have left on a beat when only an order kept a cleaner that it trusted idle. Then he says "Your orders kept Nori idle." in place of any advice, on day 10 too. For a cleaner that got too full on no breakfast, he advises a break between customers, except on day 10.
 
+## Second turns
+
+The switch "Second turns" is beside the orders, and can be changed while the station is open, paused or not. That's a saved move, and takes no beat. It stays as set from day to day, and is off in a new season and in an older save.
+
+- While it's on, a local whose first visit of the day ended unfinished joins the back of the line, on the beat when it would have swum off. Travelers, and fish that were nibbled or left spotless, leave as usual. There's no third turn.
+- From there it's like any other fish in line, and its card says "second turn". If it leaves uncalled, it goes to the shrimp and counts under "Went elsewhere". Turning the switch off doesn't send it away.
+- Each turn is a visit of its own, in the news, the memories and the day's figures. So the hermit crab still counts an unfinished visit that a second turn made good.
+- There's no line to join once the station has closed. A local that would rejoin at beat 48 or later swims home, as it does with the switch off, and doesn't count under "Went elsewhere".
+
 ## The rules that it keeps
 
 The rules are in site/src/rules/, which has no vars or views. Nor do reef/standing.stet, which has the memories, and advice.stet, which has the tip. What's proved of a beat is proved of `Season.tick`, which the page calls, and bite.stet and waiting.stet spell it out. Skipping to dusk is proved to be just those beats.
