@@ -358,3 +358,45 @@ test "with no orders, seasons play as they always have" {
 
   expect codec.hex(sha256.sha256(record))[..16] == "a3b5a4ce3cbbb3d8"
 }
+
+// Any order may come before a beat, and many of them are refused.
+fn play_under_orders(seed: u32) -> Season {
+  var season = Season(seed), player = random.new(seed)
+  while season.phase != :over {
+    for who in Wrasse.all { season.choose_meal(who, Meal.all[player.below(4)]) }
+    season.teach(Wrasse.all[player.below(2)], :patience, :caught)
+    season.open()
+    while season.phase == :open {
+      (fish, who) = (Fish.all[player.below(12)], Wrasse.all[player.below(2)])
+      make_move(edit season, match player.below(12) {
+        0 => :give_snack(who)
+        1 | 2 => :set_break(who, player.below(3) == 0)
+        3 | 4 => :send_to_either(fish)
+        5..=8 => :send(fish, who)
+        else => :wave(fish)
+      })
+
+      season.tick()
+    }
+
+    season.sleep()
+  }
+
+  season
+}
+
+// This was recorded before there were second turns.
+test "with second turns off, seasons under orders play as they always have" {
+  set_time_limit(2m)
+  var record = "", unfinished_locals = 0
+  for seed in 0..16 {
+    season = play_under_orders(u32(seed))
+    Station { cleaners, crowd, parasites, visits, orders, .. } = season.station
+    record += json.encode(cleaners) + json.encode(crowd) + json.encode(parasites)
+    record += json.encode(visits) + json.encode(orders) + json.encode(season.logbook)
+    unfinished_locals += visits.count(it => it.ending == :unfinished and it.customer.kind == :local)
+  }
+
+  expect codec.hex(sha256.sha256(record))[..16] == "bcf33329c4d2c6e1"
+  expect unfinished_locals > 50  // These are the visits that the switch could affect.
+}
