@@ -75,6 +75,22 @@ pub fn coached_season(
   }
 }
 
+// A first day that has just opened, with no lessons and with second turns on.
+pub fn with_second_turns(seed: u32, meal: Meal) -> Season {
+  var season = Season(seed)
+  for who in Wrasse.all { season.choose_meal(who, meal) }
+  season.open()
+  season.set_second_turns(true)
+  season
+}
+
+// Beat 5, at which three snacks have left Pip too full to finish Duchess. Second turns are on.
+pub fn duchess_unfinished() -> Season {
+  var season = at_beat(with_second_turns(7, :light), 4)
+  for _ in 0..3 { season.give_snack(:pip) }
+  at_beat(season, 5)
+}
+
 pub fn at_beat(take season: Season, beat: Int) -> Season {
   while season.phase == :open and season.station.beat < beat { season.tick() }
   season

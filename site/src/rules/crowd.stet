@@ -127,8 +127,8 @@ pub fn Place.beats_left(self, fish: Fish, now: Int) -> Int? {
   if fish.kind == :traveler { min(since + traveler_patience, closing_beat) - now } else { none }
 }
 
-// Where a fish goes by itself at this beat.
-pub fn Place.next(self, fish: Fish, has_trust: Bool, now: Int) -> Place {
+// Where a fish goes by itself at this beat. With `may_rejoin`, it lines up again after its visit.
+pub fn Place.next(self, fish: Fish, has_trust: Bool, now: Int, may_rejoin: Bool = false) -> Place {
   spec is_waiting = self is :waiting(_, _)
 
   // A local who trusts either cleaner waits right up to closing time.
@@ -143,6 +143,7 @@ pub fn Place.next(self, fish: Fish, has_trust: Bool, now: Int) -> Place {
 
   match self {
     :due(beat) if now >= beat => :waiting(now, now)
+    :finished(_, beat) if may_rejoin and beat < now < closing_beat => :waiting(now, now)
     :finished(_, beat) if now > beat => :gone(:served, now)
     :waiting(since, _) if not has_trust and now - since >= wary_patience => :gone(:distrustful, now)
     :waiting(since, _) if fish.kind == :traveler and now - since >= traveler_patience =>
@@ -153,12 +154,20 @@ pub fn Place.next(self, fish: Fish, has_trust: Bool, now: Int) -> Place {
 }
 
 // A traveler in line has a countdown, and leaves just when that runs out. Nobody else has one.
-pub proof fn countdown_is_true(place: Place, fish: Fish, has_trust: Bool, now: u8, later: u8) {
+pub proof fn countdown_is_true(
+  place: Place,
+  fish: Fish,
+  has_trust: Bool,
+  may_rejoin: Bool,
+  now: u8,
+  later: u8,
+) {
   require if place is :waiting(since, _) { 0 <= since <= now }  // As it is in every season.
 
   spec left = place.beats_left(fish, now)
   claim (left is none) == (fish.kind == :local or place is not :waiting(_, _))
   claim if left is some(beats) {
-    (place.next(fish, has_trust, later) is :gone(_, _)) == (Int(later) - now >= beats)
+    (place.next(fish, has_trust, later, may_rejoin: may_rejoin) is :gone(_, _))
+      == (Int(later) - now >= beats)
   }
 }

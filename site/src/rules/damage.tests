@@ -2,7 +2,8 @@
 // season.
 import json { Json }
 import ../helpers {
-  at_beat, at_dusk, coached_season, saves_with_one_number_changed, untaught_season, visit,
+  at_beat, at_dusk, coached_season, duchess_unfinished, saves_with_one_number_changed,
+  untaught_season, visit,
 }
 import ./cast { Fish, Wrasse }
 import ./logbook { Entry }
@@ -144,6 +145,31 @@ test "invented visits are loaded unless they leave a day's entry no room for rea
   expect is_loaded(with_invented_visits(season, each(8, 11), 200))
   expect is_loaded(with_invented_visits(season, 10, 108))
   expect not is_loaded(with_invented_visits(season, 10, 109))
+}
+
+test "a save needs room for what a second turn could take, even with the switch off" {
+  // Five fish have yet to be cleaned, and Duchess has lost three of her four parasites.
+  var season = duchess_unfinished()
+  season.set_second_turns(each(false, true))
+  room = 1440 - 5 * 12 - 3 - 1
+  expect is_loaded(with_more_eaten_today(season, room))
+  expect not is_loaded(with_more_eaten_today(season, room + 1))
+
+  var fullest = json.decode<Season>(with_more_eaten_today(season, room))
+  fullest.set_second_turns(true)
+  while fullest.phase == :open {
+    fullest.tick()
+    expect is_loaded(json.encode(fullest))
+  }
+
+  expect fullest.logbook[0].eaten == room + 16
+}
+
+fn with_more_eaten_today(season: Season, eaten: Size) -> Text {
+  invented = Visit { ..visit(:pip, :luna, :spotless), day: season.station.day, eaten: 1 }
+  visits = season.station.visits
+  json.encode(season)
+    .replace(json.encode(visits), json.encode(visits + List.filled(eaten, invented)))
 }
 
 fn with_orders(season: Season, orders: Orders) -> Text {

@@ -2,12 +2,12 @@
 // Each leaves room for what play can still add, or a save could load today and be refused tomorrow.
 import ./bite { are_visits_recorded, bit_by_the_rule }
 import ./cast { Fish, cast_size }
-import ./crowd { Crowd }
 import ./logbook { Entry, eaten_on }
 import ./parasites { Parasites, heaviest_load, most_for_a_customer, most_for_the_reef }
 import ./season { last_day }
 import ./station { Station }
 import ./temptation { Roll }
+import ./turns { is_left_unfinished }
 import ./waiting { moves_for_its_own_reasons }
 
 // A visit takes one load at most, and one that's under way may yet take all that's on its customer.
@@ -37,16 +37,24 @@ pub spec fn has_room_for_a_day(station: Station, day: Int) -> Bool {
   eaten_on(station.visits, day) + cast_size * heaviest_load <= most_for_the_reef
 }
 
-// What that day's visits add up to, if each one that's still to come takes a full load.
+// What that day's visits add up to, if those that are still to come take all that they can.
 spec fn most_eaten_on(station: Station, day: Int) -> Int {
-  to_come = if day == station.day { visits_to_come(station.crowd) } else { cast_size }
-  eaten_on(station.visits, day) + to_come * heaviest_load
+  to_come = if day == station.day { room_for_today(station) } else { cast_size * heaviest_load }
+  eaten_on(station.visits, day) + to_come
 }
 
-spec fn visits_to_come(crowd: Crowd) -> Int { Fish.all.count(fish => awaits_visit(crowd, fish)) }
+spec fn room_for_today(station: Station) -> Int { Fish.all.sum(fish => room_for(station, fish)) }
 
-spec fn awaits_visit(crowd: Crowd, fish: Fish) -> Bool {
-  crowd.place(fish) is :due(_) | :waiting(_, _) | :being_cleaned(_, _)
+// A fish's turns take one full load between them, since the second only gets what the first left.
+spec fn room_for(station: Station, fish: Fish) -> Int {
+  is_second = is_left_unfinished(station, fish)
+  left = Int(station.parasites.on(fish))
+  match station.crowd.place(fish) {
+    :due(_) | :waiting(_, _) => if is_second { left } else { heaviest_load }
+    :being_cleaned(_, eaten) => if is_second { eaten + left } else { heaviest_load }
+    :finished(_, _) => if is_second { left } else { 0 }
+    :away | :elsewhere | :gone(_, _) => 0
+  }
 }
 
 // Each visit that a beat records is one that there was room for.
@@ -63,15 +71,13 @@ pub proof fn beat_keeps_limits(before: Station, after: Station, rolls: [Roll; 2]
   spec added = after.visits[before.visits.size..]
   prove every fish: Fish { Fish.all[Int(fish)] == fish }
   prove every visit in added { 0 <= visit.eaten <= heaviest_load and visit.day == after.day }
-  prove every fish: Fish {
-    awaits_visit(before.crowd, fish) or not awaits_visit(after.crowd, fish)
-  }
+  prove every fish: Fish { room_for(after, fish) <= room_for(before, fish) }
 
-  // Each new visit uses up the room that was kept for its customer.
+  // Each new visit comes out of the room that was kept for its customer.
   prove every visit in added {
-    awaits_visit(before.crowd, visit.customer) and not awaits_visit(after.crowd, visit.customer)
+    room_for(after, visit.customer) + visit.eaten <= room_for(before, visit.customer)
   }
 
   prove if added.size == 2 { added[0].customer != added[1].customer }
-  prove visits_to_come(after.crowd) + added.size <= visits_to_come(before.crowd)
+  prove room_for_today(after) + added.sum(visit => visit.eaten) <= room_for_today(before)
 }

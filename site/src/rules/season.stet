@@ -201,6 +201,10 @@ pub fn Season.set_break(edit self, who: Wrasse, is_on_break: Bool) {
   if @phase == :open { @station.orders.breaks[Int(who)] = is_on_break }
 }
 
+pub fn Season.set_second_turns(edit self, is_on: Bool) {
+  if @phase == :open { @station.gives_second_turns = is_on }
+}
+
 // While the station is open, the plates that are left are the snacks.
 pub fn Season.give_snack(edit self, who: Wrasse) {
   claim never panics

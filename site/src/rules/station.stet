@@ -27,6 +27,7 @@ pub data Station {
   parasites: Parasites = Parasites(),
   visits: List<Visit> = [],
   orders: Orders = Orders {},
+  gives_second_turns: Bool = false,
 }
 
 pub Station is Json
@@ -35,6 +36,12 @@ pub fn Station.cleaner(self, who: Wrasse) -> Cleaner { @cleaners[Int(who)] }
 
 pub fn Station.can_send(self, fish: Fish, who: Wrasse) -> Bool {
   @crowd.place(fish) is :waiting(_, _) and trusts(@visits, fish, who)
+}
+
+// Whether this is a local that has had just one visit today, and was left unfinished.
+pub fn Station.is_owed_a_turn(self, fish: Fish) -> Bool {
+  today = @visits.filter(visit => visit.day == @day and visit.customer == fish)
+  fish.kind == :local and today.size == 1 and today[0].ending == :unfinished
 }
 
 // A fish is only sent while it's in line, and to a cleaner that it trusts.
@@ -399,17 +406,16 @@ fn Station.crowd_moved_on(self) -> Crowd {
     }
   }
 
-  claim every fish: Fish {
-    result.place(fish) == @crowd.place(fish).next(fish, trusts_either(@visits, fish), @beat)
-  }
-
+  claim every fish: Fish { result.place(fish) == @next_place(fish) }
   claim if @crowd.is_one_to_a_cleaner() { result.is_one_to_a_cleaner() }
   claim every fish in Fish.all { is_in_time(result.place(fish), @parasites.on(fish), @beat) }
 
   var moved = @crowd
-  for fish in Fish.all {
-    moved.put(fish, @crowd.place(fish).next(fish, trusts_either(@visits, fish), @beat))
-  }
-
+  for fish in Fish.all { moved.put(fish, @next_place(fish)) }
   moved
+}
+
+fn Station.next_place(self, fish: Fish) -> Place {
+  may_rejoin = @gives_second_turns and @is_owed_a_turn(fish)
+  @crowd.place(fish).next(fish, trusts_either(@visits, fish), @beat, may_rejoin: may_rejoin)
 }

@@ -4,6 +4,7 @@ import ./cast { Fish, Wrasse }
 import ./crowd { Crowd }
 import ./opinion { trusts, trusts_either }
 import ./station { Station }
+import ./turns { is_left_unfinished }
 
 // These are written out again, so that a slip in the code can't change the rules as well.
 const patience = 7
@@ -32,7 +33,7 @@ pub spec fn travelers_leave(after: Station) -> Bool {
   }
 }
 
-// Whatever a fish does, its reason is its own opinion or the clock.
+// Whatever a fish does, its reason is its own opinion, the clock or a second turn.
 pub spec fn moves_for_its_own_reasons(before: Station, after: Station, fish: Fish) -> Bool {
   (was, now) = (before.crowd.place(fish), after.crowd.place(fish))
   has_trust = trusts_either(after.visits, fish)
@@ -51,10 +52,18 @@ pub spec fn moves_for_its_own_reasons(before: Station, after: Station, fish: Fis
       }
     }
     :due(beat) => now == (if beat <= after.beat { :waiting(after.beat, after.beat) } else { was })
-    :finished(_, beat) => now == (if beat < after.beat { :gone(:served, after.beat) } else { was })
+    :finished(_, beat) if beat >= after.beat => now == was
+    :finished(_, _) if gets_second_turn(before, after, fish) =>
+      now == :waiting(after.beat, after.beat)
+    :finished(_, _) => now == :gone(:served, after.beat)
     :away | :elsewhere | :gone(_, _) => now == was
     :being_cleaned(_, _) => true  // That's for bite.stet to say.
   }
+}
+
+// It takes the switch, an unfinished first visit, and a station that's still open.
+spec fn gets_second_turn(before: Station, after: Station, fish: Fish) -> Bool {
+  before.gives_second_turns and is_left_unfinished(after, fish) and after.beat < closing_time
 }
 
 // A cleaner calls a customer only if it's free, awake and not on a break. Then nobody who trusts it
