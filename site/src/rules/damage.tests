@@ -55,6 +55,16 @@ fn under_orders(take season: Season) -> Season {
   season
 }
 
+// Duchess is about to line up again, is in line, or is having her second turn.
+test "a save with a second turn and any one number changed is refused, or can be played to its end" {
+  set_time_limit(2m)
+  season = at_beat(duchess_unfinished(), each(5, 6, 17))
+  number = each(Int.min_value(), -1, 2, 12, 47, Int.max_value())
+  for saved in saves_with_one_number_changed(season, number) {
+    if json.try_decode<Season>(saved) is some(loaded) { expect_playable(loaded) }
+  }
+}
+
 test "a save with any one number changed is refused, or can be played to its end" {
   set_time_limit(2m)
   season = each(mid_day(1), mid_day(2), under_orders(mid_day(2)))

@@ -1,5 +1,5 @@
-// A plain model of hunger, training, the line and its orders, the nights, health and the logbook.
-// It watches the fish, has its own figures, and never reads the visits.
+// A plain model of hunger, training, the line and its orders, second turns, the nights, health and
+// the logbook. It watches the fish, has its own figures, and never reads the visits.
 import random
 import ./cast { Fish, Wrasse }
 import ./cleaner { Cleaner, Meal, Outcome, Skill }
@@ -15,6 +15,8 @@ data Model {
   line: List<Fish> = [],
   sent: Map<Fish, Wrasse> = Map(),
   breaks: [Bool; 2] = [false; 2],
+  gives_second_turns: Bool = false,
+  rejoined: List<Fish> = [],
   opinions: [[Int; 2]; 12] = [[0; 2]; 12],
   health: [Int; 12] = [50; 12],
   spotless: List<Fish> = [],
@@ -72,7 +74,22 @@ fn Model.expect_calls(edit self, before: Station, after: Station) {
   }
 }
 
+// A fish leaves the chair on the beat after its visit, for the line or for home.
+fn Model.expect_farewells(edit self, before: Station, after: Station) {
+  for fish in Fish.all {
+    if before.crowd.place(fish) is not :finished(_, _) { continue }
+    is_owed = fish.kind == :local and @unfinished.has(fish) and not @rejoined.has(fish)
+    if @gives_second_turns and is_owed and after.beat < 48 {
+      @rejoined.push(fish)
+      expect after.crowd.line().has(fish)
+    } else {
+      expect after.crowd.place(fish) == :gone(:served, after.beat)
+    }
+  }
+}
+
 fn Model.watch_beat(edit self, before: Station, after: Station) {
+  @expect_farewells(before, after)
   for fish in Fish.all {
     :being_cleaned(who, _) = before.crowd.place(fish) else continue
     taken = before.parasites.on(fish) - after.parasites.on(fish)
@@ -117,10 +134,11 @@ fn Model.expect_entry(edit self, entry: Entry, station: Station) {
     @health[Int(fish)] = (@health[Int(fish)] + change).clamp(0, 100)
   }
 
-  served = @spotless.size + @unfinished.size + @nibbled.size
+  // Each fish wants one turn, or two if it lined up again, and goes elsewhere if it misses one.
+  missed = present.size + @rejoined.size - @spotless.size - @unfinished.size - @nibbled.size
   expect (entry.spotless, entry.unfinished, entry.nibbled)
     == (@spotless.size, @unfinished.size, @nibbled.size)
-  expect (entry.day, entry.lost, entry.eaten) == (station.day, present.size - served, @eaten)
+  expect (entry.day, entry.lost, entry.eaten) == (station.day, missed, @eaten)
   expect entry.reputation == @opinions.sum(both => max((both[0] + both[1]) / 2, 0)) / 12
   expect Fish.all.all(fish => entry.health[Int(fish)] == @health[Int(fish)])
   expect entry.reef_health() == present.sum(fish => @health[Int(fish)]) / present.size
@@ -132,13 +150,23 @@ fn Model.sleep(edit self) {
     for edit learned in pupil.skills { learned -= learned * [14, 6][i] / 100 }
   }
 
-  self = Model { pupils: @pupils, opinions: @opinions, health: @health }
+  self = Model {
+    pupils: @pupils,
+    opinions: @opinions,
+    health: @health,
+    gives_second_turns: @gives_second_turns,
+  }
 }
 
 fn Model.expect_same(self, season: Season) {
   expect season.plates_left == @plates and season.station.crowd.line() == @line
+  expect season.station.gives_second_turns == @gives_second_turns
   for fish in Fish.all {
     expect season.station.orders.sent_to(fish) == @sent.get(fish)
+  }
+
+  for fish in @line {
+    expect season.station.is_owed_a_turn(fish) == @rejoined.has(fish)
   }
 
   for who in Wrasse.all {
@@ -214,6 +242,7 @@ test "a season agrees with a plain model, whatever the player does" (
   seed: u32,
   is_careful: Bool,
   gives_orders: Bool,
+  uses_switch: Bool,
 ) {
   set_time_limit(2m)
   var season = Season(seed), model = Model {}, player = random.new(seed)
@@ -226,6 +255,11 @@ test "a season agrees with a plain model, whatever the player does" (
       model.wave(fish)
       if gives_orders {
         for _ in 0..player.below(4) { give_order(edit season, edit model, edit player) }
+      }
+
+      if uses_switch and player.below(4) == 0 {
+        model.gives_second_turns = player.below(4) > 0
+        season.set_second_turns(model.gives_second_turns)
       }
 
       before = season.station

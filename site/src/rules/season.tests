@@ -101,6 +101,7 @@ type Move =
   | send_to_either(Fish)
   | set_break(Wrasse, Bool)
   | give_snack(Wrasse)
+  | set_second_turns(Bool)
 
 fn make_move(edit season: Season, move: Move) {
   match move {
@@ -111,6 +112,7 @@ fn make_move(edit season: Season, move: Move) {
     :send_to_either(fish) => season.send_to_either(fish)
     :set_break(who, is_on_break) => season.set_break(who, is_on_break)
     :give_snack(who) => season.give_snack(who)
+    :set_second_turns(is_on) => season.set_second_turns(is_on)
   }
 }
 
