@@ -36,7 +36,7 @@ test "the keys pause, hurry and explain" {
   tab.press("?")
   wait(5s)
   expect saved_season(tab).station.beat == 2
-  expect tab.texts(css(".guide p b")) == ["Send", "break", "snack"]
+  expect tab.texts(css(".guide p b")) == ["Send", "break", "snack", "Second turns"]
   tab.click("Got it")
   expect tab.is_visible("Paused")
 }

@@ -112,6 +112,8 @@ pub fn set_break(who: Wrasse, is_on_break: Bool) {
 
 pub fn give_snack(who: Wrasse) { @saved.change(it => it.give_snack(who)) }
 
+pub fn set_second_turns(is_on: Bool) { @saved.change(it => it.set_second_turns(is_on)) }
+
 pub fn skip_to_dusk() { @saved.change(it => it.skip_to_dusk()) }
 
 pub fn go_to_sleep() { @saved.change(it => it.sleep()) }

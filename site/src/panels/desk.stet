@@ -38,7 +38,7 @@ view Business() {
   <Crew/>
   <Line/>
   <ul class="news" aria-label="Latest news" aria-live="polite">
-    for i, headline in words.headlines(game.station) key headline.fish {
+    for i, headline in words.headlines(game.station) key (headline.fish, headline.beat) {
       if i < 2 {
         <li class={if headline.is_good { "good" } else { "bad" }}>
           {headline.text}

@@ -66,6 +66,10 @@ pub view Guide() {
       "Each unused plate is a " <b>"snack"</b>
       " for that day, and takes {Mouthful.snack.fills} off a cleaner's hunger at once. Orders take no time, and you can give them while paused."
     </p>
+    <p>
+      "With " <b>"Second turns"</b>
+      " on, a local whose visit ended unfinished joins the back of the line, once a day and only before closing time. The switch stays as you set it."
+    </p>
     <h3>"Earn a name"</h3>
     <p>
       "Fish don't gossip. Each one judges Pip and Nori separately, by the visits that it had or saw end. "

@@ -6,15 +6,30 @@ import ../words
 
 pub view Line() {
   <div class="line" role="group" aria-label="The line" tabindex="-1">
-    <p class="muted">
-      if game.line.is_empty() {
-        "Nobody's in line, so nobody's watching."
-      } else {
-        "Wave a fish to the front, or send it to a cleaner:"
-      }
-    </p>
+    <div class="lead">
+      <p class="muted">
+        if game.line.is_empty() {
+          "Nobody's in line, so nobody's watching."
+        } else {
+          "Wave a fish to the front, or send it to a cleaner:"
+        }
+      </p>
+      <SecondTurns/>
+    </div>
     for fish in game.line { <Waiter fish={fish}/> }
   </div>
+}
+
+view SecondTurns() {
+  <label>
+    <input
+      type="checkbox"
+      role="switch"
+      checked={game.station.gives_second_turns}
+      on.change={game.set_second_turns(checked)}
+    />
+    "Second turns"
+  </label>
 }
 
 view Waiter(fish: Fish) {
@@ -50,6 +65,7 @@ view Wave(fish: Fish) {
     if game.station.orders.sent_to(fish) is some(who) {
       <small class="sent">" for {who.title}"</small>
     }
+    if game.station.is_owed_a_turn(fish) { <small class="again">" second turn"</small> }
     if game.station.crowd.place(fish).beats_left(fish, game.station.beat) is some(left) {
       <small>" leaves in {left}"</small>
     }
