@@ -3,11 +3,11 @@
 import ./bite { are_visits_recorded, bit_by_the_rule }
 import ./cast { Fish, cast_size }
 import ./logbook { Entry, eaten_on }
+import ./opinion { Visit }
 import ./parasites { Parasites, heaviest_load, most_for_a_customer, most_for_the_reef }
 import ./season { last_day }
 import ./station { Station }
 import ./temptation { Roll }
-import ./turns { is_left_unfinished }
 import ./waiting { moves_for_its_own_reasons }
 
 // A visit takes one load at most, and one that's under way may yet take all that's on its customer.
@@ -47,7 +47,7 @@ spec fn room_for_today(station: Station) -> Int { Fish.all.sum(fish => room_for(
 
 // A fish's turns take one full load between them, since the second only gets what the first left.
 spec fn room_for(station: Station, fish: Fish) -> Int {
-  is_second = is_left_unfinished(station, fish)
+  is_second = station.is_owed_a_turn(fish)
   left = Int(station.parasites.on(fish))
   match station.crowd.place(fish) {
     :due(_) | :waiting(_, _) => if is_second { left } else { heaviest_load }
@@ -55,6 +55,26 @@ spec fn room_for(station: Station, fish: Fish) -> Int {
     :finished(_, _) => if is_second { left } else { 0 }
     :away | :elsewhere | :gone(_, _) => 0
   }
+}
+
+// The fish that are due at dawn need no more room than was kept for their day.
+pub proof fn dawn_keeps_limits(station: Station) {
+  require every fish: Fish { station.crowd.place(fish) is not :being_cleaned(_, _) }
+  claim most_eaten_on(station, station.day)
+    <= eaten_on(station.visits, station.day) + cast_size * heaviest_load
+
+  prove every fish: Fish { 0 <= room_for(station, fish) <= heaviest_load }
+  proof sum_bounds(Fish.all, fish => room_for(station, fish), 0, heaviest_load)
+}
+
+spec fn eaten_from(visits: [Visit], fish: Fish) -> Int {
+  visits.sum(visit => if visit.customer == fish { visit.eaten } else { 0 })
+}
+
+proof fn eaten_by_customer(visits: [Visit]) {
+  claim Fish.all.sum(fish => eaten_from(visits, fish)) == visits.sum(visit => visit.eaten)
+
+  if visits.size > 0 { eaten_by_customer(visits[..visits.size - 1]) }
 }
 
 // Each visit that a beat records is one that there was room for.
@@ -79,5 +99,15 @@ pub proof fn beat_keeps_limits(before: Station, after: Station, rolls: [Roll; 2]
   }
 
   prove if added.size == 2 { added[0].customer != added[1].customer }
+  prove every fish: Fish {
+    room_for(after, fish) + eaten_from(added, fish) <= room_for(before, fish)
+  }
+
+  proof eaten_by_customer(added)
+  proof sum_le(
+    Fish.all,
+    fish => room_for(after, fish) + eaten_from(added, fish),
+    fish => room_for(before, fish),
+  )
   prove room_for_today(after) + added.sum(visit => visit.eaten) <= room_for_today(before)
 }

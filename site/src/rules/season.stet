@@ -6,8 +6,8 @@ import ./cast { Fish, Wrasse, cast_size }
 import ./cleaner { Cleaner, Meal, Outcome, Skill }
 import ./crowd { Crowd }
 import ./limits {
-  are_visits_in_limits, beat_keeps_limits, has_room_for_a_day, has_room_for_nights,
-  is_logbook_in_limits,
+  are_visits_in_limits, beat_keeps_limits, dawn_keeps_limits, has_room_for_a_day,
+  has_room_for_nights, is_logbook_in_limits,
 }
 import ./logbook { Entry, first_health, write_entry }
 import ./opinion { Visit, judgment_ignores_gossip, look_alike_to, trusts, trusts_either }
@@ -15,6 +15,7 @@ import ./orders { Orders }
 import ./parasites { Parasites }
 import ./station { Station, last_beat }
 import ./temptation { Level, Roll }
+import ./turns { beat_keeps_turns_fair, has_fair_turns }
 import ./waiting {
   calls_in_turn, is_blamed_fairly, keeps_its_order, locals_wait, moves_for_its_own_reasons,
   obeys_orders, travelers_leave, was_waved,
@@ -68,6 +69,14 @@ pub type Season {
   claim every pub method except [teach, give_snack] {
     @plates_left == (if @station.day == old @station.day { old @plates_left } else { plates_a_day })
   }
+  // Only the player changes the switch for second turns, so it lasts from day to day.
+  claim every pub method except [set_second_turns] {
+    @station.gives_second_turns == old @station.gives_second_turns
+  }
+  // No move gives a fish a turn that it shouldn't have.
+  claim every pub method {
+    if has_fair_turns(old @station) { has_fair_turns(@station) }
+  }
   // No move changes the luck.
   claim every method { @seed == old @seed }
   // Only a beat takes a parasite from a fish, or counts one to a cleaner.
@@ -100,6 +109,7 @@ pub Season is Json
 pub fn Season.new(seed: u32) -> Season {
   claim never panics
   claim is_dawn(result.station) and result.station.visits.is_empty()
+  claim has_fair_turns(result.station) and not result.station.gives_second_turns
 
   var season = Season { seed }
   season.dawn()
@@ -202,6 +212,15 @@ pub fn Season.set_break(edit self, who: Wrasse, is_on_break: Bool) {
 }
 
 pub fn Season.set_second_turns(edit self, is_on: Bool) {
+  claim never panics
+  claim if @phase == :open {
+    identical(@station, Station { ..old @station, gives_second_turns: is_on })
+  } else {
+    identical(self, old self)
+  }
+
+  claim @phase == old @phase
+
   if @phase == :open { @station.gives_second_turns = is_on }
 }
 
@@ -292,6 +311,7 @@ pub fn Season.tick(edit self) {
   prove 1 <= @station.day <= last_day and 0 <= @station.beat < last_beat
   @station.tick(rolls_at(@seed, @station.day, @station.beat + 1))
   proof beat_keeps_limits(was.station, @station, rolls)
+  proof beat_keeps_turns_fair(was.station, @station, rolls)
   if @station.crowd.has_dispersed() {
     @phase = :evening
     @station.orders.breaks = [false; 2]
@@ -360,7 +380,7 @@ fn Season.dawn(edit self) {
   proved require @phase == :morning and has_room_for_a_day(@station, @station.day)
   proved require has_room_for_nights(@station.parasites, last_day - @station.day + 1)
   claim never panics
-  claim is_dawn(@station)
+  claim is_dawn(@station) and @station.gives_second_turns == old @station.gives_second_turns
   claim @station.parasites.eaten == old @station.parasites.eaten
   claim every fish: Fish {
     @station.parasites.on(fish) >= old @station.parasites.on(fish)
@@ -413,6 +433,8 @@ fn Season.dawn(edit self) {
       @station.crowd.put(fish, :elsewhere)
     }
   }
+
+  proof dawn_keeps_limits(@station)
 }
 
 // Each fish that has come to the reef by this day, once.

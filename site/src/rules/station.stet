@@ -11,6 +11,7 @@ import ./opinion { Ending, Visit, trusts, trusts_either }
 import ./orders { Orders }
 import ./parasites { Load, Parasites, heaviest_load }
 import ./temptation { Roll, cheats }
+import ./turns { is_left_unfinished }
 import ./waiting {
   calls_in_turn, is_blamed_fairly, keeps_its_order, moves_for_its_own_reasons, obeys_orders,
 }
@@ -40,6 +41,8 @@ pub fn Station.can_send(self, fish: Fish, who: Wrasse) -> Bool {
 
 // Whether this is a local that has had just one visit today, and was left unfinished.
 pub fn Station.is_owed_a_turn(self, fish: Fish) -> Bool {
+  claim result == is_left_unfinished(self, fish)
+
   today = @visits.filter(visit => visit.day == @day and visit.customer == fish)
   fish.kind == :local and today.size == 1 and today[0].ending == :unfinished
 }
@@ -102,7 +105,7 @@ pub fn Station.tick(edit self, rolls: [Roll; 2]) {
     every fish: Fish { is_blamed_fairly(old self, self, who, fish) }
   }
 
-  claim @orders.breaks == old @orders.breaks
+  claim @orders.breaks == old @orders.breaks and @gives_second_turns == old @gives_second_turns
   claim @day == old @day and @beat == old @beat + 1
   claim @crowd.is_one_to_a_cleaner() and @is_on_schedule()
 
@@ -145,7 +148,7 @@ fn Station.take_bites(edit self, rolls: [Roll; 2]) {
   }
 
   claim @crowd.is_one_to_a_cleaner() and @day == was.day and @beat == was.beat
-  claim @orders == was.orders
+  claim @orders == was.orders and @gives_second_turns == was.gives_second_turns
 
   @work(:pip, rolls[0])
 
@@ -215,7 +218,29 @@ fn Station.move_line(edit self) {
   @call_next(first)
   @call_next(second)
   @note_idlers()
+  spec called = self
+  prove every who: Wrasse { calls_in_turn(was, called, who) }
+  prove every who: Wrasse { obeys_orders(was, called, who) }
+  prove every who: Wrasse {
+    every fish: Fish {
+      if called.crowd.place(fish) is :waiting(_, _) {
+        called.orders.kept_idle(who, fish) == called.could_call(who, fish)
+      }
+    }
+  }
+
   @crowd = @crowd_moved_on()
+  prove every fish: Fish {
+    if was.crowd.place(fish) is :waiting(_, _) and @crowd.place(fish) is :gone(_, _) {
+      called.crowd.place(fish) is :waiting(_, _)
+    }
+  }
+
+  prove every fish: Fish {
+    if was.crowd.place(fish) is :waiting(_, _) {
+      @crowd.place(fish).cleaner() == called.crowd.place(fish).cleaner()
+    }
+  }
 }
 
 spec fn was_witnessed(visit: Visit, crowd: Crowd) -> Bool {
