@@ -58,13 +58,14 @@ spec fn room_for(station: Station, fish: Fish) -> Int {
 }
 
 // The fish that are due at dawn need no more room than was kept for their day.
-pub proof fn dawn_keeps_limits(station: Station) {
-  require every fish: Fish { station.crowd.place(fish) is not :being_cleaned(_, _) }
-  claim most_eaten_on(station, station.day)
-    <= eaten_on(station.visits, station.day) + cast_size * heaviest_load
+pub proof fn dawn_keeps_limits(logbook: [Entry], before: Station, after: Station) {
+  require is_logbook_in_limits(logbook, before) and has_room_for_a_day(before, before.day)
+  require after.day == before.day and after.visits == before.visits
+  require every fish: Fish { after.crowd.place(fish) is not :being_cleaned(_, _) }
+  claim is_logbook_in_limits(logbook, after)
 
-  prove every fish: Fish { 0 <= room_for(station, fish) <= heaviest_load }
-  proof sum_bounds(Fish.all, fish => room_for(station, fish), 0, heaviest_load)
+  // No fish needs more than one load.
+  prove room_for_today(after) <= cast_size * heaviest_load
 }
 
 spec fn eaten_from(visits: [Visit], fish: Fish) -> Int {

@@ -434,7 +434,7 @@ fn Season.dawn(edit self) {
     }
   }
 
-  proof dawn_keeps_limits(@station)
+  proof dawn_keeps_limits(@logbook, old @station, @station)
 }
 
 // Each fish that has come to the reef by this day, once.

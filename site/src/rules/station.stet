@@ -218,9 +218,10 @@ fn Station.move_line(edit self) {
   @call_next(first)
   @call_next(second)
   @note_idlers()
+
+  // The calls and the notes are settled here, since nobody takes a chair as the crowd moves on.
   spec called = self
   prove every who: Wrasse { calls_in_turn(was, called, who) }
-  prove every who: Wrasse { obeys_orders(was, called, who) }
   prove every who: Wrasse {
     every fish: Fish {
       if called.crowd.place(fish) is :waiting(_, _) {

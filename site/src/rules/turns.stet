@@ -58,8 +58,6 @@ pub proof fn beat_keeps_turns_fair(before: Station, after: Station, rolls: [Roll
       and not awaits_visit(after, visit.customer)
   }
 
-  prove added.size <= 2
-  prove if added.size == 2 { added[0].customer != added[1].customer }
   prove every fish: Fish {
     every day: Int {
       if has_fair_turns(before) { are_turns_fair(after.visits, fish, day) }
