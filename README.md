@@ -5,7 +5,7 @@ A game about raising Pip and Nori, two cleaner wrasses who would rather nibble t
     stet run    # serves it at http://127.0.0.1:8080, and needs Node 22.15 or later
 
 - **In the morning,** you have three feeding plates. Pull one away just as your pupil goes for the prawn, to teach patience or poise. If you'd rather not test your reflexes, the hermit crab will teach. Then choose the breakfasts: a hungry cleaner cheats, and a full one naps.
-- **By day,** the customers line up and watch. Locals wait and travelers leave, so click a fish to wave it to the front. You can also send one to Pip or Nori, put a cleaner on a break, or give it a snack. P pauses, F hurries, and ? opens the guide.
+- **By day,** the customers line up and watch. Locals wait and travelers leave, so click a fish to wave it to the front. You can also send one to Pip or Nori, put a cleaner on a break, give it a snack, or let unfinished locals line up again. P pauses, F hurries, and ? opens the guide.
 - **At dusk,** see who's healthier and who went to the shrimp. Click a regular for every visit that it has to go on.
 
 The season is saved in the browser after every move. A lesson that's left half done isn't, and costs no plate. It starts over if the page is hidden. A move in another tab pauses this one, and closes any question or lesson that's open in it.
@@ -35,7 +35,7 @@ The switch "Second turns" is beside the orders, and can be changed while the sta
 
 ## The rules that it keeps
 
-The rules are in site/src/rules/, which has no vars or views. Nor do reef/standing.stet, which has the memories, and advice.stet, which has the tip. What's proved of a beat is proved of `Season.tick`, which the page calls, and bite.stet and waiting.stet spell it out. Skipping to dusk is proved to be just those beats.
+The rules are in site/src/rules/, which has no vars or views. Nor do reef/standing.stet, which has the memories, and advice.stet, which has the tip. What's proved of a beat is proved of `Season.tick`, which the page calls, and bite.stet, waiting.stet and turns.stet spell it out. Skipping to dusk is proved to be just those beats.
 
 The proofs stop at the season's moves. That each button makes the right move, and all that the page draws, is only tested.
 
@@ -81,13 +81,19 @@ Opinions aren't saved, so an older save gets them by this rule as soon as it's o
 - Proved: giving an order changes no seed, day, beat, visit or parasite, and so no opinion and no roll for a bite.
 - Only tested: that with no orders a season plays as it did before there were any. Sixteen seasons were recorded then, and are played again.
 
+**No fish has more than two visits in a day, and only a local whose first ended unfinished has a second.** All the other rules here are proved however the switch is set.
+- Proved: that holds of a new season, and after any moves that are made from there. It isn't checked in a save, whose visits are taken as written.
+- Proved: on the beat after its visit, a fish joins the line just if the switch is on, it's a local whose only visit that day ended unfinished, and it's before beat 48. It joins just as an arrival at that beat would. Any other fish swims off.
+- Proved: the switch is off in a new season, and only the player's move changes it. That move is taken just if the station is open, and changes nothing else there.
+- Only tested: that joining puts a fish at the back, and that with the switch off a season plays as it did before there was one. Sixteen more seasons were recorded for that, under orders.
+
 **A cleaner has one customer at most, and a day is over by beat 61.** That's the beat at which a fish swims off if it was called at closing time with twelve parasites.
 - Proved: both hold after every move. Each beat moves the clock on by one, nothing turns it back during a day, and skipping to dusk always ends.
 - Proved: it's never morning once a day's first beat has passed, or dusk until everyone has gone, and the season doesn't end before day 10. The logbook has one entry for each day that has reached dusk, in order.
 
 **Every season that play has saved still loads, and a save that loads can be played to its end.**
 - Checked as a save is read: one that could break any of the rules above, or whose parasites don't balance, isn't loaded.
-- Checked as a save is read: no count of parasites is negative, or more than 12 for a visit, 120 for one customer or 1,440 for anything else. Nor is a save loaded if play could take it past one of those. So a visit that's under way needs room for all that its customer carries, a customer for the most that it can catch in the nights that are left, and a day that isn't in the logbook yet for 12 from each fish that may still come.
+- Checked as a save is read: no count of parasites is negative, or more than 12 for a visit, 120 for one customer or 1,440 for anything else. Nor is a save loaded if play could take it past one of those. So a visit that's under way needs room for all that its customer carries, a customer for the most that it can catch in the nights that are left, and a day that isn't in the logbook yet for 12 from each fish that may still come. For a fish that's owed a second turn, that's just what its first visit left, whether or not the switch is on.
 - Checked as a save is read: a fish is only sent if it's in line and trusts that cleaner, and there's no break unless the station is open.
 - Beyond that, a save's visits, the figures in its logbook and its notes of who was kept idle are taken as written, even if they never happened.
 - Proved: a new season passes those checks, and so does any season after a move. No move panics, whatever numbers the save held.
@@ -98,7 +104,7 @@ Opinions aren't saved, so an older save gets them by this rule as soon as it's o
 - Only tested, for every pair of breakfasts with every mix of mishaps, on days 1, 8, 9 and 10.
 - Proved: as a fish gives up, a cleaner is noted as kept idle just if the fish trusted it, it was free and awake and called nobody, and it was on a break or the fish was sent to the other. No later beat of that day changes the note. That the crab says what the notes do is only tested.
 
-Everything else is only tested. Generated seasons are compared with a plain model (rules/model.tests) of hunger, training, the line and its orders, the nights, health, reputation and the logbook. The page tests read back its figures, lists and drawings, and try double clicks, reloads, hidden tabs, two tabs, a line of twelve and a phone's screen.
+Everything else is only tested. Generated seasons are compared with a plain model (rules/model.tests) of hunger, training, the line and its orders, second turns, the nights, health, reputation and the logbook. The page tests read back its figures, lists and drawings, and try double clicks, reloads, hidden tabs, two tabs, a line of twelve and a phone's screen.
 
     stet prove --thorough
     stet test --thorough --scripts
@@ -112,10 +118,11 @@ Everything else is only tested. Generated seasons are compared with a plain mode
 - Sending a fish to the same cleaner again brings it back to the front. A send that's refused moves nothing, and keeps any earlier order.
 - The crab doesn't blame an order for a nap, even one that followed a snack, or for the beat in which a customer swims off.
 - In the picture, a sent fish's "for Nori" takes the place of its "avoids Pip". The line shows both. A cleaner's break is drawn once its customer has gone, even if it's full enough to nap.
+- A fish that rejoins the line on the beat when others arrive takes its place among them, as one of them would. "second turn" is on its card, and not in the picture.
 - A first morning isn't saved until a move is made, so an untouched one may be dealt again on a reload.
 
 ## The code
 
-In site/src/, game.stet holds the saved season, settings.stet stores the switch and Fast, art/ has the drawings, scene/ the station, lesson/ the feeding plate, panels/ the controls, and reef/ the regulars, the map and the logbook.
+In site/src/, game.stet holds the saved season, settings.stet stores the crab's switch and Fast, art/ has the drawings, scene/ the station, lesson/ the feeding plate, panels/ the controls, and reef/ the regulars, the map and the logbook.
 
 It uses Stet's look, icons, dialogs, tabs, tooltips, shortcuts and data table, and a toast for the notice. The news isn't in toasts, since it comes every few seconds and has its own place under the line. The line is a row of cards and not a data table, since it mustn't be sorted, and has to fit on the screen with the picture. The chart is drawn by hand, since there's no part for one.
