@@ -35,28 +35,29 @@ The switch "Second turns" is beside the orders, and can be changed while the sta
 
 ## The rules that it keeps
 
-The rules are in site/src/rules/, which has no vars or views. Nor do reef/standing.stet, which has the memories, and advice.stet, which has the tip. What's proved of a beat is proved of `Season.tick`, which the page calls, and bite.stet, waiting.stet and turns.stet spell it out. Skipping to dusk is proved to be just those beats.
+A day is counted in beats, and a working cleaner takes one bite in each. A move is anything that changes the season, such as a lesson, an order or a beat.
 
-The proofs stop at the season's moves. That each button makes the right move, and all that the page draws, is only tested.
+What's proved below holds whatever orders are given, and however "Second turns" is set. Skipping to dusk is proved to be the same as watching each beat. The proofs stop at the moves: that each button makes the right one, and all that the page draws, is only tested.
 
 **A cleaner decides whether to cheat from its hunger, training and audience.** Those three set the odds for each bite, and a seeded roll of the dice decides it.
 - Proved: a bite is a nibble exactly when that rule says so, given the cleaner's hunger and training and the length of the line, whoever the customer is. Otherwise it takes a parasite, if there's one left. The rolls come from the seed, the day and the beat alone, and no move changes the seed.
-- Proved: less hunger, more training or more watchers never raises the odds, which stay between 1% and 31%, or turns an honest bite into a nibble.
+- Proved: the odds stay between 1% and 31%. Less hunger, more training or more watchers never raises them, and never turns an honest bite into a nibble.
 - Proved: a feeding plate uses the same rule, with two watchers for poise and none for patience.
 - Only tested: how much each of the three counts, that the odds are the share of rolls on which it cheats, that the dice are fair, how hunger and training change, and that the page gives a plate the right pupil and roll.
 
 **Customers judge a cleaner only by visits that they experienced or saw.** To see a visit is to be in line as it ends.
-- Proved: two histories give a fish the same opinion of a cleaner if they agree on the visits to that cleaner that it had or saw. If they agree for both cleaners, they also give it the same trust, regard, friendship, standing and grudge, and it comes on the same days.
-- Proved: a local distrusts a cleaner just when its opinion is −30 or below, and a traveler at −20. Once it has come to the reef, a fish that trusts either is due every day, and any other just every other day.
+- Proved: a fish's opinion of a cleaner depends only on the visits to that cleaner that it had or saw. A visit that it neither had nor saw never changes whom it trusts or avoids, what it thinks of the station, or the days on which it comes.
+- Proved: a local distrusts a cleaner just when its opinion is −30 or below, and a traveler at −20. From its first day on the reef, a fish comes every day if it trusts either cleaner, and every other day if it trusts neither.
 - Proved: a beat records just the visits that it ends, once each, with the right cleaner, customer, ending, time and number of parasites. The witnesses are exactly those who were in line.
-- Proved: no move changes or forgets a visit or a day in the logbook, and only a beat adds one. After it opens, the page makes a new season only once the player has said yes. That no button writes an existing one over the save is only tested.
+- Proved: no move changes or forgets a visit or a day in the logbook, and only a beat adds one.
+- Proved: the page starts over only after the player has said yes to a question. That it's the right question, and that no other button overwrites the save, is only tested.
 - Proved: a nibble never raises an opinion, and honest work never lowers one. No fish is called to a cleaner that it distrusts.
 - Only tested: how much each visit counts, the beat at which each fish is due, and the face that it makes. Generated seasons are compared with a separate tally that's kept by watching the fish.
 - Only tested: the picture's lines of sight. While a visit goes on, they come from the line. On the beat that it ends, they come from exactly the fish that saw it, wherever those now are.
 
 **An opinion moves from where the player sees it,** visit by visit in the order that they ended, and stops at +100 and −100. A visit's figure is how far it really moved that opinion. One that moved nothing has no figure in the picture, and a 0 in the memories.
 - Proved: each visit adds its worth to the opinion as it stood, and nothing is stored beyond either end. A nibble that a fish had or saw lowers any opinion above −100, and honest work raises any below +100.
-- Proved: a fish's memories are just the visits that it had or saw, latest first. Each one's figure is how far it moved the opinion, which is the sum of the figures in its memories of that cleaner.
+- Proved: a fish's memories are just the visits that it had or saw, latest first. Each one's figure is how far it moved the opinion, and the figures for a cleaner add up to the opinion of that cleaner.
 - Only tested: that the page prints them, and that each figure in the picture is how far the fish's card moved.
 
 Opinions aren't saved, so an older save gets them by this rule as soon as it's opened. The days that are already in its logbook stay as written, which is tested.
@@ -67,42 +68,43 @@ Opinions aren't saved, so an older save gets them by this rule as soon as it's o
 - Only tested: how many a fish catches in a night.
 
 **Locals wait, and travelers leave.**
-- Proved: a local who trusts either cleaner keeps its place until it's called or the station closes, at beat 48. Any other fish leaves once it has waited seven beats, or at closing time, and no sooner. A traveler's countdown runs out just when it does.
-- Proved: a cleaner calls a customer only if it's free, awake and not on a break. Being awake takes a hunger of 12. Then it passes over nobody in line who trusts it, unless that fish is sent to the other cleaner, or is called by it.
+- Proved: a local who trusts either cleaner keeps its place until it's called or the station closes, at beat 48. Any other fish that isn't called leaves once it has waited seven beats, or at closing time, and no sooner. A traveler's countdown ends on the beat when it leaves.
+- Proved: a cleaner calls a customer only if it's free, awake and not on a break. It's awake if its hunger is 12 or more. It then calls the first fish in line that trusts it, leaving out any that's sent to the other cleaner or that the other calls.
 - Proved: a wave puts a fish in line at the front, and leaves the others in their order. It gives nobody more patience, and moves no fish that isn't in line.
 - Only tested: which cleaner picks first, and the order of fish that arrive together.
 
-**Orders are obeyed, and do nothing else.** All the other rules here are proved whatever orders are given.
+**Orders are obeyed, and do nothing else.**
 - Proved: no cleaner calls a fish that's sent to the other, or calls anyone while on a break.
 - Proved: a send is taken just if the station is open, and the fish is in line and trusts that cleaner. It then moves the line as a wave does, and sets that fish's order. "Either" clears one fish's order, and moves nobody.
 - Proved: a beat ends a fish's order just if it leaves the line or distrusts that cleaner, and never gives it one. A break lasts until the player ends it, or until dusk. Waves and snacks keep all orders, and a morning has none.
 - Proved: a snack is taken just if the station is open, a plate is left and the cleaner's hunger is 12 or more. It takes 20 off that hunger, to no less than 0, and changes nothing else at the station.
-- Proved: each lesson or snack costs one of the day's three plates, nothing else does, and none comes back until the next morning.
+- Proved: each snack or finished lesson costs one of the day's three plates, nothing else does, and none comes back until the next morning.
 - Proved: giving an order changes no seed, day, beat, visit or parasite, and so no opinion and no roll for a bite.
 - Only tested: that with no orders a season plays as it did before there were any. Sixteen seasons were recorded then, and are played again.
 
-**No fish has more than two visits in a day, and only a local whose first ended unfinished has a second.** All the other rules here are proved however the switch is set.
-- Proved: that holds of a new season, and after any moves that are made from there. It isn't checked in a save, whose visits are taken as written.
+**No fish has more than two visits in a day, and only a local whose first ended unfinished has a second.**
+- Proved: that holds of a new season, and after any moves that are made from there. A save that's been edited can break it, as below.
 - Proved: on the beat after its visit, a fish joins the line just if the switch is on, it's a local whose only visit that day ended unfinished, and it's before beat 48. It joins just as an arrival at that beat would. Any other fish swims off.
 - Proved: the switch is off in a new season, and only the player's move changes it. That move is taken just if the station is open, and changes nothing else there.
 - Only tested: that joining puts a fish at the back, and that with the switch off a season plays as it did before there was one. Sixteen more seasons were recorded for that, under orders.
 
 **A cleaner has one customer at most, and a day is over by beat 61.** That's the beat at which a fish swims off if it was called at closing time with twelve parasites.
 - Proved: both hold after every move. Each beat moves the clock on by one, nothing turns it back during a day, and skipping to dusk always ends.
-- Proved: it's never morning once a day's first beat has passed, or dusk until everyone has gone, and the season doesn't end before day 10. The logbook has one entry for each day that has reached dusk, in order.
+- Proved: morning is before a day's first beat, dusk waits until every fish has gone, and the season doesn't end before day 10. The logbook has one entry for each day that has reached dusk, in order.
 
 **Every season that play has saved still loads, and a save that loads can be played to its end.**
-- Checked as a save is read: one that could break any of the rules above, or whose parasites don't balance, isn't loaded.
-- Checked as a save is read: no count of parasites is negative, or more than 12 for a visit, 120 for one customer or 1,440 for anything else. Nor is a save loaded if play could take it past one of those. So a visit that's under way needs room for all that its customer carries, a customer for the most that it can catch in the nights that are left, and a day that isn't in the logbook yet for 12 from each fish that may still come. For a fish that's owed a second turn, that's just what its first visit left, whether or not the switch is on.
+- Checked as a save is read: its parasites balance, each cleaner has one customer at most, the day will be over by beat 61, and the logbook has the right days.
+- Checked as a save is read: no count of parasites is negative, or more than 12 for a visit, 120 for one customer or 1,440 for anything else. There must also be room under those limits for the most that play could still add, including a second turn, even if the switch is off.
 - Checked as a save is read: a fish is only sent if it's in line and trusts that cleaner, and there's no break unless the station is open.
-- Beyond that, a save's visits, the figures in its logbook and its notes of who was kept idle are taken as written, even if they never happened.
+- Not checked: whether the save's story could have happened. Its visits, who's in line, the figures in its logbook and its notes of who was kept idle are taken as written. So an edited save can give a fish a third visit, or a traveler a second.
 - Proved: a new season passes those checks, and so does any season after a move. No move panics, whatever numbers the save held.
+- Only tested: that a save from an earlier version of the game passes them, and that any save reaches the season's end. An open day is proved to reach dusk, and a night to bring the next day, but opening in the morning and ending on day 10 aren't proved.
 - Only tested: that a season is read back from its text as it was written, and that the page can draw a save that loads. Each number in a save is tried at both extremes.
 - Only tested: the notice, which is in a live region but hasn't been tried with a real screen reader, and the two settings.
 
 **The hermit crab's tip is true of the day, and advises only what the player can still do.** It offers a bigger or smaller breakfast, or a hungrier cleaner, only where that cleaner has such a breakfast to go to. It speaks of lost faith only if a fish stayed away or left for that reason, and of winning one back only if it will look in again before the season ends. If the only mishap is that fish were still in line at closing time, it names them. On day 10 it gives no advice.
 - Only tested, for every pair of breakfasts with every mix of mishaps, on days 1, 8, 9 and 10.
-- Proved: as a fish gives up, a cleaner is noted as kept idle just if the fish trusted it, it was free and awake and called nobody, and it was on a break or the fish was sent to the other. No later beat of that day changes the note. That the crab says what the notes do is only tested.
+- Proved: when a fish gives up, the game notes which cleaners only an order kept idle. That's any that the fish trusted, and that was free and awake but called nobody, while it was on a break or the fish was sent to the other. The note stands for the rest of the day. That the crab's words follow the notes is only tested.
 
 Everything else is only tested. Generated seasons are compared with a plain model (rules/model.tests) of hunger, training, the line and its orders, second turns, the nights, health, reputation and the logbook. The page tests read back its figures, lists and drawings, and try double clicks, reloads, hidden tabs, two tabs, a line of twelve and a phone's screen.
 
@@ -122,6 +124,8 @@ Everything else is only tested. Generated seasons are compared with a plain mode
 - A first morning isn't saved until a move is made, so an untouched one may be dealt again on a reload.
 
 ## The code
+
+The rules are in site/src/rules/, which has no vars or views. Nor do reef/standing.stet, which has the memories, and advice.stet, which has the tip. What's proved of a beat is proved of `Season.tick`, which the page calls, and bite.stet, waiting.stet and turns.stet spell it out.
 
 In site/src/, game.stet holds the saved season, settings.stet stores the crab's switch and Fast, art/ has the drawings, scene/ the station, lesson/ the feeding plate, panels/ the controls, and reef/ the regulars, the map and the logbook.
 
