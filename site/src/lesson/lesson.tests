@@ -96,6 +96,26 @@ test "at every stage of a lesson, a second quick press does nothing" {
   expect tab.screen() == after_one
 }
 
+// Clicks the part of the dialog that has this selector, or else outside it.
+fn stray_click(tab: BrowserTab, selector: Str?) {
+  if selector is some(part) { return tab.click(css("dialog {part}")) }
+  tab.point_at(css("dialog"), -20.0, -20.0)
+  tab.pointer_down()
+  tab.pointer_up()
+}
+
+test "after a click on the picture, the title or outside, Space and Enter still pull the plate" {
+  set_time_limit(2m)
+  tab = open_with(Season(7))
+  tab.click("Teach Pip patience")
+  tab.press("space")
+  stray_click(tab, each<Str?>("svg", "h2", none))
+  expect becomes_true(7s, () => commentary(tab) == "Pip is at the prawn. Pull!")
+  tab.press(each("space", "enter"))
+  expect commentary(tab) == "Caught in the act! Cheating makes dinner swim away. Patience +20."
+  expect tab.is_visible("2 plates left")
+}
+
 test "a lesson that's abandoned or hidden costs nothing" {
   tab = open_with(Season(7))
   tempt_pip(tab)
