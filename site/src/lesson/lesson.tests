@@ -116,6 +116,64 @@ test "after a click on the picture, the title or outside, Space and Enter still 
   expect tab.is_visible("2 plates left")
 }
 
+test "at every stage, a stray click does nothing, and a key then does what it would have done" {
+  set_time_limit(3m)
+  (stage, key) = each(
+    (Stage.ready, "enter"),
+    (Stage.eating, "space"),
+    (Stage.cheating, "enter"),
+    (Stage.over(:caught), "space"),
+  )
+  undisturbed = lesson_at(stage)
+  undisturbed.press(key)
+  expected = undisturbed.screen()
+  undisturbed.close()
+
+  for part in [some("svg"), "h2", "p", "footer span", none] {
+    tab = lesson_at(stage)
+    before = tab.screen()
+    stray_click(tab, part)
+    expect tab.screen() == before
+    tab.press(key)
+    expect tab.screen() == expected and expected != before
+    tab.close()
+  }
+}
+
+test "a key that's held down after a stray click takes one step" {
+  tab = lesson_at(:ready)
+  stray_click(tab, "svg")
+  key = each("space", "enter")
+  tab.key_down(key)
+  wait(600ms)
+  tab.key_repeat(key)
+  tab.key_up(key)
+  expect commentary(tab) == "Pip is eating flakes. Wait for it…"
+}
+
+test "the keys press Cancel or Done if the player has tabbed to it, and take no step" {
+  stage = each(Stage.cheating, Stage.over(:caught))
+  tab = lesson_at(stage)
+  saved = saved_season(tab)
+  stray_click(tab, "svg")
+  tab.press("tab")
+  expect tab.is_focused(if stage == :cheating { "Cancel" } else { "Done" })
+  tab.press(each("space", "enter"))
+  expect tab.count(css("dialog")) == 0 and saved_season(tab) == saved
+}
+
+test "the keys still work when the last plate takes Cancel from under the focus" {
+  var season = Season(7)
+  for _ in 0..2 { season.teach(:nori, :poise, :coached) }
+  tab = open_with(season)
+  for step in ["Teach Pip patience", "Lower the plate"] { tab.click(step) }
+  tab.focus("Cancel")
+  wait(10s)
+  expect tab.texts(css("dialog footer button")) == ["Done"]
+  tab.press(each("space", "enter"))
+  expect tab.count(css("dialog")) == 0
+}
+
 test "a lesson that's abandoned or hidden costs nothing" {
   tab = open_with(Season(7))
   tempt_pip(tab)
