@@ -14,6 +14,10 @@ If the save can't be read, the page starts a new season and says "Your saved sea
 
 The hermit crab's switch and Fast outlast a reload and a new season. Each is off for a new player, or if what was stored for it can't be read. Changing one isn't a move, so it leaves the save and any other tab alone. An open tab keeps its own settings, and a page that's opened later gets the last choice that was made for each. If the browser's storage is full, a choice lasts only until the page is reloaded. A reloaded day still opens paused.
 
+## Stray presses
+
+- In a lesson, Space and Enter take the next step wherever the player last clicked. If "Cancel" or "Done" has been tabbed to, they press that. A click on the picture doesn't pull the plate.
+
 ## Orders
 
 There are three orders, which are given while the station is open, paused or not. Each is a saved move, and takes no beat. They outlast a reload, and "Skip to dusk" plays on with them as they stand. An older save loads with none.

@@ -9,7 +9,12 @@ import ./tank { Tank }
 pub view Classroom() {
   current = lesson.current else return
 
-  <AlertDialog class="classroom" aria-label="A lesson" on.close={lesson.leave()}>
+  <AlertDialog
+    class="classroom"
+    aria-label="A lesson"
+    on.close={lesson.leave()}
+    on.keydown={hear_key(event, current)}
+  >
     <h2>"Teaching {current.who.title} {current.skill.name}"</h2>
     <Tank lesson={current}/>
     <p role="status" class.urgent={current.plate.stage == :cheating}>{commentary(current)}</p>
@@ -17,24 +22,32 @@ pub view Classroom() {
   </AlertDialog>
 }
 
+// A click on anything but a button gives the focus to the dialog itself, which then stands in for
+// the main button. A button that has the focus keeps its own keys.
+fn hear_key(event: KeyEvent, current: Lesson) {
+  if not event.target_is_self or event.key is not " " | "Enter" { return }
+  event.prevent_default()
+  if not event.repeat { take_step(current) }
+}
+
+fn take_step(current: Lesson) {
+  if lesson.steady_hand.running { return }
+  lesson.steady_hand(400ms)
+  match current.plate.stage {
+    :ready => lesson.lower_plate()
+    :eating | :cheating => lesson.pull_plate()
+    :over(_) => if game.season.can_teach() {
+      lesson.begin(current.who, current.skill)
+    } else {
+      lesson.leave()
+    }
+  }
+}
+
 // One button does each step in turn, so that it keeps the focus and Space is all that's needed.
 view Controls(current: Lesson) {
   live stage = current.plate.stage
   live is_over = @stage is :over(_)
-
-  fn take_step() {
-    if lesson.steady_hand.running { return }
-    lesson.steady_hand(400ms)
-    match @stage {
-      :ready => lesson.lower_plate()
-      :eating | :cheating => lesson.pull_plate()
-      :over(_) => if game.season.can_teach() {
-        lesson.begin(current.who, current.skill)
-      } else {
-        lesson.leave()
-      }
-    }
-  }
 
   <footer>
     <span class="muted">"{game.season.plates_left.with_noun("plate", "plates")} left"</span>
@@ -43,7 +56,7 @@ view Controls(current: Lesson) {
         if @is_over { "Done" } else { "Cancel" }
       </button>
     }
-    <button class="primary" autofocus on.click={take_step()}>
+    <button class="primary" autofocus on.click={take_step(current)}>
       match @stage {
         :ready => "Lower the plate"
         :eating | :cheating => "Pull the plate!"
