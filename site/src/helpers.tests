@@ -19,6 +19,17 @@ pub fn saved_season(tab: BrowserTab) -> Season {
   json.decode<Season>(tab.stored(:local, "reef-wash") else panic("nothing is saved"))
 }
 
+// The name of each button and switch on the page that can be pressed.
+pub fn controls(tab: BrowserTab) -> List<Text> {
+  var names = List<Text>()
+  for part in tab.screen().split('[') {
+    (label, some(_)) = part.cut(']') else continue
+    if not label.ends_with(", disabled") { names.push(label.strip_suffix(", on") else label) }
+  }
+
+  names
+}
+
 // Opens the station on a first day whose luck is fixed, and leaves it paused.
 pub fn open_for_business(seed: u32) -> BrowserTab { open_with(untaught_season(seed)) }
 

@@ -1,0 +1,84 @@
+// What a stray press may cost, tried on every control that the page shows.
+import json
+import test_tabs { BrowserTab, open_blank_tab, wait }
+import ./helpers { at_beat, controls, saved_season, untaught_season }
+import ./rules/season { Season }
+import ./settings { Setting }
+
+with test_tabs
+
+// Loads the page afresh with this season, and with the hermit crab teaching.
+fn go_back_to(tab: BrowserTab, season: Season) {
+  tab.store(:local, "reef-wash", json.encode(season))
+  tab.store(:local, Setting.coached.key, "true")
+  tab.visit("/")
+}
+
+fn plates_spent(tab: BrowserTab) -> Int { 3 - saved_season(tab).plates_left }
+
+fn with_a_line() -> Season { at_beat(untaught_season(7), 6) }
+
+test "a double click on any control spends just the plates that one click does, and one at most" {
+  set_time_limit(2m)
+  (season, spenders) = each((Season(7), 4), (with_a_line(), 2))
+  tab = open_blank_tab()
+  go_back_to(tab, season)
+  var found = 0
+  for control in controls(tab) {
+    go_back_to(tab, season)
+    tab.click(control)
+    cost = plates_spent(tab)
+    found += cost
+    go_back_to(tab, season)
+    tab.double_click(control)
+    expect plates_spent(tab) == cost and cost <= 1
+  }
+
+  expect found == spenders
+}
+
+// A season, and two of its buttons that each spend a plate at once.
+fn each_spender() -> (Season, Text, Text) {
+  each(
+    (Season(7), "Teach Nori poise", "Teach Nori patience"),
+    (with_a_line(), "Give Nori a snack", "Give Pip a snack"),
+  )
+}
+
+test "two clicks within half a second spend one plate, and two that are a second apart spend two" {
+  (season, button, _) = each_spender()
+  (gap, cost) = each((0ms, 1), (200ms, 1), (500ms, 1), (1s, 2))
+  tab = open_blank_tab()
+  go_back_to(tab, season)
+  tab.click(button)
+  wait(gap)
+  tab.click(button)
+  expect plates_spent(tab) == cost
+}
+
+test "a double tap spends one plate, and a tap a second later spends another" {
+  set_time_limit(2m)
+  (season, button, _) = each_spender()
+  tab = open_blank_tab()
+  tab.add_touch_screen()
+  tab.resize(360, 740)
+  go_back_to(tab, season)
+  for (gap, cost) in [(0ms, 1), (200ms, 1), (1s, 2)] {
+    wait(gap)
+    tab.tap(button)
+    expect plates_spent(tab) == cost
+  }
+}
+
+test "quick clicks that go from one button to another each spend a plate, and so do quick keys" {
+  (season, button, other) = each_spender()
+  tab = open_blank_tab()
+  go_back_to(tab, season)
+  for target in [button, other, button] { tab.click(target) }
+  expect plates_spent(tab) == 3
+
+  go_back_to(tab, season)
+  tab.click(other)
+  for key in ["enter", "space"] { tab.press_in(other, key) }
+  expect plates_spent(tab) == 3
+}
