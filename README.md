@@ -17,6 +17,7 @@ The hermit crab's switch and Fast outlast a reload and a new season. Each is off
 ## Stray presses
 
 - In a lesson, Space and Enter take the next step wherever the player last clicked. If "Cancel" or "Done" has been tabbed to, they press that. A click on the picture doesn't pull the plate.
+- A double click or tap on "Snack", or on "Teach" while the crab is teaching, spends one plate. That's a second click on the same button within half a second, or within 0.9 seconds if the browser counts it as a double click. Quick presses on different buttons each spend one, and so do quick presses of a key.
 
 ## Orders
 

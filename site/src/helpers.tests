@@ -24,7 +24,11 @@ pub fn controls(tab: BrowserTab) -> List<Text> {
   var names = List<Text>()
   for part in tab.screen().split('[') {
     (label, some(_)) = part.cut(']') else continue
-    if not label.ends_with(", disabled") { names.push(label.strip_suffix(", on") else label) }
+    if label.ends_with(", disabled") { continue }
+
+    // A name may be followed by the button's own text, and by its state.
+    (name, _) = label.cut_text(": ")
+    names.push(name.strip_suffix(", on") else name)
   }
 
   names

@@ -233,6 +233,7 @@ test "the hermit crab teaches at once, and only three unused plates get a warnin
   tab.click("Teach Nori patience")
   tab.click("Teach Pip poise")
   expect tab.texts(css(".skill b")) == ["0", "15", "12", "0"]
+  wait(1s)
   if each(false, true) { tab.click("Teach Pip poise") }
   tab.click("Open for business")
   expect tab.is_visible("Pause")

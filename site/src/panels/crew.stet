@@ -2,6 +2,7 @@
 // as it grows.
 import ../game
 import ../rules/cast { Wrasse }
+import ./spending { plate_spender }
 
 pub view Crew() {
   <div class="crew">
@@ -20,6 +21,7 @@ view Member(who: Wrasse) {
   live is_on_break = game.station.orders.is_on_break(who)
   live has_snacks = game.season.plates_left > 0
   live refuses = @has_snacks and not game.station.cleaner(who).wants_snack()
+  live snack = plate_spender(on.spend: game.give_snack(who))
 
   <div class="member" role="group" aria-label="Orders for {who.title}">
     <b>{who.title}</b>
@@ -36,7 +38,7 @@ view Member(who: Wrasse) {
       aria-label="Give {who.title} a snack"
       aria-disabled={@refuses or not @has_snacks}
       aria-describedby={if @refuses { "why-{who.name}" } else { "snacks" }}
-      on.click={game.give_snack(who)}
+      on.click={@snack.press(event)}
     >
       "Snack"
     </button>

@@ -9,6 +9,7 @@ import ../rules/temptation { Level, Training }
 import ../scene/staging
 import ../words { signed }
 import ./gauge { Gauge }
+import ./spending { plate_spender }
 
 // Outside business hours, the odds are shown for a line of this length.
 const typical_line = 2
@@ -36,23 +37,27 @@ pub view YoungsterCard(who: Wrasse) {
     for skill in Skill.all {
       <div class="skill">
         <Gauge label={skill.title} amount={@pupil.skill(skill)} color="var(--good)"/>
-        if @is_morning {
-          <button
-            class="small teach"
-            aria-label="Teach {who.title} {skill.name}"
-            data-tip={classroom.purpose(skill)}
-            disabled={not game.season.can_teach()}
-            on.click={lesson.begin(who, skill)}
-          >
-            "Teach"
-          </button>
-        }
+        if @is_morning { <Teach who={who} skill={skill}/> }
       </div>
     }
     <Gauge label="Hunger" amount={@hunger} color="#ffa45c"/>
     <Breakfast who={who} chosen={@pupil.meal} is_open={@is_morning}/>
     <Odds hunger={@hunger} training={@pupil.training} watchers={@watchers}/>
   </section>
+}
+
+view Teach(who: Wrasse, skill: Skill) {
+  live teaching = plate_spender(on.spend: lesson.begin(who, skill))
+
+  <button
+    class="small teach"
+    aria-label="Teach {who.title} {skill.name}"
+    data-tip={classroom.purpose(skill)}
+    disabled={not game.season.can_teach()}
+    on.click={@teaching.press(event)}
+  >
+    "Teach"
+  </button>
 }
 
 view Breakfast(who: Wrasse, chosen: Meal, is_open: Bool) {
