@@ -1,7 +1,8 @@
-import test_tabs { css }
+import test_tabs { BrowserTab, css }
 import ../helpers {
   at_dusk, coached_season, open_for_business, open_with, saved_season, season_after,
 }
+import ../rules/cast { Wrasse }
 import ../rules/season { Season }
 
 with test_tabs
@@ -66,4 +67,43 @@ test "the tip doesn't take closing time for lost faith" {
 test "the last day's tip says how the day went, and no more" {
   expect tip_at_dusk(coached_season(1, day: 10, pip: :hearty, nori: :hearty))
     == "Paloma, Tango, Dash, Stiletto and Captain couldn't wait."
+}
+
+const no_way_back = "No fish trusts Pip or Nori any more, so none can be won back this season."
+
+fn play_a_day(tab: BrowserTab) -> Text {
+  for step in ["Open for business", "Open anyway", "Skip to dusk"] { tab.click(step) }
+  tab.texts(css(".tip"))[0].replace("The hermit crab says: ", "")
+}
+
+test "once all twelve distrust both cleaners, each dusk and morning says so, to the season's end" {
+  set_time_limit(2m)
+  tab = open_with(Season(2))
+  for who in Wrasse.all { tab.click("None for {who.title}") }
+  for _ in 1..=5 {
+    _ = play_a_day(tab)
+    tab.click("Sleep until morning")
+  }
+
+  expect play_a_day(tab)
+    == "Pip has a taste for slime, and nibbled 2 customers."
+      + " Teach some patience, or serve a bigger breakfast."
+  tab.click("Sleep until morning")
+  expect tab.texts(css(".forecast"))[0].starts_with("Expect ")
+  expect play_a_day(tab) == "Pip has a taste for slime, and nibbled 1 customer. {no_way_back}"
+
+  everyone = "Bruno, Dotty, Marmalade, Duchess, Bristle, Morris, Paloma, Tango, Dash, Stiletto,"
+    + " Captain and Luna"
+  for _ in 8..=10 {
+    tab.click("Sleep until morning")
+    expect tab.texts(css(".forecast")) == [no_way_back]
+    tab.reload()
+    expect tab.texts(css(".forecast")) == [no_way_back]
+    expect play_a_day(tab)
+      == "{everyone} had lost faith in both cleaners, and went to the shrimp. {no_way_back}"
+    expect tab.texts(css(".tally dd")) == ["0", "0", "0", "0", "12", "0"]
+  }
+
+  tab.click("Watch the full moon rise")
+  expect tab.has_text(css(".tip"), "nobody has come to watch it with Pip and Nori.")
 }
