@@ -1,6 +1,6 @@
 // The hermit crab's tip at dusk, which is about whatever went most wrong that day.
 import ./rules/cast { Fish, Wrasse }
-import ./rules/opinion { Ending }
+import ./rules/opinion { Ending, trusts }
 import ./rules/season { last_day, will_come }
 import ./rules/station { Station }
 import ./words { names }
@@ -9,6 +9,13 @@ import ./words { names }
 data Tip { report: Text, advice: Text? = none }
 
 pub fn tip(station: Station) -> Text {
+  // A season that's lost is said to be, whatever the day was like.
+  claim if every fish: Fish {
+    every who: Wrasse { not trusts(station.visits, fish, who) }
+  } {
+    result.ends_with("No fish trusts Pip or Nori any more, so none can be won back this season.")
+  }
+
   Tip { report, advice } = about_the_day(station)
   if station.day < last_day and advice is some(remedy) { "{report} {remedy}" } else { report }
 }

@@ -1,4 +1,4 @@
-import ./helpers { at_dusk, coached_season, untaught_season, visit }
+import ./helpers { at_dusk, coached_season, no_way_back, untaught_season, visit }
 import ./rules/cleaner { Meal }
 import ./rules/opinion { Visit }
 import ./rules/orders { Orders }
@@ -193,4 +193,28 @@ test "only the beat on which a fish left counts, and only the fish that are name
   expect station.crowd.place(:duchess) == :gone(:closed, 48)
   expect station.orders.kept_idle(:pip, :duchess)
   expect tip(station).starts_with("Paloma and Tango couldn't wait. Wave travelers")
+}
+
+test "in a lost season the report stays and the advice goes, and one fish's trust prevents that" {
+  (day, holdout) = (each(1, 8, 9, 10), each(Fish.bruno, Fish.luna))
+  trusted = each(Wrasse.all)
+  for mishaps in 0..256 {
+    var station = dusk_after(day, [:light, :skipped], mishaps)
+    as_usual = tip(station)
+    for fish in Fish.all {
+      for who in Wrasse.all {
+        if (fish, who) != (holdout, trusted) {
+          station.visits.extend([visit(who, fish, :nibbled); 2])
+        }
+      }
+    }
+
+    // Bruno is the one whom the day's nibbles were taken from, so he needs winning back.
+    station.visits.extend([visit(trusted, holdout, :spotless); 2])
+    expect tip(station) == as_usual
+
+    station.visits.extend([visit(trusted, holdout, :nibbled); 4])
+    (report, _) = as_usual.cut('.')
+    expect tip(station) == "{report}. {no_way_back}"
+  }
 }

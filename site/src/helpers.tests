@@ -5,6 +5,8 @@ import ./rules/cleaner { Meal }
 import ./rules/opinion { Ending, Visit }
 import ./rules/season { Season }
 
+pub const no_way_back = "No fish trusts Pip or Nori any more, so none can be won back this season."
+
 // Opens the page with this season saved in the browser.
 pub fn open_with(season: Season) -> BrowserTab { open_with_text(json.encode(season)) }
 

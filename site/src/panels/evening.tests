@@ -1,6 +1,6 @@
 import test_tabs { BrowserTab, css }
 import ../helpers {
-  at_dusk, coached_season, open_for_business, open_with, saved_season, season_after,
+  at_dusk, coached_season, no_way_back, open_for_business, open_with, saved_season, season_after,
 }
 import ../rules/cast { Wrasse }
 import ../rules/season { Season }
@@ -68,8 +68,6 @@ test "the last day's tip says how the day went, and no more" {
   expect tip_at_dusk(coached_season(1, day: 10, pip: :hearty, nori: :hearty))
     == "Paloma, Tango, Dash, Stiletto and Captain couldn't wait."
 }
-
-const no_way_back = "No fish trusts Pip or Nori any more, so none can be won back this season."
 
 fn play_a_day(tab: BrowserTab) -> Text {
   for step in ["Open for business", "Open anyway", "Skip to dusk"] { tab.click(step) }

@@ -1,6 +1,8 @@
 import test_tabs { css }
-import ../helpers { open_with, season_with, visit }
-import ../rules/cast { Fish }
+import ../advice
+import ../helpers { no_way_back, open_with, season_with, visit }
+import ../rules/cast { Fish, Wrasse }
+import ../rules/season { Season, last_day }
 
 with test_tabs
 
@@ -17,4 +19,28 @@ test "the forecast counts those who are coming, and names those who aren't" {
     "Expect 7 customers today, with {load} parasites in all. New on the reef: Bristle and Dash."
       + " Gone to the shrimp: Tango.",
   ]
+}
+
+// With no lessons or breakfasts, about one season in five is lost.
+test "the crab and the forecast give up hope just before each day that has no visit" {
+  set_time_limit(2m)
+  var lost_days = 0
+  for seed in 0..60 {
+    var season = Season(u32(seed))
+    for who in Wrasse.all { season.choose_meal(who, :skipped) }
+    season.open()
+    season.skip_to_dusk()
+    while season.station.day < last_day {
+      (tip, visits) = (advice.tip(season.station), season.station.visits.size)
+      season.sleep()
+      expected = forecast(season.station)
+      season.open()
+      season.skip_to_dusk()
+      is_lost = season.station.visits.size == visits
+      expect tip.ends_with(no_way_back) == is_lost and (expected == no_way_back) == is_lost
+      if is_lost { lost_days += 1 }
+    }
+  }
+
+  expect lost_days >= 10
 }

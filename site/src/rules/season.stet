@@ -77,6 +77,10 @@ pub type Season {
   claim every pub method {
     if has_fair_turns(old @station) { has_fair_turns(@station) }
   }
+  // Once the station is deserted it stays so, and no move brings about a visit.
+  claim every pub method {
+    if is_deserted(old @station) { is_deserted(@station) and @station.visits == old @station.visits }
+  }
   // No move changes the luck.
   claim every method { @seed == old @seed }
   // Only a beat takes a parasite from a fish, or counts one to a cleaner.
@@ -471,6 +475,14 @@ pub proof fn only_distrust_keeps_a_fish_away(visits: [Visit], fish: Fish, day: I
   spec today = will_come(visits, fish, day)
   spec tomorrow = will_come(visits, fish, day + 1)
   claim if trusts_either(visits, fish) { today and tomorrow } else { today != tomorrow }
+}
+
+// Every fish distrusts both cleaners, and none is in the middle of a visit, as none is at dusk.
+spec fn is_deserted(station: Station) -> Bool {
+  every fish: Fish {
+    not trusts_either(station.visits, fish)
+      and station.crowd.place(fish) is not :being_cleaned(_, _)
+  }
 }
 
 // Each fish that has come to the reef is due just if it chooses to come.
