@@ -111,6 +111,11 @@ Opinions aren't saved, so an older save gets them by this rule as soon as it's o
 - Only tested, for every pair of breakfasts with every mix of mishaps, on days 1, 8, 9 and 10.
 - Proved: when a fish gives up, the game notes which cleaners only an order kept idle. That's any that the fish trusted, and that was free and awake but called nobody, while it was on a break or the fish was sent to the other. The note stands for the rest of the day. That the crab's words follow the notes is only tested.
 
+**The crab says that no fish can be won back just when all twelve distrust both cleaners.** At each such dusk, on day 10 too, he gives his report and then says "No fish trusts Pip or Nori any more, so none can be won back this season." in place of any advice. Each later morning shows just that sentence in place of its forecast. The season can still be played to its end.
+- Proved: whenever all twelve distrust both, his tip ends with that sentence.
+- Proved: if they all do and none is in the middle of a visit, as none is at dusk, that stays so, and no move brings about a visit.
+- Only tested: that he says it at no other time, that his report stays as it was, and the forecast.
+
 Everything else is only tested. Generated seasons are compared with a plain model (rules/model.tests) of hunger, training, the line and its orders, second turns, the nights, health, reputation and the logbook. The page tests read back its figures, lists and drawings, and try double clicks, reloads, hidden tabs, two tabs, a line of twelve and a phone's screen.
 
     stet prove --thorough
@@ -119,7 +124,7 @@ Everything else is only tested. Generated seasons are compared with a plain mode
 ## Choices that the brief left open
 
 - Each customer has a separate opinion of each cleaner, and lets others go ahead to one that it distrusts.
-- A fish that trusts neither goes to the shrimp. Every other day it joins the line for seven beats to watch, which is the only way to win it back. Even a local leaves after that.
+- A fish that trusts neither goes to the shrimp. Every other day it joins the line for seven beats to watch, which is the only way to win it back, and takes another fish's visit. Even a local leaves after that.
 - Fish don't gossip, so newcomers arrive on set days, whatever the reputation is.
 - An abandoned lesson is free, since an interruption shouldn't cost a plate. The next try has the same rolls.
 - Sending a fish to the same cleaner again brings it back to the front. A send that's refused moves nothing, and keeps any earlier order.

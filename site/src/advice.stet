@@ -1,9 +1,9 @@
 // The hermit crab's tip at dusk, which is about whatever went most wrong that day.
 import ./rules/cast { Fish, Wrasse }
-import ./rules/opinion { Ending, trusts }
+import ./rules/opinion { Ending, nobody_trusts, trusts }
 import ./rules/season { last_day, will_come }
 import ./rules/station { Station }
-import ./words { names }
+import ./words { all_is_lost, names }
 
 // What happened, and what to do about it tomorrow, if anything can be done.
 data Tip { report: Text, advice: Text? = none }
@@ -17,6 +17,7 @@ pub fn tip(station: Station) -> Text {
   }
 
   Tip { report, advice } = about_the_day(station)
+  if nobody_trusts(station.visits) { return "{report} {all_is_lost}" }
   if station.day < last_day and advice is some(remedy) { "{report} {remedy}" } else { report }
 }
 

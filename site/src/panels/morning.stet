@@ -1,9 +1,10 @@
 import ../game
 import ../lesson/lesson
 import ../rules/cast { Fish }
+import ../rules/opinion { nobody_trusts }
 import ../rules/season { plates_a_day }
 import ../rules/station { Station }
-import ../words { names }
+import ../words { all_is_lost, names }
 
 pub view Morning() {
   <header>
@@ -37,6 +38,7 @@ pub view Morning() {
 }
 
 fn forecast(station: Station) -> Text {
+  if nobody_trusts(station.visits) { return all_is_lost }
   coming = Fish.all.filter(fish => station.crowd.place(fish) is :due(_))
   newcomers = coming.filter(fish => fish.first_day == station.day)
   absent = Fish.all.filter(fish => station.crowd.place(fish) == :elsewhere)

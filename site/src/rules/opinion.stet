@@ -79,6 +79,13 @@ pub fn trusts_either(visits: [Visit], fish: Fish) -> Bool {
   trusts(visits, fish, :pip) or trusts(visits, fish, :nori)
 }
 
+// A fish that has yet to arrive has no opinion, and so still counts as trusting.
+pub fn nobody_trusts(visits: [Visit]) -> Bool {
+  claim result == every fish: Fish { every who: Wrasse { not trusts(visits, fish, who) } }
+
+  not Fish.all.any(fish => trusts_either(visits, fish))
+}
+
 // What a customer thinks of the station as a whole.
 pub fn regard(visits: [Visit], fish: Fish) -> Int {
   (opinion(visits, fish, :pip) + opinion(visits, fish, :nori)) / 2
