@@ -1,7 +1,7 @@
 // What a stray press may cost, tried on every control that the page shows.
 import json
-import test_tabs { BrowserTab, open_blank_tab, wait }
-import ./helpers { at_beat, controls, saved_season, untaught_season }
+import test_tabs { BrowserTab, becomes_true, css, open_blank_tab, wait }
+import ./helpers { at_beat, at_dusk, controls, saved_season, untaught_season }
 import ./rules/season { Season }
 import ./settings { Setting }
 
@@ -81,4 +81,57 @@ test "quick clicks that go from one button to another each spend a plate, and so
   tab.click(other)
   for key in ["enter", "space"] { tab.press_in(other, key) }
   expect plates_spent(tab) == 3
+}
+
+// Loads this day at the beat before its dusk, and sets it playing.
+fn play_last_beat(tab: BrowserTab, day: Int) {
+  opened = untaught_season(7, day: day)
+  go_back_to(tab, at_beat(opened, at_dusk(opened).station.beat - 1))
+  tab.click("Resume")
+}
+
+fn wait_for_dusk(tab: BrowserTab) { expect becomes_true(2s, () => tab.count(css(".tip")) == 1) }
+
+test "whatever is clicked just after dusk comes by itself, the report stays" {
+  set_time_limit(2m)
+  (tab, day) = (open_blank_tab(), each(1, 10))
+  go_back_to(tab, at_dusk(untaught_season(7, day: day)))
+  for control in controls(tab) {
+    play_last_beat(tab, day)
+    wait_for_dusk(tab)
+    tab.click(control)
+    wait(2s)
+    expect tab.is_visible("Dusk on day {day}")
+  }
+}
+
+test "such a dusk ignores clicks and keys for one second, however many, and no longer" {
+  (tab, day) = (open_blank_tab(), each(1, 10))
+  play_last_beat(tab, day)
+  if each(false, true) { tab.click("Fast") }
+  wait_for_dusk(tab)
+  for _ in 0..3 {
+    wait(300ms)
+    tab.click(css(".desk button"))
+    for key in ["enter", "space"] { tab.press_in(css(".desk button"), key) }
+    expect saved_season(tab).phase == :evening
+  }
+
+  wait(100ms)
+  tab.click(css(".desk button"))
+  expect saved_season(tab).phase == (if day == 10 { :over } else { :morning })
+}
+
+test "after a skip, or on a page that opens at dusk, the first press counts" {
+  (tab, day) = (open_blank_tab(), each(1, 10))
+  play_last_beat(tab, day)
+  if each(false, true) {
+    tab.click("Skip to dusk")
+  } else {
+    wait_for_dusk(tab)
+    tab.reload()
+  }
+
+  tab.click(css(".desk button"))
+  expect saved_season(tab).phase == (if day == 10 { :over } else { :morning })
 }
