@@ -18,6 +18,7 @@ The hermit crab's switch and Fast outlast a reload and a new season. Each is off
 
 - In a lesson, Space and Enter take the next step wherever the player last clicked. If "Cancel" or "Done" has been tabbed to, they press that. A click on the picture doesn't pull the plate.
 - A double click or tap on "Snack", or on "Teach" while the crab is teaching, spends one plate. That's a second click on the same button within half a second, or within 0.9 seconds if the browser counts it as a double click. Quick presses on different buttons each spend one, and so do quick presses of a key.
+- When a day that's playing reaches dusk by itself, "Sleep until morning" or "Watch the full moon rise" ignores presses for one second, since it appears where "Pause" was. There's no wait after "Skip to dusk", on a page that opens at dusk, or in another tab.
 
 ## Orders
 

@@ -67,7 +67,16 @@ task run_day {
     await sleep(@beat_length)
     _ = await Window.next_frame()
     @saved.change(it => it.tick())
+    if @season.phase == :evening { hold_report() }
   }
+}
+
+// The button that ends the evening appears where Pause was. It's ignored while this runs, since a
+// press that soon was meant for Pause.
+action hold_report() {
+  restart if running
+
+  await sleep(1s)
 }
 
 pub fn teach(who: Wrasse, skill: Skill, outcome: Outcome) {
@@ -116,7 +125,9 @@ pub fn set_second_turns(is_on: Bool) { @saved.change(it => it.set_second_turns(i
 
 pub fn skip_to_dusk() { @saved.change(it => it.skip_to_dusk()) }
 
-pub fn go_to_sleep() { @saved.change(it => it.sleep()) }
+pub fn go_to_sleep() {
+  if not hold_report.running { @saved.change(it => it.sleep()) }
+}
 
 pub action start_over() {
   skip if running
