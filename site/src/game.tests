@@ -40,6 +40,15 @@ test "a lesson doesn't take the credit for another tab's" {
   expect not tab.has_text(css("body"), "nothing to learn. Patience +15.")
 }
 
+test "with nothing saved, the breakfast that's already chosen leaves another tab's lesson open" {
+  (tab, other) = (open_tab("/"), open_tab("/"))
+  tab.click("Teach Pip patience")
+  other.click("Light for Pip")
+  expect tab.is_visible("Lower the plate") and tab.stored(:local, "reef-wash") is none
+  other.click("Feast for Pip")
+  expect tab.count(css("dialog")) == 0 and saved_season(tab).station.cleaner(:pip).meal == :feast
+}
+
 // Each move that another tab can make on a first morning, and a whole day of them.
 fn moved_on(morning: Season) -> List<Season> {
   var taught = morning, fed = morning, opened = morning

@@ -121,6 +121,19 @@ test "any move ends the notice, even one that can't be saved" {
   expect not tab.is_visible(notice)
 }
 
+test "the breakfast that's already chosen, or a fish in the morning, leaves the notice and the save" {
+  tab = open_with_text(cut_off())
+  for target in ["Light for Pip", css("[data-fish=dotty]")] {
+    tab.click(target)
+    wait(1s)
+    expect tab.is_visible(notice) and tab.stored(:local, "reef-wash") == cut_off()
+    expect tab.stored_keys(:local) == ["reef-wash"]
+  }
+
+  tab.click("Feast for Pip")
+  expect not tab.is_visible(notice)
+}
+
 test "a first visit has no notice, and nor has a season that's started over" {
   tab = open_tab("/")
   expect not tab.is_visible(notice)

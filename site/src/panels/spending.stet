@@ -22,8 +22,8 @@ pub helper plate_spender(on.spend) {
 fn is_double(event: PointerEvent, first: Spent) -> Bool {
   gap_ms = event.time_stamp - first.time_stamp
   match event.click_count {
-    0 => false  // It's a key.
-    1 => gap_ms <= 500.0  // A touch screen may not count its taps.
+    0 => false               // It's a key.
+    1 => gap_ms <= 500.0     // A touch screen may not count its taps.
     else => gap_ms <= 900.0  // The player may have set a slow double click.
   }
 }

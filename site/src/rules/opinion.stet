@@ -81,7 +81,9 @@ pub fn trusts_either(visits: [Visit], fish: Fish) -> Bool {
 
 // A fish that has yet to arrive has no opinion, and so still counts as trusting.
 pub fn nobody_trusts(visits: [Visit]) -> Bool {
-  claim result == every fish: Fish { every who: Wrasse { not trusts(visits, fish, who) } }
+  claim result == every fish: Fish {
+    every who: Wrasse { not trusts(visits, fish, who) }
+  }
 
   not Fish.all.any(fish => trusts_either(visits, fish))
 }

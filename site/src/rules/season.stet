@@ -79,7 +79,9 @@ pub type Season {
   }
   // Once the station is deserted it stays so, and no move brings about a visit.
   claim every pub method {
-    if is_deserted(old @station) { is_deserted(@station) and @station.visits == old @station.visits }
+    if is_deserted(old @station) {
+      is_deserted(@station) and @station.visits == old @station.visits
+    }
   }
   // No move changes the luck.
   claim every method { @seed == old @seed }
