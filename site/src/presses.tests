@@ -2,14 +2,16 @@
 import json
 import test_tabs { BrowserTab, becomes_true, css, open_blank_tab, wait }
 import ./helpers { at_beat, at_dusk, controls, saved_season, untaught_season }
+import ./rules/cast { Fish }
+import ./rules/cleaner { Meal }
 import ./rules/season { Season }
 import ./settings { Setting }
 
 with test_tabs
 
-// Loads the page afresh with this season, and with the hermit crab teaching.
-fn go_back_to(tab: BrowserTab, season: Season) {
-  tab.store(:local, "reef-wash", json.encode(season))
+// Loads the page afresh with this season, or with nothing saved, and with the hermit crab teaching.
+fn go_back_to(tab: BrowserTab, season: Season?) {
+  tab.store(:local, "reef-wash", season.map(it => json.encode(it)))
   tab.store(:local, Setting.coached.key, "true")
   tab.visit("/")
 }
@@ -134,4 +136,43 @@ test "after a skip, or on a page that opens at dusk, the first press counts" {
 
   tab.click(css(".desk button"))
   expect saved_season(tab).phase == (if day == 10 { :over } else { :morning })
+}
+
+// Bruno is at the front of the line, and is sent to Nori.
+fn with_an_order() -> Season {
+  var season = with_a_line()
+  season.send(:bruno, :nori)
+  season
+}
+
+test "whatever is pressed, nothing is saved unless the page shows a change" {
+  set_time_limit(3m)
+  (season, idle_presses) = each((none, 9), (some(with_a_line()), 9), (some(with_an_order()), 9))
+  tab = open_blank_tab()
+  go_back_to(tab, season)
+  saved = tab.stored(:local, "reef-wash")
+  pictured = Fish.all.filter(fish => tab.count(css("[data-fish={fish.name}] .name")) == 1)
+  var found = 0
+  for target in controls(tab) + pictured.map(fish => css("[data-fish={fish.name}]")) {
+    go_back_to(tab, season)
+    before = tab.screen()
+    tab.click(target)
+    if tab.screen() != before { continue }
+    found += 1
+    expect tab.stored(:local, "reef-wash") == saved
+  }
+
+  expect found == idle_presses
+}
+
+test "a press is a move if it changes the newest save, even one that this tab hasn't heard of" {
+  var fed = Season(7)
+  fed.choose_meal(:pip, :feast)
+  tab = open_blank_tab()
+  go_back_to(tab, Season(7))
+  tab.store(:local, "reef-wash", json.encode(fed), is_heard: false)
+  meal = each(Meal.light, Meal.feast)
+  tab.click("{meal.title} for Pip")
+  expect saved_season(tab).station.cleaner(:pip).meal == meal
+  expect tab.attribute("{meal.title} for Pip", "aria-pressed") == "true"
 }

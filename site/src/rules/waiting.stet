@@ -138,10 +138,11 @@ spec fn was_called(before: Station, after: Station, who: Wrasse, fish: Fish) -> 
 }
 
 // A fish in line goes ahead of all the others, who keep their order. Nobody gains any patience by
-// it, or joins or leaves the line.
+// it, or joins or leaves the line. If it's at the front already, nothing changes at all.
 pub spec fn was_waved(before: Crowd, after: Crowd, waved: Fish) -> Bool {
   if before.place(waved) is not :waiting(_, _) { return after == before }
   line = before.line()
+  if line.first() == waved { return after == before }
   is_in_order = every i in 0..line.size {
     line[i] == waved
       or (after.place(waved).ticket() < after.place(line[i]).ticket() and every j in 0..i {
