@@ -10,7 +10,7 @@ A game about raising Pip and Nori, two cleaner wrasses who would rather nibble t
 
 The season is saved in the browser after every move. A lesson that's left half done isn't, and costs no plate. It starts over if the page is hidden. A move in another tab pauses this one, and closes any question or lesson that's open in it.
 
-If the save can't be read, the page starts a new season and says "Your saved season couldn't be read, so this is a new one." The notice doesn't block play, and goes when it's dismissed or a move is made. A reload before any move shows it again. The first move keeps the old text under the key "reef-wash.unread". A press that changes nothing, such as on the breakfast that's already chosen, isn't a move. A page that already has a season when its save is damaged goes on with that season, and shows no notice.
+If the save can't be read, the page starts a new season and says "Your saved season couldn't be read, so this is a new one." The notice doesn't block play, and goes when it's dismissed or a move is made. A reload before any move shows it again. The first move keeps the old text under the key "reef-wash.unread". A page that already has a season when its save is damaged goes on with that season, and shows no notice.
 
 The hermit crab's switch and Fast outlast a reload and a new season. Each is off for a new player, or if what was stored for it can't be read. Changing one isn't a move, so it leaves the save and any other tab alone. An open tab keeps its own settings, and a page that's opened later gets the last choice that was made for each. If the browser's storage is full, a choice lasts only until the page is reloaded. A reloaded day still opens paused.
 
@@ -19,6 +19,9 @@ The hermit crab's switch and Fast outlast a reload and a new season. Each is off
 - In a lesson, Space and Enter take the next step wherever the player last clicked. If "Cancel" or "Done" has been tabbed to, they press that. A click on the picture doesn't pull the plate.
 - A double click or tap on "Snack", or on "Teach" while the crab is teaching, spends one plate. That's a second click on the same button within half a second, or within 0.9 seconds if the browser counts it as a double click. Quick presses on different buttons each spend one, and so do quick presses of a key.
 - When a day that's playing reaches dusk by itself, "Sleep until morning" or "Watch the full moon rise" ignores presses for one second, since it appears where "Pause" was. There's no wait after "Skip to dusk", on a page that opens at dusk, or in another tab.
+- A press that changes nothing isn't a move, such as on the breakfast that's already chosen, or a wave for the fish that's already at the front. It saves nothing, and leaves the notice and any other tab alone.
+
+These are only tested, though the compiler checks that every move but starting over is saved by the one function that drops a press that changes nothing.
 
 ## Orders
 
@@ -76,7 +79,7 @@ Opinions aren't saved, so an older save gets them by this rule as soon as it's o
 **Locals wait, and travelers leave.**
 - Proved: a local who trusts either cleaner keeps its place until it's called or the station closes, at beat 48. Any other fish that isn't called leaves once it has waited seven beats, or at closing time, and no sooner. A traveler's countdown ends on the beat when it leaves.
 - Proved: a cleaner calls a customer only if it's free, awake and not on a break. It's awake if its hunger is 12 or more. It then calls the first fish in line that trusts it, leaving out any that's sent to the other cleaner or that the other calls.
-- Proved: a wave puts a fish in line at the front, and leaves the others in their order. It gives nobody more patience, and moves no fish that isn't in line.
+- Proved: a wave puts a fish in line at the front, and leaves the others in their order. It gives nobody more patience, and moves no fish that isn't in line. For the fish that's already at the front, it changes nothing.
 - Only tested: which cleaner picks first, and the order of fish that arrive together.
 
 **Orders are obeyed, and do nothing else.**

@@ -27,6 +27,18 @@ pub live beat_length = if @is_fast { 400ms } else { 1s }
 
 fn new_season() -> Season { Season(u32.wrap(Random.below(1 << 32))) }
 
+type NoChange {}
+
+// A press that changes nothing isn't a move, so it mustn't be saved. The slot would save it if it
+// had no season yet, but it saves nothing when the change fails.
+fn make_move(move: pure fn(edit Season)) {
+  @saved.change(it => {
+    before = it
+    move(edit it)
+    if it == before { fail NoChange {} }
+  }) catch NoChange(_) {}
+}
+
 // Another tab has made a move, so whatever was begun here is about a season that has changed.
 fn give_way() {
   pause()
@@ -66,7 +78,7 @@ task run_day {
   loop {
     await sleep(@beat_length)
     _ = await Window.next_frame()
-    @saved.change(it => it.tick())
+    make_move(it => it.tick())
     if @season.phase == :evening { hold_report() }
   }
 }
@@ -80,10 +92,10 @@ action hold_report() {
 }
 
 pub fn teach(who: Wrasse, skill: Skill, outcome: Outcome) {
-  @saved.change(it => it.teach(who, skill, outcome))
+  make_move(it => it.teach(who, skill, outcome))
 }
 
-pub fn choose_meal(who: Wrasse, meal: Meal) { @saved.change(it => it.choose_meal(who, meal)) }
+pub fn choose_meal(who: Wrasse, meal: Meal) { make_move(it => it.choose_meal(who, meal)) }
 
 pub action open_station() {
   skip if running
@@ -96,7 +108,7 @@ pub action open_station() {
       decline: "Keep teaching",
     )
   if not is_sure { return }
-  @saved.change(it => it.open())
+  make_move(it => it.open())
   @is_playing = true
 }
 
@@ -109,24 +121,22 @@ pub fn toggle_speed() {
   settings.remember(:fast, @is_fast)
 }
 
-pub fn wave_forward(fish: Fish) { @saved.change(it => it.wave_forward(fish)) }
+pub fn wave_forward(fish: Fish) { make_move(it => it.wave_forward(fish)) }
 
-pub fn send(fish: Fish, who: Wrasse) { @saved.change(it => it.send(fish, who)) }
+pub fn send(fish: Fish, who: Wrasse) { make_move(it => it.send(fish, who)) }
 
-pub fn send_to_either(fish: Fish) { @saved.change(it => it.send_to_either(fish)) }
+pub fn send_to_either(fish: Fish) { make_move(it => it.send_to_either(fish)) }
 
-pub fn set_break(who: Wrasse, is_on_break: Bool) {
-  @saved.change(it => it.set_break(who, is_on_break))
-}
+pub fn set_break(who: Wrasse, is_on_break: Bool) { make_move(it => it.set_break(who, is_on_break)) }
 
-pub fn give_snack(who: Wrasse) { @saved.change(it => it.give_snack(who)) }
+pub fn give_snack(who: Wrasse) { make_move(it => it.give_snack(who)) }
 
-pub fn set_second_turns(is_on: Bool) { @saved.change(it => it.set_second_turns(is_on)) }
+pub fn set_second_turns(is_on: Bool) { make_move(it => it.set_second_turns(is_on)) }
 
-pub fn skip_to_dusk() { @saved.change(it => it.skip_to_dusk()) }
+pub fn skip_to_dusk() { make_move(it => it.skip_to_dusk()) }
 
 pub fn go_to_sleep() {
-  if not hold_report.running { @saved.change(it => it.sleep()) }
+  if not hold_report.running { make_move(it => it.sleep()) }
 }
 
 pub action start_over() {

@@ -86,7 +86,7 @@ test "a tab that was frozen catches up as it's shown" {
 test "looking away loses neither a question nor the moves that couldn't be saved" {
   tab = open_with(Season(7))
   tab.set_storage_full(each(false, true))
-  for step in ["Feast for Pip", "Open for business"] { tab.click(step) }
+  for step in ["Feast for Pip", "Light for Nori", "Open for business"] { tab.click(step) }
   tab.hide()
   tab.show()
   expect tab.is_visible("Open with 3 plates unused?")

@@ -95,11 +95,11 @@ pub spec fn Crowd.is_one_to_a_cleaner(self) -> Bool {
 pub fn Crowd.wave_forward(edit self, fish: Fish) {
   claim was_waved(old self, self, fish)
 
-  if @place(fish) is not :waiting(_, _) { return }
+  line = @line()
+  if @place(fish) is not :waiting(_, _) or line.first() == fish { return }
 
   // The whole line gets new tickets, so that no number of waves can run out of lower ones. They're
   // negative, since a fish that arrives later takes its beat as its ticket.
-  line = @line()
   for at, other in line {
     invariant every it: Fish {
       if not line[..at].has(it) { @place(it) == old @place(it) }
