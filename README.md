@@ -10,7 +10,7 @@ A game about raising Pip and Nori, two cleaner wrasses who would rather nibble t
 
 The season is saved in the browser after every move. A lesson that's left half done isn't, and costs no plate. It starts over if the page is hidden. A move in another tab pauses this one, and closes any question or lesson that's open in it.
 
-If the save can't be read, the page starts a new season and says "Your saved season couldn't be read, so this is a new one." The notice doesn't block play, and goes when it's dismissed or a move is made. A reload before any move shows it again. The first move keeps the old text under the key "reef-wash.unread". A page that already has a season when its save is damaged goes on with that season, and shows no notice.
+If the save can't be read, the page starts a new season and says "Your saved season couldn't be read, so this is a new one." The notice doesn't block play, and goes when it's dismissed or a move is made. A reload before any move shows it again. The first move keeps the old text under the key "reef-wash.unread", or "reef-wash.unread.2" and so on if that one is taken. A page that already has a season when its save is damaged goes on with that season, and shows no notice.
 
 The hermit crab's switch and Fast outlast a reload and a new season. Each is off for a new player, or if what was stored for it can't be read. Changing one isn't a move, so it leaves the save and any other tab alone. An open tab keeps its own settings, and a page that's opened later gets the last choice that was made for each. If the browser's storage is full, a choice lasts only until the page is reloaded. A reloaded day still opens paused.
 
@@ -21,7 +21,7 @@ The hermit crab's switch and Fast outlast a reload and a new season. Each is off
 - When a day that's playing reaches dusk by itself, "Sleep until morning" or "Watch the full moon rise" ignores presses for one second, since it appears where "Pause" was. There's no wait after "Skip to dusk", on a page that opens at dusk, or in another tab.
 - A press that changes nothing isn't a move, such as on the breakfast that's already chosen, or a wave for the fish that's already at the front. It saves nothing, and leaves the notice and any other tab alone.
 
-These are only tested, though the compiler checks that every move but starting over is saved by the one function that drops a press that changes nothing.
+These are only tested, and the 0.9 seconds has only been tried by hand. The compiler checks that every move but starting over goes through `make_move`, which is what leaves an unchanged season unsaved.
 
 ## Orders
 
@@ -128,7 +128,7 @@ Everything else is only tested. Generated seasons are compared with a plain mode
 ## Choices that the brief left open
 
 - Each customer has a separate opinion of each cleaner, and lets others go ahead to one that it distrusts.
-- A fish that trusts neither goes to the shrimp. Every other day it joins the line for seven beats to watch, which is the only way to win it back, and takes another fish's visit. Even a local leaves after that.
+- A fish that trusts neither goes to the shrimp. Every other day it joins the line for seven beats to watch, which is the only way to win it back. Even a local leaves after that. So once every fish trusts neither, there's nothing to watch, and the season is lost.
 - Fish don't gossip, so newcomers arrive on set days, whatever the reputation is.
 - An abandoned lesson is free, since an interruption shouldn't cost a plate. The next try has the same rolls.
 - Sending a fish to the same cleaner again brings it back to the front. A send that's refused moves nothing, and keeps any earlier order.
