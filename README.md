@@ -137,6 +137,13 @@ Everything else is only tested. Generated seasons are compared with a plain mode
 - A fish that rejoins the line on the beat when others arrive takes its place among them, as one of them would. "second turn" is on its card, and not in the picture.
 - A first morning isn't saved until a move is made, so an untouched one may be dealt again on a reload.
 
+## Known limits
+
+- A browser that's killed can lose up to a minute of moves.
+- The news has two lines, so a third thing in one beat isn't shown.
+- A wave button's name for a screen reader leaves out "second turn" and "leaves in 3".
+- The crab may advise lessons after a nibble at 1%, though no lesson could lower those odds.
+
 ## The code
 
 The rules are in site/src/rules/, which has no vars or views. Nor do reef/standing.stet, which has the memories, and advice.stet, which has the tip. What's proved of a beat is proved of `Season.tick`, which the page calls, and bite.stet, waiting.stet and turns.stet spell it out.
