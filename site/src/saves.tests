@@ -134,6 +134,17 @@ test "the breakfast that's already chosen, or a fish in the morning, leaves the 
   expect not tab.is_visible(notice)
 }
 
+test "a second unreadable save is kept beside the first" {
+  (first, second) = (cut_off(), six_beats()[..100])
+  tab = open_with_text(first)
+  tab.click("Feast for Pip")
+  tab.store(:local, "reef-wash", second)
+  tab.reload()
+  tab.click("Feast for Pip")
+  expect tab.stored(:local, "reef-wash.unread") == first
+  expect tab.stored(:local, "reef-wash.unread.2") == second
+}
+
 test "a first visit has no notice, and nor has a season that's started over" {
   tab = open_tab("/")
   expect not tab.is_visible(notice)

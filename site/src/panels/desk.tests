@@ -1,6 +1,8 @@
 // With seed 7, Pip nibbles Duchess at beat 5, Nori finishes Tango at 6, and Paloma leaves at 9.
 import test_tabs { css, open_tab, wait }
-import ../helpers { open_for_business, open_with, saved_season, season_with, visit }
+import ../helpers {
+  at_beat, coached_season, open_for_business, open_with, saved_season, season_with, visit,
+}
 import ../rules/season { Season }
 
 with test_tabs
@@ -88,4 +90,13 @@ test "a fish in line says whom it's avoiding" {
   tab.click("Resume")
   wait(7500ms)
   expect tab.texts(css(".news li")).has("Tango trusts neither of them, and left for the shrimp.")
+}
+
+test "the news has two lines, so a third thing in one beat isn't shown" {
+  season = at_beat(coached_season(7, day: 6, pip: :hearty, nori: :hearty), 9)
+  expect season.station.crowd.place(:luna) == :gone(:impatient, 9)
+  expect open_with(season).texts(css(".news li")) == [
+    "Nori left Duchess spotless, with 4 watching.",
+    "Stiletto couldn't wait, and left for the shrimp.",
+  ]
 }

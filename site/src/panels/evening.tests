@@ -44,6 +44,14 @@ test "the season ends after ten days, with its friends around, and can be played
   expect tab.is_visible("Day 1 of 10") and saved_season(tab).station.visits.is_empty()
 }
 
+test "lessons and waves can make the station the pride of the reef" {
+  tab = open_with(at_dusk(coached_season(1, day: 10, waves: true), waves: true))
+  tab.click("Watch the full moon rise")
+  expect tab.texts(css(".desk h2")) == ["The season ends: The pride of the reef"]
+  expect tab.texts(css(".tally .gold")) == ["70"]
+  expect tab.has_text(css(".tip"), "and 11 of your 12 regulars came to watch it")
+}
+
 fn tip_at_dusk(opened: Season, waves: Bool = false) -> Text {
   shown = open_with(at_dusk(opened, waves: waves)).texts(css(".tip"))
   shown[0].replace("The hermit crab says: ", "")

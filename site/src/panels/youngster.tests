@@ -68,3 +68,24 @@ test "a double click on Teach spends one plate, and a quick click on another Tea
   expect tab.texts(css(".skill b")) == ["15", "0", "12", "0"]
   expect tab.is_visible("1 plate left today")
 }
+
+test "the odds stop at 1%, and a cleaner that has patience but no poise is advised poise" {
+  tab = open_with(Season(7))
+  tab.click(css("[role=switch]"))
+  for _ in 0..3 {
+    tab.click("Teach Pip patience")
+    wait(1s)
+  }
+
+  expect tab.texts(css("#pip .odds p")) == ["11% chance of a nibble with each bite"]
+  tab.click("Feast for Pip")
+  expect tab.texts(css("#pip .odds p")) == ["1% chance of a nibble, as low as it goes"]
+  expect tab.texts(css("#pip dt")) == ["Craving", "Hunger", "Patience", "2 watching"]
+  expect tab.texts(css("#pip dd")) == ["+6", "+5", "−9", "−1"]
+
+  for step in ["Light for Pip", "Open for business", "Skip to dusk"] { tab.click(step) }
+  expect tab.texts(css(".tip")) == [
+    "The hermit crab says: Pip has a taste for slime, and nibbled 1 customer."
+      + " Teach some poise, or serve a bigger breakfast.",
+  ]
+}

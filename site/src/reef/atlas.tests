@@ -1,5 +1,6 @@
 import test_tabs { css }
 import ../helpers { open_with, season_with, visit }
+import ../rules/season { Season }
 
 with test_tabs
 
@@ -17,4 +18,14 @@ test "a trail leads to the station or the wreck, and a stranger has none" {
   expect tab.texts(css("#home-tango text")) == ["Tango", "Prefers the shrimp"]
   tab.click(css("#home-tango > circle"))
   expect tab.is_visible("Tango the blue tang")
+}
+
+test "Enter or Space on a fish's home opens its dossier" {
+  tab = open_with(Season(7))
+  tab.click("The reef")
+  tab.press_in(css("#home-dotty"), "enter")
+  expect tab.texts(css(".dossier h2")) == ["Dotty the yellow boxfish"]
+  tab.click("Close")
+  tab.press_in(css("#home-paloma"), "space")
+  expect tab.texts(css(".dossier h2")) == ["Paloma the parrotfish"]
 }

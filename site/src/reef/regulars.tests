@@ -3,6 +3,7 @@ import ../helpers {
   at_beat, coached_season, open_for_business, open_with, saved_season, season_with, visit,
 }
 import ../rules/opinion { Ending, Visit }
+import ../rules/season { Season }
 
 with test_tabs
 
@@ -113,4 +114,25 @@ test "a famous station doesn't win back a fish that has seen none of its good wo
   expect saved_season(tab).station.crowd.place(:tango) is :gone(:distrustful, _)
   tab.click("Sleep until morning")
   expect tab.has_text(css(".forecast"), "Gone to the shrimp: Tango.")
+}
+
+test "a fish that has yet to arrive has a card with no name, which says when it will" {
+  expect open_with(Season(7)).texts(css(".expected")) == [
+    "A local who arrives on day 2",
+    "A local who arrives on day 3",
+    "A traveler who arrives on day 2",
+    "A traveler who arrives on day 4",
+    "A traveler who arrives on day 5",
+    "A traveler who arrives on day 6",
+  ]
+}
+
+test "a dossier says what its fish carries, and how much it will put up with" {
+  (name, facts) = each(
+    ("Bruno", "A local, carrying 5 parasites. Won't go to a cleaner at −30 or below."),
+    ("Tango", "A traveler, carrying 4 parasites. Won't go to a cleaner at −20 or below."),
+  )
+  tab = open_with(Season(7))
+  tab.click("About {name}")
+  expect tab.texts(css(".dossier .facts")) == [facts]
 }

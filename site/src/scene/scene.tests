@@ -23,6 +23,17 @@ test "a nibble upsets its victim and everyone in line, and nobody else" {
   expect tab.count(css(".gaze")) == 8 and tab.count(css(".gaze.shocked")) == 4
 }
 
+test "an unfinished visit earns a little from its customer, and less from the line" {
+  tab = open_with(at_beat(untaught_season(7), 4))
+  for _ in 0..3 { tab.press_in("Give Pip a snack", "enter") }
+  tab.click("Resume")
+  wait(1500ms)
+  expect tab.texts(css("[data-fish=duchess] .speech")) == ["Is that it?"]
+  expect tab.texts(css("[data-fish=duchess] .change")) == ["Pip +6"]
+  expect tab.texts(css(".in-line .change")) == ["Pip +1"; 4] and tab.count(css(".change")) == 5
+  expect tab.texts(css(".news li")) == ["Pip got too full to finish Duchess, with 4 watching."]
+}
+
 test "parasites go from the drawing as they're eaten" {
   tab = open_for_business(7)
   tab.click("Resume")
