@@ -49,7 +49,7 @@ pub spec fn is_credited(before: Station, after: Station, who: Wrasse) -> Bool {
   }
 }
 
-spec fn is_cleaning(station: Station, who: Wrasse, fish: Fish) -> Bool {
+pub spec fn is_cleaning(station: Station, who: Wrasse, fish: Fish) -> Bool {
   station.crowd.place(fish) is :being_cleaned(cleaner, _) and cleaner == who
 }
 

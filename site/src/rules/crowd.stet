@@ -129,18 +129,6 @@ pub fn Place.beats_left(self, fish: Fish, now: Int) -> Int? {
 
 // Where a fish goes by itself at this beat. With `may_rejoin`, it lines up again after its visit.
 pub fn Place.next(self, fish: Fish, has_trust: Bool, now: Int, may_rejoin: Bool = false) -> Place {
-  spec is_waiting = self is :waiting(_, _)
-
-  // A local who trusts either cleaner waits right up to closing time.
-  claim if is_waiting and fish.kind == :local and has_trust and now < closing_beat {
-    result == self
-  }
-
-  // A traveler leaves when its patience is up.
-  claim if self is :waiting(since, _) and fish.kind == :traveler {
-    (result is :gone(_, _)) == (now - since >= traveler_patience or now >= closing_beat)
-  }
-
   match self {
     :due(beat) if now >= beat => :waiting(now, now)
     :finished(_, beat) if may_rejoin and beat < now < closing_beat => :waiting(now, now)

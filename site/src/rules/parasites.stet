@@ -44,11 +44,6 @@ pub fn Parasites.caught_by(self, fish: Fish) -> Int { @hosts[Int(fish)].caught }
 // Those that a fish has caught and no longer carries. New ones can't hide a loss from this.
 pub spec fn Parasites.lost_by(self, fish: Fish) -> Int { @caught_by(fish) - @on(fish) }
 
-// Those that are on a customer or in a cleaner.
-pub spec fn Parasites.in_play(self) -> Int {
-  @hosts.sum(host => host.carried) + @eaten[0] + @eaten[1]
-}
-
 pub fn Parasites.eat(edit self, cleaner: Wrasse, customer: Fish) {
   proved require @on(customer) > 0
   claim every fish: Fish {

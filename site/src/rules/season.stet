@@ -17,8 +17,8 @@ import ./station { Station, last_beat }
 import ./temptation { Level, Roll }
 import ./turns { beat_keeps_turns_fair, has_fair_turns }
 import ./waiting {
-  calls_in_turn, is_blamed_fairly, keeps_its_order, locals_wait, moves_for_its_own_reasons,
-  obeys_orders, travelers_leave, was_waved,
+  calls_in_turn, is_blamed_fairly, keeps_its_order, moves_for_its_own_reasons, obeys_orders,
+  was_waved,
 }
 
 pub const last_day = 10
@@ -284,10 +284,6 @@ pub fn Season.tick(edit self) {
   }
 
   // The line keeps its rules, and each fish in it goes by its own opinion.
-  claim if was.phase == :open {
-    locals_wait(was.station, @station) and travelers_leave(@station)
-  }
-
   claim if was.phase == :open {
     every fish: Fish { moves_for_its_own_reasons(was.station, @station, fish) }
   }

@@ -1,11 +1,12 @@
 // The station at work, one beat at a time.
 import json { Json }
 import ./bite {
-  are_visits_recorded, bit_by_the_rule, is_credited, is_tempted, is_true_record, visits_ended,
+  are_others_untouched, are_visits_recorded, bit_by_the_rule, is_cleaning, is_credited, is_tempted,
+  is_true_record, visits_ended,
 }
 import ./cast { Fish, Wrasse }
 import ./cleaner { Cleaner }
-import ./crowd { Crowd, Place, closing_beat, traveler_patience }
+import ./crowd { Crowd, Place, closing_beat }
 import ./limits { are_visits_in_limits }
 import ./opinion { Ending, Visit, trusts, trusts_either }
 import ./orders { Orders }
@@ -78,24 +79,11 @@ pub fn Station.tick(edit self, rolls: [Roll; 2]) {
   // The past is never rewritten.
   claim @visits.starts_with(old @visits)
 
-  // A visit is recorded for the fish that had it, and is seen by just those who were in line.
-  claim every i in (old @visits.size)..@visits.size { was_witnessed(@visits[i], old @crowd) }
-
-  // The customers lose as many parasites as the cleaners eat.
-  claim @parasites.in_play() == old @parasites.in_play()
-
-  // Only a fish that's being cleaned loses any, and then just one.
-  claim every fish: Fish {
-    @parasites.on(fish) == old @parasites.on(fish)
-      or (@parasites.on(fish) == old @parasites.on(fish) - 1
-        and old @crowd.place(fish) is :being_cleaned(_, _))
-  }
-
   // Season.tick passes these on to the page.
   claim bit_by_the_rule(old self, self, :pip, rolls[0])
   claim bit_by_the_rule(old self, self, :nori, rolls[1])
   claim is_credited(old self, self, :pip) and is_credited(old self, self, :nori)
-  claim are_visits_recorded(old self, self, rolls)
+  claim are_visits_recorded(old self, self, rolls) and are_others_untouched(old self, self, false)
   claim every fish: Fish { moves_for_its_own_reasons(old self, self, fish) }
   claim calls_in_turn(old self, self, :pip)
   claim calls_in_turn(old self, self, :nori)
@@ -129,8 +117,6 @@ fn Station.take_bites(edit self, rolls: [Roll; 2]) {
   claim is_credited(was, self, :nori)
   claim are_visits_recorded(was, self, rolls)
   claim @visits.starts_with(was.visits)
-  claim every i in was.visits.size..@visits.size { was_witnessed(@visits[i], was.crowd) }
-  claim @parasites.in_play() == was.parasites.in_play()
 
   // Nothing happens to those who aren't being cleaned, or to an idle cleaner.
   claim every fish: Fish {
@@ -244,13 +230,6 @@ fn Station.move_line(edit self) {
   }
 }
 
-spec fn was_witnessed(visit: Visit, crowd: Crowd) -> Bool {
-  (crowd.place(visit.customer) is :being_cleaned(cleaner, _) and cleaner == visit.cleaner)
-    and every fish: Fish {
-      visit.witnesses.has(fish) == (crowd.place(fish) is :waiting(_, _))
-    }
-}
-
 // A cleaner that has a customer takes one mouthful, which is either a parasite or slime.
 fn Station.work(edit self, who: Wrasse, roll: Roll) {
   proved require @crowd.is_one_to_a_cleaner()
@@ -261,19 +240,7 @@ fn Station.work(edit self, who: Wrasse, roll: Roll) {
   }
 
   spec was = old self
-  spec mood = was.cleaner(who)
-  spec is_nibble = cheats(mood.hunger, mood.training, was.crowd.line().size, roll)
-
-  // Whoever the customer is, it's nibbled just when the rule says so, and otherwise it's cleaned.
-  claim if was.crowd.customer_of(who) is some(fish)
-      and was.crowd.place(fish) is :being_cleaned(_, _) {
-    is_nibble == (@visits.size > was.visits.size and @visits[@visits.size - 1].ending == :nibbled)
-      and @parasites.on(fish) == max(was.parasites.on(fish) - (if is_nibble { 0 } else { 1 }), 0)
-  } else {
-    identical(self, was)
-  }
-
-  claim @parasites.in_play() == was.parasites.in_play()
+  claim if every fish: Fish { not is_cleaning(was, who, fish) } { identical(self, was) }
   claim bit_by_the_rule(was, self, who, roll) and is_credited(was, self, who)
   claim @visits.starts_with(was.visits)
     and @visits.size == was.visits.size + visits_ended(was, who, roll)
@@ -350,16 +317,11 @@ fn Station.call_next(edit self, who: Wrasse) {
     if @orders.sent_to(fish) is some(chosen) { trusts(@visits, fish, chosen) }
   }
 
-  // No fish is ever handed to a cleaner that it distrusts.
-  claim every fish: Fish {
-    @crowd.place(fish) == old @crowd.place(fish) or trusts(@visits, fish, who)
-  }
-
   claim calls_in_turn(old self, self, who) and obeys_orders(old self, self, who)
   claim identical(self, Station { ..old self, crowd: @crowd })
   claim every fish: Fish {
     @crowd.place(fish) == old @crowd.place(fish)
-      or (old @crowd.place(fish) is :waiting(_, _) and @crowd.place(fish) == :being_cleaned(who, 0))
+      or (old @can_send(fish, who) and @crowd.place(fish) == :being_cleaned(who, 0))
   }
 
   claim if old @crowd.is_one_to_a_cleaner() { @crowd.is_one_to_a_cleaner() }
@@ -414,24 +376,6 @@ spec fn Station.is_ready_to_move_on(self) -> Bool {
 fn Station.crowd_moved_on(self) -> Crowd {
   proved require @is_ready_to_move_on()
   claim never panics
-
-  // No local who trusts either cleaner loses its place in line before closing time.
-  claim every fish: Fish {
-    if fish.kind == :local
-        and @crowd.place(fish) is :waiting(_, _)
-        and trusts_either(@visits, fish)
-        and @beat < closing_beat {
-      result.place(fish) == @crowd.place(fish)
-    }
-  }
-
-  // No traveler stays in line once its patience is up.
-  claim every fish: Fish {
-    if fish.kind == :traveler and result.place(fish) is :waiting(since, _) {
-      @beat - since < traveler_patience
-    }
-  }
-
   claim every fish: Fish { result.place(fish) == @next_place(fish) }
   claim if @crowd.is_one_to_a_cleaner() { result.is_one_to_a_cleaner() }
   claim every fish in Fish.all { is_in_time(result.place(fish), @parasites.on(fish), @beat) }

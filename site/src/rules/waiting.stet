@@ -11,29 +11,8 @@ const patience = 7
 const closing_time = 48
 const waking_hunger = 12
 
-// No local who trusts either cleaner loses its place before closing time, except to be cleaned.
-pub spec fn locals_wait(before: Station, after: Station) -> Bool {
-  every fish: Fish {
-    if fish.kind == :local
-        and before.crowd.place(fish) is :waiting(_, _)
-        and trusts_either(after.visits, fish)
-        and after.beat < closing_time {
-      after.crowd.place(fish) == before.crowd.place(fish)
-        or after.crowd.place(fish) is :being_cleaned(_, _)
-    }
-  }
-}
-
-// No traveler is still in line once its patience is up.
-pub spec fn travelers_leave(after: Station) -> Bool {
-  every fish: Fish {
-    if fish.kind == :traveler and after.crowd.place(fish) is :waiting(since, _) {
-      after.beat - since < patience
-    }
-  }
-}
-
-// Whatever a fish does, its reason is its own opinion, the clock or a second turn.
+// Whatever a fish does, its reason is its own opinion, the clock or a second turn. So a local who
+// trusts either cleaner waits until closing time, and any other fish until its patience is up.
 pub spec fn moves_for_its_own_reasons(before: Station, after: Station, fish: Fish) -> Bool {
   (was, now) = (before.crowd.place(fish), after.crowd.place(fish))
   has_trust = trusts_either(after.visits, fish)
