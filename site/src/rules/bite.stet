@@ -6,6 +6,20 @@ import ./opinion { Ending, Visit }
 import ./station { Station }
 import ./temptation { Roll, cheats }
 
+pub spec fn follows_the_bite_rules(
+  before: Station,
+  after: Station,
+  rolls: [Roll; 2],
+  is_dusk: Bool,
+) -> Bool {
+  bit_by_the_rule(before, after, :pip, rolls[0])
+    and bit_by_the_rule(before, after, :nori, rolls[1])
+    and is_credited(before, after, :pip)
+    and is_credited(before, after, :nori)
+    and are_visits_recorded(before, after, rolls)
+    and are_others_untouched(before, after, is_dusk)
+}
+
 // The customer has no part in this.
 pub spec fn is_tempted(before: Station, who: Wrasse, roll: Roll) -> Bool {
   watchers = Fish.all.count(fish => before.crowd.place(fish) is :waiting(_, _))
@@ -92,7 +106,7 @@ pub spec fn is_true_record(
 
 // A fish that isn't being cleaned keeps its parasites. Only at dusk, and only if it missed its
 // turn, does it lose half to the shrimp.
-pub spec fn are_others_untouched(before: Station, after: Station, is_dusk: Bool) -> Bool {
+spec fn are_others_untouched(before: Station, after: Station, is_dusk: Bool) -> Bool {
   every fish: Fish {
     if before.crowd.place(fish) is not :being_cleaned(_, _) {
       missed_turn =

@@ -1,7 +1,7 @@
 // A whole game: ten days of lessons, business and sleep. Each move is ignored outside its phase.
 import json { Json }
 import random
-import ./bite { are_others_untouched, are_visits_recorded, bit_by_the_rule, is_credited }
+import ./bite { follows_the_bite_rules }
 import ./cast { Fish, Wrasse, cast_size }
 import ./cleaner { Cleaner, Meal, Outcome, Skill }
 import ./crowd { Crowd }
@@ -16,10 +16,7 @@ import ./parasites { Parasites }
 import ./station { Station, last_beat }
 import ./temptation { Level, Roll }
 import ./turns { beat_keeps_turns_fair, has_fair_turns }
-import ./waiting {
-  calls_in_turn, is_blamed_fairly, keeps_its_order, moves_for_its_own_reasons, obeys_orders,
-  was_waved,
-}
+import ./waiting { follows_the_line_rules, was_waved }
 
 pub const last_day = 10
 pub const plates_a_day = 3
@@ -255,58 +252,20 @@ pub fn Season.give_snack(edit self, who: Wrasse) {
 pub fn Season.tick(edit self) {
   claim never panics
 
+  // While the station is open, each call is one beat, which keeps the rules that bite.stet and
+  // waiting.stet spell out.
   spec was = old self
-
-  // While the station is open, each call is one beat. Dusk comes as soon as everyone has gone.
+  spec rolls = rolls_at(was.seed, was.station.day, was.station.beat + 1)
   claim if was.phase == :open {
-    @station.day == was.station.day
-      and @station.beat == was.station.beat + 1
-      and @phase == (if @station.crowd.has_dispersed() { Phase.evening } else { Phase.open })
-      and @logbook.size == was.logbook.size + (if @phase == :evening { 1 } else { 0 })
+    is_one_beat_on(was, self)
+      and follows_the_bite_rules(was.station, @station, rolls, @phase == :evening)
+      and follows_the_line_rules(was.station, @station)
   } else {
     identical(self, was)
   }
 
-  // Whoever the customers are, each bite follows the rule, and is counted and recorded.
-  spec rolls = rolls_at(was.seed, was.station.day, was.station.beat + 1)
-  claim if was.phase == :open {
-    every who: Wrasse { bit_by_the_rule(was.station, @station, who, rolls[Int(who)]) }
-  }
-
-  claim if was.phase == :open {
-    every who: Wrasse { is_credited(was.station, @station, who) }
-  }
-
-  claim if was.phase == :open { are_visits_recorded(was.station, @station, rolls) }
-
-  claim if was.phase == :open {
-    are_others_untouched(was.station, @station, @phase == :evening)
-  }
-
-  // The line keeps its rules, and each fish in it goes by its own opinion.
-  claim if was.phase == :open {
-    every fish: Fish { moves_for_its_own_reasons(was.station, @station, fish) }
-  }
-
-  claim if was.phase == :open {
-    every who: Wrasse { calls_in_turn(was.station, @station, who) }
-  }
-
-  // The orders are obeyed, last as long as they should, and are blamed only for what they did.
-  claim if was.phase == :open {
-    every who: Wrasse { obeys_orders(was.station, @station, who) }
-  }
-
-  claim if was.phase == :open {
-    every fish: Fish { keeps_its_order(was.station, @station, fish) }
-  }
-
+  // A break lasts until dusk.
   claim if @phase == :open { @station.orders.breaks == was.station.orders.breaks }
-  claim if was.phase == :open {
-    every who: Wrasse {
-      every fish: Fish { is_blamed_fairly(was.station, @station, who, fish) }
-    }
-  }
 
   if @phase != :open { return }
   health_at_dawn = @health()
@@ -320,6 +279,15 @@ pub fn Season.tick(edit self) {
     send_to_shrimp(edit @station.parasites, @station.crowd)
     @logbook.push(write_entry(@station, health_at_dawn))
   }
+}
+
+// Dusk comes as soon as everyone has gone, and the day is then written up.
+spec fn is_one_beat_on(before: Season, after: Season) -> Bool {
+  is_dusk = after.station.crowd.has_dispersed()
+  after.station.day == before.station.day
+    and after.station.beat == before.station.beat + 1
+    and after.phase == (if is_dusk { Phase.evening } else { Phase.open })
+    and after.logbook.size == before.logbook.size + (if is_dusk { 1 } else { 0 })
 }
 
 pub fn Season.skip_to_dusk(edit self) {

@@ -1,8 +1,11 @@
 // The station at work, one beat at a time.
+//
+// Station.tick's claims are the promises, and bite.stet and waiting.stet spell them out. Every
+// claim on a private function here is only a step in their proof.
 import json { Json }
 import ./bite {
-  are_others_untouched, are_visits_recorded, bit_by_the_rule, is_cleaning, is_credited, is_tempted,
-  is_true_record, visits_ended,
+  bit_by_the_rule, follows_the_bite_rules, is_cleaning, is_credited, is_tempted, is_true_record,
+  visits_ended,
 }
 import ./cast { Fish, Wrasse }
 import ./cleaner { Cleaner }
@@ -14,7 +17,8 @@ import ./parasites { Load, Parasites, heaviest_load }
 import ./temptation { Roll, cheats }
 import ./turns { is_left_unfinished }
 import ./waiting {
-  calls_in_turn, is_blamed_fairly, keeps_its_order, moves_for_its_own_reasons, obeys_orders,
+  calls_in_turn, follows_the_line_rules, is_blamed_fairly, keeps_its_order,
+  moves_for_its_own_reasons, obeys_orders,
 }
 
 // A fish that's called at closing time with the heaviest load swims off at this beat. Nothing stops
@@ -80,21 +84,14 @@ pub fn Station.tick(edit self, rolls: [Roll; 2]) {
   claim @visits.starts_with(old @visits)
 
   // Season.tick passes these on to the page.
-  claim bit_by_the_rule(old self, self, :pip, rolls[0])
-  claim bit_by_the_rule(old self, self, :nori, rolls[1])
-  claim is_credited(old self, self, :pip) and is_credited(old self, self, :nori)
-  claim are_visits_recorded(old self, self, rolls) and are_others_untouched(old self, self, false)
-  claim every fish: Fish { moves_for_its_own_reasons(old self, self, fish) }
-  claim calls_in_turn(old self, self, :pip)
-  claim calls_in_turn(old self, self, :nori)
-  claim every who: Wrasse { obeys_orders(old self, self, who) }
-  claim every fish: Fish { keeps_its_order(old self, self, fish) }
-  claim every who: Wrasse {
-    every fish: Fish { is_blamed_fairly(old self, self, who, fish) }
-  }
+  claim follows_the_bite_rules(old self, self, rolls, false)
+  claim follows_the_line_rules(old self, self)
 
+  // The clock moves on by one, and the player's settings stay as they are.
   claim @orders.breaks == old @orders.breaks and @gives_second_turns == old @gives_second_turns
   claim @day == old @day and @beat == old @beat + 1
+
+  // The next beat can rely on what this one did.
   claim @crowd.is_one_to_a_cleaner() and @is_on_schedule()
 
   @beat += 1
@@ -110,25 +107,16 @@ pub fn Station.tick(edit self, rolls: [Roll; 2]) {
 fn Station.take_bites(edit self, rolls: [Roll; 2]) {
   proved require @crowd.is_one_to_a_cleaner() and are_visits_in_limits(self)
 
+  // A step: the bite rules hold by now, and the line is as it was.
   spec was = old self
-  claim bit_by_the_rule(was, self, :pip, rolls[0])
-  claim bit_by_the_rule(was, self, :nori, rolls[1])
-  claim is_credited(was, self, :pip)
-  claim is_credited(was, self, :nori)
-  claim are_visits_recorded(was, self, rolls)
-  claim @visits.starts_with(was.visits)
-
-  // Nothing happens to those who aren't being cleaned, or to an idle cleaner.
-  claim every fish: Fish {
-    if was.crowd.place(fish) is not :being_cleaned(_, _) {
-      @crowd.place(fish) == was.crowd.place(fish) and @parasites.on(fish) == was.parasites.on(fish)
-    }
-  }
-
+  claim follows_the_bite_rules(was, self, rolls, false) and @visits.starts_with(was.visits)
   claim every fish: Fish {
     @crowd.place(fish).cleaner() == was.crowd.place(fish).cleaner()
+      and (was.crowd.place(fish) is :being_cleaned(_, _)
+        or @crowd.place(fish) == was.crowd.place(fish))
   }
 
+  // A step: an idle cleaner is as it was, and so is all else that the second half relies on.
   claim every who: Wrasse {
     @cleaner(who) == was.cleaner(who) or any fish: Fish { was.crowd.place(fish).cleaner() == who }
   }
@@ -138,7 +126,7 @@ fn Station.take_bites(edit self, rolls: [Roll; 2]) {
 
   @work(:pip, rolls[0])
 
-  // Pip's bite makes no difference to Nori's.
+  // A step: Pip's bite makes no difference to Nori's.
   spec between = self
   prove is_tempted(between, :nori, rolls[1]) == is_tempted(was, :nori, rolls[1])
   prove visits_ended(between, :nori, rolls[1]) == visits_ended(was, :nori, rolls[1])
@@ -147,6 +135,7 @@ fn Station.take_bites(edit self, rolls: [Roll; 2]) {
 
 // A fish's order lasts for as long as it could still be given.
 fn Station.end_lapsed_orders(edit self) {
+  // A step: only the lapsed orders change.
   spec was = old self
   claim identical(self, Station { ..was, orders: Orders { ..was.orders, sent: @orders.sent } })
   claim every fish: Fish { keeps_its_order(was, self, fish) }
@@ -171,22 +160,16 @@ fn Station.move_line(edit self) {
   proved require @crowd.is_one_to_a_cleaner() and @is_ready_to_move_on()
   proved require @are_orders_valid()
 
+  // A step: only the crowd and the crab's notes change, so the bite rules still hold.
   spec was = old self
   claim identical(self, Station { ..was, crowd: @crowd, orders: @orders })
   claim @orders.sent == was.orders.sent and @orders.breaks == was.orders.breaks
-  claim @crowd.is_one_to_a_cleaner() and @is_on_schedule()
-
-  // Whoever has just had a bite taken stays in the chair.
   claim every fish: Fish {
     if was.crowd.place(fish) is :being_cleaned(_, _) { @crowd.place(fish) == was.crowd.place(fish) }
   }
 
-  claim every fish: Fish {
-    if was.crowd.place(fish) is :finished(_, beat) and beat == @beat {
-      @crowd.place(fish) == was.crowd.place(fish)
-    }
-  }
-
+  // A step: the line's rules hold, but for ending the orders of those who leave it.
+  claim @crowd.is_one_to_a_cleaner() and @is_on_schedule()
   claim every fish: Fish { moves_for_its_own_reasons(was, self, fish) }
   claim every who: Wrasse { calls_in_turn(was, self, who) }
   claim every who: Wrasse { obeys_orders(was, self, who) }
@@ -205,7 +188,8 @@ fn Station.move_line(edit self) {
   @call_next(second)
   @note_idlers()
 
-  // The calls and the notes are settled here, since nobody takes a chair as the crowd moves on.
+  // Steps: the calls and the notes are settled here, since nobody takes a chair as the crowd moves
+  // on.
   spec called = self
   prove every who: Wrasse { calls_in_turn(was, called, who) }
   prove every who: Wrasse {
@@ -232,49 +216,13 @@ fn Station.move_line(edit self) {
 
 // A cleaner that has a customer takes one mouthful, which is either a parasite or slime.
 fn Station.work(edit self, who: Wrasse, roll: Roll) {
-  proved require @crowd.is_one_to_a_cleaner()
-  proved require every fish: Fish {
-    if @crowd.place(fish) is :being_cleaned(cleaner, eaten) and cleaner == who {
-      eaten <= heaviest_load
-    }
-  }
+  proved require @crowd.is_one_to_a_cleaner() and has_eaten_a_load_at_most(self, who)
 
+  // A step: this cleaner's half of the bite rules, which leaves the other's half to be taken.
   spec was = old self
-  claim if every fish: Fish { not is_cleaning(was, who, fish) } { identical(self, was) }
   claim bit_by_the_rule(was, self, who, roll) and is_credited(was, self, who)
-  claim @visits.starts_with(was.visits)
-    and @visits.size == was.visits.size + visits_ended(was, who, roll)
-  claim if @visits.size > was.visits.size {
-    is_true_record(@visits[was.visits.size], was, self, who, roll)
-  }
-
-  // The other cleaner and the audience are as they were.
-  claim every other: Wrasse {
-    other == who
-      or (@cleaner(other) == was.cleaner(other)
-        and @parasites.eaten_by(other) == was.parasites.eaten_by(other))
-  }
-
-  claim Fish.all.count(fish => @crowd.place(fish) is :waiting(_, _))
-    == Fish.all.count(fish => was.crowd.place(fish) is :waiting(_, _))
-
-  // The visit either ends or gets a parasite nearer to its end, and nobody else is touched.
-  claim every fish: Fish {
-    if was.crowd.place(fish) is :being_cleaned(worker, eaten) and worker == who {
-      @crowd.place(fish) == :finished(who, @beat)
-        or (@crowd.place(fish) is :being_cleaned(cleaner, now_eaten)
-          and cleaner == who
-          and now_eaten == eaten + 1
-          and 0 < @parasites.on(fish) < was.parasites.on(fish))
-    } else {
-      @crowd.place(fish) == was.crowd.place(fish) and @parasites.on(fish) == was.parasites.on(fish)
-    }
-  }
-
-  claim every fish: Fish {
-    @crowd.place(fish).cleaner() == was.crowd.place(fish).cleaner()
-  }
-
+  claim records_its_visit(was, self, who, roll)
+  claim leaves_the_rest_alone(was, self, who)
   claim @crowd.is_one_to_a_cleaner()
 
   prove every fish: Fish { Fish.all[Int(fish)] == fish }
@@ -317,6 +265,7 @@ fn Station.call_next(edit self, who: Wrasse) {
     if @orders.sent_to(fish) is some(chosen) { trusts(@visits, fish, chosen) }
   }
 
+  // A step: this cleaner's call keeps the rules, and does no more than seat a fish that trusts it.
   claim calls_in_turn(old self, self, who) and obeys_orders(old self, self, who)
   claim identical(self, Station { ..old self, crowd: @crowd })
   claim every fish: Fish {
@@ -341,6 +290,7 @@ fn Station.is_available(self, who: Wrasse) -> Bool {
 // Once the calls are made, only an order can have left a fish in line with a cleaner that's
 // available, and that it trusts.
 fn Station.note_idlers(edit self) {
+  // A step: only the notes on the fish in line change.
   spec was = old self
   claim identical(self, Station { ..was, orders: Orders { ..was.orders, idlers: @orders.idlers } })
   claim every who: Wrasse {
@@ -364,17 +314,10 @@ fn Station.could_call(self, who: Wrasse, fish: Fish) -> Bool {
   @is_available(who) and trusts(@visits, fish, who)
 }
 
-// In the middle of a beat, some fish are still where they should have been at the one before.
-spec fn Station.is_ready_to_move_on(self) -> Bool {
-  1 <= @beat <= last_beat and every fish: Fish {
-    is_in_time(@crowd.place(fish), @parasites.on(fish), @beat)
-      or (@crowd.place(fish) is not :being_cleaned(_, _)
-        and is_in_time(@crowd.place(fish), 0, @beat - 1))
-  }
-}
-
 fn Station.crowd_moved_on(self) -> Crowd {
   proved require @is_ready_to_move_on()
+
+  // A step: each fish has gone to its next place, which keeps the day on schedule.
   claim never panics
   claim every fish: Fish { result.place(fish) == @next_place(fish) }
   claim if @crowd.is_one_to_a_cleaner() { result.is_one_to_a_cleaner() }
@@ -388,4 +331,56 @@ fn Station.crowd_moved_on(self) -> Crowd {
 fn Station.next_place(self, fish: Fish) -> Place {
   may_rejoin = @gives_second_turns and @is_owed_a_turn(fish)
   @crowd.place(fish).next(fish, trusts_either(@visits, fish), @beat, may_rejoin: may_rejoin)
+}
+
+// The rest of this file only serves the steps above.
+
+// In the middle of a beat, some fish are still where they should have been at the one before.
+spec fn Station.is_ready_to_move_on(self) -> Bool {
+  1 <= @beat <= last_beat and every fish: Fish {
+    is_in_time(@crowd.place(fish), @parasites.on(fish), @beat)
+      or (@crowd.place(fish) is not :being_cleaned(_, _)
+        and is_in_time(@crowd.place(fish), 0, @beat - 1))
+  }
+}
+
+spec fn has_eaten_a_load_at_most(station: Station, who: Wrasse) -> Bool {
+  every fish: Fish {
+    if station.crowd.place(fish) is :being_cleaned(cleaner, eaten) and cleaner == who {
+      eaten <= heaviest_load
+    }
+  }
+}
+
+// This is are_visits_recorded, for one cleaner's bite.
+spec fn records_its_visit(before: Station, after: Station, who: Wrasse, roll: Roll) -> Bool {
+  at = before.visits.size
+  after.visits.starts_with(before.visits)
+    and after.visits.size == at + visits_ended(before, who, roll)
+    and if after.visits.size > at { is_true_record(after.visits[at], before, after, who, roll) }
+}
+
+// A bite touches only its own cleaner and customer, and with no customer nothing happens at all.
+spec fn leaves_the_rest_alone(before: Station, after: Station, who: Wrasse) -> Bool {
+  are_other_fish_alone = every fish: Fish {
+    after.crowd.place(fish).cleaner() == before.crowd.place(fish).cleaner()
+      and if not is_cleaning(before, who, fish) {
+        after.crowd.place(fish) == before.crowd.place(fish)
+          and after.parasites.on(fish) == before.parasites.on(fish)
+      }
+  }
+
+  is_other_cleaner_alone = every other: Wrasse {
+    other == who
+      or (after.cleaner(other) == before.cleaner(other)
+        and after.parasites.eaten_by(other) == before.parasites.eaten_by(other))
+  }
+
+  is_audience_alone = Fish.all.count(fish => after.crowd.place(fish) is :waiting(_, _))
+    == Fish.all.count(fish => before.crowd.place(fish) is :waiting(_, _))
+  has_customer = any fish: Fish { is_cleaning(before, who, fish) }
+  are_other_fish_alone
+    and is_other_cleaner_alone
+    and is_audience_alone
+    and (has_customer or identical(after, before))
 }

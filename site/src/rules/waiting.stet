@@ -11,6 +11,16 @@ const patience = 7
 const closing_time = 48
 const waking_hunger = 12
 
+pub spec fn follows_the_line_rules(before: Station, after: Station) -> Bool {
+  (every fish: Fish { moves_for_its_own_reasons(before, after, fish) })
+    and (every who: Wrasse { calls_in_turn(before, after, who) })
+    and (every who: Wrasse { obeys_orders(before, after, who) })
+    and (every fish: Fish { keeps_its_order(before, after, fish) })
+    and every who: Wrasse {
+      every fish: Fish { is_blamed_fairly(before, after, who, fish) }
+    }
+}
+
 // Whatever a fish does, its reason is its own opinion, the clock or a second turn. So a local who
 // trusts either cleaner waits until closing time, and any other fish until its patience is up.
 pub spec fn moves_for_its_own_reasons(before: Station, after: Station, fish: Fish) -> Bool {
