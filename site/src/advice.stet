@@ -1,7 +1,8 @@
 // The hermit crab's tip at dusk, which is about whatever went most wrong that day.
+import ./rules/attendance { will_come }
 import ./rules/cast { Fish, Wrasse }
 import ./rules/opinion { Ending, nobody_trusts, trusts }
-import ./rules/season { last_day, will_come }
+import ./rules/season { last_day }
 import ./rules/station { Station }
 import ./words { all_is_lost, names }
 

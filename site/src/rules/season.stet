@@ -1,16 +1,18 @@
 // A whole game: ten days of lessons, business and sleep. Each move is ignored outside its phase.
 import json { Json }
 import random
+import ./attendance { is_deserted, will_come }
 import ./bite { follows_the_bite_rules }
 import ./cast { Fish, Wrasse, cast_size }
 import ./cleaner { Cleaner, Meal, Outcome, Skill }
 import ./crowd { Crowd }
+import ./dice { dice_at_dawn, roll_at_plate, rolls_at }
 import ./limits {
   are_visits_in_limits, beat_keeps_limits, dawn_keeps_limits, has_room_for_a_day,
   has_room_for_nights, is_logbook_in_limits,
 }
 import ./logbook { Entry, first_health, write_entry }
-import ./opinion { Visit, judgment_ignores_gossip, look_alike_to, trusts, trusts_either }
+import ./opinion { trusts }
 import ./orders { Orders }
 import ./parasites { Parasites }
 import ./station { Station, last_beat }
@@ -136,8 +138,7 @@ pub fn Season.teach(edit self, who: Wrasse, skill: Skill, outcome: Outcome) {
 
 // The roll for the next mouthful from the next plate.
 pub fn Season.lesson_roll(self, flakes_eaten: Int) -> Roll {
-  var dice = dice_at(@seed, @station.day, 100 * @plates_left + flakes_eaten)
-  dice.below(100)
+  roll_at_plate(@seed, @station.day, @plates_left, flakes_eaten)
 }
 
 pub fn Season.choose_meal(edit self, who: Wrasse, meal: Meal) {
@@ -335,17 +336,6 @@ pub fn Season.sleep(edit self) {
   @dawn()
 }
 
-// Dawn is moment 0, each beat has its own number, and the lessons start at 100.
-fn dice_at(seed: u32, day: Int, moment: Int) -> random.Rng {
-  random.stream(seed, day * 1000 + moment)
-}
-
-// A roll for each cleaner. This isn't given the season, so it can't know who the customers are.
-fn rolls_at(seed: u32, day: Int, beat: Int) -> [Roll; 2] {
-  var dice = dice_at(seed, day, beat)
-  [dice.below(100), dice.below(100)]
-}
-
 fn Season.dawn(edit self) {
   proved require @phase == :morning and has_room_for_a_day(@station, @station.day)
   proved require has_room_for_nights(@station.parasites, last_day - @station.day + 1)
@@ -362,7 +352,7 @@ fn Season.dawn(edit self) {
 
   @station.crowd = Crowd {}
 
-  var dice = dice_at(@seed, @station.day, 0)
+  var dice = dice_at_dawn(@seed, @station.day)
   present = shuffled_cast(@station.day, edit dice)
   prove every fish: Fish { Fish.all[Int(fish)] == fish }
   var coming = 0
@@ -419,36 +409,6 @@ fn shuffled_cast(day: Int, edit dice: random.Rng) -> List<Fish> {
   proof permutation_distinct(present, in_order, fish => fish)
   prove every fish: Fish { Fish.all[Int(fish)] == fish }
   present
-}
-
-// A fish that has given up on both cleaners still swims by every other day, to watch.
-pub fn will_come(visits: [Visit], fish: Fish, day: Int) -> Bool {
-  trusts_either(visits, fish) or (day + Int(fish)) % 2 == 0
-}
-
-// Gossip can't bring a fish to the station, or keep it away.
-pub proof fn coming_ignores_gossip(ours: [Visit], theirs: [Visit], fish: Fish, day: Int) {
-  require look_alike_to(fish, ours, theirs) and 1 <= day <= last_day
-  claim will_come(ours, fish, day) == will_come(theirs, fish, day)
-
-  judgment_ignores_gossip(ours, theirs, fish)
-}
-
-// A fish that trusts either cleaner never misses a day, and any other comes just every other day.
-pub proof fn only_distrust_keeps_a_fish_away(visits: [Visit], fish: Fish, day: Int) {
-  require 1 <= day < last_day
-
-  spec today = will_come(visits, fish, day)
-  spec tomorrow = will_come(visits, fish, day + 1)
-  claim if trusts_either(visits, fish) { today and tomorrow } else { today != tomorrow }
-}
-
-// Every fish distrusts both cleaners, and none is in the middle of a visit, as none is at dusk.
-spec fn is_deserted(station: Station) -> Bool {
-  every fish: Fish {
-    not trusts_either(station.visits, fish)
-      and station.crowd.place(fish) is not :being_cleaned(_, _)
-  }
 }
 
 // Each fish that has come to the reef is due just if it chooses to come.

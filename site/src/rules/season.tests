@@ -183,35 +183,6 @@ test "whatever the player does, days end and opinions match what was seen" (
   expect json.try_decode<Season>(json.encode(season)) == season
 }
 
-test "a fish that has given up goes to the shrimp, and looks in every other day" {
-  var season = Season(1)
-  for who in Wrasse.all {
-    bitten = Visit {
-      day: 1,
-      beat: 1,
-      cleaner: who,
-      customer: :tango,
-      eaten: 0,
-      ending: :nibbled,
-      witnesses: [],
-    }
-
-    season.station.visits.extend([bitten; 5])
-  }
-
-  season.open()
-  season.skip_to_dusk()
-  expect season.station.crowd.place(:tango) is :gone(:distrustful, _)
-  season.sleep()
-  expect season.station.crowd.place(:tango) == :elsewhere
-  carried = season.station.parasites.on(:tango)
-  season.open()
-  season.skip_to_dusk()
-  expect season.station.parasites.on(:tango) == carried - carried / 2
-  season.sleep()
-  expect season.station.crowd.place(:tango) is :due(_)
-}
-
 // An open season as it would be read from a save in which just these fish are about.
 fn load(beat: Int, places: [(Fish, Place)]) -> Season? {
   var station = Station { beat }
@@ -288,30 +259,6 @@ test "the longest day has 61 beats, and its save is loaded" {
   expect json.try_decode<Season>(json.encode(season)) == season
 }
 
-test "the dice are fair, and each cleaner, beat, day and seed has its own roll" {
-  var counts = [[0; 100]; 2], repeats = [0; 4]
-  for seed in 0..100 {
-    for day in 1..=last_day {
-      for beat in 1..=50 {
-        rolls = rolls_at(u32(seed), day, beat)
-        for who in 0..2 { counts[who][rolls[who]] += 1 }
-        for i, other in [
-          rolls[1],
-          rolls_at(u32(seed), day, beat + 1)[0],
-          rolls_at(u32(seed), day + 1, beat)[0],
-          rolls_at(u32(seed + 1), day, beat)[0],
-        ] {
-          if other == rolls[0] { repeats[i] += 1 }
-        }
-      }
-    }
-  }
-
-  // Each of these is one chance in 100, over 50,000 beats.
-  expect counts.all(tally => tally.all(count => 400 < count < 600))
-  expect repeats.all(count => 400 < count < 600)
-}
-
 test "skipping to dusk, or reloading, changes nothing about a day" (
   seed: u32,
   is_careful: Bool,
@@ -333,17 +280,6 @@ test "skipping to dusk, or reloading, changes nothing about a day" (
     expect skipped == season
     season.sleep()
   }
-}
-
-test "each flake of each plate has its own roll" {
-  var season = Season(1), rolls = List<Roll>()
-  for _ in 0..plates_a_day {
-    for flake in 0..8 { rolls.push(season.lesson_roll(flake)) }
-    season.teach(:pip, :patience, :caught)
-  }
-
-  // Of 24 rolls, about three repeat an earlier one by chance.
-  expect Set.of(rolls).size >= 18
 }
 
 // This was recorded before there were orders. If a rule is changed on purpose, record it again.
