@@ -1,8 +1,11 @@
 // Who comes to the station on each day.
+import ./bite { are_visits_recorded }
 import ./cast { Fish }
 import ./opinion { Visit, judgment_ignores_gossip, look_alike_to, trusts_either }
 import ./season { last_day }
 import ./station { Station }
+import ./temptation { Roll }
+import ./waiting { moves_for_its_own_reasons }
 
 // A fish that has given up on both cleaners still swims by every other day, to watch.
 pub fn will_come(visits: [Visit], fish: Fish, day: Int) -> Bool {
@@ -32,4 +35,10 @@ pub spec fn is_deserted(station: Station) -> Bool {
     not trusts_either(station.visits, fish)
       and station.crowd.place(fish) is not :being_cleaned(_, _)
   }
+}
+
+pub proof fn beat_leaves_it_deserted(before: Station, after: Station, rolls: [Roll; 2]) {
+  require after.visits.starts_with(before.visits) and are_visits_recorded(before, after, rolls)
+  require every fish: Fish { moves_for_its_own_reasons(before, after, fish) }
+  claim if is_deserted(before) { is_deserted(after) and after.visits == before.visits }
 }

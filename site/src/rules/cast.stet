@@ -36,3 +36,14 @@ pub Fish is Json
 pub const cast_size = 12
 
 expect Fish.all.size == cast_size
+
+// Dawn rolls for these, and a save has to leave room for them.
+pub const most_beyond_itch = 2
+
+pub fn Fish.most_in_a_night(self) -> Int { @itch + most_beyond_itch }
+
+// Code goes through Fish.all, and many claims are about every Fish. The prover needs this to see
+// that the list leaves none out.
+pub proof fn fish_are_listed_in_order() {
+  claim every fish: Fish { Fish.all[Int(fish)] == fish }
+}

@@ -1,7 +1,7 @@
 // Season claims these limits on its counts of parasites, so a save that breaks one isn't loaded.
 // Each leaves room for what play can still add, or a save could load today and be refused tomorrow.
 import ./bite { are_visits_recorded, bit_by_the_rule }
-import ./cast { Fish, cast_size }
+import ./cast { Fish, cast_size, fish_are_listed_in_order }
 import ./logbook { Entry, eaten_on }
 import ./opinion { Visit }
 import ./parasites { Parasites, heaviest_load, most_for_a_customer, most_for_the_reef }
@@ -19,10 +19,9 @@ pub spec fn are_visits_in_limits(station: Station) -> Bool {
   }
 }
 
-// A fish catches up to two more than its itch in a night.
 pub spec fn has_room_for_nights(parasites: Parasites, nights: Int) -> Bool {
   every fish in Fish.all {
-    parasites.caught_by(fish) + nights * (fish.itch + 2) <= most_for_a_customer
+    parasites.caught_by(fish) + nights * fish.most_in_a_night() <= most_for_a_customer
   }
 }
 
@@ -68,6 +67,18 @@ pub proof fn dawn_keeps_limits(logbook: [Entry], before: Station, after: Station
   prove room_for_today(after) <= cast_size * heaviest_load
 }
 
+// Once everyone has gone, no more room is needed, and the day's entry is within its limit.
+pub proof fn dusk_keeps_limits(logbook: [Entry], before: Station, after: Station) {
+  require is_logbook_in_limits(logbook, before) and are_visits_in_limits(before)
+  require before.day <= last_day and before.crowd.has_dispersed()
+  require after.day == before.day and after.visits == before.visits and after.crowd == before.crowd
+  claim is_logbook_in_limits(logbook, after)
+  claim 0 <= eaten_on(after.visits, after.day) <= most_for_the_reef
+
+  prove room_for_today(before) == 0 and room_for_today(after) == 0
+  prove most_eaten_on(before, before.day) <= most_for_the_reef
+}
+
 spec fn eaten_from(visits: [Visit], fish: Fish) -> Int {
   visits.sum(visit => if visit.customer == fish { visit.eaten } else { 0 })
 }
@@ -90,7 +101,7 @@ pub proof fn beat_keeps_limits(before: Station, after: Station, rolls: [Roll; 2]
   claim every day: Int { most_eaten_on(after, day) <= most_eaten_on(before, day) }
 
   spec added = after.visits[before.visits.size..]
-  prove every fish: Fish { Fish.all[Int(fish)] == fish }
+  proof fish_are_listed_in_order()
   prove every visit in added { 0 <= visit.eaten <= heaviest_load and visit.day == after.day }
   prove every fish: Fish { room_for(after, fish) <= room_for(before, fish) }
 

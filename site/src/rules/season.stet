@@ -1,20 +1,19 @@
 // A whole game: ten days of lessons, business and sleep. Each move is ignored outside its phase.
 import json { Json }
-import random
-import ./attendance { is_deserted, will_come }
+import ./attendance { beat_leaves_it_deserted, is_deserted }
 import ./bite { follows_the_bite_rules }
 import ./cast { Fish, Wrasse, cast_size }
 import ./cleaner { Cleaner, Meal, Outcome, Skill }
-import ./crowd { Crowd }
-import ./dice { dice_at_dawn, roll_at_plate, rolls_at }
+import ./dawn { begin_day, is_dawn }
+import ./dice { roll_at_plate, rolls_at }
 import ./limits {
-  are_visits_in_limits, beat_keeps_limits, dawn_keeps_limits, has_room_for_a_day,
+  are_visits_in_limits, beat_keeps_limits, dawn_keeps_limits, dusk_keeps_limits, has_room_for_a_day,
   has_room_for_nights, is_logbook_in_limits,
 }
 import ./logbook { Entry, first_health, write_entry }
 import ./opinion { trusts }
 import ./orders { Orders }
-import ./parasites { Parasites }
+import ./shrimp { send_to_shrimp }
 import ./station { Station, last_beat }
 import ./temptation { Level, Roll }
 import ./turns { beat_keeps_turns_fair, has_fair_turns }
@@ -22,10 +21,6 @@ import ./waiting { follows_the_line_rules, was_waved }
 
 pub const last_day = 10
 pub const plates_a_day = 3
-
-// Customers come in on the tide, a few at a time, which is what makes a line.
-const wave_size = 6
-const beats_between_waves = 18
 
 pub type Phase = morning | open | evening | over
 
@@ -270,14 +265,17 @@ pub fn Season.tick(edit self) {
 
   if @phase != :open { return }
   health_at_dawn = @health()
-  prove 1 <= @station.day <= last_day and 0 <= @station.beat < last_beat
   @station.tick(rolls_at(@seed, @station.day, @station.beat + 1))
   proof beat_keeps_limits(was.station, @station, rolls)
+  prove is_logbook_in_limits(@logbook, @station)
   proof beat_keeps_turns_fair(was.station, @station, rolls)
+  proof beat_leaves_it_deserted(was.station, @station, rolls)
   if @station.crowd.has_dispersed() {
+    spec at_closing = @station
     @phase = :evening
     @station.orders.breaks = [false; 2]
     send_to_shrimp(edit @station.parasites, @station.crowd)
+    proof dusk_keeps_limits(@logbook, at_closing, @station)
     @logbook.push(write_entry(@station, health_at_dawn))
   }
 }
@@ -339,104 +337,7 @@ pub fn Season.sleep(edit self) {
 fn Season.dawn(edit self) {
   proved require @phase == :morning and has_room_for_a_day(@station, @station.day)
   proved require has_room_for_nights(@station.parasites, last_day - @station.day + 1)
-  claim never panics
-  claim is_dawn(@station) and @station.gives_second_turns == old @station.gives_second_turns
-  claim @station.parasites.eaten == old @station.parasites.eaten
-  claim every fish: Fish {
-    @station.parasites.on(fish) >= old @station.parasites.on(fish)
-  }
 
-  claim every fish: Fish {
-    @station.parasites.lost_by(fish) == old @station.parasites.lost_by(fish)
-  }
-
-  @station.crowd = Crowd {}
-
-  var dice = dice_at_dawn(@seed, @station.day)
-  present = shuffled_cast(@station.day, edit dice)
-  prove every fish: Fish { Fish.all[Int(fish)] == fish }
-  var coming = 0
-  for at, fish in present {
-    invariant 0 <= coming <= at
-    invariant every other: Fish {
-      @station.parasites.on(other) >= old @station.parasites.on(other)
-    }
-
-    invariant every other: Fish {
-      @station.parasites.caught_by(other)
-        <= old @station.parasites.caught_by(other)
-          + (if present[..at].has(other) { other.itch + 2 } else { 0 })
-    }
-
-    invariant every other: Fish {
-      if @station.crowd.place(other) is :due(beat) { 1 <= beat <= 23 }
-    }
-
-    invariant every other: Fish {
-      if present[..at].has(other) {
-        has_chosen(@station, other)
-      } else {
-        @station.crowd.place(other) == :away
-      }
-    }
-
-    prove not present[..at].has(fish)
-    prove every other: Fish {
-      present[..at + 1].has(other) == (present[..at].has(other) or other == fish)
-    }
-
-    @station.parasites.infest(fish, fish.itch + dice.below(3))
-    if will_come(@station.visits, fish, @station.day) {
-      @station.crowd.put(fish, :due(1 + coming / wave_size * beats_between_waves + dice.below(5)))
-      coming += 1
-    } else {
-      @station.crowd.put(fish, :elsewhere)
-    }
-  }
-
+  begin_day(edit @station, @seed)
   proof dawn_keeps_limits(@logbook, old @station, @station)
-}
-
-// Each fish that has come to the reef by this day, once.
-fn shuffled_cast(day: Int, edit dice: random.Rng) -> List<Fish> {
-  claim every fish: Fish { result.has(fish) == (fish.first_day <= day) }
-  claim result.size <= cast_size and result.all_distinct(fish => fish)
-
-  var present = Fish.all.filter(fish => fish.first_day <= day)
-  prove present.all_distinct(fish => fish)
-  spec in_order = present
-  dice.shuffle(edit present)
-  proof permutation_distinct(present, in_order, fish => fish)
-  prove every fish: Fish { Fish.all[Int(fish)] == fish }
-  present
-}
-
-// Each fish that has come to the reef is due just if it chooses to come.
-spec fn is_dawn(station: Station) -> Bool {
-  every fish: Fish {
-    if station.day < fish.first_day {
-      station.crowd.place(fish) == :away
-    } else {
-      has_chosen(station, fish)
-    }
-  }
-}
-
-spec fn has_chosen(station: Station, fish: Fish) -> Bool {
-  if will_come(station.visits, fish, station.day) {
-    station.crowd.place(fish) is :due(_)
-  } else {
-    station.crowd.place(fish) == :elsewhere
-  }
-}
-
-fn send_to_shrimp(edit parasites: Parasites, crowd: Crowd) {
-  claim every fish: Fish {
-    load = old parasites.on(fish)
-    parasites.on(fish) == load - (if crowd.place(fish).is_lost_business() { load / 2 } else { 0 })
-  }
-
-  for fish in Fish.all {
-    if crowd.place(fish).is_lost_business() { parasites.visit_shrimp(fish) }
-  }
 }

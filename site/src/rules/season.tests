@@ -1,4 +1,5 @@
 import codec
+import random
 import sha256
 import ./crowd { Place }
 import ./opinion { Visit, opinion }

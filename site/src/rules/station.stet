@@ -7,7 +7,7 @@ import ./bite {
   bit_by_the_rule, follows_the_bite_rules, is_cleaning, is_credited, is_tempted, is_true_record,
   visits_ended,
 }
-import ./cast { Fish, Wrasse }
+import ./cast { Fish, Wrasse, fish_are_listed_in_order }
 import ./cleaner { Cleaner }
 import ./crowd { Crowd, Place, closing_beat }
 import ./limits { are_visits_in_limits }
@@ -225,7 +225,7 @@ fn Station.work(edit self, who: Wrasse, roll: Roll) {
   claim leaves_the_rest_alone(was, self, who)
   claim @crowd.is_one_to_a_cleaner()
 
-  prove every fish: Fish { Fish.all[Int(fish)] == fish }
+  proof fish_are_listed_in_order()
   customer = @crowd.customer_of(who) else return
   :being_cleaned(_, eaten) = @crowd.place(customer) else return
   prove every fish: Fish { (@crowd.place(fish).cleaner() == who) == (fish == customer) }
