@@ -67,6 +67,22 @@ pub proof fn dawn_keeps_limits(logbook: [Entry], before: Station, after: Station
   prove room_for_today(after) <= cast_size * heaviest_load
 }
 
+// A fish needs the same room wherever it is in the line.
+pub proof fn wave_keeps_limits(logbook: [Entry], before: Station, after: Station) {
+  require is_logbook_in_limits(logbook, before)
+  require after.day == before.day and after.visits == before.visits
+  require after.parasites == before.parasites
+  require every fish: Fish {
+    (was, now) = (before.crowd.place(fish), after.crowd.place(fish))
+    now == was or (was is :waiting(_, _) and now is :waiting(_, _))
+  }
+
+  claim is_logbook_in_limits(logbook, after)
+
+  prove every fish: Fish { room_for(after, fish) == room_for(before, fish) }
+  prove room_for_today(after) == room_for_today(before)
+}
+
 // Once everyone has gone, no more room is needed, and the day's entry is within its limit.
 pub proof fn dusk_keeps_limits(logbook: [Entry], before: Station, after: Station) {
   require is_logbook_in_limits(logbook, before) and are_visits_in_limits(before)

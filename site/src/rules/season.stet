@@ -7,13 +7,14 @@ import ./cleaner { Cleaner, Meal, Outcome, Skill }
 import ./dawn { begin_day, is_dawn }
 import ./dice { roll_at_plate, rolls_at }
 import ./limits {
-  are_visits_in_limits, beat_keeps_limits, dawn_keeps_limits, dusk_keeps_limits, has_room_for_a_day,
-  has_room_for_nights, is_logbook_in_limits,
+  beat_keeps_limits, dawn_keeps_limits, dusk_keeps_limits, has_room_for_a_day, has_room_for_nights,
+  is_logbook_in_limits, wave_keeps_limits,
 }
 import ./logbook { Entry, first_health, write_entry }
 import ./opinion { trusts }
 import ./orders { Orders }
 import ./shrimp { send_to_shrimp }
+import ./soundness { are_counts_possible, are_orders_possible, is_clock_right, is_logbook_complete }
 import ./station { Station, last_beat }
 import ./temptation { Level, Roll }
 import ./turns { beat_keeps_turns_fair, has_fair_turns }
@@ -32,40 +33,21 @@ pub type Season {
   pub readonly station: Station = Station {},
   pub readonly logbook: List<Entry> = [],
 }
-  claim 0 <= @plates_left <= plates_a_day
-  claim 1 <= @station.day <= last_day
-  // A cleaner has one customer at most.
+  // 1. What a save is checked for. Every season keeps these, and soundness.stet spells them out.
+  claim 0 <= @plates_left <= plates_a_day and 1 <= @station.day <= last_day
   // allow(slow-guard): the cast is always twelve.
   claim @station.crowd.is_one_to_a_cleaner()
-  // Every day is over by the last beat.
-  claim @station.is_on_schedule()
-  claim @phase is :evening | :over or @station.beat < last_beat
-  // Morning is before the first beat, dusk once everyone has gone, and the end on the last day.
-  claim if @phase == :morning { @station.beat == 0 }
-  claim if @phase is :evening | :over { @station.crowd.has_dispersed() }
-  claim if @phase == :over { @station.day == last_day }
-  // The logbook has one entry for each day that has reached dusk, in order.
-  claim @logbook.size == @station.day - (if @phase is :morning | :open { 1 } else { 0 })
-  claim every i in 0..@logbook.size { @logbook[i].day == i + 1 }
-  // No count of parasites is negative, or more than a season could give.
-  claim are_visits_in_limits(@station)
-  claim has_room_for_nights(@station.parasites, last_day - @station.day)
-  claim is_logbook_in_limits(@logbook, @station)
-  // Nobody is sent anywhere or on a break unless the station is open.
-  claim @station.are_orders_valid()
-  claim if @phase != :open { @station.orders.breaks == [false; 2] }
-  claim if @phase == :morning { @station.orders == Orders {} }
-  // A wave, a snack or a morning's move leaves the orders as they stand.
-  claim every pub method except [tick, skip_to_dusk, sleep, send, send_to_either, set_break] {
-    @station.orders == old @station.orders
-  }
-  // A plate is only spent on a lesson or a snack, and none comes back until the next day.
-  claim every pub method except [teach, give_snack] {
-    @plates_left == (if @station.day == old @station.day { old @plates_left } else { plates_a_day })
-  }
-  // Only the player changes the switch for second turns, so it lasts from day to day.
-  claim every pub method except [set_second_turns] {
-    @station.gives_second_turns == old @station.gives_second_turns
+  claim is_clock_right(@phase, @station)
+  claim is_logbook_complete(@phase, @station.day, @logbook)
+  claim are_counts_possible(@station, @logbook)
+  claim are_orders_possible(@phase, @station)
+
+  // 2. What every move promises. These compare two seasons, so no save is checked for them.
+  // No move changes the luck.
+  claim every method { @seed == old @seed }
+  // No move changes or forgets a visit, or a day in the logbook.
+  claim every method {
+    @station.visits.starts_with(old @station.visits) and @logbook.starts_with(old @logbook)
   }
   // No move gives a fish a turn that it shouldn't have.
   claim every pub method {
@@ -77,8 +59,12 @@ pub type Season {
       is_deserted(@station) and @station.visits == old @station.visits
     }
   }
-  // No move changes the luck.
-  claim every method { @seed == old @seed }
+
+  // 3. What only some moves may change. Each move's own claims say how.
+  // Only a beat adds a visit, or a day to the logbook.
+  claim every pub method except [tick, skip_to_dusk] {
+    @station.visits == old @station.visits and @logbook == old @logbook
+  }
   // Only a beat takes a parasite from a fish, or counts one to a cleaner.
   claim every pub method except [tick, skip_to_dusk] {
     @station.parasites.eaten == old @station.parasites.eaten and every fish: Fish {
@@ -94,13 +80,17 @@ pub type Season {
   claim every pub method except [tick, skip_to_dusk, sleep, wave_forward, send] {
     @station.crowd == old @station.crowd
   }
-  // No move changes or forgets a visit, or a day in the logbook.
-  claim every method {
-    @station.visits.starts_with(old @station.visits) and @logbook.starts_with(old @logbook)
+  // A wave, a snack or a morning's move leaves the orders as they stand.
+  claim every pub method except [tick, skip_to_dusk, sleep, send, send_to_either, set_break] {
+    @station.orders == old @station.orders
   }
-  // Only the beats of a day add to either.
-  claim every pub method except [tick, skip_to_dusk] {
-    @station.visits == old @station.visits and @logbook == old @logbook
+  // A plate is only spent on a lesson or a snack, and none comes back until the next day.
+  claim every pub method except [teach, give_snack] {
+    @plates_left == (if @station.day == old @station.day { old @plates_left } else { plates_a_day })
+  }
+  // Only the player changes the switch for second turns, so it lasts from day to day.
+  claim every pub method except [set_second_turns] {
+    @station.gives_second_turns == old @station.gives_second_turns
   }
 
 pub Phase is Json
@@ -158,7 +148,9 @@ pub fn Season.wave_forward(edit self, fish: Fish) {
     identical(self, old self)
   }
 
-  if @phase == :open { @station.crowd.wave_forward(fish) }
+  if @phase != :open { return }
+  @station.crowd.wave_forward(fish)
+  proof wave_keeps_limits(@logbook, old @station, @station)
 }
 
 pub fn Season.send(edit self, fish: Fish, who: Wrasse) {
@@ -178,6 +170,7 @@ pub fn Season.send(edit self, fish: Fish, who: Wrasse) {
   if @phase != :open or not @station.can_send(fish, who) { return }
   @station.crowd.wave_forward(fish)
   @station.orders.sent[Int(fish)] = who
+  proof wave_keeps_limits(@logbook, was, @station)
 }
 
 pub fn Season.send_to_either(edit self, fish: Fish) {
