@@ -4,7 +4,7 @@ import ./rules/cast { Fish, Wrasse }
 import ./rules/opinion { Ending, nobody_trusts, trusts }
 import ./rules/season { last_day }
 import ./rules/station { Station }
-import ./words { all_is_lost, names }
+import ./words { no_winning_back, names }
 
 // What happened, and what to do about it tomorrow, if anything can be done.
 data Tip { report: Text, advice: Text? = none }
@@ -18,7 +18,7 @@ pub fn tip(station: Station) -> Text {
   }
 
   Tip { report, advice } = about_the_day(station)
-  if nobody_trusts(station.visits) { return "{report} {all_is_lost}" }
+  if nobody_trusts(station.visits) { return "{report} {no_winning_back}" }
   if station.day < last_day and advice is some(remedy) { "{report} {remedy}" } else { report }
 }
 

@@ -4,7 +4,8 @@ import ./rules/crowd { Farewell }
 import ./rules/opinion { Visit, trusts }
 import ./rules/station { Station }
 
-pub const all_is_lost = "No fish trusts Pip or Nori any more, so none can be won back this season."
+pub const no_winning_back =
+  "No fish trusts Pip or Nori any more, so none can be won back this season."
 
 pub data Headline { beat: Int, fish: Fish, text: Text, is_good: Bool }
 

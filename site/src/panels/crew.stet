@@ -20,7 +20,7 @@ pub view Crew() {
 view Member(who: Wrasse) {
   live is_on_break = game.station.orders.is_on_break(who)
   live has_snacks = game.season.plates_left > 0
-  live refuses = @has_snacks and not game.station.cleaner(who).wants_snack()
+  live refuses = @has_snacks and not game.station.cleaner(who).has_appetite()
   live snack = plate_spender(on.spend: game.give_snack(who))
 
   <div class="member" role="group" aria-label="Orders for {who.title}">

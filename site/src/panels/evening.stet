@@ -47,7 +47,7 @@ view Tally(entries: [Entry], reputation: Str) {
     <div><dt>"Spotless"</dt><dd class="good">{entries.sum(it => i128(it.spotless))}</dd></div>
     <div><dt>"Unfinished"</dt><dd>{entries.sum(it => i128(it.unfinished))}</dd></div>
     <div><dt>"Nibbled"</dt><dd class="bad">{entries.sum(it => i128(it.nibbled))}</dd></div>
-    <div><dt>"Went elsewhere"</dt><dd>{entries.sum(it => i128(it.lost))}</dd></div>
+    <div><dt>"Went elsewhere"</dt><dd>{entries.sum(it => i128(it.went_elsewhere))}</dd></div>
     <div><dt>"Parasites eaten"</dt><dd>{entries.sum(it => it.eaten)}</dd></div>
   </dl>
 }

@@ -1,7 +1,7 @@
 // The fish in line, each with what the player needs to know to wave it forward or send it.
 import ../game
 import ../rules/cast { Fish, Wrasse }
-import ../rules/opinion { opinion }
+import ../rules/opinion { opinion, trusts }
 import ../words
 
 pub view Line() {
@@ -33,7 +33,7 @@ view SecondTurns() {
 }
 
 view Waiter(fish: Fish) {
-  live distrusted = Wrasse.all.filter(who => not game.station.can_send(fish, who))
+  live distrusted = Wrasse.all.filter(who => not trusts(game.station.visits, fish, who))
 
   <div class="waiter" id="waiter-{fish.name}" role="group" aria-label={fish.title}>
     <Wave fish={fish}/>
@@ -65,7 +65,7 @@ view Wave(fish: Fish) {
     if game.station.orders.sent_to(fish) is some(who) {
       <small class="sent">" for {who.title}"</small>
     }
-    if game.station.is_owed_a_turn(fish) { <small class="again">" second turn"</small> }
+    if game.station.is_back_in_line(fish) { <small class="again">" second turn"</small> }
     if game.station.crowd.place(fish).beats_left(fish, game.station.beat) is some(left) {
       <small>" leaves in {left}"</small>
     }

@@ -4,7 +4,7 @@ import ../rules/cast { Fish }
 import ../rules/opinion { nobody_trusts }
 import ../rules/season { plates_a_day }
 import ../rules/station { Station }
-import ../words { all_is_lost, names }
+import ../words { no_winning_back, names }
 
 pub view Morning() {
   <header>
@@ -38,7 +38,7 @@ pub view Morning() {
 }
 
 fn forecast(station: Station) -> Text {
-  if nobody_trusts(station.visits) { return all_is_lost }
+  if nobody_trusts(station.visits) { return no_winning_back }
   coming = Fish.all.filter(fish => station.crowd.place(fish) is :due(_))
   newcomers = coming.filter(fish => fish.first_day == station.day)
   absent = Fish.all.filter(fish => station.crowd.place(fish) == :elsewhere)

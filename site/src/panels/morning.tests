@@ -24,7 +24,7 @@ test "the forecast counts those who are coming, and names those who aren't" {
 // With no lessons or breakfasts, about one season in five is lost.
 test "the crab and the forecast give up hope just before each day that has no visit" {
   set_time_limit(2m)
-  var lost_days = 0
+  var empty_days = 0
   for seed in 0..60 {
     var season = Season(u32(seed))
     for who in Wrasse.all { season.choose_meal(who, :skipped) }
@@ -36,11 +36,12 @@ test "the crab and the forecast give up hope just before each day that has no vi
       expected = forecast(season.station)
       season.open()
       season.skip_to_dusk()
-      is_lost = season.station.visits.size == visits
-      expect tip.ends_with(no_way_back) == is_lost and (expected == no_way_back) == is_lost
-      if is_lost { lost_days += 1 }
+      had_no_visit = season.station.visits.size == visits
+      expect tip.ends_with(no_way_back) == had_no_visit
+        and (expected == no_way_back) == had_no_visit
+      if had_no_visit { empty_days += 1 }
     }
   }
 
-  expect lost_days >= 10
+  expect empty_days >= 10
 }

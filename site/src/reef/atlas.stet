@@ -62,7 +62,7 @@ view Atoll() {
 view Route(fish: Fish) {
   live standing = standing_of(game.station.visits, fish)
   live from = home(fish)
-  live to = if @standing == :lost { wreck } else { wash }
+  live to = if @standing == :prefers_shrimp { wreck } else { wash }
 
   if @standing != :stranger {
     <path

@@ -12,15 +12,24 @@ data Row {
   spotless: Int,
   unfinished: Int,
   nibbled: Int,
-  lost: Int,
+  went_elsewhere: Int,
   eaten: Int,
 }
 
 pub Row is fields.Fields
 
 fn row_of(entry: Entry) -> Row {
-  Entry { day, reputation, spotless, unfinished, nibbled, lost, eaten, .. } = entry
-  Row { day, reputation, health: entry.reef_health(), spotless, unfinished, nibbled, lost, eaten }
+  Entry { day, reputation, spotless, unfinished, nibbled, went_elsewhere, eaten, .. } = entry
+  Row {
+    day,
+    reputation,
+    health: entry.reef_health(),
+    spotless,
+    unfinished,
+    nibbled,
+    went_elsewhere,
+    eaten,
+  }
 }
 
 const headings: List<(Text, Text)> = [
@@ -30,7 +39,7 @@ const headings: List<(Text, Text)> = [
   ("spotless", "Spotless"),
   ("unfinished", "Unfinished"),
   ("nibbled", "Nibbled"),
-  ("lost", "Elsewhere"),
+  ("went_elsewhere", "Elsewhere"),
   ("eaten", "Eaten"),
 ]
 

@@ -12,13 +12,13 @@ pub table Standing | title: Str           | color: Literal {
   undecided        | "Undecided"          | "#7fdcff"
   avoids_pip       | "Avoids Pip"         | "#ffa45c"
   avoids_nori      | "Avoids Nori"        | "#ffa45c"
-  lost             | "Prefers the shrimp" | "#ff9488"
+  prefers_shrimp   | "Prefers the shrimp" | "#ff9488"
 }
 
 pub fn standing_of(visits: [Visit], fish: Fish) -> Standing {
   if not visits.any(visit => visit.is_known_to(fish)) { return :stranger }
   match (trusts(visits, fish, :pip), trusts(visits, fish, :nori)) {
-    (false, false) => :lost
+    (false, false) => :prefers_shrimp
     (false, true) => :avoids_pip
     (true, false) => :avoids_nori
     _ if regard(visits, fish) >= 75 => :devoted

@@ -20,7 +20,8 @@ test "a regular's standing follows its opinions of both cleaners" {
     == :devoted
   expect standing_of(visits_to(:pip, 2, :nibbled), :bruno) == :avoids_pip
   expect standing_of(visits_to(:nori, 2, :nibbled), :bruno) == :avoids_nori
-  expect standing_of(visits_to(:pip, 2, :nibbled) + visits_to(:nori, 2, :nibbled), :bruno) == :lost
+  expect standing_of(visits_to(:pip, 2, :nibbled) + visits_to(:nori, 2, :nibbled), :bruno)
+    == :prefers_shrimp
 }
 
 test "a friend's regard is at least 40, and a devoted fish's at least 75" {

@@ -33,7 +33,7 @@ spec fn ending_after(before: Station, who: Wrasse, customer: Fish, roll: Roll) -
   if before.cleaner(who).hunger <= Mouthful.parasite.fills { :unfinished } else { none }
 }
 
-spec fn lost(before: Station, after: Station, fish: Fish) -> Int {
+spec fn parasites_taken(before: Station, after: Station, fish: Fish) -> Int {
   before.parasites.on(fish) - after.parasites.on(fish)
 }
 
@@ -43,7 +43,7 @@ pub spec fn bit_by_the_rule(before: Station, after: Station, who: Wrasse, roll: 
   every fish: Fish {
     if before.crowd.place(fish) is :being_cleaned(cleaner, eaten) and cleaner == who {
       taken = if is_tempted(before, who, roll) { 0 } else { min(before.parasites.on(fish), 1) }
-      lost(before, after, fish) == taken
+      parasites_taken(before, after, fish) == taken
         and if ending_after(before, who, fish, roll) is none {
           after.crowd.place(fish) is :being_cleaned(still, total)
             and still == who
@@ -59,7 +59,7 @@ pub spec fn bit_by_the_rule(before: Station, after: Station, who: Wrasse, roll: 
 pub spec fn is_credited(before: Station, after: Station, who: Wrasse) -> Bool {
   gained = after.parasites.eaten_by(who) - before.parasites.eaten_by(who)
   (gained == 0 or any fish: Fish { is_cleaning(before, who, fish) }) and every fish: Fish {
-    if is_cleaning(before, who, fish) { gained == lost(before, after, fish) }
+    if is_cleaning(before, who, fish) { gained == parasites_taken(before, after, fish) }
   }
 }
 
@@ -98,7 +98,7 @@ pub spec fn is_true_record(
     and ending_after(before, who, visit.customer, roll) == visit.ending
     and (before.crowd.place(visit.customer) is :being_cleaned(cleaner, eaten)
       and cleaner == who
-      and visit.eaten == eaten + lost(before, after, visit.customer))
+      and visit.eaten == eaten + parasites_taken(before, after, visit.customer))
     and every fish: Fish {
       visit.witnesses.has(fish) == (before.crowd.place(fish) is :waiting(_, _))
     }
@@ -111,7 +111,7 @@ spec fn are_others_untouched(before: Station, after: Station, is_dusk: Bool) -> 
     if before.crowd.place(fish) is not :being_cleaned(_, _) {
       missed_turn =
         after.crowd.place(fish) is :elsewhere | :gone(:impatient | :distrustful | :closed, _)
-      lost(before, after, fish)
+      parasites_taken(before, after, fish)
         == (if is_dusk and missed_turn { before.parasites.on(fish) / 2 } else { 0 })
     }
   }

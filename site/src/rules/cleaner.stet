@@ -61,9 +61,7 @@ pub fn Cleaner.learn(edit self, who: Wrasse, skill: Skill, outcome: Outcome) {
 
 pub fn Cleaner.hunger_after_breakfast(self) -> Level { level(@hunger - @meal.fills) }
 
-pub fn Cleaner.wants_work(self) -> Bool { @hunger >= working_hunger }
-
-pub fn Cleaner.wants_snack(self) -> Bool { @hunger >= working_hunger }
+pub fn Cleaner.has_appetite(self) -> Bool { @hunger >= working_hunger }
 
 pub fn Cleaner.is_full(self) -> Bool { @hunger == 0 }
 

@@ -67,7 +67,7 @@ pub fn Place.cleaner(self) -> Wrasse? {
 }
 
 // Whether a fish that's here wanted cleaning today, and didn't get its turn.
-pub fn Place.is_lost_business(self) -> Bool {
+pub fn Place.has_missed_its_turn(self) -> Bool {
   self is :elsewhere | :gone(:impatient | :distrustful | :closed, _)
 }
 

@@ -29,7 +29,7 @@ pub fn begin_day(edit station: Station, seed: u32) {
   claim station.parasites.eaten == was.parasites.eaten
   claim every fish: Fish {
     station.parasites.on(fish) >= was.parasites.on(fish)
-      and station.parasites.lost_by(fish) == was.parasites.lost_by(fish)
+      and station.parasites.removed_from(fish) == was.parasites.removed_from(fish)
   }
 
   claim has_room_for_nights(station.parasites, last_day - station.day)

@@ -46,12 +46,12 @@ spec fn room_for_today(station: Station) -> Int { Fish.all.sum(fish => room_for(
 
 // A fish's turns take one full load between them, since the second only gets what the first left.
 spec fn room_for(station: Station, fish: Fish) -> Int {
-  is_second = station.is_owed_a_turn(fish)
+  had_first_turn = station.is_unfinished_local(fish)
   left = Int(station.parasites.on(fish))
   match station.crowd.place(fish) {
-    :due(_) | :waiting(_, _) => if is_second { left } else { heaviest_load }
-    :being_cleaned(_, eaten) => if is_second { eaten + left } else { heaviest_load }
-    :finished(_, _) => if is_second { left } else { 0 }
+    :due(_) | :waiting(_, _) => if had_first_turn { left } else { heaviest_load }
+    :being_cleaned(_, eaten) => if had_first_turn { eaten + left } else { heaviest_load }
+    :finished(_, _) => if had_first_turn { left } else { 0 }
     :away | :elsewhere | :gone(_, _) => 0
   }
 }

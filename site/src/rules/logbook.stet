@@ -14,12 +14,13 @@ pub data Entry {
   spotless: Int,
   unfinished: Int,
   nibbled: Int,
-  lost: Int,
+  went_elsewhere: Int,
   eaten: Int,
   health: [Level; cast_size],
 }
 
-pub Entry is Json
+// The field keeps its first name in a save.
+pub Entry is Json { went_elsewhere as "lost" }
 
 // A fish recovers if it goes to bed with fewer than three parasites, and a nibble leaves a sore.
 pub fn health_change(parasites: Load, was_nibbled: Bool) -> Int {
@@ -56,7 +57,7 @@ pub fn write_entry(station: Station, health_at_dawn: [Level; cast_size]) -> Entr
     spotless: count_endings(today, :spotless),
     unfinished: count_endings(today, :unfinished),
     nibbled: count_endings(today, :nibbled),
-    lost: Fish.all.count(fish => station.crowd.place(fish).is_lost_business()),
+    went_elsewhere: Fish.all.count(fish => station.crowd.place(fish).has_missed_its_turn()),
     eaten: today.sum(visit => visit.eaten),
     health,
   }

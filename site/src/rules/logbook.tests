@@ -17,7 +17,7 @@ test "an entry counts only its own day, and health follows parasites and sores" 
   station.parasites.infest(:paloma, 6)
 
   entry = write_entry(station, [50; cast_size])
-  expect (entry.spotless, entry.unfinished, entry.nibbled, entry.lost, entry.eaten)
+  expect (entry.spotless, entry.unfinished, entry.nibbled, entry.went_elsewhere, entry.eaten)
     == (1, 1, 1, 2, 7)
   expect entry.health == [56, 44, 50, 54, 50, 50, 46, 52, 50, 50, 50, 50]
 }

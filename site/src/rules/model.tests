@@ -138,7 +138,7 @@ fn Model.expect_entry(edit self, entry: Entry, station: Station) {
   missed = present.size + @rejoined.size - @spotless.size - @unfinished.size - @nibbled.size
   expect (entry.spotless, entry.unfinished, entry.nibbled)
     == (@spotless.size, @unfinished.size, @nibbled.size)
-  expect (entry.day, entry.lost, entry.eaten) == (station.day, missed, @eaten)
+  expect (entry.day, entry.went_elsewhere, entry.eaten) == (station.day, missed, @eaten)
   expect entry.reputation == @opinions.sum(both => max((both[0] + both[1]) / 2, 0)) / 12
   expect Fish.all.all(fish => entry.health[Int(fish)] == @health[Int(fish)])
   expect entry.reef_health() == present.sum(fish => @health[Int(fish)]) / present.size
@@ -166,7 +166,7 @@ fn Model.expect_same(self, season: Season) {
   }
 
   for fish in @line {
-    expect season.station.is_owed_a_turn(fish) == @rejoined.has(fish)
+    expect season.station.is_back_in_line(fish) == @rejoined.has(fish)
   }
 
   for who in Wrasse.all {

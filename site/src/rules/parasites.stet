@@ -42,7 +42,7 @@ pub fn Parasites.eaten_by(self, cleaner: Wrasse) -> Int { @eaten[Int(cleaner)] }
 pub fn Parasites.caught_by(self, fish: Fish) -> Int { @hosts[Int(fish)].caught }
 
 // Those that a fish has caught and no longer carries. New ones can't hide a loss from this.
-pub spec fn Parasites.lost_by(self, fish: Fish) -> Int { @caught_by(fish) - @on(fish) }
+pub spec fn Parasites.removed_from(self, fish: Fish) -> Int { @caught_by(fish) - @on(fish) }
 
 pub fn Parasites.eat(edit self, cleaner: Wrasse, customer: Fish) {
   proved require @on(customer) > 0

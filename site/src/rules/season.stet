@@ -69,7 +69,7 @@ pub type Season {
   claim every pub method except [tick, skip_to_dusk] {
     @station.parasites.eaten == old @station.parasites.eaten and every fish: Fish {
       @station.parasites.on(fish) >= old @station.parasites.on(fish)
-        and @station.parasites.lost_by(fish) == old @station.parasites.lost_by(fish)
+        and @station.parasites.removed_from(fish) == old @station.parasites.removed_from(fish)
     }
   }
   // Only a beat or a night moves the clock.
@@ -233,7 +233,7 @@ pub fn Season.give_snack(edit self, who: Wrasse) {
     identical(self, old self)
   }
 
-  if @phase != :open or @plates_left == 0 or not @station.cleaner(who).wants_snack() { return }
+  if @phase != :open or @plates_left == 0 or not @station.cleaner(who).has_appetite() { return }
   @plates_left -= 1
   @station.cleaners[Int(who)].swallow(:snack)
 }

@@ -6,10 +6,11 @@ import ./parasites { Parasites }
 pub fn send_to_shrimp(edit parasites: Parasites, crowd: Crowd) {
   claim every fish: Fish {
     load = old parasites.on(fish)
-    parasites.on(fish) == load - (if crowd.place(fish).is_lost_business() { load / 2 } else { 0 })
+    parasites.on(fish)
+      == load - (if crowd.place(fish).has_missed_its_turn() { load / 2 } else { 0 })
   }
 
   for fish in Fish.all {
-    if crowd.place(fish).is_lost_business() { parasites.visit_shrimp(fish) }
+    if crowd.place(fish).has_missed_its_turn() { parasites.visit_shrimp(fish) }
   }
 }

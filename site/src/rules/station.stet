@@ -44,12 +44,18 @@ pub fn Station.can_send(self, fish: Fish, who: Wrasse) -> Bool {
   @crowd.place(fish) is :waiting(_, _) and trusts(@visits, fish, who)
 }
 
-// Whether this is a local that has had just one visit today, and was left unfinished.
-pub fn Station.is_owed_a_turn(self, fish: Fish) -> Bool {
+// Whether this is a local that has had just one visit today, and was left unfinished. That's so
+// wherever it is now, and however the switch for second turns is set.
+pub fn Station.is_unfinished_local(self, fish: Fish) -> Bool {
   claim result == is_left_unfinished(self, fish)
 
   today = @visits.filter(visit => visit.day == @day and visit.customer == fish)
   fish.kind == :local and today.size == 1 and today[0].ending == :unfinished
+}
+
+// Whether this fish is in line for its second turn.
+pub fn Station.is_back_in_line(self, fish: Fish) -> Bool {
+  @crowd.place(fish) is :waiting(_, _) and @is_unfinished_local(fish)
 }
 
 // A fish is only sent while it's in line, and to a cleaner that it trusts.
@@ -186,7 +192,7 @@ fn Station.move_line(edit self) {
 
   @call_next(first)
   @call_next(second)
-  @note_idlers()
+  @take_idle_notes()
 
   // Steps: the calls and the notes are settled here, since nobody takes a chair as the crowd moves
   // on.
@@ -270,7 +276,9 @@ fn Station.call_next(edit self, who: Wrasse) {
   claim identical(self, Station { ..old self, crowd: @crowd })
   claim every fish: Fish {
     @crowd.place(fish) == old @crowd.place(fish)
-      or (old @can_send(fish, who) and @crowd.place(fish) == :being_cleaned(who, 0))
+      or (old @crowd.place(fish) is :waiting(_, _)
+        and trusts(@visits, fish, who)
+        and @crowd.place(fish) == :being_cleaned(who, 0))
   }
 
   claim if old @crowd.is_one_to_a_cleaner() { @crowd.is_one_to_a_cleaner() }
@@ -284,15 +292,19 @@ fn Station.call_next(edit self, who: Wrasse) {
 }
 
 fn Station.is_available(self, who: Wrasse) -> Bool {
-  @crowd.customer_of(who) is none and @cleaner(who).wants_work()
+  @crowd.customer_of(who) is none and @cleaner(who).has_appetite()
 }
 
 // Once the calls are made, only an order can have left a fish in line with a cleaner that's
 // available, and that it trusts.
-fn Station.note_idlers(edit self) {
+fn Station.take_idle_notes(edit self) {
   // A step: only the notes on the fish in line change.
   spec was = old self
-  claim identical(self, Station { ..was, orders: Orders { ..was.orders, idlers: @orders.idlers } })
+  claim identical(self, Station {
+    ..was,
+    orders: Orders { ..was.orders, idle_notes: @orders.idle_notes },
+  })
+
   claim every who: Wrasse {
     every fish: Fish {
       @orders.kept_idle(who, fish)
@@ -306,7 +318,7 @@ fn Station.note_idlers(edit self) {
 
   for fish in Fish.all {
     if @crowd.place(fish) is not :waiting(_, _) { continue }
-    @orders.idlers[Int(fish)] = [@could_call(:pip, fish), @could_call(:nori, fish)]
+    @orders.idle_notes[Int(fish)] = [@could_call(:pip, fish), @could_call(:nori, fish)]
   }
 }
 
@@ -329,7 +341,7 @@ fn Station.crowd_moved_on(self) -> Crowd {
 }
 
 fn Station.next_place(self, fish: Fish) -> Place {
-  may_rejoin = @gives_second_turns and @is_owed_a_turn(fish)
+  may_rejoin = @gives_second_turns and @is_unfinished_local(fish)
   @crowd.place(fish).next(fish, trusts_either(@visits, fish), @beat, may_rejoin: may_rejoin)
 }
 

@@ -1,5 +1,5 @@
 // Who may have a second turn, said of the record of visits. These rules check
-// Station.is_owed_a_turn, so they mustn't call it.
+// Station.is_unfinished_local, so they mustn't call it.
 import ./bite { are_visits_recorded, bit_by_the_rule }
 import ./cast { Fish }
 import ./opinion { Visit }

@@ -24,7 +24,7 @@ test "an unfinished local joins the back of the line, and has a second visit" {
   expect history(season.station, :duchess)
     == [(5, Wrasse.pip, Ending.unfinished), (18, :pip, :spotless)]
   entry = season.logbook[0]
-  expect (entry.spotless, entry.unfinished, entry.nibbled, entry.lost, entry.eaten)
+  expect (entry.spotless, entry.unfinished, entry.nibbled, entry.went_elsewhere, entry.eaten)
     == (3, 1, 2, 1, 16)
   expect season.station.beat == 19 and opinions(season.station, :duchess) == (31, -12)
 }
@@ -80,7 +80,7 @@ test "there's no third turn" {
     == [(10, Wrasse.nori, Ending.unfinished), (16, :pip, :unfinished)]
   expect season.station.crowd.place(:bruno) == :gone(:served, 17)
   expect season.station.parasites.on(:bruno) == 4 and season.station.beat == 17
-  expect season.logbook[0].unfinished == 2 and season.logbook[0].lost == 1
+  expect season.logbook[0].unfinished == 2 and season.logbook[0].went_elsewhere == 1
 }
 
 test "a fish that isn't called for its second turn goes to the shrimp" {
@@ -90,7 +90,7 @@ test "a fish that isn't called for its second turn goes to the shrimp" {
   for who in Wrasse.all { season.set_break(who, true) }
   season.skip_to_dusk()
   expect season.station.parasites.on(:bruno) == 1
-  expect season.logbook[0].unfinished == 1 and season.logbook[0].lost == 2
+  expect season.logbook[0].unfinished == 1 and season.logbook[0].went_elsewhere == 2
 }
 
 test "there's no line to rejoin from closing time on" {

@@ -141,7 +141,7 @@ pub fn is_resting(season: Season, who: Wrasse) -> Bool {
 pub fn is_napping(season: Season, who: Wrasse) -> Bool {
   is_idle = season.station.crowd.customer_of(who) is none and not is_resting(season, who)
   season.phase == :evening
-    or (season.phase == :open and is_idle and not season.station.cleaner(who).wants_work())
+    or (season.phase == :open and is_idle and not season.station.cleaner(who).has_appetite())
 }
 
 pub fn cleaner_mood(season: Season, who: Wrasse) -> Mood {
