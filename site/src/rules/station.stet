@@ -17,7 +17,7 @@ import ./parasites { Load, Parasites, heaviest_load }
 import ./temptation { Roll, cheats }
 import ./turns { is_left_unfinished }
 import ./waiting {
-  calls_in_turn, follows_the_line_rules, is_blamed_fairly, keeps_its_order,
+  calls_in_turn, follows_the_line_rules, is_blamed_fairly, is_idle_by_order, keeps_its_order,
   moves_for_its_own_reasons, obeys_orders,
 }
 
@@ -201,7 +201,7 @@ fn Station.move_line(edit self) {
   prove every who: Wrasse {
     every fish: Fish {
       if called.crowd.place(fish) is :waiting(_, _) {
-        called.orders.kept_idle(who, fish) == called.could_call(who, fish)
+        called.orders.kept_idle(who, fish) == is_idle_by_order(was, called, who, fish)
       }
     }
   }
@@ -216,6 +216,12 @@ fn Station.move_line(edit self) {
   prove every fish: Fish {
     if was.crowd.place(fish) is :waiting(_, _) {
       @crowd.place(fish).cleaner() == called.crowd.place(fish).cleaner()
+    }
+  }
+
+  prove every who: Wrasse {
+    every fish: Fish {
+      is_idle_by_order(was, self, who, fish) == is_idle_by_order(was, called, who, fish)
     }
   }
 }

@@ -103,12 +103,15 @@ pub spec fn is_blamed_fairly(before: Station, after: Station, who: Wrasse, fish:
     return is_blamed == before.orders.kept_idle(who, fish)
   }
 
+  if after.crowd.place(fish) is :gone(_, _) {
+    is_blamed == is_idle_by_order(before, after, who, fish)
+  }
+}
+
+pub spec fn is_idle_by_order(before: Station, after: Station, who: Wrasse, fish: Fish) -> Bool {
   is_idle = is_free_and_awake(before, who)
     and every other: Fish { not was_called(before, after, who, other) }
-  if after.crowd.place(fish) is :gone(_, _) {
-    is_blamed
-      == (is_idle and trusts(after.visits, fish, who) and is_held_back(before, after, who, fish))
-  }
+  is_idle and trusts(after.visits, fish, who) and is_held_back(before, after, who, fish)
 }
 
 spec fn is_held_back(before: Station, after: Station, who: Wrasse, fish: Fish) -> Bool {
