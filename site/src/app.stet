@@ -5,7 +5,7 @@ import ./art/animals { Outlines }
 import ./game
 import ./lesson/classroom { Classroom }
 import ./panels/desk { Desk }
-import ./panels/guide { Guide, hear_key }
+import ./panels/guide { Guide, run_shortcut }
 import ./panels/masthead { Masthead }
 import ./panels/youngster { YoungsterCard }
 import ./reef/reef { Reef }
@@ -23,7 +23,7 @@ claim never uses season.Season.new except [game.first_season, game.replace_seaso
 claim never uses Storage.set except [game.make_move, game.replace_season, settings.remember]
 
 view Page() {
-  <div class="dark page" on.keydown={hear_key(event)}>
+  <div class="dark page" on.keydown={run_shortcut(event)}>
     <Outlines/>
     <Masthead/>
     <main class="board">

@@ -3,6 +3,7 @@ import storage
 import widgets/dialog
 import widgets/toasts
 import ./lesson/lesson
+import ./presses { after_dusk_falls, moment_guard }
 import ./rules/cast { Fish, Wrasse }
 import ./rules/cleaner { Meal, Outcome, Skill }
 import ./rules/opinion
@@ -24,6 +25,7 @@ pub live health = @season.health()
 pub live reputation = opinion.reputation(@station.visits)
 pub live line = @station.crowd.line()
 pub live beat_length = if @is_fast { 400ms } else { 1s }
+live evening_button = moment_guard()
 
 fn new_season() -> Season { Season(u32.wrap(Random.below(1 << 32))) }
 
@@ -79,16 +81,8 @@ task run_day {
     await sleep(@beat_length)
     _ = await Window.next_frame()
     make_move(it => it.tick())
-    if @season.phase == :evening { hold_report() }
+    if @season.phase == :evening { @evening_button.ignore_for(after_dusk_falls) }
   }
-}
-
-// The button that ends the evening appears where Pause was. It's ignored while this runs, since a
-// press that soon was meant for Pause.
-action hold_report() {
-  restart if running
-
-  await sleep(1s)
 }
 
 pub fn teach(who: Wrasse, skill: Skill, outcome: Outcome) {
@@ -136,7 +130,7 @@ pub fn set_second_turns(is_on: Bool) { make_move(it => it.set_second_turns(is_on
 pub fn skip_to_dusk() { make_move(it => it.skip_to_dusk()) }
 
 pub fn go_to_sleep() {
-  if not hold_report.running { make_move(it => it.sleep()) }
+  if not @evening_button.is_ignoring { make_move(it => it.sleep()) }
 }
 
 pub action start_over() {

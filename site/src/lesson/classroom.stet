@@ -13,7 +13,7 @@ pub view Classroom() {
     class="classroom"
     aria-label="A lesson"
     on.close={lesson.leave()}
-    on.keydown={hear_key(event, current)}
+    on.keydown={take_step_on_key(event, current)}
   >
     <h2>"Teaching {current.who.title} {current.skill.name}"</h2>
     <Tank lesson={current}/>
@@ -24,24 +24,10 @@ pub view Classroom() {
 
 // A click on anything but a button gives the focus to the dialog itself, which then stands in for
 // the main button. A button that has the focus keeps its own keys.
-fn hear_key(event: KeyEvent, current: Lesson) {
+fn take_step_on_key(event: KeyEvent, current: Lesson) {
   if not event.target_is_self or event.key is not " " | "Enter" { return }
   event.prevent_default()
-  if not event.repeat { take_step(current) }
-}
-
-fn take_step(current: Lesson) {
-  if lesson.steady_hand.running { return }
-  lesson.steady_hand(400ms)
-  match current.plate.stage {
-    :ready => lesson.lower_plate()
-    :eating | :cheating => lesson.pull_plate()
-    :over(_) => if game.season.can_teach() {
-      lesson.begin(current.who, current.skill)
-    } else {
-      lesson.leave()
-    }
-  }
+  if not event.repeat { lesson.take_step(current) }
 }
 
 // One button does each step in turn, so that it keeps the focus and Space is all that's needed.
@@ -56,7 +42,7 @@ view Controls(current: Lesson) {
         if @is_over { "Done" } else { "Cancel" }
       </button>
     }
-    <button class="primary" autofocus on.click={take_step(current)}>
+    <button class="primary" autofocus on.click={lesson.take_step(current)}>
       match @stage {
         :ready => "Lower the plate"
         :eating | :cheating => "Pull the plate!"

@@ -1,5 +1,6 @@
 // The lesson that's under way. It isn't saved, and a plate is only used up when its lesson ends.
 import ../game
+import ../presses { after_a_lesson_step, after_a_verdict, moment_guard }
 import ../rules/cast { Wrasse }
 import ../rules/cleaner { Skill }
 import ../rules/plate { Plate }
@@ -16,6 +17,7 @@ pub var current: Lesson? = none
 pub var is_coached = settings.recall(:coached)
 
 live is_lowered = @current?.plate.stage is some(:eating | :cheating)
+live button = moment_guard()
 
 pub fn set_coached(is_wanted: Bool) {
   @is_coached = is_wanted
@@ -33,11 +35,22 @@ pub fn begin(who: Wrasse, skill: Skill) {
 
 pub fn leave() { @current = none }
 
-pub fn lower_plate() {
+// What the lesson's main button does, which depends on how far the lesson has got.
+pub fn take_step(lesson: Lesson) {
+  if @button.is_ignoring { return }
+  @button.ignore_for(after_a_lesson_step)
+  match lesson.plate.stage {
+    :ready => lower_plate()
+    :eating | :cheating => pull_plate()
+    :over(_) => if game.season.can_teach() { begin(lesson.who, lesson.skill) } else { leave() }
+  }
+}
+
+fn lower_plate() {
   if edit @current is some(lesson) { lesson.plate.lower() }
 }
 
-pub fn pull_plate() {
+fn pull_plate() {
   if not @is_lowered { return }
   if edit @current is some(lesson) { lesson.plate.pull() }
   record_outcome()
@@ -69,13 +82,5 @@ fn record_outcome() {
   lesson = @current else return
   :over(outcome) = lesson.plate.stage else return
   game.teach(lesson.who, lesson.skill, outcome)
-  steady_hand(700ms)
-}
-
-// The button is ignored while this runs, so that a double click, or a pull that comes just too
-// late, isn't taken for the next step.
-pub action steady_hand(time: Duration) {
-  restart if running
-
-  await sleep(time)
+  @button.ignore_for(after_a_verdict)
 }

@@ -1,8 +1,8 @@
 // The orders for the cleaners themselves. They're above the line, so that they stay where they are
 // as it grows.
 import ../game
+import ../presses { double_click_guard }
 import ../rules/cast { Wrasse }
-import ./spending { plate_spender }
 
 pub view Crew() {
   <div class="crew">
@@ -21,7 +21,7 @@ view Member(who: Wrasse) {
   live is_on_break = game.station.orders.is_on_break(who)
   live has_snacks = game.season.plates_left > 0
   live refuses = @has_snacks and not game.station.cleaner(who).has_appetite()
-  live snack = plate_spender(on.spend: game.give_snack(who))
+  live snack = double_click_guard(on.spend: game.give_snack(who))
 
   <div class="member" role="group" aria-label="Orders for {who.title}">
     <b>{who.title}</b>

@@ -22,7 +22,7 @@ pub fn open_guide() {
   @is_open = true
 }
 
-pub fn hear_key(event: KeyEvent) {
+pub fn run_shortcut(event: KeyEvent) {
   shortcut = @listener.press(event, commands) else return
   match shortcut {
     :pause => game.toggle_pause()

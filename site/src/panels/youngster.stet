@@ -3,13 +3,13 @@ import ../art/animals { Youngster }
 import ../game
 import ../lesson/classroom
 import ../lesson/lesson
+import ../presses { double_click_guard }
 import ../rules/cast { Wrasse }
 import ../rules/cleaner { Meal, Skill }
 import ../rules/temptation { Level, Training }
 import ../scene/staging
 import ../words { signed }
 import ./gauge { Gauge }
-import ./spending { plate_spender }
 
 // Outside business hours, the odds are shown for a line of this length.
 const typical_line = 2
@@ -47,7 +47,7 @@ pub view YoungsterCard(who: Wrasse) {
 }
 
 view Teach(who: Wrasse, skill: Skill) {
-  live teaching = plate_spender(on.spend: lesson.begin(who, skill))
+  live teaching = double_click_guard(on.spend: lesson.begin(who, skill))
 
   <button
     class="small teach"
