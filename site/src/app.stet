@@ -12,15 +12,16 @@ import ./reef/reef { Reef }
 import ./reef/regulars { Dossier }
 import ./rules/cast { Wrasse }
 import ./rules/season
+import ./save/save
 import ./scene/scene { Scene }
 import ./settings
 
 // The season is only replaced once the player has said yes.
-claim before game.replace_season() { dialog.confirm returned true }
-claim never uses season.Season.new except [game.first_season, game.replace_season]
+claim before save.replace_season() { dialog.confirm returned true }
+claim never uses season.Season.new except [save.first_season, save.replace_season]
 
 // Every move goes through make_move, so that a press that changes nothing is never saved.
-claim never uses Storage.set except [game.make_move, game.replace_season, settings.remember]
+claim never uses Storage.set except [save.make_move, save.replace_season, settings.remember]
 
 view Page() {
   <div class="dark page" on.keydown={run_shortcut(event)}>

@@ -1,6 +1,7 @@
 import json
 import test_tabs { css, open_tab, wait }
 import ./helpers { at_dusk, open_with, saved_season, season_after }
+import ./rules/season { Season }
 
 with test_tabs
 

@@ -1,5 +1,6 @@
 // The panel under the picture, which says what's going on and what to do next.
 import icons { Icon }
+import ../day_clock
 import ../game
 import ../words
 import ./crew { Crew }
@@ -21,17 +22,21 @@ pub view Desk() {
 view Business() {
   <header>
     <h2>
-      if game.is_playing { "Open for business" } else { "Paused" }
+      if day_clock.is_playing { "Open for business" } else { "Paused" }
     </h2>
     // Pause is last, so that it's what a double click on "Open for business" lands on.
     <div class="row">
       <button class="small" on.click={game.skip_to_dusk()}>"Skip to dusk"</button>
-      <button class="small" aria-pressed={game.is_fast} on.click={game.toggle_speed()}>
+      <button class="small" aria-pressed={day_clock.is_fast} on.click={day_clock.toggle_speed()}>
         <Icon name={icons.fast_forward}/>"Fast"
       </button>
-      <button class="small" class.primary={not game.is_playing} on.click={game.toggle_pause()}>
-        <Icon name={if game.is_playing { icons.pause } else { icons.play }}/>
-        if game.is_playing { "Pause" } else { "Resume" }
+      <button
+        class="small"
+        class.primary={not day_clock.is_playing}
+        on.click={day_clock.toggle_pause()}
+      >
+        <Icon name={if day_clock.is_playing { icons.pause } else { icons.play }}/>
+        if day_clock.is_playing { "Pause" } else { "Resume" }
       </button>
     </div>
   </header>

@@ -1,7 +1,7 @@
 // How to play, and the keyboard's shortcuts.
 import widgets/dialog { Dialog }
 import widgets/shortcuts { Command }
-import ../game
+import ../day_clock
 import ../rules/cleaner { Mouthful }
 import ../rules/crowd { traveler_patience }
 import ../rules/season { last_day, plates_a_day }
@@ -18,15 +18,15 @@ var is_open = false
 var listener = shortcuts.Listener()
 
 pub fn open_guide() {
-  game.pause()
+  day_clock.pause()
   @is_open = true
 }
 
 pub fn run_shortcut(event: KeyEvent) {
   shortcut = @listener.press(event, commands) else return
   match shortcut {
-    :pause => game.toggle_pause()
-    :hurry => game.toggle_speed()
+    :pause => day_clock.toggle_pause()
+    :hurry => day_clock.toggle_speed()
     :help => open_guide()
   }
 }

@@ -1,6 +1,7 @@
 // The cast of regulars, and the dossier that opens for each.
 import widgets/dialog { Dialog }
 import ../art/animals { Customer }
+import ../day_clock
 import ../game
 import ../panels/gauge { Gauge }
 import ../rules/cast { Fish, Wrasse }
@@ -12,7 +13,7 @@ import ./standing { biography, memories, recollection, standing_of }
 var inspected: Fish? = none
 
 pub fn inspect(fish: Fish) {
-  game.pause()
+  day_clock.pause()
   @inspected = fish
 }
 

@@ -2,6 +2,7 @@
 import ../art/animals { Customer, Youngster }
 import ../art/scenery { Night, Seabed, Water }
 import ../art/shapes { shape_of }
+import ../day_clock
 import ../game
 import ../rules/cast { Fish, Wrasse }
 import ../words
@@ -12,7 +13,7 @@ pub view Scene() {
   <svg
     class="scene {game.season.phase.name}"
     viewBox="0 0 1000 600"
-    style.--swim="{game.beat_length.ms()}ms"
+    style.--swim="{day_clock.beat_length.ms()}ms"
     role="img"
     aria-label="The cleaning station"
   >
