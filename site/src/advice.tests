@@ -1,4 +1,5 @@
-import ./helpers { at_dusk, coached_season, no_way_back, untaught_season, visit }
+import ./helpers { no_way_back, visit }
+import ./helpers/seasons { Plan, seed_7_untaught }
 import ./rules/cleaner { Meal }
 import ./rules/opinion { Visit }
 import ./rules/orders { Orders }
@@ -129,13 +130,13 @@ test "whatever went wrong, the tip is true of the day, and advises only what can
 }
 
 test "a cleaner that got too full on no breakfast is advised a break" {
-  season = at_dusk(coached_season(10, day: 7, pip: :hearty, nori: :skipped))
+  season = Plan { seed: 10, lessons: :coached, meals: [:hearty, :skipped] }.at_dusk(day: 7)
   expect tip(season.station)
     == "Nori got too full to finish the job. Give Nori a break between customers."
 }
 
 test "orders are blamed in place of advice, and only on the day that they were given" {
-  var season = untaught_season(7)
+  var season = seed_7_untaught.at_opening()
   for who in Wrasse.all { season.set_break(who, true) }
   season.skip_to_dusk()
   expect tip(season.station)
@@ -182,7 +183,7 @@ test "a break isn't blamed if the cleaner couldn't have called that fish anyway"
 }
 
 test "only the beat on which a fish left counts, and only the fish that are named" {
-  var station = untaught_season(7).station
+  var station = seed_7_untaught.at_opening().station
   while not station.crowd.has_dispersed() {
     // Both are called back just in time for the travelers, but two locals are waved ahead of them.
     station.orders.breaks = [station.beat != 7; 2]

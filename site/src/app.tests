@@ -1,6 +1,7 @@
 import json
 import test_tabs { css, open_blank_tab, open_tab, wait }
-import ./helpers { open_for_business, open_with, saved_season, season_after }
+import ./helpers { open_paused_day, open_with, saved_season }
+import ./helpers/seasons { seed_7_hearty }
 import ./rules/cast { Fish }
 import ./rules/season { Season }
 
@@ -17,7 +18,7 @@ test "the first morning shows the first day's customers, with all their parasite
 }
 
 test "a new season asks first, and the day waits for the answer" {
-  tab = open_for_business(7)
+  tab = open_paused_day()
   tab.click("Resume")
   tab.click("New season")
   wait(5s)
@@ -29,7 +30,7 @@ test "a new season asks first, and the day waits for the answer" {
 }
 
 test "the keys pause, hurry and explain" {
-  tab = open_for_business(7)
+  tab = open_paused_day()
   tab.press("p")
   tab.press("f")
   wait(1s)
@@ -61,7 +62,7 @@ test "a save whose day would never end is put aside, and the page plays on" {
 }
 
 test "a dusk that's saved without its logbook doesn't leave the player with no move" {
-  dusk = season_after(1)
+  dusk = seed_7_hearty.at_dusk()
   saved = json.encode(dusk).replace(json.encode(dusk.logbook), "[]")
   tab = open_blank_tab()
   tab.store(:local, "reef-wash", saved)
@@ -88,7 +89,7 @@ test "a whole season can be played from the page" {
 
 test "each part of the day fits a phone" {
   set_time_limit(2m)
-  tab = open_with(season_after(7))
+  tab = open_with(seed_7_hearty.at_dusk(day: 7))
   tab.resize(360, 740)
   for step in [
     "The reef",
@@ -105,5 +106,5 @@ test "each part of the day fits a phone" {
 
 test "clicking at random never breaks the page" {
   set_time_limit(2m)
-  open_with(season_after(8)).run_random_steps(80)
+  open_with(seed_7_hearty.at_dusk(day: 8)).run_random_steps(80)
 }

@@ -1,6 +1,7 @@
 import json
 import test_tabs { css, open_tab, wait }
-import ./helpers { at_dusk, open_with, saved_season, season_after }
+import ./helpers { open_with, saved_season }
+import ./helpers/seasons { at_dusk, seed_7_hearty }
 import ./rules/season { Season }
 
 with test_tabs
@@ -19,7 +20,7 @@ test "a question about today's plates can't waste tomorrow's" {
 }
 
 test "a question about a finished season can't erase the next one" {
-  tab = open_with(season_after(10))
+  tab = open_with(seed_7_hearty.at_dusk(day: 10))
   for step in ["Watch the full moon rise", "Start a new season"] { tab.click(step) }
   expect tab.is_visible("Start over")
 
@@ -79,7 +80,7 @@ test "a tab that was frozen catches up as it's shown" {
   tab = open_with(Season(7))
   tab.click("New season")
   tab.hide()
-  tab.store(:local, "reef-wash", json.encode(season_after(3)), is_heard: false)
+  tab.store(:local, "reef-wash", json.encode(seed_7_hearty.at_dusk(day: 3)), is_heard: false)
   tab.show()
   expect tab.count(css("dialog")) == 0 and tab.is_visible("Day 3 of 10")
 }

@@ -1,7 +1,7 @@
 import json
 import test_tabs { BrowserTab, open_blank_tab }
+import ./helpers/seasons { seed_7_untaught }
 import ./rules/cast { Fish, Wrasse }
-import ./rules/cleaner { Meal }
 import ./rules/opinion { Ending, Visit }
 import ./rules/season { Season }
 
@@ -36,94 +36,8 @@ pub fn controls(tab: BrowserTab) -> List<Text> {
   names
 }
 
-// Opens the station on a first day whose luck is fixed, and leaves it paused.
-pub fn open_for_business(seed: u32) -> BrowserTab { open_with(untaught_season(seed)) }
-
-// A season that has just opened on this day, with no lessons and light breakfasts.
-pub fn untaught_season(seed: u32, day: Int = 1) -> Season {
-  var season = Season(seed)
-  loop {
-    season.open()
-    if season.station.day == day { return season }
-    season.skip_to_dusk()
-    season.sleep()
-  }
-}
-
-// A season at dusk on this day, played with the hermit crab's lessons and hearty breakfasts.
-pub fn season_after(days: Int) -> Season {
-  var season = Season(7)
-  for day in 1..=days {
-    season.sleep()
-    for who in Wrasse.all {
-      season.choose_meal(who, :hearty)
-      season.teach(who, :patience, :coached)
-    }
-
-    season.teach(Wrasse.all[day % 2], :poise, :coached)
-    season.open()
-    season.skip_to_dusk()
-  }
-
-  season
-}
-
-// A season that has just opened on this day. Each morning the hermit crab teaches Pip patience,
-// Nori patience and Pip poise. With `waves`, the first traveler in line is waved forward before
-// each beat.
-pub fn coached_season(
-  seed: u32,
-  day: Int = 1,
-  pip: Meal = :light,
-  nori: Meal = :light,
-  waves: Bool = false,
-) -> Season {
-  var season = Season(seed)
-  loop {
-    season.teach(:pip, :patience, :coached)
-    season.teach(:nori, :patience, :coached)
-    season.teach(:pip, :poise, :coached)
-    season.choose_meal(:pip, pip)
-    season.choose_meal(:nori, nori)
-    season.open()
-    if season.station.day == day { return season }
-    season = at_dusk(season, waves: waves)
-    season.sleep()
-  }
-}
-
-// A first day that has just opened, with no lessons and with second turns on.
-pub fn with_second_turns(seed: u32, meal: Meal) -> Season {
-  var season = Season(seed)
-  for who in Wrasse.all { season.choose_meal(who, meal) }
-  season.open()
-  season.set_second_turns(true)
-  season
-}
-
-// Beat 5, at which three snacks have left Pip too full to finish Duchess. Second turns are on.
-pub fn duchess_unfinished() -> Season {
-  var season = at_beat(with_second_turns(7, :light), 4)
-  for _ in 0..3 { season.give_snack(:pip) }
-  at_beat(season, 5)
-}
-
-pub fn at_beat(take season: Season, beat: Int) -> Season {
-  while season.phase == :open and season.station.beat < beat { season.tick() }
-  season
-}
-
-pub fn at_dusk(take season: Season, waves: Bool = false) -> Season {
-  while season.phase == :open {
-    if waves and season.station.crowd.line().first_where(it => it.kind == :traveler) is some(fish) {
-      season.wave_forward(fish)
-    }
-
-    season.tick()
-  }
-
-  season
-}
+// Seed 7's first day, with no lessons. It has just opened, and is paused.
+pub fn open_paused_day() -> BrowserTab { open_with(seed_7_untaught.at_opening()) }
 
 pub fn visit(cleaner: Wrasse, customer: Fish, ending: Ending) -> Visit {
   Visit { day: 0, beat: 1, cleaner, customer, eaten: 0, ending, witnesses: [] }

@@ -1,7 +1,8 @@
 // What a stray press may cost, tried on every control that the page shows.
 import json
 import test_tabs { BrowserTab, becomes_true, css, open_blank_tab, wait }
-import ./helpers { at_beat, at_dusk, controls, saved_season, untaught_season }
+import ./helpers { controls, saved_season }
+import ./helpers/seasons { seed_7_untaught }
 import ./rules/cast { Fish }
 import ./rules/cleaner { Meal }
 import ./rules/season { Season }
@@ -18,7 +19,7 @@ fn go_back_to(tab: BrowserTab, season: Season?) {
 
 fn plates_spent(tab: BrowserTab) -> Int { 3 - saved_season(tab).plates_left }
 
-fn with_a_line() -> Season { at_beat(untaught_season(7), 6) }
+fn with_a_line() -> Season { seed_7_untaught.at_beat(6) }
 
 test "a double click on any control spends just the plates that one click does, and one at most" {
   set_time_limit(2m)
@@ -87,8 +88,8 @@ test "quick clicks that go from one button to another each spend a plate, and so
 
 // Loads this day at the beat before its dusk, and sets it playing.
 fn play_last_beat(tab: BrowserTab, day: Int) {
-  opened = untaught_season(7, day: day)
-  go_back_to(tab, at_beat(opened, at_dusk(opened).station.beat - 1))
+  dusk = seed_7_untaught.at_dusk(day: day)
+  go_back_to(tab, seed_7_untaught.at_beat(dusk.station.beat - 1, day: day))
   tab.click("Resume")
 }
 
@@ -97,7 +98,7 @@ fn wait_for_dusk(tab: BrowserTab) { expect becomes_true(2s, () => tab.count(css(
 test "whatever is clicked just after dusk comes by itself, the report stays" {
   set_time_limit(2m)
   (tab, day) = (open_blank_tab(), each(1, 10))
-  go_back_to(tab, at_dusk(untaught_season(7, day: day)))
+  go_back_to(tab, seed_7_untaught.at_dusk(day: day))
   for control in controls(tab) {
     play_last_beat(tab, day)
     wait_for_dusk(tab)

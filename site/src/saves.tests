@@ -1,26 +1,19 @@
 // What a player finds on coming back to a save that's been damaged, or one that hasn't.
 import json
 import test_tabs { css, open_tab, wait }
-import ./helpers {
-  at_beat, coached_season, open_with, open_with_text, saved_season, saves_with_one_number_changed,
-  season_after,
-}
+import ./helpers { open_with, open_with_text, saved_season, saves_with_one_number_changed }
+import ./helpers/seasons { Plan, seed_7_hearty, seed_7_untaught }
 import ./rules/season { Season }
 
 with test_tabs
 
 const notice = "Your saved season couldn't be read, so this is a new one."
 
-// Seed 7's first day, with no lessons. Pip nibbled Duchess at beat 5, after eating two parasites.
-fn six_beats() -> Text {
-  var season = Season(7)
-  season.open()
-  json.encode(at_beat(season, 6))
-}
-
+// Pip nibbled Duchess at beat 5, after eating two parasites.
 test "a save with more in a visit than a fish can carry, or less than none, is put aside" {
   eaten = each(Int.max_value(), 500, 13, -1)
-  saved = six_beats().replace(`"duchess","eaten":2`, `"duchess","eaten":` + "{eaten}")
+  saved = json.encode(seed_7_untaught.at_beat(6))
+    .replace(`"duchess","eaten":2`, `"duchess","eaten":` + "{eaten}")
   tab = open_with_text(saved)
   expect tab.is_visible("Day 1 of 10") and tab.is_visible("3 plates left today")
   expect tab.is_visible(notice)
@@ -31,7 +24,7 @@ test "a save with more in a visit than a fish can carry, or less than none, is p
 }
 
 test "the same save, unedited, goes on from where it was left" {
-  tab = open_with_text(six_beats())
+  tab = open_with_text(json.encode(seed_7_untaught.at_beat(6)))
   expect tab.is_visible("Paused") and saved_season(tab).station.beat == 6
   expect not tab.is_visible(notice)
   tab.click("Skip to dusk")
@@ -40,14 +33,17 @@ test "the same save, unedited, goes on from where it was left" {
 
 test "a fish can be waved past one that a save has put as far forward as a number goes" {
   tab = open_with_text(
-    six_beats().replace(`"waiting":[4,4]`, `"waiting":[4,` + "{Int.min_value()}]")
+    json.encode(seed_7_untaught.at_beat(6))
+      .replace(`"waiting":[4,4]`, `"waiting":[4,` + "{Int.min_value()}]")
   )
   tab.click("Wave Paloma to the front")
   expect tab.texts(css(".wave")) == ["Paloma leaves in 3", "Dotty", "Bruno", "Marmalade"]
 }
 
 test "a visit at the earliest beat there is doesn't take away the day's buttons" {
-  tab = open_with_text(six_beats().replace(`"beat":5`, `"beat":` + "{Int.min_value()}"))
+  tab = open_with_text(
+    json.encode(seed_7_untaught.at_beat(6)).replace(`"beat":5`, `"beat":` + "{Int.min_value()}")
+  )
   expect tab.texts(css(".news li"))
     == ["Nori left Tango spotless, with 4 watching.", "Pip nibbled Duchess, with 4 watching."]
   tab.click("Skip to dusk")
@@ -55,7 +51,7 @@ test "a visit at the earliest beat there is doesn't take away the day's buttons"
 }
 
 test "a logbook with the lowest reputation there is doesn't keep the player up all night" {
-  saved = json.encode(season_after(1))
+  saved = json.encode(seed_7_hearty.at_dusk())
   tab = open_with_text(saved.replace(`"reputation":3`, `"reputation":` + "{Int.min_value()}"))
   expect tab.texts(css(".tally .gold")) == ["−9223372036854775808"]
   tab.click("Sleep until morning")
@@ -65,7 +61,7 @@ test "a logbook with the lowest reputation there is doesn't keep the player up a
 // The last day, with fish in the chairs, in line and gone. Only its own visits are kept, since each
 // has numbers to change.
 fn last_day() -> Season {
-  season = at_beat(coached_season(7, day: 10), 12)
+  season = Plan { seed: 7, lessons: :coached }.at_beat(12, day: 10)
   visits = season.station.visits
   todays = visits.filter(visit => visit.day == 10)
   json.decode<Season>(json.encode(season).replace(json.encode(visits), json.encode(todays)))
@@ -85,7 +81,7 @@ test "whichever number of a save is changed, the page can play one that loads to
 }
 
 fn cut_off() -> Text {
-  saved = json.encode(season_after(6))
+  saved = json.encode(seed_7_hearty.at_dusk(day: 6))
   saved[..saved.size / 2]
 }
 
@@ -135,7 +131,7 @@ test "the breakfast that's already chosen, or a fish in the morning, leaves the 
 }
 
 test "a second unreadable save is kept beside the first" {
-  (first, second) = (cut_off(), six_beats()[..100])
+  (first, second) = (cut_off(), json.encode(seed_7_untaught.at_beat(6))[..100])
   tab = open_with_text(first)
   tab.click("Feast for Pip")
   tab.store(:local, "reef-wash", second)
@@ -163,7 +159,7 @@ test "a move in another tab ends the notice in this one" {
 }
 
 test "a page that's open when its save is damaged goes on with its own season, and has no notice" {
-  tab = open_with(season_after(6))
+  tab = open_with(seed_7_hearty.at_dusk(day: 6))
   tab.store(:local, "reef-wash", cut_off())
   expect tab.is_visible("Dusk on day 6") and not tab.is_visible(notice)
   tab.click("Sleep until morning")

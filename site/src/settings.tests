@@ -1,6 +1,7 @@
 import json
 import test_tabs { BrowserTab, becomes_true, css, open_blank_tab, open_tab, wait }
-import ./helpers { open_for_business, open_with, saved_season, season_after }
+import ./helpers { open_paused_day, open_with, saved_season }
+import ./helpers/seasons { seed_7_hearty }
 import ./rules/season { Season }
 
 with test_tabs
@@ -43,7 +44,7 @@ test "the hermit crab's switch outlasts a reload and a new season" {
 }
 
 test "Fast outlasts a reload and a new season, and the day still opens paused" {
-  tab = open_for_business(7)
+  tab = open_paused_day()
   tab.press("f")
   tab.reload()
   wait(5s)
@@ -62,7 +63,7 @@ test "Fast outlasts a reload and a new season, and the day still opens paused" {
 }
 
 test "changing a setting leaves the save alone, whether it's good, unreadable or not there" {
-  dusk = json.encode(season_after(6))
+  dusk = json.encode(seed_7_hearty.at_dusk(day: 6))
   saved: Text? = each(json.encode(Season(7)), dusk[..dusk.size / 2], none)
   tab = open_blank_tab()
   tab.store(:local, "reef-wash", saved)
@@ -96,7 +97,7 @@ test "another tab's settings don't close a question" {
 }
 
 test "another tab's Fast neither pauses a day nor hurries it" {
-  tab = open_for_business(7)
+  tab = open_paused_day()
   tab.click("Resume")
   open_tab("/").click("Fast")
   tab.hide()
@@ -106,7 +107,7 @@ test "another tab's Fast neither pauses a day nor hurries it" {
 }
 
 test "a tab keeps the switch that it opened with, even if it hasn't shown it yet" {
-  tab = open_with(season_after(1))
+  tab = open_with(seed_7_hearty.at_dusk())
   tab.store(:local, Setting.coached.key, "true")
   tab.click("Sleep until morning")
   expect not tab.is_checked(crab)

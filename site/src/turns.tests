@@ -1,10 +1,8 @@
 // Second turns, as the player sees them.
 import json
 import test_tabs { BrowserTab, css, open_blank_tab, open_tab, wait }
-import ./helpers {
-  at_beat, at_dusk, duchess_unfinished, open_for_business, open_with, open_with_text, saved_season,
-  untaught_season, with_second_turns,
-}
+import ./helpers { open_paused_day, open_with, open_with_text, saved_season }
+import ./helpers/seasons { Plan, at_beat, at_dusk, duchess_unfinished, seed_7_untaught }
 import ./rules/cast { Wrasse }
 
 with test_tabs
@@ -16,7 +14,7 @@ fn play_beats(tab: BrowserTab, count: Int) {
 }
 
 test "an unfinished local is back in line with a mark, and each turn is a visit of its own" {
-  tab = open_for_business(7)
+  tab = open_paused_day()
   expect not tab.is_checked("Second turns")
   tab.click("Second turns")
   play_beats(tab, 4)
@@ -62,14 +60,14 @@ test "the switch can be changed while the day plays, which goes on at its own pa
 }
 
 test "the news can have two lines about one fish" {
-  tab = open_with(at_beat(with_second_turns(5, :feast), 19))
+  tab = open_with(Plan { seed: 5, meals: [:feast; 2], second_turns: true }.at_beat(19))
   play_beats(tab, 1)
   expect tab.texts(css(".news li"))
     == ["Pip left Duchess spotless.", "Nori got too full to finish Duchess."]
 }
 
 test "a fish that's left in line for its second turn counts as gone elsewhere" {
-  tab = open_with(at_beat(with_second_turns(18, :feast), 14))
+  tab = open_with(Plan { seed: 18, meals: [:feast; 2], second_turns: true }.at_beat(14))
   expect tab.texts(css(".wave")) == ["Bruno second turn"]
   for who in Wrasse.all { tab.click("Put {who.title} on a break") }
   tab.click("Skip to dusk")
@@ -99,7 +97,7 @@ test "a save from before there were second turns has the switch off" {
 }
 
 test "the switch is a move, so another tab shows it and pauses" {
-  first = open_for_business(7)
+  first = open_paused_day()
   second = open_tab("/")
   first.click("Resume")
   second.click("Second turns")
@@ -111,7 +109,7 @@ test "a finger can reach the switch, which stays put as the line grows" {
   tab = open_blank_tab()
   tab.add_touch_screen()
   tab.resize(each(320, 700), 740)
-  tab.store(:local, "reef-wash", json.encode(untaught_season(7)))
+  tab.store(:local, "reef-wash", json.encode(seed_7_untaught.at_opening()))
   tab.visit("/")
   box = tab.bounding_box(css(".lead label"))
   expect box.height >= 36.0

@@ -1,15 +1,13 @@
 import json
 import test_tabs { css, open_blank_tab, wait }
-import ../helpers {
-  at_beat, coached_season, open_for_business, open_with, open_with_text, saved_season,
-  untaught_season,
-}
+import ../helpers { open_paused_day, open_with, open_with_text, saved_season }
+import ../helpers/seasons { Plan, at_beat, seed_7_untaught }
 import ../rules/season { Season }
 
 with test_tabs
 
 test "breaks outlast a reload and a skip, are blamed at dusk, and are over by the next day" {
-  tab = open_for_business(7)
+  tab = open_paused_day()
   for who in Wrasse.all { tab.click("Put {who.title} on a break") }
   tab.reload()
   expect tab.texts(css(".break")) == ["Call back", "Call back"]
@@ -25,7 +23,7 @@ test "breaks outlast a reload and a skip, are blamed at dusk, and are over by th
 }
 
 test "a cleaner that's called back takes a customer at the next beat" {
-  tab = open_for_business(7)
+  tab = open_paused_day()
   for who in Wrasse.all { tab.press_in("Put {who.title} on a break", "enter") }
   tab.click("Resume")
   wait(4500ms)
@@ -36,7 +34,7 @@ test "a cleaner that's called back takes a customer at the next beat" {
 }
 
 test "each snack shows on the cleaner's card at once, until there are none" {
-  tab = open_with(at_beat(untaught_season(7), 4))
+  tab = open_with(seed_7_untaught.at_beat(4))
   for (hunger, odds, left) in [
     ("60", "19%", "3 snacks"), ("40", "14%", "2 snacks"), ("20", "9%", "1 snack"),
   ] {
@@ -82,7 +80,7 @@ test "a save from before there were orders has none, and its unused plates are s
 
 test "every order is under the picture and fits the screen, with a long line" {
   set_time_limit(2m)
-  var season = at_beat(coached_season(41, day: 10, pip: :feast, nori: :feast), 23)
+  var season = Plan { seed: 41, lessons: :coached, meals: [:feast; 2] }.at_beat(23, day: 10)
   for fish in season.station.crowd.line() { season.send(fish, :nori) }
   season.set_break(:nori, true)
   tab = open_with_text(json.encode(season).replace(`"plates_left":0`, `"plates_left":3`))
@@ -106,7 +104,7 @@ test "a finger can give each order on a phone" {
   tab = open_blank_tab()
   tab.add_touch_screen()
   tab.resize(360, 740)
-  tab.store(:local, "reef-wash", json.encode(at_beat(untaught_season(5, day: 3), 4)))
+  tab.store(:local, "reef-wash", json.encode(Plan { seed: 5 }.at_beat(4, day: 3)))
   tab.visit("/")
   for step in ["Send Bristle to Nori", "Put Pip on a break", "Give Nori a snack"] { tab.tap(step) }
   expect tab.texts(css(".wave .sent, .resting, #snacks"))
@@ -115,7 +113,7 @@ test "a finger can give each order on a phone" {
 }
 
 test "a double click on Snack spends one plate, and a click a second later spends another" {
-  tab = open_with(at_beat(untaught_season(7), 2))
+  tab = open_with(seed_7_untaught.at_beat(2))
   expect tab.texts(css("#pip .gauge b"))[2] == "64"
   tab.double_click("Give Pip a snack")
   expect tab.texts(css("#pip .gauge b"))[2] == "44" and tab.is_visible("2 snacks left")

@@ -1,14 +1,12 @@
 // With seed 7, Pip nibbles Duchess at beat 5, Nori finishes Tango at 6, and Paloma leaves at 9.
 import test_tabs { css, open_tab, wait }
-import ../helpers {
-  at_beat, coached_season, open_for_business, open_with, saved_season, season_with, visit,
-}
-import ../rules/season { Season }
+import ../helpers { open_paused_day, open_with, saved_season, season_with, visit }
+import ../helpers/seasons { Plan, seed_7_untaught }
 
 with test_tabs
 
 test "the line and the news follow the day" {
-  tab = open_for_business(7)
+  tab = open_paused_day()
   expect tab.is_visible("Nobody's in line, so nobody's watching.")
   tab.click("Resume")
   wait(7500ms)
@@ -20,7 +18,7 @@ test "the line and the news follow the day" {
 }
 
 test "a traveler who's waved to the front is cleaned in time" {
-  tab = open_for_business(7)
+  tab = open_paused_day()
   tab.click("Resume")
   wait(3500ms)
   tab.click("Wave Paloma to the front")
@@ -30,7 +28,7 @@ test "a traveler who's waved to the front is cleaned in time" {
 }
 
 test "the day stops for Pause, a hidden tab and a reload, and hurries for Fast" {
-  tab = open_for_business(7)
+  tab = open_paused_day()
   tab.click("Resume")
   wait(2500ms)
   tab.click("Pause")
@@ -52,8 +50,7 @@ test "the day stops for Pause, a hidden tab and a reload, and hurries for Fast" 
 }
 
 test "watching a day and skipping it come to the same thing" {
-  var skipped = Season(7)
-  skipped.open()
+  var skipped = seed_7_untaught.at_opening()
   tab = open_with(skipped)
   tab.click("Resume")
   wait(20s)
@@ -65,7 +62,7 @@ test "watching a day and skipping it come to the same thing" {
 }
 
 test "two tabs don't run the day twice as fast" {
-  first = open_for_business(7)
+  first = open_paused_day()
   second = open_tab("/")
   first.click("Resume")
   wait(500ms)
@@ -93,7 +90,7 @@ test "a fish in line says whom it's avoiding" {
 }
 
 test "the news has two lines, so a third thing in one beat isn't shown" {
-  season = at_beat(coached_season(7, day: 6, pip: :hearty, nori: :hearty), 9)
+  season = Plan { seed: 7, lessons: :coached, meals: [:hearty; 2] }.at_beat(9, day: 6)
   expect season.station.crowd.place(:luna) == :gone(:impatient, 9)
   expect open_with(season).texts(css(".news li")) == [
     "Nori left Duchess spotless, with 4 watching.",

@@ -1,14 +1,13 @@
 import test_tabs { BrowserTab, becomes_true, css, wait }
-import ../helpers {
-  at_dusk, coached_season, no_way_back, open_for_business, open_with, saved_season, season_after,
-}
+import ../helpers { no_way_back, open_paused_day, open_with, saved_season }
+import ../helpers/seasons { Plan, seed_7_hearty }
 import ../rules/cast { Wrasse }
 import ../rules/season { Season }
 
 with test_tabs
 
 test "dusk adds up the day" {
-  tab = open_for_business(7)
+  tab = open_paused_day()
   tab.click("Skip to dusk")
   expect tab.texts(css(".tally dd")) == ["+3", "4", "0", "1", "1", "17"]
   expect tab.has_text(css(".tip"), "Pip has a taste for slime, and nibbled 1 customer.")
@@ -18,14 +17,14 @@ test "dusk adds up the day" {
 }
 
 test "a later dusk shows the change since the day before" {
-  season = season_after(3)
+  season = seed_7_hearty.at_dusk(day: 3)
   (before, now) = (season.logbook[1].reputation, season.logbook[2].reputation)
   expect 0 < before < now
   expect open_with(season).texts(css(".tally dd"))[0] == "+{now - before}"
 }
 
 test "the season ends after ten days, with its friends around, and can be played again" {
-  tab = open_with(season_after(10))
+  tab = open_with(seed_7_hearty.at_dusk(day: 10))
   tab.click("Watch the full moon rise")
   station = saved_season(tab).station
   totals = tab.texts(css(".tally dd"))
@@ -45,41 +44,42 @@ test "the season ends after ten days, with its friends around, and can be played
 }
 
 test "lessons and waves can make the station the pride of the reef" {
-  tab = open_with(at_dusk(coached_season(1, day: 10, waves: true), waves: true))
+  tab = open_with(Plan { seed: 1, lessons: :coached, waves: true }.at_dusk(day: 10))
   tab.click("Watch the full moon rise")
   expect tab.texts(css(".desk h2")) == ["The season ends: The pride of the reef"]
   expect tab.texts(css(".tally .gold")) == ["70"]
   expect tab.has_text(css(".tip"), "and 11 of your 12 regulars came to watch it")
 }
 
-fn tip_at_dusk(opened: Season, waves: Bool = false) -> Text {
-  shown = open_with(at_dusk(opened, waves: waves)).texts(css(".tip"))
-  shown[0].replace("The hermit crab says: ", "")
+fn tip_shown(tab: BrowserTab) -> Text {
+  tab.texts(css(".tip"))[0].replace("The hermit crab says: ", "")
 }
 
 test "the tip offers nothing bigger than a feast" {
-  expect tip_at_dusk(coached_season(6, pip: :feast, nori: :hearty))
+  dusk = Plan { seed: 6, lessons: :coached, meals: [:feast, :hearty] }.at_dusk()
+  expect tip_shown(open_with(dusk))
     == "Pip has a taste for slime, and nibbled 1 customer. Teach some patience."
 }
 
 test "the tip offers a break where there's no smaller breakfast" {
-  expect tip_at_dusk(coached_season(8, day: 9, nori: :skipped))
+  dusk = Plan { seed: 8, lessons: :coached, meals: [:light, :skipped] }.at_dusk(day: 9)
+  expect tip_shown(open_with(dusk))
     == "Nori got too full to finish the job. Give Nori a break between customers."
 }
 
 test "the tip doesn't take closing time for lost faith" {
-  opened = coached_season(31, day: 4, pip: :hearty, nori: :hearty, waves: true)
-  expect tip_at_dusk(opened, waves: true) == "Bruno was still in line at closing time."
+  plan = Plan { seed: 31, lessons: :coached, meals: [:hearty; 2], waves: true }
+  expect tip_shown(open_with(plan.at_dusk(day: 4))) == "Bruno was still in line at closing time."
 }
 
 test "the last day's tip says how the day went, and no more" {
-  expect tip_at_dusk(coached_season(1, day: 10, pip: :hearty, nori: :hearty))
-    == "Paloma, Tango, Dash, Stiletto and Captain couldn't wait."
+  dusk = Plan { seed: 1, lessons: :coached, meals: [:hearty; 2] }.at_dusk(day: 10)
+  expect tip_shown(open_with(dusk)) == "Paloma, Tango, Dash, Stiletto and Captain couldn't wait."
 }
 
 fn play_a_day(tab: BrowserTab) -> Text {
   for step in ["Open for business", "Open anyway", "Skip to dusk"] { tab.click(step) }
-  tab.texts(css(".tip"))[0].replace("The hermit crab says: ", "")
+  tip_shown(tab)
 }
 
 test "once all twelve distrust both cleaners, each dusk and morning says so, to the season's end" {
@@ -115,7 +115,7 @@ test "once all twelve distrust both cleaners, each dusk and morning says so, to 
 }
 
 test "a late click on Pause doesn't skip the report at dusk" {
-  tab = open_for_business(7)
+  tab = open_paused_day()
   for step in ["Fast", "Resume"] { tab.click(step) }
   expect becomes_true(30s, () => tab.is_visible("Dusk on day 1"))
   wait(200ms)

@@ -1,12 +1,11 @@
 import json
 import test_tabs { BrowserTab, css, open_tab, wait }
-import ../helpers {
-  at_beat, coached_season, open_with, saved_season, season_with, untaught_season, visit,
-}
+import ../helpers { open_with, saved_season, season_with, visit }
+import ../helpers/seasons { Plan, at_beat, seed_7_untaught }
 
 with test_tabs
 
-fn open_at_beat_six() -> BrowserTab { open_with(at_beat(untaught_season(7), 6)) }
+fn open_at_beat_six() -> BrowserTab { open_with(seed_7_untaught.at_beat(6)) }
 
 fn pressed(tab: BrowserTab) -> List<Text> { tab.texts(css(".send [aria-pressed=true]")) }
 
@@ -41,7 +40,7 @@ test "a fish can be sent while the day plays, which goes on at its own pace" {
 }
 
 test "a fish that can't be sent to a cleaner says why" {
-  tab = open_with(at_beat(untaught_season(5, day: 3), 4))
+  tab = open_with(Plan { seed: 5 }.at_beat(4, day: 3))
   expect tab.texts(css(".line .why")) == ["Doesn't trust Pip."]
   expect tab.attribute("Send Bristle to Pip", "aria-describedby") == "why-bristle"
   expect tab.is_disabled("Send Bristle to Pip")
@@ -59,7 +58,7 @@ test "a fish that trusts neither can't be sent at all" {
 }
 
 test "on any day, each fish in line has its own figures" {
-  season = at_beat(coached_season(41, day: each(2, 6, 10), pip: :feast, nori: :feast), 23)
+  season = Plan { seed: 41, lessons: :coached, meals: [:feast; 2] }.at_beat(23, day: each(2, 6, 10))
   tab = open_with(season)
   expect not season.station.crowd.line().is_empty()
   for fish in season.station.crowd.line() {

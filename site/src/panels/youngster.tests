@@ -1,6 +1,7 @@
 import json
 import test_tabs { css, wait }
-import ../helpers { at_beat, coached_season, open_for_business, open_with }
+import ../helpers { open_paused_day, open_with }
+import ../helpers/seasons { Plan, at_beat }
 import ../rules/cleaner { Cleaner }
 import ../rules/season { Season }
 
@@ -22,7 +23,7 @@ test "breakfast changes one youngster's hunger and odds, and is only served in t
 }
 
 test "by day, the odds follow the real line and the cleaner's hunger" {
-  tab = open_for_business(7)
+  tab = open_paused_day()
   expect tab.is_disabled("Feast for Pip")
   tab.click("Resume")
   wait(6500ms)
@@ -34,7 +35,7 @@ test "by day, the odds follow the real line and the cleaner's hunger" {
 
 test "on any day, each card has the odds of its cleaner's next bite, and its own count" {
   (day, beat) = each((1, 5), (3, 5), (5, 22), (6, 5), (8, 23), (10, 24))
-  season = at_beat(coached_season(3, day: day, pip: :skipped, nori: :skipped), beat)
+  season = Plan { seed: 3, lessons: :coached, meals: [:skipped; 2] }.at_beat(beat, day: day)
   tab = open_with(season)
   watchers = season.station.crowd.places.count(place => place is :waiting(_, _))
   for who in Wrasse.all {

@@ -1,14 +1,13 @@
 import json
 import test_tabs { css }
-import ../helpers {
-  at_dusk, coached_season, open_for_business, open_with, saved_season, season_after,
-}
+import ../helpers { open_paused_day, open_with, saved_season }
+import ../helpers/seasons { Plan, seed_7_hearty }
 import ../rules/season { Season }
 
 with test_tabs
 
 test "the logbook is empty until dusk, and then has the day's figures" {
-  tab = open_for_business(7)
+  tab = open_paused_day()
   tab.click("The logbook")
   expect tab.is_visible("The first entry will be written at dusk.")
   tab.click("Skip to dusk")
@@ -20,7 +19,7 @@ test "the logbook is empty until dusk, and then has the day's figures" {
 }
 
 test "the chart has a point for each day" {
-  season = season_after(4)
+  season = seed_7_hearty.at_dusk(day: 4)
   tab = open_with(season)
   tab.click("The logbook")
   expect tab.count(css(".reputation circle")) == 4
@@ -30,7 +29,7 @@ test "the chart has a point for each day" {
 }
 
 test "a saved day stays as it was written, even if its visits now add up differently" {
-  played = at_dusk(coached_season(1, day: 9, pip: :hearty, nori: :hearty))
+  played = Plan { seed: 1, lessons: :coached, meals: [:hearty; 2] }.at_dusk(day: 9)
 
   // This is the season as it was saved when opinions could run past +100.
   saved = json.decode<Season>(json.encode(played).replace(`"reputation":53`, `"reputation":54`))

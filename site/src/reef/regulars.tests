@@ -1,14 +1,13 @@
 import test_tabs { BrowserTab, css, wait }
-import ../helpers {
-  at_beat, coached_season, open_for_business, open_with, saved_season, season_with, visit,
-}
+import ../helpers { open_paused_day, open_with, saved_season, season_with, visit }
+import ../helpers/seasons { Plan, at_beat }
 import ../rules/opinion { Ending, Visit }
 import ../rules/season { Season }
 
 with test_tabs
 
 test "each card has its own fish's health and opinions" {
-  tab = open_for_business(7)
+  tab = open_paused_day()
   expect tab.count(css(".expected")) == 6
   expect tab.texts(css("#bruno .standing")) == ["No opinion yet"]
   tab.click("Skip to dusk")
@@ -22,7 +21,7 @@ test "each card has its own fish's health and opinions" {
 }
 
 test "a dossier lists just what its fish had or saw" {
-  tab = open_for_business(7)
+  tab = open_paused_day()
   tab.click("Skip to dusk")
   tab.click("About Marmalade")
   expect tab.texts(css(".memories span")) == [
@@ -34,7 +33,7 @@ test "a dossier lists just what its fish had or saw" {
 }
 
 test "the day waits while a dossier is open" {
-  tab = open_for_business(7)
+  tab = open_paused_day()
   tab.click("Resume")
   tab.click("About Bruno")
   wait(10s)
@@ -59,7 +58,7 @@ fn seen_by(witness: Fish, cleaner: Wrasse, ending: Ending) -> Visit {
 }
 
 test "a nibble costs a devoted fish in full, however much honest work came before" {
-  tab = open_with(at_beat(coached_season(1, day: 9, pip: :hearty, nori: :hearty), 24))
+  tab = open_with(Plan { seed: 1, lessons: :coached, meals: [:hearty; 2] }.at_beat(24, day: 9))
   expect tab.texts(css("[data-fish=duchess] .change")) == ["Pip −20"]
   expect tab.texts(css("#duchess .opinion b"))[0] == "+80"
   tab.click("About Duchess")

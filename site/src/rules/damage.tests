@@ -1,10 +1,8 @@
 // Whatever is done to the numbers in a save, it's either refused or good for the rest of its
 // season.
 import json { Json }
-import ../helpers {
-  at_beat, at_dusk, coached_season, duchess_unfinished, saves_with_one_number_changed,
-  untaught_season, visit,
-}
+import ../helpers { saves_with_one_number_changed, visit }
+import ../helpers/seasons { Plan, at_beat, at_dusk, duchess_unfinished }
 import ./cast { Fish, Wrasse }
 import ./logbook { Entry }
 import ./opinion { Visit }
@@ -47,7 +45,7 @@ fn expect_playable(take season: Season) {
 }
 
 // Two fish are in the chairs, and others are in line or gone.
-fn mid_day(day: Int) -> Season { at_beat(coached_season(7, day: day), 8) }
+fn mid_day(day: Int) -> Season { Plan { seed: 7, lessons: :coached }.at_beat(8, day: day) }
 
 fn under_orders(take season: Season) -> Season {
   for fish in season.station.crowd.line() { season.send(fish, :nori) }
@@ -188,7 +186,7 @@ fn with_orders(season: Season, orders: Orders) -> Text {
 
 test "a sent fish is loaded just if it's in line, and trusts that cleaner" {
   // Bristle, Tango and Dotty are in line, and Bristle has just given up on Pip.
-  season = at_beat(untaught_season(5, day: 3), 4)
+  season = Plan { seed: 5 }.at_beat(4, day: 3)
   (fish, who) = (each(Fish.all), each(Wrasse.all))
   var orders = Orders {}
   orders.sent[Int(fish)] = who

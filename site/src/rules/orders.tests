@@ -1,10 +1,9 @@
 // With seed 7 and no orders, Pip nibbles Duchess at beat 5, and calls Bruno at beat 7.
-import ../helpers { at_beat, at_dusk, untaught_season, visit }
+import ../helpers { visit }
+import ../helpers/seasons { Plan, at_beat, at_dusk, seed_7_untaught }
 import ./opinion { Ending, Visit, opinion }
 import ./season { Season }
 import ./station { Station }
-
-fn first_day_at(beat: Int) -> Season { at_beat(untaught_season(7), beat) }
 
 // The fish that this cleaner called at the latest beat.
 fn called_by(season: Season, who: Wrasse) -> Fish? {
@@ -12,7 +11,7 @@ fn called_by(season: Season, who: Wrasse) -> Fish? {
 }
 
 test "a fish that's sent to Nori is passed over by Pip, and its order ends as it's called" {
-  var season = first_day_at(6)
+  var season = seed_7_untaught.at_beat(6)
   expect called_by(at_beat(season, 7), :pip) == Fish.bruno and at_dusk(season).station.beat == 17
   season.send(:bruno, :nori)
   season.tick()
@@ -24,7 +23,7 @@ test "a fish that's sent to Nori is passed over by Pip, and its order ends as it
 }
 
 test "Either cancels an order, and leaves the fish at the front" {
-  var season = first_day_at(6)
+  var season = seed_7_untaught.at_beat(6)
   season.send(:dotty, :nori)
   season.send_to_either(:dotty)
   expect season.station.crowd.line() == [Fish.dotty, :bruno, :marmalade, :paloma]
@@ -33,7 +32,7 @@ test "Either cancels an order, and leaves the fish at the front" {
 }
 
 test "sending a fish again replaces its order, and a wave keeps everyone's" {
-  var season = first_day_at(6)
+  var season = seed_7_untaught.at_beat(6)
   season.send(:dotty, :nori)
   season.send(:paloma, :nori)
   season.send(:dotty, :pip)
@@ -45,14 +44,14 @@ test "sending a fish again replaces its order, and a wave keeps everyone's" {
 }
 
 test "only a fish that's in line can be sent" {
-  before = each(Season(7), first_day_at(6), first_day_at(17))
+  before = each(Season(7), seed_7_untaught.at_beat(6), seed_7_untaught.at_beat(17))
   var season = copy before
   for fish in [Fish.duchess, :tango, :luna] { season.send(fish, each(Wrasse.all)) }
   expect season == before
 }
 
 test "an order ends with the fish's trust, and the other cleaner calls it in that same beat" {
-  var season = at_beat(untaught_season(5, day: 3), 3)
+  var season = Plan { seed: 5 }.at_beat(3, day: 3)
   expect season.station.crowd.line() == [Fish.duchess, :bristle, :tango]
   expect opinion(season.station.visits, :bristle, :pip) == -26
   season.send(:bristle, :pip)
@@ -63,7 +62,7 @@ test "an order ends with the fish's trust, and the other cleaner calls it in tha
 }
 
 test "a fish that's sent to a cleaner that it distrusts keeps its place, and any order that it had" {
-  var season = at_beat(untaught_season(5, day: 3), 4)
+  var season = Plan { seed: 5 }.at_beat(4, day: 3)
   season.send(:bristle, :nori)
   season.wave_forward(:tango)
   expect season.station.orders.sent_to(:bristle) == Wrasse.nori
@@ -73,7 +72,7 @@ test "a fish that's sent to a cleaner that it distrusts keeps its place, and any
 }
 
 test "a cleaner on a break finishes with its customer, and a fish that's sent to it may leave" {
-  var season = first_day_at(3)
+  var season = seed_7_untaught.at_beat(3)
   season.send(:paloma, :nori)
   season.set_break(:nori, true)
   season = at_beat(season, 7)
@@ -88,7 +87,7 @@ test "a cleaner on a break finishes with its customer, and a fish that's sent to
 }
 
 test "with both on a break, everyone leaves when they would have, and the cleaners go hungry" {
-  var season = first_day_at(0)
+  var season = seed_7_untaught.at_opening()
   for who in Wrasse.all { season.set_break(who, true) }
   dusk = at_dusk(season).station
   expect dusk.crowd.place(:tango) == :gone(:impatient, 8)
@@ -102,7 +101,7 @@ test "with both on a break, everyone leaves when they would have, and the cleane
 }
 
 test "there are no breaks or snacks in the morning or at dusk" {
-  before = each(Season(7), first_day_at(17))
+  before = each(Season(7), seed_7_untaught.at_beat(17))
   var season = copy before
   season.set_break(:pip, true)
   season.give_snack(:pip)
@@ -127,7 +126,7 @@ test "a fish that comes to trust a cleaner again doesn't get its order back" {
 }
 
 test "three snacks in the middle of a visit stop a nibble, and leave the job unfinished" {
-  var season = first_day_at(4)
+  var season = seed_7_untaught.at_beat(4)
   for hunger in [40, 20, 0] {
     season.give_snack(:pip)
     expect season.station.cleaner(:pip).hunger == hunger
@@ -162,7 +161,7 @@ test "a snack that's refused is kept, but not until tomorrow" {
 
 test "a cleaner takes a snack from a hunger of 12, even on a break" {
   (before, after, left) = each((11, 11, 3), (12, 0, 2), (21, 1, 2))
-  saved = json.encode(first_day_at(0)).replace(`"hunger":60`, `"hunger":` + "{before}")
+  saved = json.encode(seed_7_untaught.at_opening()).replace(`"hunger":60`, `"hunger":` + "{before}")
   var season = json.decode<Season>(saved)
   season.set_break(:pip, true)
   season.give_snack(:pip)

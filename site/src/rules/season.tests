@@ -1,71 +1,30 @@
 import codec
 import random
 import sha256
+import ../helpers/seasons { Lessons, Plan }
 import ./crowd { Place }
 import ./opinion { Visit, opinion }
 
-// Plays a season in which every plate ends the same way, and the meals are given by the day.
-fn play(
-  seed: u32,
-  outcome: Outcome?,
-  early_meal: Meal,
-  late_meal: Meal,
-  waves: Bool = false,
-) -> Season {
-  var season = Season(seed)
-  while season.phase != :over {
-    for who in Wrasse.all {
-      season.choose_meal(who, if season.station.day <= 4 { early_meal } else { late_meal })
-    }
-
-    if outcome is some(result) {
-      for _ in 0..plates_a_day { teach_weakest(edit season, result) }
-    }
-
-    season.open()
-    while season.phase == :open {
-      if waves { wave_traveler(edit season) }
-      season.tick()
-    }
-
-    season.sleep()
-  }
-
-  season
-}
-
-fn teach_weakest(edit season: Season, outcome: Outcome) {
-  lessons = Wrasse.all.flat_map(who => Skill.all.map(skill => (who, skill)))
-  (who, skill) = lessons.min_by(
-    ((who, skill)) => season.station.cleaner(who).skill(skill) + 40 * Int(skill)
-  ) else return
-  season.teach(who, skill, outcome)
-}
-
-fn wave_traveler(edit season: Season) {
-  line = season.station.crowd.line()
-  if line.first_where(fish => fish.kind == :traveler) is some(fish) { season.wave_forward(fish) }
-}
-
-fn average_reputation(
-  outcome: Outcome?,
-  early_meal: Meal,
-  late_meal: Meal,
-  waves: Bool = false,
-) -> Int {
+fn average_reputation(plan: Plan) -> Int {
   var total = 0
   for seed in 0..8 {
-    total += play(u32(seed), outcome, early_meal, late_meal, waves: waves).logbook[9].reputation
+    total += Plan { ..plan, seed: u32(seed) }.at_end().logbook[9].reputation
   }
 
   total / 8
 }
 
 test "lessons pay, and so does changing the meals as the youngsters grow up" {
-  neglected = average_reputation(none, :light, :light)
-  coached = average_reputation(:coached, :light, :light)
-  overfed = average_reputation(:caught, :feast, :feast, waves: true)
-  attentive = average_reputation(:caught, :hearty, :skipped, waves: true)
+  diligent = Plan { seed: 0, lessons: :weakest_first(:caught), waves: true }
+  neglected = average_reputation(Plan { seed: 0 })
+  coached = average_reputation(Plan { seed: 0, lessons: :weakest_first(:coached) })
+  overfed = average_reputation(Plan { ..diligent, meals: [:feast; 2] })
+  attentive = average_reputation(Plan {
+    ..diligent,
+    meals: [:hearty; 2],
+    meals_from_day_5: [Meal.skipped; 2],
+  })
+
   expect neglected < 10 and coached > 35
   expect attentive > 70 and attentive > overfed + 10
 }
@@ -74,7 +33,7 @@ test "a season has ten days, and a morning has three plates" {
   var season = Season(1)
   for _ in 0..4 { season.teach(:pip, :patience, :caught) }
   expect season.plates_left == 0 and season.station.cleaner(:pip).training.patience == 60
-  expect play(1, none, :light, :light).logbook.map(it => it.day) == [1, 2, 3, 4, 5, 6, 7, 8, 9, 10]
+  expect Plan { seed: 1 }.at_end().logbook.map(it => it.day) == [1, 2, 3, 4, 5, 6, 7, 8, 9, 10]
 }
 
 test "a move that's made twice, or at the wrong time, does nothing" {
@@ -222,23 +181,9 @@ test "a save isn't loaded if its day could run past beat 61" {
   expect (load(beat, [(:bruno, place)]) is not none) == is_loaded
 }
 
-// The third day of a season, part of the way through this phase.
-fn third_day(phase: Phase) -> Season {
-  var season = Season(1)
-  while season.station.day < 3 {
-    season.open()
-    season.skip_to_dusk()
-    season.sleep()
-  }
-
-  if phase != :morning { season.open() }
-  season.tick()
-  if phase == :evening { season.skip_to_dusk() }
-  season
-}
-
 test "a save is loaded just if its phase, its day and its logbook agree" {
-  season = third_day(each(Phase.morning, Phase.open, Phase.evening))
+  plan = Plan { seed: 1 }
+  season = each(plan.at_morning(day: 3), plan.at_beat(1, day: 3), plan.at_dusk(day: 3))
   (phase, kept) = (each(Phase.all), each(0..=4))
   logbook = (season.logbook + season.logbook)[..kept]
   saved = json.encode(season)
@@ -288,8 +233,14 @@ test "with no orders, seasons play as they always have" {
   set_time_limit(2m)
   var record = ""
   for seed in 0..16 {
-    outcome = [none, some(Outcome.coached), some(Outcome.caught)][seed % 3]
-    season = play(u32(seed), outcome, Meal.all[seed % 4], Meal.all[seed / 4], waves: seed >= 8)
+    season = Plan {
+      seed: u32(seed),
+      lessons: [Lessons.skipped, :weakest_first(:coached), :weakest_first(:caught)][seed % 3],
+      meals: [Meal.all[seed % 4]; 2],
+      meals_from_day_5: [Meal.all[seed / 4]; 2],
+      waves: seed >= 8,
+    }.at_end()
+
     Station { cleaners, crowd, parasites, visits, .. } = season.station
     record += json.encode(cleaners) + json.encode(crowd) + json.encode(parasites)
     record += json.encode(visits) + json.encode(season.logbook)

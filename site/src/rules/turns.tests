@@ -1,4 +1,4 @@
-import ../helpers { at_beat, at_dusk, duchess_unfinished, with_second_turns }
+import ../helpers/seasons { Plan, at_beat, at_dusk, duchess_unfinished, seed_7_untaught }
 import ./cast { Wrasse }
 import ./opinion { Ending, opinion }
 import ./season { Season }
@@ -41,9 +41,7 @@ test "a fish that's back in line can be sent, and stays though the switch is tur
 }
 
 test "what counts is the switch on the beat when the fish would swim off" {
-  var season = with_second_turns(7, :light)
-  season.set_second_turns(false)
-  season = at_beat(season, 4)
+  var season = seed_7_untaught.at_beat(4)
   for _ in 0..3 { season.give_snack(:pip) }
   season.tick()
   dusk = at_dusk(season)
@@ -60,7 +58,7 @@ test "what counts is the switch on the beat when the fish would swim off" {
 }
 
 test "an unfinished traveler swims off" {
-  var season = at_beat(with_second_turns(7, :feast), 3)
+  var season = Plan { seed: 7, meals: [:feast; 2], second_turns: true }.at_beat(3)
   season.give_snack(:nori)
   dusk = at_dusk(season).station
   expect history(dusk, :tango) == [(4, Wrasse.nori, Ending.unfinished)]
@@ -69,7 +67,7 @@ test "an unfinished traveler swims off" {
 }
 
 test "there's no third turn" {
-  var season = at_beat(with_second_turns(18, :feast), 9)
+  var season = Plan { seed: 18, meals: [:feast; 2], second_turns: true }.at_beat(9)
   season.give_snack(:nori)
   expect at_beat(season, 11).station.crowd.line().has(:bruno)
   season = at_beat(season, 15)
@@ -84,7 +82,7 @@ test "there's no third turn" {
 }
 
 test "a fish that isn't called for its second turn goes to the shrimp" {
-  var season = at_beat(with_second_turns(18, :feast), 14)
+  var season = Plan { seed: 18, meals: [:feast; 2], second_turns: true }.at_beat(14)
   expect history(season.station, :bruno) == [(13, Wrasse.nori, Ending.unfinished)]
   expect season.station.parasites.on(:bruno) == 2 and season.station.crowd.line() == [Fish.bruno]
   for who in Wrasse.all { season.set_break(who, true) }

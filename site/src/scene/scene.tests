@@ -1,16 +1,14 @@
 import json
 import test_tabs { BrowserTab, css, wait }
-import ../helpers {
-  at_beat, at_dusk, coached_season, open_for_business, open_with, saved_season, season_after,
-  untaught_season, visit,
-}
+import ../helpers { open_paused_day, open_with, saved_season, visit }
+import ../helpers/seasons { Plan, at_beat, at_dusk, seed_7_hearty, seed_7_untaught }
 import ../rules/season { Season }
 import ../rules/station { Station }
 
 with test_tabs
 
 test "a nibble upsets its victim and everyone in line, and nobody else" {
-  tab = open_for_business(7)
+  tab = open_paused_day()
   tab.click("Resume")
   wait(5500ms)
   expect tab.texts(css("[data-fish=duchess] .speech")) == ["OUCH!"]
@@ -24,7 +22,7 @@ test "a nibble upsets its victim and everyone in line, and nobody else" {
 }
 
 test "an unfinished visit earns a little from its customer, and less from the line" {
-  tab = open_with(at_beat(untaught_season(7), 4))
+  tab = open_with(seed_7_untaught.at_beat(4))
   for _ in 0..3 { tab.press_in("Give Pip a snack", "enter") }
   tab.click("Resume")
   wait(1500ms)
@@ -35,7 +33,7 @@ test "an unfinished visit earns a little from its customer, and less from the li
 }
 
 test "parasites go from the drawing as they're eaten" {
-  tab = open_for_business(7)
+  tab = open_paused_day()
   tab.click("Resume")
   wait(2500ms)
   for left in reverse 0..=4 {
@@ -46,7 +44,7 @@ test "parasites go from the drawing as they're eaten" {
 }
 
 test "a click on a fish in line waves it forward, and only a traveler has a fuse" {
-  tab = open_for_business(7)
+  tab = open_paused_day()
   tab.click("Resume")
   wait(4500ms)
   tab.click("Pause")
@@ -56,7 +54,7 @@ test "a click on a fish in line waves it forward, and only a traveler has a fuse
 }
 
 test "a sent fish is marked in the picture, until its order ends" {
-  tab = open_with(at_beat(untaught_season(7), 6))
+  tab = open_with(seed_7_untaught.at_beat(6))
   for step in ["Send Bruno to Nori", "Send Dotty to Pip"] { tab.click(step) }
   tab.reload()
   expect tab.texts(css("[data-fish=bruno] .sent")) == ["for Nori"]
@@ -69,7 +67,7 @@ test "a sent fish is marked in the picture, until its order ends" {
 }
 
 test "a break has a sign and a nap has a snore, once the customer has gone" {
-  var season = at_beat(untaught_season(7), 4)
+  var season = seed_7_untaught.at_beat(4)
   for _ in 0..3 { season.give_snack(:pip) }
   tab = open_with(season)
   tab.click("Put Pip on a break")
@@ -84,7 +82,7 @@ test "a break has a sign and a nap has a snore, once the customer has gone" {
 
 test "the ninth fish in line has its name and its fuse in the picture" {
   set_time_limit(2m)
-  tab = open_with(at_beat(coached_season(41, day: 10, pip: :feast, nori: :feast), 23))
+  tab = open_with(Plan { seed: 41, lessons: :coached, meals: [:feast; 2] }.at_beat(23, day: 10))
   expect tab.texts(css(".wave"))[8] == "Captain leaves in 7"
   picture = tab.bounding_box(css(".scene"))
   for label in tab.bounding_boxes(css("[data-fish=captain] :is(.name, .fuse)")) {
@@ -94,8 +92,7 @@ test "the ninth fish in line has its name and its fuse in the picture" {
 
 // This many fish are in line. Each has a grudge or an order, which is the lowest of its labels.
 fn line_of(length: Int) -> Season {
-  var season = Season(7)
-  season.open()
+  season = seed_7_untaught.at_opening()
   var station = copy season.station
   for fish in Fish.all[..length] {
     station.crowd.put(fish, :waiting(0, 0))
@@ -114,7 +111,7 @@ fn with_station(season: Season, station: Station) -> Season {
 
 test "a line of any length fits in the picture, with all its labels" {
   set_time_limit(2m)
-  tab = open_for_business(7)
+  tab = open_paused_day()
   tab.set_reduced_motion(true)  // The fish are at their places at once.
   tab.resize(each(360, 1280), 800)
   for length in 1..=Fish.all.size {
@@ -153,14 +150,12 @@ fn stacked(upper: Fish, lower: Fish) -> List<Season> {
 test "no customer's name or label overlaps a customer, however tall their fins are" {
   set_time_limit(2m)
   tall = [Fish.luna, :duchess, :bristle, :captain]
-  var morning = season_after(9)
-  morning.sleep()
-  var seasons: List<Season> = [morning]
+  var seasons: List<Season> = [seed_7_hearty.at_morning(day: 10)]
   for upper in tall {
     for lower in tall.filter(fish => fish != upper) { seasons.extend(stacked(upper, lower)) }
   }
 
-  tab = open_for_business(7)
+  tab = open_paused_day()
   tab.set_reduced_motion(true)
   tab.resize(each(360, 1280), 800)
   for season in seasons {
@@ -173,7 +168,7 @@ test "no customer's name or label overlaps a customer, however tall their fins a
 }
 
 test "a traveler that gives up is seen at the wreck" {
-  tab = open_for_business(7)
+  tab = open_paused_day()
   tab.click("Skip to dusk")
   expect tab.count(css("[data-fish=paloma] .distant")) == 1
   expect tab.texts(css("[data-fish] .name")) == ["Bruno", "Dotty", "Marmalade", "Duchess", "Tango"]
@@ -186,7 +181,7 @@ test "the coral blooms and the rank rises with the reputation" {
     (7, "34", "Worth a stop", 11),
     (10, "57", "A local favorite", 14),
   )
-  tab = open_with(season_after(day))
+  tab = open_with(seed_7_hearty.at_dusk(day: day))
   expect tab.texts(css("#reputation b")) == [reputation] and tab.is_visible(rank)
   expect tab.count(css(".blooming")) == blooms
 }
@@ -206,7 +201,7 @@ fn before_an_ending(opened: Season, choice: u8) -> Season {
 // By the last day, many opinions are at one end or near it.
 test "each figure in the picture is how far that fish's card moved" (seed: u32, choice: u8) {
   set_time_limit(2m)
-  opened = coached_season(seed, day: 10, pip: :hearty, nori: :hearty)
+  opened = Plan { seed, lessons: :coached, meals: [:hearty; 2] }.at_opening(day: 10)
   tab = open_with(before_an_ending(opened, choice))
   before = opinions_on_cards(tab)
   tab.click("Resume")
@@ -260,7 +255,7 @@ test "shocked lines come from those who saw the nibble, and not from the line as
     // Paloma has just left for the shrimp.
     (4, 12, Fish.bruno, "Paloma > Bruno!"),
   )
-  tab = open_with(at_beat(coached_season(u32(seed)), beat))
+  tab = open_with(Plan { seed: u32(seed), lessons: :coached }.at_beat(beat))
   expect tab.texts(css("[data-fish={victim.name}] .speech")) == ["OUCH!"]
   expect lines_of_sight(tab).filter(line => line.contains("> {victim.title}")).join(", ")
     == expected
@@ -272,7 +267,8 @@ test "a visit's end is seen by those who were in line, and one that goes on by t
   choice: u8,
 ) {
   set_time_limit(2m)
-  before = before_an_ending(coached_season(seed, day: 1 + Int(seed) % 5), choice)
+  before =
+    before_an_ending(Plan { seed, lessons: :coached }.at_opening(day: 1 + Int(seed) % 5), choice)
   after = at_beat(before, before.station.beat + 1)
   var expected = List<Text>()
   for customer in Fish.all {
