@@ -1,34 +1,28 @@
-import ./helpers { no_way_back, visit }
+import ./helpers { no_way_back }
 import ./helpers/seasons { Plan, seed_7_untaught }
+import ./helpers/visits { visit }
 import ./rules/cleaner { Meal }
-import ./rules/opinion { Visit }
 import ./rules/orders { Orders }
-
-fn add_visit(edit station: Station, day: Int, cleaner: Wrasse, ending: Ending) {
-  station.visits.push(Visit {
-    day,
-    beat: 1,
-    cleaner,
-    customer: :bruno,
-    eaten: 0,
-    ending,
-    witnesses: [],
-  })
-}
 
 test "the tip is about today's worst problem" {
   var station = Station { day: 2 }
-  add_visit(edit station, 1, :pip, :nibbled)
+  station.visits.push(visit(:pip, :bruno, :nibbled, day: 1))
   expect tip(station).starts_with("Not a scale")
   station.crowd.put(:bruno, :elsewhere)
   expect tip(station).starts_with("Bruno had lost faith")
   for fish in [Fish.tango, Fish.dash, Fish.luna] { station.crowd.put(fish, :gone(:impatient, 9)) }
   expect tip(station).starts_with("Tango, Dash and Luna couldn't wait.")
-  add_visit(edit station, 2, :pip, :unfinished)
+  station.visits.push(visit(:pip, :bruno, :unfinished, day: 2))
   expect tip(station).starts_with("Tango, Dash and Luna couldn't wait.")
-  for _ in 0..2 { add_visit(edit station, 2, :pip, :unfinished) }
+  for _ in 0..2 {
+    station.visits.push(visit(:pip, :bruno, :unfinished, day: 2))
+  }
+
   expect tip(station).starts_with("Pip got too full")
-  for who in [Wrasse.pip, Wrasse.nori, Wrasse.nori] { add_visit(edit station, 2, who, :nibbled) }
+  for who in [Wrasse.pip, Wrasse.nori, Wrasse.nori] {
+    station.visits.push(visit(who, :bruno, :nibbled, day: 2))
+  }
+
   expect tip(station)
     .starts_with("Nori has a taste for slime, and nibbled 2 customers. Teach some patience")
   station.cleaners[1].training.patience = 80
@@ -46,8 +40,13 @@ fn dusk_after(day: Int, meals: [Meal], mishaps: Int) -> Station {
   var station = Station { day }
   for who in Wrasse.all {
     station.cleaners[Int(who)].meal = meals[Int(who)]
-    if (mishaps >> Int(who)) & 1 == 1 { add_visit(edit station, day, who, :nibbled) }
-    if (mishaps >> (2 + Int(who))) & 1 == 1 { add_visit(edit station, day, who, :unfinished) }
+    if (mishaps >> Int(who)) & 1 == 1 {
+      station.visits.push(visit(who, :bruno, :nibbled, day: day))
+    }
+
+    if (mishaps >> (2 + Int(who))) & 1 == 1 {
+      station.visits.push(visit(who, :bruno, :unfinished, day: day))
+    }
 
     // Long ago, Tango and Marmalade lost faith in both.
     for fish in [Fish.tango, :marmalade, :marmalade] {

@@ -1,8 +1,7 @@
 import json
 import test_tabs { BrowserTab, open_blank_tab }
 import ./helpers/seasons { seed_7_untaught }
-import ./rules/cast { Fish, Wrasse }
-import ./rules/opinion { Ending, Visit }
+import ./rules/opinion { Visit }
 import ./rules/season { Season }
 
 pub const no_way_back = "No fish trusts Pip or Nori any more, so none can be won back this season."
@@ -38,10 +37,6 @@ pub fn controls(tab: BrowserTab) -> List<Text> {
 
 // Seed 7's first day, with no lessons. It has just opened, and is paused.
 pub fn open_paused_day() -> BrowserTab { open_with(seed_7_untaught.at_opening()) }
-
-pub fn visit(cleaner: Wrasse, customer: Fish, ending: Ending) -> Visit {
-  Visit { day: 0, beat: 1, cleaner, customer, eaten: 0, ending, witnesses: [] }
-}
 
 // A first morning that comes after these visits. Only a save can put them in a season.
 pub fn season_with(visits: List<Visit>) -> Season {

@@ -1,7 +1,8 @@
 import json
 import test_tabs { BrowserTab, css, open_tab, wait }
-import ../helpers { open_with, saved_season, season_with, visit }
+import ../helpers { open_with, saved_season, season_with }
 import ../helpers/seasons { Plan, at_beat, seed_7_untaught }
+import ../helpers/visits { visit }
 
 with test_tabs
 

@@ -1,6 +1,7 @@
 import test_tabs { css }
 import ../advice
-import ../helpers { no_way_back, open_with, season_with, visit }
+import ../helpers { no_way_back, open_with, season_with }
+import ../helpers/visits { visit }
 import ../rules/cast { Fish, Wrasse }
 import ../rules/season { Season, last_day }
 

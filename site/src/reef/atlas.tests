@@ -1,5 +1,6 @@
 import test_tabs { css }
-import ../helpers { open_with, season_with, visit }
+import ../helpers { open_with, season_with }
+import ../helpers/visits { visit }
 import ../rules/season { Season }
 
 with test_tabs

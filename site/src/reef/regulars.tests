@@ -1,6 +1,7 @@
 import test_tabs { BrowserTab, css, wait }
-import ../helpers { open_paused_day, open_with, saved_season, season_with, visit }
+import ../helpers { open_paused_day, open_with, saved_season, season_with }
 import ../helpers/seasons { Plan, at_beat }
+import ../helpers/visits { visit }
 import ../rules/opinion { Ending, Visit }
 import ../rules/season { Season }
 
@@ -53,10 +54,6 @@ fn figures(tab: BrowserTab, who: Wrasse) -> Text {
   found.join(" ")
 }
 
-fn seen_by(witness: Fish, cleaner: Wrasse, ending: Ending) -> Visit {
-  Visit { ..visit(cleaner, :luna, ending), witnesses: [witness] }
-}
-
 test "a nibble costs a devoted fish in full, however much honest work came before" {
   tab = open_with(Plan { seed: 1, lessons: :coached, meals: [:hearty; 2] }.at_beat(24, day: 9))
   expect tab.texts(css("[data-fish=duchess] .change")) == ["Pip −20"]
@@ -70,7 +67,8 @@ test "a visit that reaches +100 shows how far it got, and one that's already the
   (sightings, shown, remembered) = each((19, "Nori +5", "+5 +5"), (20, "", "+5 0"))
 
   // With seed 7, Nori leaves Tango spotless at beat 6.
-  var season = season_with(List.filled(sightings, seen_by(:tango, :nori, :spotless)))
+  var season =
+    season_with(List.filled(sightings, visit(:nori, :luna, :spotless, witnesses: [:tango])))
   season.open()
   tab = open_with(at_beat(season, 6))
   expect tab.texts(css("[data-fish=tango] .speech")) == ["Spotless!"]
@@ -83,11 +81,14 @@ test "a visit that reaches +100 shows how far it got, and one that's already the
 test "a grudge stops at −100, and honest work counts from there" {
   // Three nibbles, seven that were seen, and one spotless visit that was seen make −97.
   var visits = List.filled(3, visit(:pip, :bruno, :nibbled))
-  visits.push(seen_by(:bruno, :pip, :spotless))
-  visits.extend(List.filled(7, seen_by(:bruno, :pip, :nibbled)))
+  visits.push(visit(:pip, :luna, :spotless, witnesses: [:bruno]))
+  visits.extend(List.filled(7, visit(:pip, :luna, :nibbled, witnesses: [:bruno])))
   expect opinion(visits, :bruno, :pip) == -97
 
-  for ending in [Ending.nibbled, :nibbled, :spotless] { visits.push(seen_by(:bruno, :pip, ending)) }
+  for ending in [Ending.nibbled, :nibbled, :spotless] {
+    visits.push(visit(:pip, :luna, ending, witnesses: [:bruno]))
+  }
+
   tab = open_with(season_with(visits))
   expect tab.texts(css("#bruno .opinion b")) == ["−95", "0"]
   tab.click("About Bruno")
@@ -99,7 +100,7 @@ test "a famous station doesn't win back a fish that has seen none of its good wo
   var visits = List<Visit>()
   for who in Wrasse.all {
     visits.extend(List.filled(5, visit(who, :tango, :nibbled)))
-    visits.extend(List.filled(20, Visit { ..visit(who, :luna, :spotless), witnesses: admirers }))
+    visits.extend(List.filled(20, visit(who, :luna, :spotless, witnesses: admirers)))
   }
 
   var season = season_with(visits)

@@ -1,27 +1,15 @@
-import ../rules/opinion { Ending }
-
-fn visits_to(cleaner: Wrasse, count: Size, ending: Ending) -> List<Visit> {
-  List.filled(count, Visit {
-    day: 1,
-    beat: 1,
-    cleaner,
-    customer: :bruno,
-    eaten: 0,
-    ending,
-    witnesses: [],
-  })
-}
+import ../helpers/visits { visit }
 
 test "a regular's standing follows its opinions of both cleaners" {
-  expect standing_of(visits_to(:pip, 1, :spotless), :dotty) == :stranger
-  expect standing_of(visits_to(:pip, 3, :spotless), :bruno) == :undecided
-  expect standing_of(visits_to(:pip, 4, :spotless), :bruno) == :friendly
-  expect standing_of(visits_to(:pip, 4, :spotless) + visits_to(:nori, 4, :spotless), :bruno)
-    == :devoted
-  expect standing_of(visits_to(:pip, 2, :nibbled), :bruno) == :avoids_pip
-  expect standing_of(visits_to(:nori, 2, :nibbled), :bruno) == :avoids_nori
-  expect standing_of(visits_to(:pip, 2, :nibbled) + visits_to(:nori, 2, :nibbled), :bruno)
-    == :prefers_shrimp
+  (pip_cleans, nori_cleans) = (visit(:pip, :bruno, :spotless), visit(:nori, :bruno, :spotless))
+  (pip_nibbles, nori_nibbles) = (visit(:pip, :bruno, :nibbled), visit(:nori, :bruno, :nibbled))
+  expect standing_of([pip_cleans], :dotty) == :stranger
+  expect standing_of([pip_cleans; 3], :bruno) == :undecided
+  expect standing_of([pip_cleans; 4], :bruno) == :friendly
+  expect standing_of(List.filled(4, pip_cleans) + [nori_cleans; 4], :bruno) == :devoted
+  expect standing_of([pip_nibbles; 2], :bruno) == :avoids_pip
+  expect standing_of([nori_nibbles; 2], :bruno) == :avoids_nori
+  expect standing_of(List.filled(2, pip_nibbles) + [nori_nibbles; 2], :bruno) == :prefers_shrimp
 }
 
 test "a friend's regard is at least 40, and a devoted fish's at least 75" {
@@ -32,8 +20,8 @@ test "a friend's regard is at least 40, and a devoted fish's at least 75" {
     (8, 0, 5, Standing.friendly),
     (5, 1, 5, Standing.devoted),
   )
-  visits = visits_to(:pip, unfinished, :unfinished)
-    + visits_to(:pip, pip_spotless, :spotless)
-    + visits_to(:nori, nori_spotless, :spotless)
+  visits = List.filled(unfinished, visit(:pip, :bruno, :unfinished))
+    + List.filled(pip_spotless, visit(:pip, :bruno, :spotless))
+    + List.filled(nori_spotless, visit(:nori, :bruno, :spotless))
   expect standing_of(visits, :bruno) == expected
 }

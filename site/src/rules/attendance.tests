@@ -1,11 +1,10 @@
 import json
-import ../helpers { visit }
+import ../helpers/visits { visit }
 import ./cast { Wrasse }
 import ./season { Season }
 
 test "a fish that has given up goes to the shrimp, and looks in every other day" {
-  nibbles =
-    Wrasse.all.flat_map(who => List.filled(5, Visit { ..visit(who, :tango, :nibbled), day: 1 }))
+  nibbles = Wrasse.all.flat_map(who => List.filled(5, visit(who, :tango, :nibbled, day: 1)))
   saved = json.encode(Season(1)).replace(`"visits":[]`, `"visits":` + json.encode(nibbles))
   var season = json.decode<Season>(saved)
   season.open()

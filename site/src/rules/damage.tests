@@ -1,8 +1,9 @@
 // Whatever is done to the numbers in a save, it's either refused or good for the rest of its
 // season.
 import json { Json }
-import ../helpers { saves_with_one_number_changed, visit }
+import ../helpers { saves_with_one_number_changed }
 import ../helpers/seasons { Plan, at_beat, at_dusk, duchess_unfinished }
+import ../helpers/visits { visit }
 import ./cast { Fish, Wrasse }
 import ./logbook { Entry }
 import ./opinion { Visit }
@@ -114,7 +115,7 @@ test "a save whose books are padded is refused, or can be played to its end" {
 
 // The save has this many more visits on that day, with twelve parasites eaten in each.
 fn with_invented_visits(season: Season, day: Int, count: Size) -> Text {
-  invented = List.filled(count, Visit { ..visit(:pip, :luna, :spotless), day, eaten: 12 })
+  invented = List.filled(count, visit(:pip, :luna, :spotless, day: day, eaten: 12))
   visits = season.station.visits
   json.encode(season).replace(json.encode(visits), json.encode(visits + invented))
 }
@@ -174,7 +175,7 @@ test "a save needs room for what a second turn could take, even with the switch 
 }
 
 fn with_more_eaten_today(season: Season, eaten: Size) -> Text {
-  invented = Visit { ..visit(:pip, :luna, :spotless), day: season.station.day, eaten: 1 }
+  invented = visit(:pip, :luna, :spotless, day: season.station.day, eaten: 1)
   visits = season.station.visits
   json.encode(season)
     .replace(json.encode(visits), json.encode(visits + List.filled(eaten, invented)))

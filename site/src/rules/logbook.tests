@@ -1,12 +1,12 @@
-fn visit(day: Int, customer: Fish, eaten: Int, ending: Ending) -> Visit {
-  Visit { day, beat: 1, cleaner: :pip, customer, eaten, ending, witnesses: [] }
-}
+import ../helpers/visits { visit }
 
 test "an entry counts only its own day, and health follows parasites and sores" {
   var station = Station { day: 2 }
   station.visits = [
-    visit(1, :bruno, 9, :nibbled), visit(2, :bruno, 4, :spotless), visit(2, :dotty, 1, :nibbled),
-    visit(2, :duchess, 2, :unfinished),
+    visit(:pip, :bruno, :nibbled, day: 1, eaten: 9),
+    visit(:pip, :bruno, :spotless, day: 2, eaten: 4),
+    visit(:pip, :dotty, :nibbled, day: 2, eaten: 1),
+    visit(:pip, :duchess, :unfinished, day: 2, eaten: 2),
   ]
   for fish in [Fish.bruno, Fish.dotty, Fish.duchess] { station.crowd.put(fish, :gone(:served, 9)) }
   station.crowd.put(:tango, :gone(:impatient, 9))

@@ -1,9 +1,10 @@
-fn visit(cleaner: Wrasse, customer: Fish, ending: Ending, witnesses: List<Fish> = []) -> Visit {
-  Visit { day: 1, beat: 1, cleaner, customer, eaten: 0, ending, witnesses }
-}
+import ../helpers/visits { visit }
 
 test "a visit counts most with its customer, less with the line, and not with anyone else" {
-  visits = [visit(:pip, :bruno, :spotless, [:dotty]), visit(:nori, :dotty, :nibbled, [:tango])]
+  visits = [
+    visit(:pip, :bruno, :spotless, witnesses: [:dotty]),
+    visit(:nori, :dotty, :nibbled, witnesses: [:tango]),
+  ]
   expect opinion(visits, :bruno, :pip) == 20 and opinion(visits, :bruno, :nori) == 0
   expect opinion(visits, :dotty, :pip) == 5 and opinion(visits, :dotty, :nori) == -20
   expect opinion(visits, :tango, :pip) == 0 and opinion(visits, :tango, :nori) == -6
@@ -18,7 +19,7 @@ test "one nibble loses a traveler, but not a local" {
 }
 
 test "reputation averages over the whole reef, and a critic counts as nothing" {
-  var visits = List.filled(6, visit(:pip, :bruno, :spotless, [:dotty]))
+  var visits = List.filled(6, visit(:pip, :bruno, :spotless, witnesses: [:dotty]))
   visits.push(visit(:nori, :luna, :nibbled))
 
   // Bruno's 120 for Pip is capped at 100, so his regard is 50. Dotty's is 15.

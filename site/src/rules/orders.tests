@@ -1,6 +1,6 @@
 // With seed 7 and no orders, Pip nibbles Duchess at beat 5, and calls Bruno at beat 7.
-import ../helpers { visit }
 import ../helpers/seasons { Plan, at_beat, at_dusk, seed_7_untaught }
+import ../helpers/visits { visit }
 import ./opinion { Ending, Visit, opinion }
 import ./season { Season }
 import ./station { Station }
@@ -110,7 +110,7 @@ test "there are no breaks or snacks in the morning or at dusk" {
 
 test "a fish that comes to trust a cleaner again doesn't get its order back" {
   var station = Station { beat: 1, visits: [visit(:pip, :tango, :spotless)] }
-  station.visits.extend([Visit { ..visit(:pip, :luna, :nibbled), witnesses: [:tango] }; 6])
+  station.visits.extend([visit(:pip, :luna, :nibbled, witnesses: [:tango]); 6])
   station.orders.sent[Int(Fish.tango)] = :pip
   station.orders.breaks = [true; 2]
   station.crowd.put(:tango, :waiting(1, 1))

@@ -1,3 +1,5 @@
+import ../helpers/visits { visit }
+
 const honest: [Roll; 2] = [99, 99]
 
 // Pip is cleaning Bruno, with Dotty watching and Luna on her way. Nori is too full to work.
@@ -13,17 +15,8 @@ fn busy_station() -> Station {
 test "an honest visit takes a beat for each parasite, and a latecomer doesn't see it" {
   var station = busy_station()
   for _ in 0..3 { station.tick(honest) }
-  expect station.visits == [
-    Visit {
-      day: 1,
-      beat: 3,
-      cleaner: :pip,
-      customer: :bruno,
-      eaten: 3,
-      ending: :spotless,
-      witnesses: [:dotty],
-    },
-  ]
+  expect station.visits
+    == [visit(:pip, :bruno, :spotless, day: 1, beat: 3, eaten: 3, witnesses: [:dotty])]
   expect station.parasites.on(:bruno) == 0 and station.parasites.on(:dotty) == 3
   expect station.cleaner(:pip).hunger == 60 - 3 * 4 + 3 * 2
 
@@ -36,7 +29,7 @@ test "an honest visit takes a beat for each parasite, and a latecomer doesn't se
 test "a nibble ends the visit, and removes no parasite" {
   var station = busy_station()
   station.tick([0, 99])
-  expect station.visits.map(visit => (visit.ending, visit.eaten)) == [(Ending.nibbled, 0)]
+  expect station.visits.map(it => (it.ending, it.eaten)) == [(Ending.nibbled, 0)]
   expect station.parasites.on(:bruno) == 3 and station.parasites.eaten_by(:pip) == 0
 }
 
@@ -52,21 +45,12 @@ test "a cleaner that fills up leaves the job unfinished" {
   var station = busy_station()
   station.cleaners[0].hunger = 4
   station.tick(honest)
-  expect station.visits.map(visit => (visit.ending, visit.eaten)) == [(Ending.unfinished, 1)]
+  expect station.visits.map(it => (it.ending, it.eaten)) == [(Ending.unfinished, 1)]
 }
 
 test "a fish lets others go ahead of it to a cleaner that it distrusts" {
   var station = busy_station()
-  station.visits = List.filled(2, Visit {
-    day: 1,
-    beat: 0,
-    cleaner: :pip,
-    customer: :dotty,
-    eaten: 0,
-    ending: :nibbled,
-    witnesses: [],
-  })
-
+  station.visits = List.filled(2, visit(:pip, :dotty, :nibbled, day: 1, beat: 0))
   for _ in 0..5 { station.tick(honest) }
   expect station.crowd.customer_of(:pip) == Fish.luna and station.crowd.line() == [Fish.dotty]
 }

@@ -1,7 +1,8 @@
 import json
 import test_tabs { BrowserTab, css, wait }
-import ../helpers { open_paused_day, open_with, saved_season, visit }
+import ../helpers { open_paused_day, open_with, saved_season }
 import ../helpers/seasons { Plan, at_beat, at_dusk, seed_7_hearty, seed_7_untaught }
+import ../helpers/visits { visit }
 import ../rules/season { Season }
 import ../rules/station { Station }
 
