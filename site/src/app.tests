@@ -1,8 +1,9 @@
-import json
 import test_tabs { css, open_blank_tab, open_tab, wait }
-import ./helpers { open_paused_day, open_with, saved_season }
+import ./helpers { open_paused_day, open_with, open_with_save, saved_season }
+import ./helpers/saves { Save }
 import ./helpers/seasons { seed_7_hearty }
 import ./rules/cast { Fish }
+import ./rules/logbook { Entry }
 import ./rules/season { Season }
 
 with test_tabs
@@ -43,33 +44,26 @@ test "the keys pause, hurry and explain" {
 }
 
 test "a save that's damaged gives a fresh season" {
-  tab = open_blank_tab()
-  tab.store(:local, "reef-wash", json.encode(Season(7)).replace(`"day":1`, `"day":99`))
-  tab.visit("/")
+  tab = open_with_save(Save(Season(7)).edited("station.day", 99))
   expect tab.is_visible("Day 1 of 10")
 }
 
 test "a save whose day would never end is put aside, and the page plays on" {
   var crowd = Season(7).station.crowd
   crowd.put(:bruno, :due(900_000))
-  saved = json.encode(Season(7)).replace(json.encode(Season(7).station.crowd), json.encode(crowd))
-  tab = open_blank_tab()
-  tab.store(:local, "reef-wash", saved)
-  tab.visit("/")
+  save = Save(Season(7)).edited("station.crowd", crowd)
+  tab = open_with_save(save)
   for step in ["Open for business", "Open anyway", "Skip to dusk"] { tab.click(step) }
   expect tab.is_visible("Dusk on day 1") and saved_season(tab).station.beat <= 61
-  expect tab.stored(:local, "reef-wash.unread") == saved
+  expect tab.stored(:local, "reef-wash.unread") == save.text
 }
 
 test "a dusk that's saved without its logbook doesn't leave the player with no move" {
-  dusk = seed_7_hearty.at_dusk()
-  saved = json.encode(dusk).replace(json.encode(dusk.logbook), "[]")
-  tab = open_blank_tab()
-  tab.store(:local, "reef-wash", saved)
-  tab.visit("/")
+  save = Save(seed_7_hearty.at_dusk()).edited("logbook", List<Entry>())
+  tab = open_with_save(save)
   expect tab.texts(css(".desk button")) == ["Open for business"]
   tab.click("Hearty for Pip")
-  expect tab.stored(:local, "reef-wash.unread") == saved
+  expect tab.stored(:local, "reef-wash.unread") == save.text
 }
 
 test "a whole season can be played from the page" {

@@ -1,7 +1,8 @@
 // What a player finds on coming back to a save that's been damaged, or one that hasn't.
 import json
 import test_tabs { css, open_tab, wait }
-import ./helpers { open_with, open_with_text, saved_season, saves_with_one_number_changed }
+import ./helpers { open_with, open_with_save, saved_season }
+import ./helpers/saves { Save }
 import ./helpers/seasons { Plan, seed_7_hearty, seed_7_untaught }
 import ./rules/season { Season }
 
@@ -12,19 +13,18 @@ const notice = "Your saved season couldn't be read, so this is a new one."
 // Pip nibbled Duchess at beat 5, after eating two parasites.
 test "a save with more in a visit than a fish can carry, or less than none, is put aside" {
   eaten = each(Int.max_value(), 500, 13, -1)
-  saved = json.encode(seed_7_untaught.at_beat(6))
-    .replace(`"duchess","eaten":2`, `"duchess","eaten":` + "{eaten}")
-  tab = open_with_text(saved)
+  save = Save(seed_7_untaught.at_beat(6)).edited("station.visits.0.eaten", eaten)
+  tab = open_with_save(save)
   expect tab.is_visible("Day 1 of 10") and tab.is_visible("3 plates left today")
   expect tab.is_visible(notice)
   tab.click("Hearty for Pip")
-  expect not tab.is_visible(notice) and tab.stored(:local, "reef-wash.unread") == saved
+  expect not tab.is_visible(notice) and tab.stored(:local, "reef-wash.unread") == save.text
   tab.reload()
   expect not tab.is_visible(notice)
 }
 
 test "the same save, unedited, goes on from where it was left" {
-  tab = open_with_text(json.encode(seed_7_untaught.at_beat(6)))
+  tab = open_with(seed_7_untaught.at_beat(6))
   expect tab.is_visible("Paused") and saved_season(tab).station.beat == 6
   expect not tab.is_visible(notice)
   tab.click("Skip to dusk")
@@ -32,18 +32,15 @@ test "the same save, unedited, goes on from where it was left" {
 }
 
 test "a fish can be waved past one that a save has put as far forward as a number goes" {
-  tab = open_with_text(
-    json.encode(seed_7_untaught.at_beat(6))
-      .replace(`"waiting":[4,4]`, `"waiting":[4,` + "{Int.min_value()}]")
-  )
+  dottys_ticket = "station.crowd.places.1.waiting.1"
+  tab = open_with_save(Save(seed_7_untaught.at_beat(6)).edited(dottys_ticket, Int.min_value()))
   tab.click("Wave Paloma to the front")
   expect tab.texts(css(".wave")) == ["Paloma leaves in 3", "Dotty", "Bruno", "Marmalade"]
 }
 
 test "a visit at the earliest beat there is doesn't take away the day's buttons" {
-  tab = open_with_text(
-    json.encode(seed_7_untaught.at_beat(6)).replace(`"beat":5`, `"beat":` + "{Int.min_value()}")
-  )
+  save = Save(seed_7_untaught.at_beat(6)).edited("station.visits.0.beat", Int.min_value())
+  tab = open_with_save(save)
   expect tab.texts(css(".news li"))
     == ["Nori left Tango spotless, with 4 watching.", "Pip nibbled Duchess, with 4 watching."]
   tab.click("Skip to dusk")
@@ -51,8 +48,9 @@ test "a visit at the earliest beat there is doesn't take away the day's buttons"
 }
 
 test "a logbook with the lowest reputation there is doesn't keep the player up all night" {
-  saved = json.encode(seed_7_hearty.at_dusk())
-  tab = open_with_text(saved.replace(`"reputation":3`, `"reputation":` + "{Int.min_value()}"))
+  tab = open_with_save(
+    Save(seed_7_hearty.at_dusk()).edited("logbook.0.reputation", Int.min_value())
+  )
   expect tab.texts(css(".tally .gold")) == ["−9223372036854775808"]
   tab.click("Sleep until morning")
   expect tab.is_visible("Day 2 of 10")
@@ -62,32 +60,28 @@ test "a logbook with the lowest reputation there is doesn't keep the player up a
 // has numbers to change.
 fn last_day() -> Season {
   season = Plan { seed: 7, lessons: :coached }.at_beat(12, day: 10)
-  visits = season.station.visits
-  todays = visits.filter(visit => visit.day == 10)
-  json.decode<Season>(json.encode(season).replace(json.encode(visits), json.encode(todays)))
+  todays = season.station.visits.filter(visit => visit.day == 10)
+  Save(season).edited("station.visits", todays).season()
 }
 
 test "whichever number of a save is changed, the page can play one that loads to its end" {
   set_time_limit(2m)
   tab = open_with(last_day())
   tab.click("The logbook")
-  for saved in saves_with_one_number_changed(last_day(), each(Int.min_value(), Int.max_value())) {
-    if json.try_decode<Season>(saved) is none { continue }
-    tab.store(:local, "reef-wash", saved)
+  for save in Save(last_day()).with_one_number_changed(each(Int.min_value(), Int.max_value())) {
+    if not save.is_loaded() { continue }
+    tab.store(:local, "reef-wash", save.text)
     for step in ["Skip to dusk", "Watch the full moon rise"] { tab.click(step) }
     expect tab.is_visible("Start a new season") and tab.count(css(".tally dd")) == 6
     expect tab.count(css("tbody tr")) == 10 and tab.count(css(".reputation circle")) == 10
   }
 }
 
-fn cut_off() -> Text {
-  saved = json.encode(seed_7_hearty.at_dusk(day: 6))
-  saved[..saved.size / 2]
-}
+fn cut_short() -> Save { Save(seed_7_hearty.at_dusk(day: 6)).cut_short() }
 
 test "the notice stays until it's dismissed, and a reload before any move brings it back" {
-  saved = each(cut_off(), "", "null")
-  tab = open_with_text(saved)
+  saved = each(cut_short().text, "", "null")
+  tab = open_with_save(Save { text: saved })
   wait(1h)
   expect tab.texts(css("[aria-live=polite] .toast")) == ["{notice} OK ×"]
   tab.click(each("OK", "Dismiss"))
@@ -100,7 +94,7 @@ test "the notice stays until it's dismissed, and a reload before any move brings
 }
 
 test "any move ends the notice, even one that can't be saved" {
-  tab = open_with_text(cut_off())
+  tab = open_with_save(cut_short())
   tab.set_storage_full(each(false, true))
   steps = each(
     ["Feast for Nori"][..],
@@ -118,11 +112,11 @@ test "any move ends the notice, even one that can't be saved" {
 }
 
 test "the breakfast that's already chosen, or a fish in the morning, leaves the notice and the save" {
-  tab = open_with_text(cut_off())
+  tab = open_with_save(cut_short())
   for target in ["Light for Pip", css("[data-fish=dotty]")] {
     tab.click(target)
     wait(1s)
-    expect tab.is_visible(notice) and tab.stored(:local, "reef-wash") == cut_off()
+    expect tab.is_visible(notice) and tab.stored(:local, "reef-wash") == cut_short().text
     expect tab.stored_keys(:local) == ["reef-wash"]
   }
 
@@ -131,14 +125,14 @@ test "the breakfast that's already chosen, or a fish in the morning, leaves the 
 }
 
 test "a second unreadable save is kept beside the first" {
-  (first, second) = (cut_off(), json.encode(seed_7_untaught.at_beat(6))[..100])
-  tab = open_with_text(first)
+  (first, second) = (cut_short(), Save(seed_7_untaught.at_beat(6)).cut_short())
+  tab = open_with_save(first)
   tab.click("Feast for Pip")
-  tab.store(:local, "reef-wash", second)
+  tab.store(:local, "reef-wash", second.text)
   tab.reload()
   tab.click("Feast for Pip")
-  expect tab.stored(:local, "reef-wash.unread") == first
-  expect tab.stored(:local, "reef-wash.unread.2") == second
+  expect tab.stored(:local, "reef-wash.unread") == first.text
+  expect tab.stored(:local, "reef-wash.unread.2") == second.text
 }
 
 test "a first visit has no notice, and nor has a season that's started over" {
@@ -151,7 +145,7 @@ test "a first visit has no notice, and nor has a season that's started over" {
 }
 
 test "a move in another tab ends the notice in this one" {
-  tab = open_with_text(cut_off())
+  tab = open_with_save(cut_short())
   other = open_tab("/")
   expect tab.is_visible(notice) and other.is_visible(notice)
   other.click("Hearty for Pip")
@@ -160,16 +154,17 @@ test "a move in another tab ends the notice in this one" {
 
 test "a page that's open when its save is damaged goes on with its own season, and has no notice" {
   tab = open_with(seed_7_hearty.at_dusk(day: 6))
-  tab.store(:local, "reef-wash", cut_off())
+  tab.store(:local, "reef-wash", cut_short().text)
   expect tab.is_visible("Dusk on day 6") and not tab.is_visible(notice)
   tab.click("Sleep until morning")
-  expect saved_season(tab).station.day == 7 and tab.stored(:local, "reef-wash.unread") == cut_off()
+  expect saved_season(tab).station.day == 7
+    and tab.stored(:local, "reef-wash.unread") == cut_short().text
 }
 
 test "the notice is in view without scrolling, and covers neither a control nor a lesson" {
   set_time_limit(2m)
   (width, height) = each((360, 640), (1280, 720))
-  tab = open_with_text(cut_off())
+  tab = open_with_save(cut_short())
   tab.resize(width, height)
   wait(1s)
   box = tab.bounding_box(css(".toast"))

@@ -1,6 +1,7 @@
 import json
 import test_tabs { BrowserTab, becomes_true, css, open_blank_tab, open_tab, wait }
 import ./helpers { open_paused_day, open_with, saved_season }
+import ./helpers/saves { Save }
 import ./helpers/seasons { seed_7_hearty }
 import ./rules/season { Season }
 
@@ -63,8 +64,8 @@ test "Fast outlasts a reload and a new season, and the day still opens paused" {
 }
 
 test "changing a setting leaves the save alone, whether it's good, unreadable or not there" {
-  dusk = json.encode(seed_7_hearty.at_dusk(day: 6))
-  saved: Text? = each(json.encode(Season(7)), dusk[..dusk.size / 2], none)
+  saved: Text? =
+    each(Save(Season(7)).text, Save(seed_7_hearty.at_dusk(day: 6)).cut_short().text, none)
   tab = open_blank_tab()
   tab.store(:local, "reef-wash", saved)
   tab.visit("/")

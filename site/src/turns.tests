@@ -1,7 +1,8 @@
 // Second turns, as the player sees them.
 import json
 import test_tabs { BrowserTab, css, open_blank_tab, open_tab, wait }
-import ./helpers { open_paused_day, open_with, open_with_text, saved_season }
+import ./helpers { open_paused_day, open_with, open_with_save, saved_season }
+import ./helpers/saves { Save }
 import ./helpers/seasons { Plan, at_beat, at_dusk, duchess_unfinished, seed_7_untaught }
 import ./rules/cast { Wrasse }
 
@@ -88,9 +89,7 @@ test "the switch outlasts a night and a reload, but not a season" {
 }
 
 test "a save from before there were second turns has the switch off" {
-  saved = json.encode(duchess_unfinished()).replace(`,"gives_second_turns":true`, "")
-  expect not saved.contains("second")
-  tab = open_with_text(saved)
+  tab = open_with_save(Save(duchess_unfinished()).without("station.gives_second_turns"))
   expect tab.is_visible("Paused") and not tab.is_checked("Second turns")
   tab.click("Skip to dusk")
   expect tab.texts(css(".tally dd"))[5] == "15"

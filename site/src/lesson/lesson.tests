@@ -1,6 +1,6 @@
-import json
 import test_tabs { BrowserTab, becomes_true, css, open_tab, wait }
 import ../helpers { open_with, saved_season }
+import ../helpers/saves { Save }
 import ../rules/cleaner { Cleaner }
 import ../rules/plate { Stage }
 import ../rules/season { Season }
@@ -245,8 +245,7 @@ fn unlike_pupils(seed: u32) -> Season {
     Cleaner { hunger: 100, training: Training { poise: 100 } },
     Cleaner { hunger: 40, training: Training { patience: 20, poise: 85 } },
   ]
-  saved = json.encode(Season(seed)).replace(json.encode([Cleaner {}; 2]), json.encode(pupils))
-  json.decode<Season>(saved)
+  Save(Season(seed)).edited("station.cleaners", pupils).season()
 }
 
 test "a pupil goes for the prawn at the first roll that's below its own odds" {

@@ -1,6 +1,7 @@
 import json
 import test_tabs { css, open_blank_tab, wait }
-import ../helpers { open_paused_day, open_with, open_with_text, saved_season }
+import ../helpers { open_paused_day, open_with, open_with_save, saved_season }
+import ../helpers/saves { Save }
 import ../helpers/seasons { Plan, at_beat, seed_7_untaught }
 import ../rules/season { Season }
 
@@ -71,9 +72,7 @@ test "a save from before there were orders has none, and its unused plates are s
   season.teach(:pip, :patience, :coached)
   season.open()
   season = at_beat(season, 6)
-  saved = json.encode(season).replace(`,"orders":` + json.encode(season.station.orders), "")
-  expect not saved.contains("orders")
-  tab = open_with_text(saved)
+  tab = open_with_save(Save(season).without("station.orders"))
   expect tab.is_visible("2 snacks left") and tab.texts(css(".break")) == ["Break", "Break"]
   expect saved_season(tab) == season
 }
@@ -83,7 +82,7 @@ test "every order is under the picture and fits the screen, with a long line" {
   var season = Plan { seed: 41, lessons: :coached, meals: [:feast; 2] }.at_beat(23, day: 10)
   for fish in season.station.crowd.line() { season.send(fish, :nori) }
   season.set_break(:nori, true)
-  tab = open_with_text(json.encode(season).replace(`"plates_left":0`, `"plates_left":3`))
+  tab = open_with_save(Save(season).edited("plates_left", 3))
   for width in [320, 360, 520, 700, 1000, 1280] {
     tab.resize(width, 720)
     expect not tab.overflows_horizontally(css("html, .desk, .member, .waiter, .wave"))

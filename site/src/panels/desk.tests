@@ -1,6 +1,7 @@
 // With seed 7, Pip nibbles Duchess at beat 5, Nori finishes Tango at 6, and Paloma leaves at 9.
 import test_tabs { css, open_tab, wait }
-import ../helpers { open_paused_day, open_with, saved_season, season_with }
+import ../helpers { open_paused_day, open_with, saved_season }
+import ../helpers/saves { morning_after }
 import ../helpers/seasons { Plan, seed_7_untaught }
 import ../helpers/visits { visit }
 
@@ -79,7 +80,7 @@ test "a fish in line says whom it's avoiding" {
   ]
 
   // Everyone is nibbled twice, so that one honest visit doesn't change their minds.
-  var season = season_with(nibbles[..] + nibbles)
+  var season = morning_after(nibbles[..] + nibbles)
   season.open()
   season.tick()
   tab = open_with(season)

@@ -1,6 +1,7 @@
 import json
 import test_tabs { BrowserTab, css, open_tab, wait }
-import ../helpers { open_with, saved_season, season_with }
+import ../helpers { open_with, saved_season }
+import ../helpers/saves { morning_after }
 import ../helpers/seasons { Plan, at_beat, seed_7_untaught }
 import ../helpers/visits { visit }
 
@@ -51,7 +52,7 @@ test "a fish that can't be sent to a cleaner says why" {
 }
 
 test "a fish that trusts neither can't be sent at all" {
-  var season = season_with([visit(:pip, :tango, :nibbled), visit(:nori, :tango, :nibbled)])
+  var season = morning_after([visit(:pip, :tango, :nibbled), visit(:nori, :tango, :nibbled)])
   season.open()
   tab = open_with(at_beat(season, 1))
   expect tab.texts(css("#why-tango")) == ["Doesn't trust Pip or Nori."]

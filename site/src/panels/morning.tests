@@ -1,6 +1,7 @@
 import test_tabs { css }
 import ../advice
-import ../helpers { no_way_back, open_with, season_with }
+import ../helpers { no_way_back, open_with }
+import ../helpers/saves { morning_after }
 import ../helpers/visits { visit }
 import ../rules/cast { Fish, Wrasse }
 import ../rules/season { Season, last_day }
@@ -9,7 +10,7 @@ with test_tabs
 
 test "the forecast counts those who are coming, and names those who aren't" {
   nibbles = [visit(:pip, :tango, :nibbled), visit(:nori, :tango, :nibbled)]
-  var season = season_with(nibbles[..] + nibbles)
+  var season = morning_after(nibbles[..] + nibbles)
   season.open()
   season.skip_to_dusk()
   season.sleep()

@@ -1,6 +1,6 @@
-import json
 import test_tabs { css, wait }
 import ../helpers { open_paused_day, open_with }
+import ../helpers/saves { Save }
 import ../helpers/seasons { Plan, at_beat }
 import ../rules/cleaner { Cleaner }
 import ../rules/season { Season }
@@ -50,8 +50,7 @@ test "on any day, each card has the odds of its cleaner's next bite, and its own
 
 test "every fish in a long line counts toward the odds" {
   // Both are full after breakfast, and nap, so the first wave has to wait.
-  saved = json.encode(Season(7)).replace(`"hunger":80`, `"hunger":20`)
-  var season = json.decode<Season>(saved)
+  var season = Save(Season(7)).edited("station.cleaners", [Cleaner { hunger: 20 }; 2]).season()
   season.open()
   tab = open_with(at_beat(season, 5))
   expect tab.texts(css("#pip dt")).last() == "6 watching"

@@ -1,5 +1,6 @@
 import test_tabs { css }
-import ../helpers { open_with, season_with }
+import ../helpers { open_with }
+import ../helpers/saves { morning_after }
 import ../helpers/visits { visit }
 import ../rules/season { Season }
 
@@ -10,7 +11,7 @@ test "a trail leads to the station or the wreck, and a stranger has none" {
     visit(:pip, :bruno, :spotless), visit(:pip, :bruno, :spotless), visit(:nori, :bruno, :spotless),
     visit(:pip, :tango, :nibbled), visit(:nori, :tango, :nibbled),
   ]
-  tab = open_with(season_with(visits))
+  tab = open_with(morning_after(visits))
   tab.click("The reef")
   expect tab.count(css(".home")) == 6 and tab.count(css(".route")) == 2
   expect tab.attribute(css("#route-bruno"), "d")?.ends_with("430 235") == true

@@ -1,8 +1,7 @@
-import json
 import test_tabs { css }
 import ../helpers { open_paused_day, open_with, saved_season }
+import ../helpers/saves { Save }
 import ../helpers/seasons { Plan, seed_7_hearty }
-import ../rules/season { Season }
 
 with test_tabs
 
@@ -32,7 +31,7 @@ test "a saved day stays as it was written, even if its visits now add up differe
   played = Plan { seed: 1, lessons: :coached, meals: [:hearty; 2] }.at_dusk(day: 9)
 
   // This is the season as it was saved when opinions could run past +100.
-  saved = json.decode<Season>(json.encode(played).replace(`"reputation":53`, `"reputation":54`))
+  saved = Save(played).edited("logbook.8.reputation", 54).season()
   tab = open_with(saved)
   expect tab.texts(css("#reputation b")) == ["53"]
   for step in ["Sleep until morning", "Open for business", "Open anyway", "Skip to dusk"] {

@@ -1,5 +1,6 @@
 import test_tabs { BrowserTab, css, wait }
-import ../helpers { open_paused_day, open_with, saved_season, season_with }
+import ../helpers { open_paused_day, open_with, saved_season }
+import ../helpers/saves { morning_after }
 import ../helpers/seasons { Plan, at_beat }
 import ../helpers/visits { visit }
 import ../rules/opinion { Ending, Visit }
@@ -68,7 +69,7 @@ test "a visit that reaches +100 shows how far it got, and one that's already the
 
   // With seed 7, Nori leaves Tango spotless at beat 6.
   var season =
-    season_with(List.filled(sightings, visit(:nori, :luna, :spotless, witnesses: [:tango])))
+    morning_after(List.filled(sightings, visit(:nori, :luna, :spotless, witnesses: [:tango])))
   season.open()
   tab = open_with(at_beat(season, 6))
   expect tab.texts(css("[data-fish=tango] .speech")) == ["Spotless!"]
@@ -89,7 +90,7 @@ test "a grudge stops at −100, and honest work counts from there" {
     visits.push(visit(:pip, :luna, ending, witnesses: [:bruno]))
   }
 
-  tab = open_with(season_with(visits))
+  tab = open_with(morning_after(visits))
   expect tab.texts(css("#bruno .opinion b")) == ["−95", "0"]
   tab.click("About Bruno")
   expect figures(tab, :pip).ends_with("−6 −3 0 +5")
@@ -103,7 +104,7 @@ test "a famous station doesn't win back a fish that has seen none of its good wo
     visits.extend(List.filled(20, visit(who, :luna, :spotless, witnesses: admirers)))
   }
 
-  var season = season_with(visits)
+  var season = morning_after(visits)
   season.open()
   tab = open_with(at_beat(season, 5))
   expect tab.texts(css("#reputation b"))[0].to_int() is some(80..=100)

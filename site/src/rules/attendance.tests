@@ -1,12 +1,11 @@
-import json
+import ../helpers/saves { Save }
 import ../helpers/visits { visit }
 import ./cast { Wrasse }
 import ./season { Season }
 
 test "a fish that has given up goes to the shrimp, and looks in every other day" {
   nibbles = Wrasse.all.flat_map(who => List.filled(5, visit(who, :tango, :nibbled, day: 1)))
-  saved = json.encode(Season(1)).replace(`"visits":[]`, `"visits":` + json.encode(nibbles))
-  var season = json.decode<Season>(saved)
+  var season = Save(Season(1)).edited("station.visits", nibbles).season()
   season.open()
   season.skip_to_dusk()
   expect season.station.crowd.place(:tango) is :gone(:distrustful, _)

@@ -1,12 +1,10 @@
 // Whatever is done to the numbers in a save, it's either refused or good for the rest of its
 // season.
 import json { Json }
-import ../helpers { saves_with_one_number_changed }
+import ../helpers/saves { Save }
 import ../helpers/seasons { Plan, at_beat, at_dusk, duchess_unfinished }
 import ../helpers/visits { visit }
 import ./cast { Fish, Wrasse }
-import ./logbook { Entry }
-import ./opinion { Visit }
 import ./orders { Orders }
 import ./season { Season }
 
@@ -31,12 +29,12 @@ fn expect_possible_counts(season: Season) {
 fn expect_playable(take season: Season) {
   loop {
     expect_possible_counts(season)
-    expect json.try_decode<Season>(json.encode(season)) == season
+    expect Save(season).load() == season
     match season.phase {
       :morning => season.open()
       :open => {
         for fish in season.station.crowd.line() { season.wave_forward(fish) }
-        expect json.try_decode<Season>(json.encode(season)) == season
+        expect Save(season).load() == season
         season.skip_to_dusk()
       }
       :evening => season.sleep()
@@ -59,8 +57,8 @@ test "a save with a second turn and any one number changed is refused, or can be
   set_time_limit(2m)
   season = at_beat(duchess_unfinished(), each(5, 6, 17))
   number = each(Int.min_value(), -1, 2, 12, 47, Int.max_value())
-  for saved in saves_with_one_number_changed(season, number) {
-    if json.try_decode<Season>(saved) is some(loaded) { expect_playable(loaded) }
+  for save in Save(season).with_one_number_changed(number) {
+    if save.load() is some(loaded) { expect_playable(loaded) }
   }
 }
 
@@ -68,8 +66,8 @@ test "a save with any one number changed is refused, or can be played to its end
   set_time_limit(2m)
   season = each(mid_day(1), mid_day(2), under_orders(mid_day(2)))
   number = each(Int.min_value(), Int.min_value() + 1, -1, 12, 13, 1440, 1441, Int.max_value())
-  for saved in saves_with_one_number_changed(season, number) {
-    if json.try_decode<Season>(saved) is some(loaded) { expect_playable(loaded) }
+  for save in Save(season).with_one_number_changed(number) {
+    if save.load() is some(loaded) { expect_playable(loaded) }
   }
 }
 
@@ -83,9 +81,8 @@ Books is Json
 // The books have to balance, so each of these changes several numbers.
 type Padding = at_the_shrimp | at_the_station | between_cleaners
 
-fn padded(season: Season, padding: Padding, extra: Int) -> Text {
-  written = json.encode(season.station.parasites)
-  var books = json.decode<Books>(written)
+fn padded(season: Season, padding: Padding, extra: Int) -> Save {
+  var books = json.decode<Books>(json.encode(season.station.parasites))
   match padding {
     :at_the_shrimp => {
       books.hosts[0].caught += extra
@@ -102,41 +99,33 @@ fn padded(season: Season, padding: Padding, extra: Int) -> Text {
     }
   }
 
-  json.encode(season).replace(written, json.encode(books))
+  Save(season).edited("station.parasites", books)
 }
 
 test "a save whose books are padded is refused, or can be played to its end" {
   set_time_limit(2m)
   season = mid_day(each(1, 5, 10))
   extra = each(-200, -1, 50, 100, 115, 1441, Int.max_value() - 1000)
-  saved = padded(season, each(Padding.all), extra)
-  if json.try_decode<Season>(saved) is some(loaded) { expect_playable(loaded) }
+  save = padded(season, each(Padding.all), extra)
+  if save.load() is some(loaded) { expect_playable(loaded) }
 }
 
 // The save has this many more visits on that day, with twelve parasites eaten in each.
-fn with_invented_visits(season: Season, day: Int, count: Size) -> Text {
+fn with_invented_visits(season: Season, day: Int, count: Size) -> Save {
   invented = List.filled(count, visit(:pip, :luna, :spotless, day: day, eaten: 12))
-  visits = season.station.visits
-  json.encode(season).replace(json.encode(visits), json.encode(visits + invented))
+  Save(season).edited("station.visits", season.station.visits + invented)
 }
 
 test "a save with invented visits is refused, or can be played to its end" {
   set_time_limit(2m)
-  saved = with_invented_visits(mid_day(9), each(8..=11), each(1, 100, 118, 120, 121))
-  if json.try_decode<Season>(saved) is some(loaded) { expect_playable(loaded) }
+  save = with_invented_visits(mid_day(9), each(8..=11), each(1, 100, 118, 120, 121))
+  if save.load() is some(loaded) { expect_playable(loaded) }
 }
 
-fn is_loaded(saved: Str) -> Bool { json.try_decode<Season>(saved) is not none }
-
 test "a visit and a day in the logbook are taken as written, right up to their limits" {
-  season = mid_day(2)
-  (first, entry) = (season.station.visits[0], season.logbook[0])
-  eaten = each(-1, 0, 12, 13, 1440, 1441)
-  saved = json.encode(season)
-  expect is_loaded(saved.replace(json.encode(first), json.encode(Visit { ..first, eaten })))
-    == (0 <= eaten <= 12)
-  expect is_loaded(saved.replace(json.encode(entry), json.encode(Entry { ..entry, eaten })))
-    == (0 <= eaten <= 1440)
+  (save, eaten) = (Save(mid_day(2)), each(-1, 0, 12, 13, 1440, 1441))
+  expect save.edited("station.visits.0.eaten", eaten).is_loaded() == (0 <= eaten <= 12)
+  expect save.edited("logbook.0.eaten", eaten).is_loaded() == (0 <= eaten <= 1440)
 }
 
 test "a customer's count is loaded just if the nights that are left can't take it past 120" {
@@ -145,15 +134,15 @@ test "a customer's count is loaded just if the nights that are left can't take i
   season = mid_day(day)
   room = most - season.station.parasites.caught_by(:bruno)
   padding = each(Padding.at_the_shrimp, Padding.at_the_station)
-  expect is_loaded(padded(season, padding, room))
-  expect not is_loaded(padded(season, padding, room + 1))
+  expect padded(season, padding, room).is_loaded()
+  expect not padded(season, padding, room + 1).is_loaded()
 }
 
 test "invented visits are loaded unless they leave a day's entry no room for real ones" {
   season = mid_day(9)
-  expect is_loaded(with_invented_visits(season, each(8, 11), 200))
-  expect is_loaded(with_invented_visits(season, 10, 108))
-  expect not is_loaded(with_invented_visits(season, 10, 109))
+  expect with_invented_visits(season, each(8, 11), 200).is_loaded()
+  expect with_invented_visits(season, 10, 108).is_loaded()
+  expect not with_invented_visits(season, 10, 109).is_loaded()
 }
 
 test "a save needs room for what a second turn could take, even with the switch off" {
@@ -161,28 +150,22 @@ test "a save needs room for what a second turn could take, even with the switch 
   var season = duchess_unfinished()
   season.set_second_turns(each(false, true))
   room = 1440 - 5 * 12 - 3 - 1
-  expect is_loaded(with_more_eaten_today(season, room))
-  expect not is_loaded(with_more_eaten_today(season, room + 1))
+  expect with_more_eaten_today(season, room).is_loaded()
+  expect not with_more_eaten_today(season, room + 1).is_loaded()
 
-  var fullest = json.decode<Season>(with_more_eaten_today(season, room))
+  var fullest = with_more_eaten_today(season, room).season()
   fullest.set_second_turns(true)
   while fullest.phase == :open {
     fullest.tick()
-    expect is_loaded(json.encode(fullest))
+    expect Save(fullest).is_loaded()
   }
 
   expect fullest.logbook[0].eaten == room + 16
 }
 
-fn with_more_eaten_today(season: Season, eaten: Size) -> Text {
+fn with_more_eaten_today(season: Season, eaten: Size) -> Save {
   invented = visit(:pip, :luna, :spotless, day: season.station.day, eaten: 1)
-  visits = season.station.visits
-  json.encode(season)
-    .replace(json.encode(visits), json.encode(visits + List.filled(eaten, invented)))
-}
-
-fn with_orders(season: Season, orders: Orders) -> Text {
-  json.encode(season).replace(json.encode(season.station.orders), json.encode(orders))
+  Save(season).edited("station.visits", season.station.visits + List.filled(eaten, invented))
 }
 
 test "a sent fish is loaded just if it's in line, and trusts that cleaner" {
@@ -191,11 +174,12 @@ test "a sent fish is loaded just if it's in line, and trusts that cleaner" {
   (fish, who) = (each(Fish.all), each(Wrasse.all))
   var orders = Orders {}
   orders.sent[Int(fish)] = who
-  expect is_loaded(with_orders(season, orders))
+  expect Save(season).edited("station.orders", orders).is_loaded()
     == (fish is :tango | :dotty or (fish == :bristle and who == :nori))
 }
 
 test "a break is loaded just if the station is open" {
   season = each(Season(7), mid_day(1), at_dusk(mid_day(1)))
-  expect is_loaded(with_orders(season, Orders { breaks: [false, true] })) == (season.phase == :open)
+  expect Save(season).edited("station.orders", Orders { breaks: [false, true] }).is_loaded()
+    == (season.phase == :open)
 }

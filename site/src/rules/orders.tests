@@ -1,4 +1,5 @@
 // With seed 7 and no orders, Pip nibbles Duchess at beat 5, and calls Bruno at beat 7.
+import ../helpers/saves { Save }
 import ../helpers/seasons { Plan, at_beat, at_dusk, seed_7_untaught }
 import ../helpers/visits { visit }
 import ./opinion { Ending, Visit, opinion }
@@ -161,8 +162,8 @@ test "a snack that's refused is kept, but not until tomorrow" {
 
 test "a cleaner takes a snack from a hunger of 12, even on a break" {
   (before, after, left) = each((11, 11, 3), (12, 0, 2), (21, 1, 2))
-  saved = json.encode(seed_7_untaught.at_opening()).replace(`"hunger":60`, `"hunger":` + "{before}")
-  var season = json.decode<Season>(saved)
+  var season =
+    Save(seed_7_untaught.at_opening()).edited("station.cleaners.0.hunger", before).season()
   season.set_break(:pip, true)
   season.give_snack(:pip)
   expect season.station.cleaner(:pip).hunger == after and season.plates_left == left

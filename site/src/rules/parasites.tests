@@ -1,3 +1,6 @@
+import ../helpers/saves { Save }
+import ./season { Season }
+
 test "a parasite moves from one customer to one cleaner" {
   var books = Parasites()
   books.infest(:bruno, 5)
@@ -16,7 +19,7 @@ test "a fish fills up with parasites, and the shrimp take half" {
 }
 
 test "books that don't balance can't be read back" {
-  saved = json.encode(Parasites())
-  expect json.try_decode<Parasites>(saved) is not none
-  expect json.try_decode<Parasites>(saved.replace(`"eaten":[0,0]`, `"eaten":[1,0]`)) is none
+  save = Save(Season(7))
+  expect save.edited("station.parasites.eaten", [0, 0]).is_loaded()
+  expect not save.edited("station.parasites.eaten", [1, 0]).is_loaded()
 }

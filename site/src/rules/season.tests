@@ -1,6 +1,7 @@
 import codec
 import random
 import sha256
+import ../helpers/saves { Save }
 import ../helpers/seasons { Lessons, Plan }
 import ./crowd { Place }
 import ./opinion { Visit, opinion }
@@ -140,7 +141,7 @@ test "whatever the player does, days end and opinions match what was seen" (
 
   eaten = season.station.parasites.eaten
   expect season.logbook.sum(entry => entry.eaten) == eaten[0] + eaten[1]
-  expect json.try_decode<Season>(json.encode(season)) == season
+  expect Save(season).load() == season
 }
 
 // An open season as it would be read from a save in which just these fish are about.
@@ -151,8 +152,7 @@ fn load(beat: Int, places: [(Fish, Place)]) -> Season? {
     station.parasites.infest(fish, 12)
   }
 
-  saved = json.encode(Season { seed: 1, phase: :open })
-  json.try_decode<Season>(saved.replace(json.encode(Station {}), json.encode(station)))
+  Save(Plan { seed: 1 }.at_opening()).edited("station", station).load()
 }
 
 test "a save isn't loaded if a cleaner has more than one customer" {
@@ -185,15 +185,13 @@ test "a save is loaded just if its phase, its day and its logbook agree" {
   plan = Plan { seed: 1 }
   season = each(plan.at_morning(day: 3), plan.at_beat(1, day: 3), plan.at_dusk(day: 3))
   (phase, kept) = (each(Phase.all), each(0..=4))
-  logbook = (season.logbook + season.logbook)[..kept]
-  saved = json.encode(season)
-    .replace(json.encode(season.phase), json.encode(phase))
-    .replace(json.encode(season.logbook), json.encode<List<Entry>>(logbook))
+  logbook: List<Entry> = (season.logbook + season.logbook)[..kept]
+  save = Save(season).edited("phase", phase).edited("logbook", logbook)
   is_as_played = phase == season.phase and logbook == season.logbook
 
   // The station can be open at any beat of a day that isn't written up yet.
   is_under_way = phase == :open and kept == 2
-  expect (json.try_decode<Season>(saved) is not none) == (is_as_played or is_under_way)
+  expect save.is_loaded() == (is_as_played or is_under_way)
 }
 
 test "the longest day has 61 beats, and its save is loaded" {
@@ -202,7 +200,7 @@ test "the longest day has 61 beats, and its save is loaded" {
 
   season.skip_to_dusk()
   expect season.station.crowd.place(:luna) == :gone(:served, 61)
-  expect json.try_decode<Season>(json.encode(season)) == season
+  expect Save(season).load() == season
 }
 
 test "skipping to dusk, or reloading, changes nothing about a day" (
@@ -220,7 +218,7 @@ test "skipping to dusk, or reloading, changes nothing about a day" (
     season.open()
     for _ in 0..player.below(25) { season.tick() }
     for move in moves { make_move(edit season, move) }
-    var skipped = json.decode<Season>(json.encode(season))
+    var skipped = Save(season).season()
     skipped.skip_to_dusk()
     while season.phase == :open { season.tick() }
     expect skipped == season

@@ -1,10 +1,10 @@
 import json
 import test_tabs { BrowserTab, css, wait }
 import ../helpers { open_paused_day, open_with, saved_season }
+import ../helpers/saves { Save }
 import ../helpers/seasons { Plan, at_beat, at_dusk, seed_7_hearty, seed_7_untaught }
 import ../helpers/visits { visit }
 import ../rules/season { Season }
-import ../rules/station { Station }
 
 with test_tabs
 
@@ -101,13 +101,7 @@ fn line_of(length: Int) -> Season {
     if Int(fish) % 2 == 1 { station.orders.sent[Int(fish)] = :nori }
   }
 
-  with_station(season, station)
-}
-
-fn with_station(season: Season, station: Station) -> Season {
-  json.decode<Season>(
-    json.encode(season).replace(json.encode(season.station), json.encode(station))
-  )
+  Save(season).edited("station", station).season()
 }
 
 test "a line of any length fits in the picture, with all its labels" {
@@ -144,7 +138,7 @@ fn stacked(upper: Fish, lower: Fish) -> List<Season> {
       station.crowd.put(lower, :being_cleaned(:nori, 0))
     }
 
-    with_station(full, station)
+    Save(full).edited("station", station).season()
   })
 }
 
