@@ -1,4 +1,4 @@
-import ./helpers { no_way_back }
+import ./helpers/page { no_way_back }
 import ./helpers/seasons { Plan, seed_7_untaught }
 import ./helpers/visits { visit }
 import ./rules/cleaner { Meal }

@@ -1,5 +1,8 @@
 import test_tabs { css, open_blank_tab, open_tab, wait }
-import ./helpers { open_paused_day, open_with, open_with_save, saved_season }
+import ./helpers/page {
+  crab_switch, open_paused_day, open_station, open_with, open_with_save, opening_steps,
+  saved_season, unread_key,
+}
 import ./helpers/saves { Save }
 import ./helpers/seasons { seed_7_hearty }
 import ./rules/cast { Fish }
@@ -53,9 +56,10 @@ test "a save whose day would never end is put aside, and the page plays on" {
   crowd.put(:bruno, :due(900_000))
   save = Save(Season(7)).edited("station.crowd", crowd)
   tab = open_with_save(save)
-  for step in ["Open for business", "Open anyway", "Skip to dusk"] { tab.click(step) }
+  open_station(tab)
+  tab.click("Skip to dusk")
   expect tab.is_visible("Dusk on day 1") and saved_season(tab).station.beat <= 61
-  expect tab.stored(:local, "reef-wash.unread") == save.text
+  expect tab.stored(:local, unread_key) == save.text
 }
 
 test "a dusk that's saved without its logbook doesn't leave the player with no move" {
@@ -63,13 +67,13 @@ test "a dusk that's saved without its logbook doesn't leave the player with no m
   tab = open_with_save(save)
   expect tab.texts(css(".desk button")) == ["Open for business"]
   tab.click("Hearty for Pip")
-  expect tab.stored(:local, "reef-wash.unread") == save.text
+  expect tab.stored(:local, unread_key) == save.text
 }
 
 test "a whole season can be played from the page" {
   set_time_limit(2m)
   tab = open_tab("/")
-  tab.click(css("[role=switch]"))
+  tab.click(crab_switch)
   for day in 1..=10 {
     expect tab.is_visible("Day {day} of 10")
     for pupil in ["Pip patience", "Nori patience", "Pip poise"] { tab.click("Teach {pupil}") }
@@ -85,14 +89,8 @@ test "each part of the day fits a phone" {
   set_time_limit(2m)
   tab = open_with(seed_7_hearty.at_dusk(day: 7))
   tab.resize(360, 740)
-  for step in [
-    "The reef",
-    "The logbook",
-    "The regulars",
-    "Sleep until morning",
-    "Open for business",
-    "Open anyway",
-  ] {
+  steps: List<Text> = ["The reef", "The logbook", "The regulars", "Sleep until morning"]
+  for step in steps + opening_steps {
     tab.click(step)
     expect not tab.overflows_horizontally(css("html"))
   }

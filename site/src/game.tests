@@ -1,6 +1,5 @@
-import json
 import test_tabs { css, open_tab, wait }
-import ./helpers { open_with, saved_season }
+import ./helpers/page { crab_switch, open_station, open_with, save_key, saved_season, store_season }
 import ./helpers/seasons { at_dusk, seed_7_hearty }
 import ./rules/season { Season }
 
@@ -12,9 +11,8 @@ test "a question about today's plates can't waste tomorrow's" {
   expect tab.is_visible("Open with 3 plates unused?")
 
   other = open_tab("/")
-  for step in ["Open for business", "Open anyway", "Skip to dusk", "Sleep until morning"] {
-    other.click(step)
-  }
+  open_station(other)
+  for step in ["Skip to dusk", "Sleep until morning"] { other.click(step) }
 
   expect not tab.is_visible("Open with 3 plates unused?")
 }
@@ -37,7 +35,7 @@ test "a lesson doesn't take the credit for another tab's" {
   expect tab.has_text(css("body"), "nothing to learn. Patience 0.")
 
   other = open_tab("/")
-  other.click(css("[role=switch]"))
+  other.click(crab_switch)
   other.click("Teach Pip patience")
   expect not tab.has_text(css("body"), "nothing to learn. Patience +15.")
 }
@@ -46,7 +44,7 @@ test "with nothing saved, the breakfast that's already chosen leaves another tab
   (tab, other) = (open_tab("/"), open_tab("/"))
   tab.click("Teach Pip patience")
   other.click("Light for Pip")
-  expect tab.is_visible("Lower the plate") and tab.stored(:local, "reef-wash") is none
+  expect tab.is_visible("Lower the plate") and tab.stored(:local, save_key) is none
   other.click("Feast for Pip")
   expect tab.count(css("dialog")) == 0 and saved_season(tab).station.cleaner(:pip).meal == :feast
 }
@@ -71,7 +69,7 @@ test "whatever another tab does, this one drops what it had begun, and saves not
   for step in steps.split(',') { tab.click(step) }
   expect tab.count(css("dialog")) == 1
 
-  tab.store(:local, "reef-wash", json.encode(later))
+  store_season(tab, later)
   wait(10s)
   expect tab.count(css("dialog")) == 0 and saved_season(tab) == later
 }
@@ -80,7 +78,7 @@ test "a tab that was frozen catches up as it's shown" {
   tab = open_with(Season(7))
   tab.click("New season")
   tab.hide()
-  tab.store(:local, "reef-wash", json.encode(seed_7_hearty.at_dusk(day: 3)), is_heard: false)
+  store_season(tab, seed_7_hearty.at_dusk(day: 3), is_heard: false)
   tab.show()
   expect tab.count(css("dialog")) == 0 and tab.is_visible("Day 3 of 10")
 }

@@ -1,7 +1,7 @@
 // What a stray press may cost, tried on every control that the page shows.
-import json
 import test_tabs { BrowserTab, becomes_true, css, open_blank_tab, wait }
-import ./helpers { controls, saved_season }
+import ./helpers/page { controls, save_key, saved_season, store_season }
+import ./helpers/saves { Save }
 import ./helpers/seasons { seed_7_untaught }
 import ./rules/cast { Fish }
 import ./rules/cleaner { Meal }
@@ -12,7 +12,7 @@ with test_tabs
 
 // Loads the page afresh with this season, or with nothing saved, and with the hermit crab teaching.
 fn go_back_to(tab: BrowserTab, season: Season?) {
-  tab.store(:local, "reef-wash", season.map(it => json.encode(it)))
+  tab.store(:local, save_key, season.map(it => Save(it).text))
   tab.store(:local, Setting.coached.key, "true")
   tab.visit("/")
 }
@@ -151,7 +151,7 @@ test "whatever is pressed, nothing is saved unless the page shows a change" {
   (season, idle_presses) = each((none, 9), (some(with_a_line()), 9), (some(with_an_order()), 9))
   tab = open_blank_tab()
   go_back_to(tab, season)
-  saved = tab.stored(:local, "reef-wash")
+  saved = tab.stored(:local, save_key)
   pictured = Fish.all.filter(fish => tab.count(css("[data-fish={fish.name}] .name")) == 1)
   var found = 0
   for target in controls(tab) + pictured.map(fish => css("[data-fish={fish.name}]")) {
@@ -160,7 +160,7 @@ test "whatever is pressed, nothing is saved unless the page shows a change" {
     tab.click(target)
     if tab.screen() != before { continue }
     found += 1
-    expect tab.stored(:local, "reef-wash") == saved
+    expect tab.stored(:local, save_key) == saved
   }
 
   expect found == idle_presses
@@ -171,7 +171,7 @@ test "a press is a move if it changes the newest save, even one that this tab ha
   fed.choose_meal(:pip, :feast)
   tab = open_blank_tab()
   go_back_to(tab, Season(7))
-  tab.store(:local, "reef-wash", json.encode(fed), is_heard: false)
+  store_season(tab, fed, is_heard: false)
   meal = each(Meal.light, Meal.feast)
   tab.click("{meal.title} for Pip")
   expect saved_season(tab).station.cleaner(:pip).meal == meal

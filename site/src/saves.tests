@@ -1,7 +1,9 @@
 // What a player finds on coming back to a save that's been damaged, or one that hasn't.
 import json
 import test_tabs { css, open_tab, wait }
-import ./helpers { open_with, open_with_save, saved_season }
+import ./helpers/page {
+  open_with, open_with_save, opening_steps, save_key, saved_season, unread_key,
+}
 import ./helpers/saves { Save }
 import ./helpers/seasons { Plan, seed_7_hearty, seed_7_untaught }
 import ./rules/season { Season }
@@ -18,7 +20,7 @@ test "a save with more in a visit than a fish can carry, or less than none, is p
   expect tab.is_visible("Day 1 of 10") and tab.is_visible("3 plates left today")
   expect tab.is_visible(notice)
   tab.click("Hearty for Pip")
-  expect not tab.is_visible(notice) and tab.stored(:local, "reef-wash.unread") == save.text
+  expect not tab.is_visible(notice) and tab.stored(:local, unread_key) == save.text
   tab.reload()
   expect not tab.is_visible(notice)
 }
@@ -70,7 +72,7 @@ test "whichever number of a save is changed, the page can play one that loads to
   tab.click("The logbook")
   for save in Save(last_day()).with_one_number_changed(each(Int.min_value(), Int.max_value())) {
     if not save.is_loaded() { continue }
-    tab.store(:local, "reef-wash", save.text)
+    tab.store(:local, save_key, save.text)
     for step in ["Skip to dusk", "Watch the full moon rise"] { tab.click(step) }
     expect tab.is_visible("Start a new season") and tab.count(css(".tally dd")) == 6
     expect tab.count(css("tbody tr")) == 10 and tab.count(css(".reputation circle")) == 10
@@ -88,7 +90,7 @@ test "the notice stays until it's dismissed, and a reload before any move brings
   tab.hide()
   tab.show()
   wait(1s)
-  expect not tab.is_visible(notice) and tab.stored(:local, "reef-wash") == saved
+  expect not tab.is_visible(notice) and tab.stored(:local, save_key) == saved
   tab.reload()
   expect tab.is_visible(notice)
 }
@@ -96,11 +98,11 @@ test "the notice stays until it's dismissed, and a reload before any move brings
 test "any move ends the notice, even one that can't be saved" {
   tab = open_with_save(cut_short())
   tab.set_storage_full(each(false, true))
-  steps = each(
-    ["Feast for Nori"][..],
-    ["Open for business", "Open anyway"][..],
-    ["New season", "Start over"][..],
-    ["Teach Pip poise", "Lower the plate"][..],
+  steps = each<List<Text>>(
+    ["Feast for Nori"],
+    opening_steps,
+    ["New season", "Start over"],
+    ["Teach Pip poise", "Lower the plate"],
   )
   for step in steps {
     expect tab.is_visible(notice)
@@ -116,8 +118,8 @@ test "the breakfast that's already chosen, or a fish in the morning, leaves the 
   for target in ["Light for Pip", css("[data-fish=dotty]")] {
     tab.click(target)
     wait(1s)
-    expect tab.is_visible(notice) and tab.stored(:local, "reef-wash") == cut_short().text
-    expect tab.stored_keys(:local) == ["reef-wash"]
+    expect tab.is_visible(notice) and tab.stored(:local, save_key) == cut_short().text
+    expect tab.stored_keys(:local) == [save_key]
   }
 
   tab.click("Feast for Pip")
@@ -128,11 +130,11 @@ test "a second unreadable save is kept beside the first" {
   (first, second) = (cut_short(), Save(seed_7_untaught.at_beat(6)).cut_short())
   tab = open_with_save(first)
   tab.click("Feast for Pip")
-  tab.store(:local, "reef-wash", second.text)
+  tab.store(:local, save_key, second.text)
   tab.reload()
   tab.click("Feast for Pip")
-  expect tab.stored(:local, "reef-wash.unread") == first.text
-  expect tab.stored(:local, "reef-wash.unread.2") == second.text
+  expect tab.stored(:local, unread_key) == first.text
+  expect tab.stored(:local, "{unread_key}.2") == second.text
 }
 
 test "a first visit has no notice, and nor has a season that's started over" {
@@ -154,11 +156,10 @@ test "a move in another tab ends the notice in this one" {
 
 test "a page that's open when its save is damaged goes on with its own season, and has no notice" {
   tab = open_with(seed_7_hearty.at_dusk(day: 6))
-  tab.store(:local, "reef-wash", cut_short().text)
+  tab.store(:local, save_key, cut_short().text)
   expect tab.is_visible("Dusk on day 6") and not tab.is_visible(notice)
   tab.click("Sleep until morning")
-  expect saved_season(tab).station.day == 7
-    and tab.stored(:local, "reef-wash.unread") == cut_short().text
+  expect saved_season(tab).station.day == 7 and tab.stored(:local, unread_key) == cut_short().text
 }
 
 test "the notice is in view without scrolling, and covers neither a control nor a lesson" {

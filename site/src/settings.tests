@@ -1,23 +1,24 @@
-import json
 import test_tabs { BrowserTab, becomes_true, css, open_blank_tab, open_tab, wait }
-import ./helpers { open_paused_day, open_with, saved_season }
+import ./helpers/page {
+  crab_switch, open_paused_day, open_station, open_with, save_key, saved_season, store_season,
+  unread_key,
+}
 import ./helpers/saves { Save }
 import ./helpers/seasons { seed_7_hearty }
 import ./rules/season { Season }
 
 with test_tabs
 
-const crab = "Let the hermit crab teach (instant, but a little weaker)"
-
 fn is_fast(tab: BrowserTab) -> Bool { tab.attribute("Fast", "aria-pressed") == "true" }
 
 // The switch and Fast, as a page that's opened now finds them. It leaves a first morning saved.
 fn last_choices() -> (Bool, Bool) {
   tab = open_with(Season(7))
-  is_coached = tab.is_checked(crab)
-  for step in ["Open for business", "Open anyway", "Pause"] { tab.click(step) }
+  is_coached = tab.is_checked(crab_switch)
+  open_station(tab)
+  tab.click("Pause")
   choices = (is_coached, is_fast(tab))
-  tab.store(:local, "reef-wash", json.encode(Season(7)))
+  store_season(tab, Season(7))
   tab.close()
   choices
 }
@@ -27,21 +28,21 @@ test "both are off for a new player, or without a notice if they can't be read" 
   tab = open_blank_tab()
   for setting in Setting.all { tab.store(:local, setting.key, stored) }
   tab.visit("/")
-  expect not tab.is_checked(crab) and tab.count(css(".toast, [role=alert]")) == 0
+  expect not tab.is_checked(crab_switch) and tab.count(css(".toast, [role=alert]")) == 0
   expect last_choices() == (false, false)
 }
 
 test "the hermit crab's switch outlasts a reload and a new season" {
   tab = open_with(Season(7))
-  tab.click(crab)
+  tab.click(crab_switch)
   tab.reload()
   tab.click("Teach Pip patience")
   expect tab.texts(css(".skill b"))[0] == "15" and tab.count(css("dialog")) == 0
   for step in ["New season", "Start over"] { tab.click(step) }
-  expect tab.is_checked(crab)
-  tab.click(crab)
+  expect tab.is_checked(crab_switch)
+  tab.click(crab_switch)
   tab.reload()
-  expect not tab.is_checked(crab)
+  expect not tab.is_checked(crab_switch)
 }
 
 test "Fast outlasts a reload and a new season, and the day still opens paused" {
@@ -56,7 +57,8 @@ test "Fast outlasts a reload and a new season, and the day still opens paused" {
   wait(40ms)
   expect saved_season(tab).station.beat == 1
 
-  for step in ["New season", "Start over", "Open for business", "Open anyway"] { tab.click(step) }
+  for step in ["New season", "Start over"] { tab.click(step) }
+  open_station(tab)
   expect is_fast(tab)
   tab.click("Fast")
   tab.reload()
@@ -67,32 +69,32 @@ test "changing a setting leaves the save alone, whether it's good, unreadable or
   saved: Text? =
     each(Save(Season(7)).text, Save(seed_7_hearty.at_dusk(day: 6)).cut_short().text, none)
   tab = open_blank_tab()
-  tab.store(:local, "reef-wash", saved)
+  tab.store(:local, save_key, saved)
   tab.visit("/")
   notices = tab.count(css(".toast"))
-  tab.click(crab)
+  tab.click(crab_switch)
   tab.press("f")
-  expect tab.stored(:local, "reef-wash") == saved and tab.stored(:local, "reef-wash.unread") is none
+  expect tab.stored(:local, save_key) == saved and tab.stored(:local, unread_key) is none
   expect tab.count(css(".toast")) == notices and last_choices() == (true, true)
 }
 
 test "a lesson by hand goes on by hand when another tab turns on the switch" {
   tab = open_with(Season(7))
   for step in ["Teach Pip patience", "Lower the plate"] { tab.click(step) }
-  open_tab("/").click(crab)
+  open_tab("/").click(crab_switch)
   expect tab.is_visible("Pull the plate!")
   expect becomes_true(10s, () => tab.is_visible("Another plate"))
   wait(1s)
   tab.click("Another plate")
   expect tab.is_visible("Lower the plate") and saved_season(tab).plates_left == 2
-  expect open_tab("/").is_checked(crab)
+  expect open_tab("/").is_checked(crab_switch)
 }
 
 test "another tab's settings don't close a question" {
   tab = open_with(Season(7))
   tab.click("Open for business")
   other = open_tab("/")
-  other.click(crab)
+  other.click(crab_switch)
   other.press("f")
   expect tab.is_visible("Open with 3 plates unused?")
 }
@@ -111,18 +113,18 @@ test "a tab keeps the switch that it opened with, even if it hasn't shown it yet
   tab = open_with(seed_7_hearty.at_dusk())
   tab.store(:local, Setting.coached.key, "true")
   tab.click("Sleep until morning")
-  expect not tab.is_checked(crab)
+  expect not tab.is_checked(crab_switch)
 }
 
 test "a later page gets the last choice of each, whichever tab made it" {
   (first, second) = (open_with(Season(7)), open_tab("/"))
-  first.click(crab)
+  first.click(crab_switch)
   second.press("f")
   expect last_choices() == (true, true)
 
   // Each tab changes its own setting, and not the stored one.
-  second.click(crab)
+  second.click(crab_switch)
   expect last_choices() == (true, true)
-  first.click(crab)
+  first.click(crab_switch)
   expect last_choices() == (false, true)
 }

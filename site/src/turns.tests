@@ -1,7 +1,9 @@
 // Second turns, as the player sees them.
 import json
 import test_tabs { BrowserTab, css, open_blank_tab, open_tab, wait }
-import ./helpers { open_paused_day, open_with, open_with_save, saved_season }
+import ./helpers/page {
+  open_paused_day, open_station, open_with, open_with_save, saved_season, store_season,
+}
 import ./helpers/saves { Save }
 import ./helpers/seasons { Plan, at_beat, at_dusk, duchess_unfinished, seed_7_untaught }
 import ./rules/cast { Wrasse }
@@ -82,9 +84,10 @@ test "the switch outlasts a night and a reload, but not a season" {
   expect not tab.is_visible("Second turns")
   tab.click("Sleep until morning")
   tab.reload()
-  for step in ["Open for business", "Open anyway"] { tab.click(step) }
+  open_station(tab)
   expect tab.is_visible("Day 2 of 10") and tab.is_checked("Second turns")
-  for step in ["New season", "Start over", "Open for business", "Open anyway"] { tab.click(step) }
+  for step in ["New season", "Start over"] { tab.click(step) }
+  open_station(tab)
   expect tab.is_visible("Day 1 of 10") and not tab.is_checked("Second turns")
 }
 
@@ -108,11 +111,11 @@ test "a finger can reach the switch, which stays put as the line grows" {
   tab = open_blank_tab()
   tab.add_touch_screen()
   tab.resize(each(320, 700), 740)
-  tab.store(:local, "reef-wash", json.encode(seed_7_untaught.at_opening()))
+  store_season(tab, seed_7_untaught.at_opening())
   tab.visit("/")
   box = tab.bounding_box(css(".lead label"))
   expect box.height >= 36.0
-  tab.store(:local, "reef-wash", json.encode(at_beat(duchess_unfinished(), 6)))
+  store_season(tab, at_beat(duchess_unfinished(), 6))
   expect tab.bounding_box(css(".lead label")) == box
   tab.tap("Send Duchess to Nori")
   expect not tab.overflows_horizontally(css("html, .desk, .lead, .waiter, .wave"))

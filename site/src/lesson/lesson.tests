@@ -1,5 +1,5 @@
 import test_tabs { BrowserTab, becomes_true, css, open_tab, wait }
-import ../helpers { open_with, saved_season }
+import ../helpers/page { crab_switch, open_station, open_with, saved_season }
 import ../helpers/saves { Save }
 import ../rules/cleaner { Cleaner }
 import ../rules/plate { Stage }
@@ -217,9 +217,7 @@ test "however briefly it's hidden, a lesson starts over unless it has ended" {
 test "a lesson ends if another tab opens the station" {
   tab = open_with(Season(7))
   tab.click("Teach Pip poise")
-  other = open_tab("/")
-  other.click("Open for business")
-  other.click("Open anyway")
+  open_station(open_tab("/"))
   expect tab.count(css("dialog")) == 0
 }
 
@@ -229,7 +227,7 @@ test "the hermit crab teaches at once, and only three unused plates get a warnin
   expect tab.is_visible("Open with 3 plates unused?")
   expect tab.is_visible("They'll become snacks, which don't keep until tomorrow.")
   tab.click("Keep teaching")
-  tab.click(css("[role=switch]"))
+  tab.click(crab_switch)
   tab.click("Teach Nori patience")
   tab.click("Teach Pip poise")
   expect tab.texts(css(".skill b")) == ["0", "15", "12", "0"]

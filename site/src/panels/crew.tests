@@ -1,6 +1,7 @@
-import json
 import test_tabs { css, open_blank_tab, wait }
-import ../helpers { open_paused_day, open_with, open_with_save, saved_season }
+import ../helpers/page {
+  crab_switch, open_paused_day, open_station, open_with, open_with_save, saved_season, store_season,
+}
 import ../helpers/saves { Save }
 import ../helpers/seasons { Plan, at_beat, seed_7_untaught }
 import ../rules/season { Season }
@@ -19,7 +20,8 @@ test "breaks outlast a reload and a skip, are blamed at dusk, and are over by th
   expect tab.texts(css(".tip"))
     == ["The hermit crab says: Paloma and Tango couldn't wait. Your orders kept Pip and Nori idle."]
 
-  for step in ["Sleep until morning", "Open for business", "Open anyway"] { tab.click(step) }
+  tab.click("Sleep until morning")
+  open_station(tab)
   expect tab.texts(css(".break")) == ["Break", "Break"]
 }
 
@@ -53,7 +55,7 @@ test "each snack shows on the cleaner's card at once, until there are none" {
 
 test "a cleaner that refuses a snack says why, and the next day has three plates" {
   tab = open_with(Season(7))
-  tab.click(css("[role=switch]"))
+  tab.click(crab_switch)
   for step in ["Teach Pip patience", "Feast for Nori", "Open for business", "Pause"] {
     tab.click(step)
   }
@@ -103,7 +105,7 @@ test "a finger can give each order on a phone" {
   tab = open_blank_tab()
   tab.add_touch_screen()
   tab.resize(360, 740)
-  tab.store(:local, "reef-wash", json.encode(Plan { seed: 5 }.at_beat(4, day: 3)))
+  store_season(tab, Plan { seed: 5 }.at_beat(4, day: 3))
   tab.visit("/")
   for step in ["Send Bristle to Nori", "Put Pip on a break", "Give Nori a snack"] { tab.tap(step) }
   expect tab.texts(css(".wave .sent, .resting, #snacks"))

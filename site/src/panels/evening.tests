@@ -1,5 +1,5 @@
 import test_tabs { BrowserTab, becomes_true, css, wait }
-import ../helpers { no_way_back, open_paused_day, open_with, saved_season }
+import ../helpers/page { no_way_back, open_paused_day, open_station, open_with, saved_season }
 import ../helpers/seasons { Plan, seed_7_hearty }
 import ../rules/cast { Wrasse }
 import ../rules/season { Season }
@@ -78,7 +78,8 @@ test "the last day's tip says how the day went, and no more" {
 }
 
 fn play_a_day(tab: BrowserTab) -> Text {
-  for step in ["Open for business", "Open anyway", "Skip to dusk"] { tab.click(step) }
+  open_station(tab)
+  tab.click("Skip to dusk")
   tip_shown(tab)
 }
 

@@ -1,6 +1,5 @@
-import json
 import test_tabs { BrowserTab, css, open_tab, wait }
-import ../helpers { open_with, saved_season }
+import ../helpers/page { open_with, saved_season, store_season }
 import ../helpers/saves { morning_after }
 import ../helpers/seasons { Plan, at_beat, seed_7_untaught }
 import ../helpers/visits { visit }
@@ -94,7 +93,7 @@ test "two tabs' orders add up, and one for a fish that has left the line is drop
   expect first.texts(css(".wave .sent")) == ["for Pip", "for Nori"]
 
   later = at_beat(saved_season(first), 7)
-  first.store(:local, "reef-wash", json.encode(later), is_heard: false)
+  store_season(first, later, is_heard: false)
   first.click("Send Paloma to Nori")
   expect saved_season(first) == later
 }

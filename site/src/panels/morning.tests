@@ -1,6 +1,6 @@
 import test_tabs { css }
 import ../advice
-import ../helpers { no_way_back, open_with }
+import ../helpers/page { no_way_back, open_with }
 import ../helpers/saves { morning_after }
 import ../helpers/visits { visit }
 import ../rules/cast { Fish, Wrasse }

@@ -1,5 +1,5 @@
 import test_tabs { css, wait }
-import ../helpers { open_paused_day, open_with }
+import ../helpers/page { crab_switch, open_paused_day, open_with }
 import ../helpers/saves { Save }
 import ../helpers/seasons { Plan, at_beat }
 import ../rules/cleaner { Cleaner }
@@ -60,7 +60,7 @@ test "every fish in a long line counts toward the odds" {
 
 test "a double click on Teach spends one plate, and a quick click on another Teach counts" {
   tab = open_with(Season(7))
-  tab.click(css("[role=switch]"))
+  tab.click(crab_switch)
   tab.double_click("Teach Pip patience")
   expect tab.texts(css(".skill b")) == ["15", "0", "0", "0"]
   expect tab.is_visible("2 plates left today")
@@ -71,7 +71,7 @@ test "a double click on Teach spends one plate, and a quick click on another Tea
 
 test "the odds stop at 1%, and a cleaner that has patience but no poise is advised poise" {
   tab = open_with(Season(7))
-  tab.click(css("[role=switch]"))
+  tab.click(crab_switch)
   for _ in 0..3 {
     tab.click("Teach Pip patience")
     wait(1s)

@@ -1,5 +1,5 @@
 import test_tabs { css }
-import ../helpers { open_with }
+import ../helpers/page { open_with }
 import ../helpers/saves { morning_after }
 import ../helpers/visits { visit }
 import ../rules/season { Season }

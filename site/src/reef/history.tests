@@ -1,5 +1,5 @@
 import test_tabs { css }
-import ../helpers { open_paused_day, open_with, saved_season }
+import ../helpers/page { open_paused_day, open_station, open_with, saved_season }
 import ../helpers/saves { Save }
 import ../helpers/seasons { Plan, seed_7_hearty }
 
@@ -34,9 +34,9 @@ test "a saved day stays as it was written, even if its visits now add up differe
   saved = Save(played).edited("logbook.8.reputation", 54).season()
   tab = open_with(saved)
   expect tab.texts(css("#reputation b")) == ["53"]
-  for step in ["Sleep until morning", "Open for business", "Open anyway", "Skip to dusk"] {
-    tab.click(step)
-  }
+  tab.click("Sleep until morning")
+  open_station(tab)
+  tab.click("Skip to dusk")
 
   tab.click("The logbook")
   expect tab.texts(css("tbody td"))[64..66] == ["9", "54"]

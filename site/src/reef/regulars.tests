@@ -1,5 +1,5 @@
 import test_tabs { BrowserTab, css, wait }
-import ../helpers { open_paused_day, open_with, saved_season }
+import ../helpers/page { open_paused_day, open_with, saved_season }
 import ../helpers/saves { morning_after }
 import ../helpers/seasons { Plan, at_beat }
 import ../helpers/visits { visit }

@@ -1,6 +1,5 @@
-import json
 import test_tabs { BrowserTab, css, wait }
-import ../helpers { open_paused_day, open_with, saved_season }
+import ../helpers/page { open_paused_day, open_with, saved_season, store_season }
 import ../helpers/saves { Save }
 import ../helpers/seasons { Plan, at_beat, at_dusk, seed_7_hearty, seed_7_untaught }
 import ../helpers/visits { visit }
@@ -110,7 +109,7 @@ test "a line of any length fits in the picture, with all its labels" {
   tab.set_reduced_motion(true)  // The fish are at their places at once.
   tab.resize(each(360, 1280), 800)
   for length in 1..=Fish.all.size {
-    tab.store(:local, "reef-wash", json.encode(line_of(length)))
+    store_season(tab, line_of(length))
     picture = tab.bounding_box(css(".scene"))
     boxes = tab.bounding_boxes(css(".in-line"))
     expect boxes.size == length and tab.count(css(".in-line :is(.grudge, .sent)")) == length
@@ -154,7 +153,7 @@ test "no customer's name or label overlaps a customer, however tall their fins a
   tab.set_reduced_motion(true)
   tab.resize(each(360, 1280), 800)
   for season in seasons {
-    tab.store(:local, "reef-wash", json.encode(season))
+    store_season(tab, season)
     drawn = tab.bounding_boxes(css("[data-fish] :is(.body, .fins, .tail)"))
     for label in tab.bounding_boxes(css("[data-fish] :is(.name, .grudge, .sent)")) {
       expect not drawn.any(part => part.overlaps(label))
