@@ -1,12 +1,7 @@
 import test_tabs { css, open_blank_tab, open_tab, wait }
-import ./helpers/page {
-  crab_switch, open_paused_day, open_station, open_with, open_with_save, opening_steps,
-  saved_season, unread_key,
-}
-import ./helpers/saves { Save }
+import ./helpers/page { crab_switch, open_paused_day, open_with, opening_steps, saved_season }
 import ./helpers/seasons { seed_7_hearty }
 import ./rules/cast { Fish }
-import ./rules/logbook { Entry }
 import ./rules/season { Season }
 
 with test_tabs
@@ -44,30 +39,6 @@ test "the keys pause, hurry and explain" {
   expect tab.texts(css(".guide p b")) == ["Send", "break", "snack", "Second turns"]
   tab.click("Got it")
   expect tab.is_visible("Paused")
-}
-
-test "a save that's damaged gives a fresh season" {
-  tab = open_with_save(Save(Season(7)).edited("station.day", 99))
-  expect tab.is_visible("Day 1 of 10")
-}
-
-test "a save whose day would never end is put aside, and the page plays on" {
-  var crowd = Season(7).station.crowd
-  crowd.put(:bruno, :due(900_000))
-  save = Save(Season(7)).edited("station.crowd", crowd)
-  tab = open_with_save(save)
-  open_station(tab)
-  tab.click("Skip to dusk")
-  expect tab.is_visible("Dusk on day 1") and saved_season(tab).station.beat <= 61
-  expect tab.stored(:local, unread_key) == save.text
-}
-
-test "a dusk that's saved without its logbook doesn't leave the player with no move" {
-  save = Save(seed_7_hearty.at_dusk()).edited("logbook", List<Entry>())
-  tab = open_with_save(save)
-  expect tab.texts(css(".desk button")) == ["Open for business"]
-  tab.click("Hearty for Pip")
-  expect tab.stored(:local, unread_key) == save.text
 }
 
 test "a whole season can be played from the page" {

@@ -3,7 +3,7 @@ import ./helpers/page {
   crab_switch, open_paused_day, open_station, open_with, save_key, saved_season, store_season,
   unread_key,
 }
-import ./helpers/saves { Save }
+import ./helpers/saves { Save, unreadable_save }
 import ./helpers/seasons { seed_7_hearty }
 import ./rules/season { Season }
 
@@ -66,8 +66,7 @@ test "Fast outlasts a reload and a new season, and the day still opens paused" {
 }
 
 test "changing a setting leaves the save alone, whether it's good, unreadable or not there" {
-  saved: Text? =
-    each(Save(Season(7)).text, Save(seed_7_hearty.at_dusk(day: 6)).cut_short().text, none)
+  saved: Text? = each(Save(Season(7)).text, unreadable_save().text, none)
   tab = open_blank_tab()
   tab.store(:local, save_key, saved)
   tab.visit("/")

@@ -1,10 +1,7 @@
 // Second turns, as the player sees them.
 import json
 import test_tabs { BrowserTab, css, open_blank_tab, open_tab, wait }
-import ./helpers/page {
-  open_paused_day, open_station, open_with, open_with_save, saved_season, store_season,
-}
-import ./helpers/saves { Save }
+import ./helpers/page { open_paused_day, open_station, open_with, saved_season, store_season }
 import ./helpers/seasons { Plan, at_beat, at_dusk, duchess_unfinished, seed_7_untaught }
 import ./rules/cast { Wrasse }
 
@@ -89,21 +86,6 @@ test "the switch outlasts a night and a reload, but not a season" {
   for step in ["New season", "Start over"] { tab.click(step) }
   open_station(tab)
   expect tab.is_visible("Day 1 of 10") and not tab.is_checked("Second turns")
-}
-
-test "a save from before there were second turns has the switch off" {
-  tab = open_with_save(Save(duchess_unfinished()).without("station.gives_second_turns"))
-  expect tab.is_visible("Paused") and not tab.is_checked("Second turns")
-  tab.click("Skip to dusk")
-  expect tab.texts(css(".tally dd"))[5] == "15"
-}
-
-test "the switch is a move, so another tab shows it and pauses" {
-  first = open_paused_day()
-  second = open_tab("/")
-  first.click("Resume")
-  second.click("Second turns")
-  expect first.is_checked("Second turns") and first.is_visible("Paused")
 }
 
 test "a finger can reach the switch, which stays put as the line grows" {

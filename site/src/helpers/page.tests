@@ -9,6 +9,7 @@ pub const save_key = "reef-wash"
 pub const unread_key = "reef-wash.unread"
 
 pub const crab_switch = "Let the hermit crab teach (instant, but a little weaker)"
+pub const unreadable_notice = "Your saved season couldn't be read, so this is a new one."
 pub const no_way_back = "No fish trusts Pip or Nori any more, so none can be won back this season."
 
 // The clicks that open the station while all three plates are unused.

@@ -2,6 +2,7 @@
 import json { Json }
 import ../rules/opinion { Visit }
 import ../rules/season { Season }
+import ./seasons { seed_7_hearty }
 
 pub data Save { text: Text }
 
@@ -43,6 +44,8 @@ pub fn Save.with_one_number_changed(self, number: Int) -> List<Save> {
 
   saves
 }
+
+pub fn unreadable_save() -> Save { Save(seed_7_hearty.at_dusk(day: 6)).cut_short() }
 
 // Seed 7's first morning, after these visits. Only a save can put them in a season.
 pub fn morning_after(visits: List<Visit>) -> Season {

@@ -1,5 +1,5 @@
 import test_tabs { BrowserTab, becomes_true, css, open_tab, wait }
-import ../helpers/page { crab_switch, open_station, open_with, saved_season }
+import ../helpers/page { crab_switch, open_with, saved_season }
 import ../helpers/saves { Save }
 import ../rules/cleaner { Cleaner }
 import ../rules/plate { Stage }
@@ -212,13 +212,6 @@ test "however briefly it's hidden, a lesson starts over unless it has ended" {
   wait(10s)
   expect saved_season(tab) == saved
   expect tab.is_visible(if stage is :over(_) { "Another plate" } else { "Lower the plate" })
-}
-
-test "a lesson ends if another tab opens the station" {
-  tab = open_with(Season(7))
-  tab.click("Teach Pip poise")
-  open_station(open_tab("/"))
-  expect tab.count(css("dialog")) == 0
 }
 
 test "the hermit crab teaches at once, and only three unused plates get a warning" {

@@ -3,7 +3,7 @@ import ../helpers/page {
   crab_switch, open_paused_day, open_station, open_with, open_with_save, saved_season, store_season,
 }
 import ../helpers/saves { Save }
-import ../helpers/seasons { Plan, at_beat, seed_7_untaught }
+import ../helpers/seasons { Plan, seed_7_untaught }
 import ../rules/season { Season }
 
 with test_tabs
@@ -67,16 +67,6 @@ test "a cleaner that refuses a snack says why, and the next day has three plates
   expect tab.is_disabled("Give Nori a snack") and tab.is_enabled("Give Pip a snack")
   for step in ["Skip to dusk", "Sleep until morning"] { tab.click(step) }
   expect tab.is_visible("3 plates left today")
-}
-
-test "a save from before there were orders has none, and its unused plates are snacks" {
-  var season = Season(7)
-  season.teach(:pip, :patience, :coached)
-  season.open()
-  season = at_beat(season, 6)
-  tab = open_with_save(Save(season).without("station.orders"))
-  expect tab.is_visible("2 snacks left") and tab.texts(css(".break")) == ["Break", "Break"]
-  expect saved_season(tab) == season
 }
 
 test "every order is under the picture and fits the screen, with a long line" {

@@ -63,17 +63,6 @@ test "watching a day and skipping it come to the same thing" {
   expect tab.is_visible("Day 2 of 10")
 }
 
-test "two tabs don't run the day twice as fast" {
-  first = open_paused_day()
-  second = open_tab("/")
-  first.click("Resume")
-  wait(500ms)
-  second.click("Resume")
-  wait(5s)
-  expect saved_season(first).station.beat == 5
-  expect first.texts(css(".wave")) == second.texts(css(".wave"))
-}
-
 test "a fish in line says whom it's avoiding" {
   nibbles = [
     visit(:pip, :tango, :nibbled), visit(:nori, :tango, :nibbled), visit(:nori, :duchess, :nibbled),

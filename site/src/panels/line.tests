@@ -1,5 +1,5 @@
 import test_tabs { BrowserTab, css, open_tab, wait }
-import ../helpers/page { open_with, saved_season, store_season }
+import ../helpers/page { open_with, saved_season }
 import ../helpers/saves { morning_after }
 import ../helpers/seasons { Plan, at_beat, seed_7_untaught }
 import ../helpers/visits { visit }
@@ -83,17 +83,4 @@ test "the focus follows a fish that's sent, and a double click sends no other" {
 
   tab.double_click("Send Marmalade to Pip")
   expect tab.texts(css(".wave")) == ["Marmalade for Pip", "Dotty", "Bruno", "Paloma leaves in 3"]
-}
-
-test "two tabs' orders add up, and one for a fish that has left the line is dropped" {
-  first = open_at_beat_six()
-  second = open_tab("/")
-  first.click("Send Dotty to Nori")
-  second.click("Send Paloma to Pip")
-  expect first.texts(css(".wave .sent")) == ["for Pip", "for Nori"]
-
-  later = at_beat(saved_season(first), 7)
-  store_season(first, later, is_heard: false)
-  first.click("Send Paloma to Nori")
-  expect saved_season(first) == later
 }

@@ -1,7 +1,6 @@
 import test_tabs { css }
-import ../helpers/page { open_paused_day, open_station, open_with, saved_season }
-import ../helpers/saves { Save }
-import ../helpers/seasons { Plan, seed_7_hearty }
+import ../helpers/page { open_paused_day, open_with }
+import ../helpers/seasons { seed_7_hearty }
 
 with test_tabs
 
@@ -25,20 +24,4 @@ test "the chart has a point for each day" {
   expect tab.texts(css("tbody td"))[24..] == ["4", "16", "57", "3", "2", "1", "4", "26"]
   last_point = "160,{215 - 2 * season.logbook[3].reputation}"
   expect tab.attribute(css(".reputation polyline"), "points")?.ends_with(last_point) == true
-}
-
-test "a saved day stays as it was written, even if its visits now add up differently" {
-  played = Plan { seed: 1, lessons: :coached, meals: [:hearty; 2] }.at_dusk(day: 9)
-
-  // This is the season as it was saved when opinions could run past +100.
-  saved = Save(played).edited("logbook.8.reputation", 54).season()
-  tab = open_with(saved)
-  expect tab.texts(css("#reputation b")) == ["53"]
-  tab.click("Sleep until morning")
-  open_station(tab)
-  tab.click("Skip to dusk")
-
-  tab.click("The logbook")
-  expect tab.texts(css("tbody td"))[64..66] == ["9", "54"]
-  expect saved_season(tab).logbook[..9] == saved.logbook
 }

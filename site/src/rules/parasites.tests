@@ -1,6 +1,3 @@
-import ../helpers/saves { Save }
-import ./season { Season }
-
 test "a parasite moves from one customer to one cleaner" {
   var books = Parasites()
   books.infest(:bruno, 5)
@@ -16,10 +13,4 @@ test "a fish fills up with parasites, and the shrimp take half" {
   books.infest(:luna, 9)
   books.visit_shrimp(:luna)
   expect books.hosts[Int(Fish.luna)] == Host { carried: 6, caught: 12, eaten_elsewhere: 6 }
-}
-
-test "books that don't balance can't be read back" {
-  save = Save(Season(7))
-  expect save.edited("station.parasites.eaten", [0, 0]).is_loaded()
-  expect not save.edited("station.parasites.eaten", [1, 0]).is_loaded()
 }

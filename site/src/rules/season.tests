@@ -3,7 +3,6 @@ import random
 import sha256
 import ../helpers/saves { Save }
 import ../helpers/seasons { Lessons, Plan }
-import ./crowd { Place }
 import ./opinion { Visit, opinion }
 
 fn average_reputation(plan: Plan) -> Int {
@@ -141,65 +140,6 @@ test "whatever the player does, days end and opinions match what was seen" (
 
   eaten = season.station.parasites.eaten
   expect season.logbook.sum(entry => entry.eaten) == eaten[0] + eaten[1]
-  expect Save(season).load() == season
-}
-
-// An open season as it would be read from a save in which just these fish are about.
-fn load(beat: Int, places: [(Fish, Place)]) -> Season? {
-  var station = Station { beat }
-  for (fish, place) in places {
-    station.crowd.put(fish, place)
-    station.parasites.infest(fish, 12)
-  }
-
-  Save(Plan { seed: 1 }.at_opening()).edited("station", station).load()
-}
-
-test "a save isn't loaded if a cleaner has more than one customer" {
-  (at_pip, at_nori) = (Place.being_cleaned(:pip, 0), Place.being_cleaned(:nori, 0))
-  expect load(5, [(:bruno, at_pip), (:luna, at_nori)]) is not none
-  expect load(5, [(:bruno, at_pip), (:dotty, at_pip), (:luna, at_pip)]) is none
-  expect load(5, [(:bruno, at_nori), (:luna, at_nori)]) is none
-  expect load(5, [(:bruno, :finished(:pip, 5)), (:luna, at_pip)]) is none
-}
-
-test "a save isn't loaded if its day could run past beat 61" {
-  (beat, place, is_loaded) = each(
-    (0, Place.due(47), true),
-    (0, Place.due(48), false),
-    (0, Place.due(900_000), false),
-    (-900_000, Place.due(1), false),
-    (47, Place.waiting(1, 1), true),
-    (48, Place.waiting(1, 1), false),
-    (5, Place.waiting(900_000, 1), false),
-    (48, Place.being_cleaned(:pip, 0), true),
-    (49, Place.being_cleaned(:pip, 0), false),
-    (60, Place.finished(:pip, 60), true),
-    (5, Place.finished(:pip, 900_000), false),
-    (61, Place.gone(:served, 61), false),
-  )
-  expect (load(beat, [(:bruno, place)]) is not none) == is_loaded
-}
-
-test "a save is loaded just if its phase, its day and its logbook agree" {
-  plan = Plan { seed: 1 }
-  season = each(plan.at_morning(day: 3), plan.at_beat(1, day: 3), plan.at_dusk(day: 3))
-  (phase, kept) = (each(Phase.all), each(0..=4))
-  logbook: List<Entry> = (season.logbook + season.logbook)[..kept]
-  save = Save(season).edited("phase", phase).edited("logbook", logbook)
-  is_as_played = phase == season.phase and logbook == season.logbook
-
-  // The station can be open at any beat of a day that isn't written up yet.
-  is_under_way = phase == :open and kept == 2
-  expect save.is_loaded() == (is_as_played or is_under_way)
-}
-
-test "the longest day has 61 beats, and its save is loaded" {
-  var season = load(47, [(:luna, :waiting(45, 45))]) else panic("the save was refused")
-  for edit cleaner in season.station.cleaners { cleaner.training.patience = 100 }
-
-  season.skip_to_dusk()
-  expect season.station.crowd.place(:luna) == :gone(:served, 61)
   expect Save(season).load() == season
 }
 

@@ -1,7 +1,10 @@
+// Two tabs share one save, so a move in either is a move in both.
 import test_tabs { css, open_tab, wait }
-import ./helpers/page { crab_switch, open_station, open_with, save_key, saved_season, store_season }
-import ./helpers/seasons { at_dusk, seed_7_hearty }
-import ./rules/season { Season }
+import ../helpers/page {
+  crab_switch, open_paused_day, open_station, open_with, save_key, saved_season, store_season,
+}
+import ../helpers/seasons { at_beat, at_dusk, seed_7_hearty, seed_7_untaught }
+import ../rules/season { Season }
 
 with test_tabs
 
@@ -92,4 +95,43 @@ test "looking away loses neither a question nor the moves that couldn't be saved
   expect tab.is_visible("Open with 3 plates unused?")
   tab.click("Keep teaching")
   expect tab.attribute("Feast for Pip", "aria-pressed") == "true"
+}
+
+test "a lesson ends if another tab opens the station" {
+  tab = open_with(Season(7))
+  tab.click("Teach Pip poise")
+  open_station(open_tab("/"))
+  expect tab.count(css("dialog")) == 0
+}
+
+test "two tabs don't run the day twice as fast" {
+  first = open_paused_day()
+  second = open_tab("/")
+  first.click("Resume")
+  wait(500ms)
+  second.click("Resume")
+  wait(5s)
+  expect saved_season(first).station.beat == 5
+  expect first.texts(css(".wave")) == second.texts(css(".wave"))
+}
+
+test "two tabs' orders add up, and one for a fish that has left the line is dropped" {
+  first = open_with(seed_7_untaught.at_beat(6))
+  second = open_tab("/")
+  first.click("Send Dotty to Nori")
+  second.click("Send Paloma to Pip")
+  expect first.texts(css(".wave .sent")) == ["for Pip", "for Nori"]
+
+  later = at_beat(saved_season(first), 7)
+  store_season(first, later, is_heard: false)
+  first.click("Send Paloma to Nori")
+  expect saved_season(first) == later
+}
+
+test "the switch is a move, so another tab shows it and pauses" {
+  first = open_paused_day()
+  second = open_tab("/")
+  first.click("Resume")
+  second.click("Second turns")
+  expect first.is_checked("Second turns") and first.is_visible("Paused")
 }
