@@ -1,6 +1,9 @@
-// What a stray press may cost, tried on every control that the page shows.
+// What a stray press may cost, tried on every control that the page shows. A lesson's own button
+// and keys are tried in lesson/lesson.tests.
 import test_tabs { BrowserTab, becomes_true, css, open_blank_tab, wait }
-import ./helpers/page { controls, save_key, saved_season, store_season }
+import ./helpers/page {
+  controls, crab_switch, open_paused_day, open_with, save_key, saved_season, store_season,
+}
 import ./helpers/saves { Save }
 import ./helpers/seasons { seed_7_untaught }
 import ./rules/cast { Fish }
@@ -20,6 +23,27 @@ fn go_back_to(tab: BrowserTab, season: Season?) {
 fn plates_spent(tab: BrowserTab) -> Int { 3 - saved_season(tab).plates_left }
 
 fn with_a_line() -> Season { seed_7_untaught.at_beat(6) }
+
+test "a double click on Snack spends one plate, and a click a second later spends another" {
+  tab = open_with(seed_7_untaught.at_beat(2))
+  expect tab.texts(css("#pip .gauge b"))[2] == "64"
+  tab.double_click("Give Pip a snack")
+  expect tab.texts(css("#pip .gauge b"))[2] == "44" and tab.is_visible("2 snacks left")
+  wait(1s)
+  tab.click("Give Pip a snack")
+  expect tab.texts(css("#pip .gauge b"))[2] == "24" and tab.is_visible("1 snack left")
+}
+
+test "a double click on Teach spends one plate, and a quick click on another Teach counts" {
+  tab = open_with(Season(7))
+  tab.click(crab_switch)
+  tab.double_click("Teach Pip patience")
+  expect tab.texts(css(".skill b")) == ["15", "0", "0", "0"]
+  expect tab.is_visible("2 plates left today")
+  tab.click("Teach Nori patience")
+  expect tab.texts(css(".skill b")) == ["15", "0", "12", "0"]
+  expect tab.is_visible("1 plate left today")
+}
 
 test "a double click on any control spends just the plates that one click does, and one at most" {
   set_time_limit(2m)
@@ -84,6 +108,18 @@ test "quick clicks that go from one button to another each spend a plate, and so
   tab.click(other)
   for key in ["enter", "space"] { tab.press_in(other, key) }
   expect plates_spent(tab) == 3
+}
+
+test "a late click on Pause doesn't skip the report at dusk" {
+  tab = open_paused_day()
+  for step in ["Fast", "Resume"] { tab.click(step) }
+  expect becomes_true(30s, () => tab.is_visible("Dusk on day 1"))
+  wait(200ms)
+  tab.click("Sleep until morning")
+  expect tab.is_visible("Dusk on day 1") and tab.has_text(css(".tip"), "Pip has a taste for slime")
+  wait(1300ms)
+  tab.click("Sleep until morning")
+  expect tab.is_visible("Day 2 of 10")
 }
 
 // Loads this day at the beat before its dusk, and sets it playing.

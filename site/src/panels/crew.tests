@@ -102,13 +102,3 @@ test "a finger can give each order on a phone" {
     == ["Call back", "2 snacks left", "for Nori"]
   expect tab.bounding_box("Send Bristle to Nori").height >= 36.0
 }
-
-test "a double click on Snack spends one plate, and a click a second later spends another" {
-  tab = open_with(seed_7_untaught.at_beat(2))
-  expect tab.texts(css("#pip .gauge b"))[2] == "64"
-  tab.double_click("Give Pip a snack")
-  expect tab.texts(css("#pip .gauge b"))[2] == "44" and tab.is_visible("2 snacks left")
-  wait(1s)
-  tab.click("Give Pip a snack")
-  expect tab.texts(css("#pip .gauge b"))[2] == "24" and tab.is_visible("1 snack left")
-}

@@ -114,15 +114,3 @@ test "once all twelve distrust both cleaners, each dusk and morning says so, to 
   tab.click("Watch the full moon rise")
   expect tab.has_text(css(".tip"), "nobody has come to watch it with Pip and Nori.")
 }
-
-test "a late click on Pause doesn't skip the report at dusk" {
-  tab = open_paused_day()
-  for step in ["Fast", "Resume"] { tab.click(step) }
-  expect becomes_true(30s, () => tab.is_visible("Dusk on day 1"))
-  wait(200ms)
-  tab.click("Sleep until morning")
-  expect tab.is_visible("Dusk on day 1") and tab.has_text(css(".tip"), "Pip has a taste for slime")
-  wait(1300ms)
-  tab.click("Sleep until morning")
-  expect tab.is_visible("Day 2 of 10")
-}

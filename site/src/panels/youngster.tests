@@ -58,17 +58,6 @@ test "every fish in a long line counts toward the odds" {
   expect tab.texts(css(".odds strong")) == ["4%", "3%"]
 }
 
-test "a double click on Teach spends one plate, and a quick click on another Teach counts" {
-  tab = open_with(Season(7))
-  tab.click(crab_switch)
-  tab.double_click("Teach Pip patience")
-  expect tab.texts(css(".skill b")) == ["15", "0", "0", "0"]
-  expect tab.is_visible("2 plates left today")
-  tab.click("Teach Nori patience")
-  expect tab.texts(css(".skill b")) == ["15", "0", "12", "0"]
-  expect tab.is_visible("1 plate left today")
-}
-
 test "the odds stop at 1%, and a cleaner that has patience but no poise is advised poise" {
   tab = open_with(Season(7))
   tab.click(crab_switch)
