@@ -91,7 +91,6 @@ pub proof fn dusk_keeps_limits(logbook: [Entry], before: Station, after: Station
   claim is_logbook_in_limits(logbook, after)
   claim 0 <= eaten_on(after.visits, after.day) <= most_for_the_reef
 
-  prove room_for_today(before) == 0 and room_for_today(after) == 0
   prove most_eaten_on(before, before.day) <= most_for_the_reef
 }
 

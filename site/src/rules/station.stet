@@ -218,12 +218,6 @@ fn Station.move_line(edit self) {
       @crowd.place(fish).cleaner() == called.crowd.place(fish).cleaner()
     }
   }
-
-  prove every who: Wrasse {
-    every fish: Fish {
-      is_idle_by_order(was, self, who, fish) == is_idle_by_order(was, called, who, fish)
-    }
-  }
 }
 
 // A cleaner that has a customer takes one mouthful, which is either a parasite or slime.
@@ -235,6 +229,7 @@ fn Station.work(edit self, who: Wrasse, roll: Roll) {
   claim bit_by_the_rule(was, self, who, roll) and is_credited(was, self, who)
   claim records_its_visit(was, self, who, roll)
   claim leaves_the_rest_alone(was, self, who)
+  claim audience(self) == audience(was)
   claim @crowd.is_one_to_a_cleaner()
 
   proof fish_are_listed_in_order()
@@ -394,11 +389,10 @@ spec fn leaves_the_rest_alone(before: Station, after: Station, who: Wrasse) -> B
         and after.parasites.eaten_by(other) == before.parasites.eaten_by(other))
   }
 
-  is_audience_alone = Fish.all.count(fish => after.crowd.place(fish) is :waiting(_, _))
-    == Fish.all.count(fish => before.crowd.place(fish) is :waiting(_, _))
   has_customer = any fish: Fish { is_cleaning(before, who, fish) }
-  are_other_fish_alone
-    and is_other_cleaner_alone
-    and is_audience_alone
-    and (has_customer or identical(after, before))
+  are_other_fish_alone and is_other_cleaner_alone and (has_customer or identical(after, before))
+}
+
+spec fn audience(station: Station) -> Int {
+  Fish.all.count(fish => station.crowd.place(fish) is :waiting(_, _))
 }
