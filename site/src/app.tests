@@ -41,6 +41,23 @@ test "the keys pause, hurry and explain" {
   expect tab.is_visible("Paused")
 }
 
+test "the README's first day goes as it says, whatever the luck" {
+  tab = open_with(Season(u32(each(0..8))))
+  pips_odds = css("#pip .odds p")
+  expect tab.texts(pips_odds) == ["20% chance of a nibble with each bite"]
+  tab.click(crab_switch)
+  for lesson in ["Pip patience", "Nori patience", "Pip poise"] { tab.click("Teach {lesson}") }
+  expect tab.texts(pips_odds) == ["16% chance of a nibble with each bite"]
+  tab.click("Hearty for Pip")
+  expect tab.texts(pips_odds) == ["11% chance of a nibble with each bite"]
+  expect saved_season(tab).station.crowd.places.count(place => place is :due(_)) == 6
+
+  for step in ["Open for business", "Skip to dusk"] { tab.click(step) }
+  expect tab.has_text(css(".tip"), "The hermit crab says: ")
+  for step in ["About Bruno", "Close", "Sleep until morning"] { tab.click(step) }
+  expect tab.is_visible("Day 2 of 10")
+}
+
 test "a whole season can be played from the page" {
   set_time_limit(2m)
   tab = open_tab("/")
