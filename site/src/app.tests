@@ -1,4 +1,4 @@
-import test_tabs { css, open_blank_tab, open_tab, wait }
+import test_tabs { css, open_tab, wait }
 import ./helpers/page { crab_switch, open_paused_day, open_with, opening_steps, saved_season }
 import ./helpers/seasons { seed_7_hearty }
 import ./rules/cast { Fish }

@@ -1,4 +1,4 @@
-import test_tabs { BrowserTab, becomes_true, css, open_tab, wait }
+import test_tabs { BrowserTab, becomes_true, css, wait }
 import ../helpers/page { crab_switch, open_with, saved_season }
 import ../helpers/saves { Save }
 import ../rules/cleaner { Cleaner }

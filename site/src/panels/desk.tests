@@ -1,5 +1,5 @@
 // With seed 7, Pip nibbles Duchess at beat 5, Nori finishes Tango at 6, and Paloma leaves at 9.
-import test_tabs { css, open_tab, wait }
+import test_tabs { css, wait }
 import ../helpers/page { open_paused_day, open_with, saved_season }
 import ../helpers/saves { morning_after }
 import ../helpers/seasons { Plan }

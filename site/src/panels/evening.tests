@@ -1,4 +1,4 @@
-import test_tabs { BrowserTab, becomes_true, css, wait }
+import test_tabs { BrowserTab, css, wait }
 import ../helpers/page { no_way_back, open_paused_day, open_station, open_with, saved_season }
 import ../helpers/seasons { Plan, seed_7_hearty }
 import ../rules/cast { Wrasse }

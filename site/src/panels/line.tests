@@ -1,4 +1,4 @@
-import test_tabs { BrowserTab, css, open_tab, wait }
+import test_tabs { BrowserTab, css, wait }
 import ../helpers/page { open_with, saved_season }
 import ../helpers/saves { morning_after }
 import ../helpers/seasons { Plan, at_beat, seed_7_untaught }

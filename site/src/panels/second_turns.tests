@@ -1,6 +1,5 @@
 // Second turns, as the player sees them. rules/turns.tests has who gets one.
-import json
-import test_tabs { BrowserTab, css, open_blank_tab, open_tab, wait }
+import test_tabs { BrowserTab, css, open_blank_tab, wait }
 import ../helpers/page { open_paused_day, open_station, open_with, saved_season, store_season }
 import ../helpers/seasons { Plan, at_beat, at_dusk, duchess_unfinished, seed_7_untaught }
 import ../rules/cast { Wrasse }

@@ -2,7 +2,7 @@
 import ../helpers/saves { Save }
 import ../helpers/seasons { Plan, at_beat, at_dusk, seed_7_untaught }
 import ../helpers/visits { visit }
-import ./opinion { Ending, Visit, opinion }
+import ./opinion { Ending, opinion }
 import ./season { Season }
 import ./station { Station }
 

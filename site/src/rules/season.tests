@@ -3,7 +3,7 @@ import random
 import sha256
 import ../helpers/saves { Save }
 import ../helpers/seasons { Lessons, Plan }
-import ./opinion { Visit, opinion }
+import ./opinion { opinion }
 
 fn average_reputation(plan: Plan) -> Int {
   var total = 0

@@ -1,6 +1,5 @@
 // What the page does with a save that's been damaged. rules/soundness.tests has which ones load.
-import json
-import test_tabs { css, open_tab, wait }
+import test_tabs { css }
 import ../helpers/page {
   open_station, open_with, open_with_save, save_key, saved_season, unread_key, unreadable_notice,
 }
